@@ -1,0 +1,85 @@
+// Domain names. A name is kept as its labels and never as text, so a dot inside a label can't be
+// confused with one between labels.
+import ./escapes { Character }
+import ./problems { Problem }
+
+// These limits are from RFC 1035, section 2.3.4.
+const max_label_size = 63
+const max_name_size = 255
+
+// A full name, with its labels in the order that they're written. The root has none.
+pub type Name { pub readonly labels: List<List<u8>> }
+  claim is_valid(@labels)
+
+pub spec fn is_valid(labels: [[u8]]) -> Bool {
+  labels.sum(label => label.size + 1) + 1 <= 255 and every label in labels {
+    1 <= label.size <= 63 and every byte in label { byte is not 'A'..='Z' }
+  }
+}
+
+pub fn root() -> Name { Name { labels: [] } }
+
+// The lower-case labels that a text spells. Only a dot that isn't escaped ends a label, so the last
+// label of a full name is empty.
+pub spec fn labels_of(text: [u8]) -> [[u8]] fails Problem {
+  escapes.characters_of(text).split_where(is_separator).map(part => part.map(lower_byte))
+}
+
+// The labels of the full name that a text means, where `origin` is in force.
+pub spec fn completed(text: [u8], origin: Name?) -> [[u8]] fails Problem {
+  if text == ['.'] { return [] }
+  if text == ['@'] { return (origin else fail :no_origin).labels }
+  labels = labels_of(text)
+  if text.size > 0 and labels[labels.size - 1].size == 0 { return labels[..labels.size - 1] }
+  labels + (origin else fail :no_origin).labels
+}
+
+// Reads a name, and completes it with the origin unless it ends with a dot that isn't escaped.
+pub fn parse(text: [u8], origin: Name?) -> Name {
+  claim succeeds == (completed(text, origin) succeeds and is_valid(completed(text, origin)))
+  claim if succeeds { result.labels == completed(text, origin) }
+
+  if text == "." { return root() }
+  if text == "@" { return origin else fail Problem.no_origin }
+
+  var labels = split_labels(text)
+  if not text.is_empty() and labels[labels.size - 1].is_empty() {
+    _ = labels.pop()
+  } else {
+    labels.extend((origin else fail Problem.no_origin).labels)
+  }
+
+  from_labels(labels)
+}
+
+fn split_labels(text: [u8]) -> List<List<u8>> {
+  claim succeeds == (labels_of(text) succeeds)
+  claim if succeeds { result == labels_of(text) and result.size > 0 }
+  claim if succeeds {
+    every label in result {
+      every byte in label { byte is not 'A'..='Z' }
+    }
+  }
+
+  escapes.decode(text).split_where(is_separator).map(part => part.map(lower_byte))
+}
+
+fn is_separator(character: Character) -> Bool { character.byte == '.' and not character.is_escaped }
+
+fn lower_byte(character: Character) -> u8 { character.byte.lower_ascii() }
+
+fn from_labels(take labels: List<List<u8>>) -> Name {
+  proved require every label in labels {
+    every byte in label { byte is not 'A'..='Z' }
+  }
+
+  claim succeeds == is_valid(labels)
+  claim if succeeds { result.labels == labels }
+
+  if labels.any(label => label.is_empty()) { fail Problem.empty_label }
+  if labels.any(label => label.size > max_label_size) { fail Problem.long_label }
+
+  // In a message, each label has a length byte, and a zero byte ends the name.
+  if labels.sum(label => label.size + 1) + 1 > max_name_size { fail Problem.long_name }
+  Name { labels }
+}

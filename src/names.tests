@@ -1,0 +1,51 @@
+fn labels(text: Str, origin: Str = "example.com.") -> List<Text> {
+  parse(text, parse(origin, none)).labels.map(label => label.utf8_lossy())
+}
+
+test "a relative name is completed, and a full name is left alone" {
+  expect labels("www") == ["www", "example", "com"]
+  expect labels("a.b") == ["a", "b", "example", "com"]
+  expect labels("www.example.com") == ["www", "example", "com", "example", "com"]
+  expect labels("www.example.org.") == ["www", "example", "org"]
+  expect labels("@") == ["example", "com"]
+  expect labels("com", origin: ".") == ["com"]
+  expect labels(".").is_empty()
+}
+
+test "an escaped dot neither splits a label nor ends a name" {
+  expect labels(each(`a\.b`, `a\046b`)) == ["a.b", "example", "com"]
+  expect labels(`a\.`) == ["a.", "example", "com"]
+  expect labels(`\.`) == [".", "example", "com"]
+  expect labels(`a\..`) == ["a."]
+}
+
+test "a dot after an escaped backslash is an ordinary one" {
+  expect labels(`a\\.`) == [`a\`]
+  expect labels(`a\\\.`) == [`a\.`, "example", "com"]
+}
+
+test "only a bare @ is the origin" {
+  expect labels(each(`\@`, `\064`)) == ["@", "example", "com"]
+  expect labels("a.@") == ["a", "@", "example", "com"]
+}
+
+test "only ASCII letters are put in lower case, whether or not they're escaped" {
+  expect labels(`W\W\087.É.`) == ["www", "É"]
+}
+
+test "a relative name is refused if there's no origin" {
+  expect parse(each("www", "@", `a\.`), none) fails :no_origin
+}
+
+test "an empty label is refused" {
+  expect labels(each("", "..", ".a", "a..b", "a..")) fails :empty_label
+}
+
+test "the limits count bytes, after escapes are read and the origin is added" {
+  expect labels(`\097`.repeat(63))[0] == "a".repeat(63)
+  expect labels("a".repeat(64)) fails :long_label
+
+  origin = "{"a".repeat(63)}.".repeat(3)
+  expect labels("b".repeat(61), origin).size == 4
+  expect labels("b".repeat(62), origin) fails :long_name
+}
