@@ -1,5 +1,7 @@
 // Domain names. A name is kept as its labels and never as text, so a dot inside a label can't be
 // confused with one between labels.
+part proofs/names
+
 import ./escapes { Character }
 import ./problems { Problem }
 
@@ -82,4 +84,41 @@ fn from_labels(take labels: List<List<u8>>) -> Name {
   // In a message, each label has a length byte, and a zero byte ends the name.
   if labels.sum(label => label.size + 1) + 1 > max_name_size { fail Problem.long_name }
   Name { labels }
+}
+
+// How a name is written: in full, with a dot after each label.
+pub spec fn spelling(labels: [[u8]]) -> [u8] {
+  if labels.size == 0 { ['.'] } else { labels.flat_map(label_spelling) }
+}
+
+spec fn label_spelling(label: [u8]) -> [u8] {
+  label.flat_map(byte => escapes.spelling(label_character(byte))) + ['.']
+}
+
+pub fn Name.write(self, edit out: List<u8>) {
+  claim out == old out + spelling(@labels)
+
+  if @labels.is_empty() { out.push('.') }
+  for label in @labels { write_label(edit out, label) }
+}
+
+fn write_label(edit out: List<u8>, label: [u8]) {
+  claim out == old out + label_spelling(label)
+
+  for byte in label { escapes.write(edit out, label_character(byte)) }
+  out.push('.')
+}
+
+// Escapes every byte that is invisible, or that means something anywhere in a zone file.
+fn label_character(byte: u8) -> Character {
+  is_special = byte is '.' | '\\' | '"' | '(' | ')' | ';' | '@' | '$'
+  Character { byte, is_escaped: is_special or byte is not '!'..='~' }
+}
+
+// A name that has been written reads back with the same labels, whatever bytes they hold and
+// whatever origin is in force.
+pub proof fn reads_back(name: Name, origin: Name?) {
+  claim completed(spelling(name.labels), origin) == name.labels
+
+  if name.labels.size > 0 { labels_read_back(name.labels) }
 }

@@ -49,3 +49,17 @@ test "the limits count bytes, after escapes are read and the origin is added" {
   expect labels("b".repeat(61), origin).size == 4
   expect labels("b".repeat(62), origin) fails :long_name
 }
+
+fn rewritten(text: [u8]) -> Text {
+  var out = List<u8>()
+  parse(text, root()).write(edit out)
+  out.utf8_lossy()
+}
+
+test "each name has one spelling" {
+  expect rewritten(each(".", "@")) == "."
+  expect rewritten(`\W\087w.*.0/25._a-b`) == "www.*.0/25._a-b."
+  expect rewritten(`a\046b.c`) == `a\.b.c.`
+  expect rewritten(`\092\034\040\041\059\064\036`) == `\\\"\(\)\;\@\$.`
+  expect rewritten(`a\ b\000\127é`) == `a\032b\000\127\195\169.`
+}

@@ -1,0 +1,75 @@
+// The lemmas behind `reads_back`.
+part of names
+
+spec fn label_characters(label: [u8]) -> [Character] {
+  label.map(label_character) + [Character { byte: '.', is_escaped: false }]
+}
+
+proof fn labels_read_back(labels: [[u8]]) {
+  require every label in labels {
+    every byte in label { byte is not 'A'..='Z' }
+  }
+
+  claim labels_of(labels.flat_map(label_spelling)) == labels + [[]]
+
+  spelled_by_characters(labels)
+  escapes.reads_back(labels.flat_map(label_characters))
+  splits_into_labels(labels)
+}
+
+proof fn spelled_by_characters(labels: [[u8]]) {
+  claim labels.flat_map(label_spelling)
+    == labels.flat_map(label_characters).flat_map(escapes.spelling)
+  claim every character in labels.flat_map(label_characters) {
+    character.is_escaped or character.byte != '\\'
+  }
+
+  if labels.size > 0 {
+    spelled_by_characters(labels[1..])
+    prove labels == [labels[0]] + labels[1..]
+    flat_map_join([labels[0]], labels[1..], label_spelling)
+    flat_map_join([labels[0]], labels[1..], label_characters)
+    flat_map_join(
+      label_characters(labels[0]),
+      labels[1..].flat_map(label_characters),
+      escapes.spelling,
+    )
+    label_spelled_by_characters(labels[0])
+  }
+}
+
+proof fn label_spelled_by_characters(label: [u8]) {
+  claim label_spelling(label) == label_characters(label).flat_map(escapes.spelling)
+
+  flat_map_same(
+    label,
+    byte => escapes.spelling(label_character(byte)),
+    label.map(label_character),
+    escapes.spelling,
+  )
+}
+
+proof fn splits_into_labels(labels: [[u8]]) {
+  require every label in labels {
+    every byte in label { byte is not 'A'..='Z' }
+  }
+
+  claim labels.flat_map(label_characters)
+      .split_where(is_separator)
+      .map(part => part.map(lower_byte))
+    == labels + [[]]
+
+  if labels.size > 0 {
+    splits_into_labels(labels[1..])
+    spec first = labels[0].map(label_character)
+    spec rest = labels[1..].flat_map(label_characters)
+    spec whole = labels.flat_map(label_characters)
+    prove labels == [labels[0]] + labels[1..]
+    flat_map_join([labels[0]], labels[1..], label_characters)
+    prove whole == label_characters(labels[0]) + rest
+    find_at(whole, is_separator, first.size)
+    prove whole[..first.size] == first and whole[first.size + 1..] == rest
+    prove whole.split_where(is_separator) == [first] + rest.split_where(is_separator)
+    prove first.map(lower_byte) == labels[0]
+  }
+}
