@@ -1,0 +1,115 @@
+// Splits a zone file into entries and their tokens (RFC 1035, section 5.1). Comments, parentheses
+// and quotes are dealt with here. Escapes are left in the tokens, since a name has to know which of
+// its dots were escaped.
+import ./problems { Mistake, Problem }
+
+// A word, or what's between a pair of quotes. `line` is where it starts.
+pub data Token { text: [u8], is_quoted: Bool, line: Int }
+
+// A record or a directive. It's one line, unless parentheses or quotes continue it.
+pub data Entry { is_indented: Bool, tokens: List<Token> } where tokens.size > 0
+
+pub type Lexer { rest: [u8], line: Int }
+
+const byte_order_mark = "\u{feff}"
+const blank = ascii_set(" \t")
+const delimiter = ascii_set(" \t\r\n;()")
+
+pub fn Token.mistake(self, problem: Problem) -> Mistake {
+  Mistake { problem, line: @line, word: @text }
+}
+
+pub fn Lexer.new(input: [u8]) -> Lexer {
+  Lexer { rest: input.strip_prefix(byte_order_mark) else input, line: 1 }
+}
+
+// Returns none at the end of the file.
+pub fn Lexer.next_entry(edit self) -> Entry? {
+  while @rest.first() is some(first) {
+    tokens = @read_line()
+    if not tokens.is_empty() { return Entry { is_indented: blank.has(first), tokens } }
+  }
+
+  none
+}
+
+// Reads up to and including the next line ending that is outside parentheses and quotes.
+fn Lexer.read_line(edit self) -> List<Token> {
+  var tokens = List<Token>(), open_parenthesis_lines = List<Int>()
+  while @rest.first() is some(byte) {
+    match byte {
+      ' ' | '\t' => @skip(1)
+      ';' => @skip(@rest.find_where(next => next is '\r' | '\n') else @rest.size)
+      '\r' => {
+        // If this were a blank, a comment in a file with such line endings would hide all the rest.
+        if @rest.get(1) != '\n' { fail @mistake(:bare_carriage_return) }
+        @skip(1)
+      }
+      '\n' => {
+        @skip(1)
+        if open_parenthesis_lines.is_empty() { break }
+      }
+      '(' => {
+        open_parenthesis_lines.push(@line)
+        @skip(1)
+      }
+      ')' => {
+        if open_parenthesis_lines.pop() is none { fail @mistake(:unopened_parenthesis) }
+        @skip(1)
+      }
+      '"' => tokens.push(@read_quoted())
+      else => tokens.push(@read_word())
+    }
+  }
+
+  if open_parenthesis_lines.first() is some(line) {
+    fail Mistake { problem: :unclosed_parenthesis, line }
+  }
+
+  tokens
+}
+
+fn Lexer.read_word(edit self) -> Token {
+  var size = 0
+  while @rest.get(size) is some(byte) and not delimiter.has(byte) {
+    if byte == '"' { fail @mistake(:misplaced_quote) }
+    if byte == '\\' {
+      if (@rest.get(size + 1) else '\n') is '\r' | '\n' { fail @mistake(:escaped_line_end) }
+      size += 1
+    }
+
+    size += 1
+  }
+
+  token = Token { text: @rest[..size], is_quoted: false, line: @line }
+  @skip(size)
+  token
+}
+
+fn Lexer.read_quoted(edit self) -> Token {
+  var end = 1
+  loop {
+    byte = @rest.get(end) else fail @mistake(:unclosed_quote)
+    if byte == '"' { break }
+    end += if byte == '\\' { 2 } else { 1 }
+  }
+
+  // A string that lacks its closing quote runs on to the opening quote of a later record. The text
+  // after that quote gives it away, so the records in between aren't swallowed in silence.
+  if @rest.get(end + 1) is some(next) and next != '"' and not delimiter.has(next) {
+    fail @mistake(:misplaced_quote)
+  }
+
+  token = Token { text: @rest[1..end], is_quoted: true, line: @line }
+  @skip(end + 1)
+  token
+}
+
+fn Lexer.skip(edit self, size: Int) {
+  require 0 <= size <= @rest.size
+
+  @line += @rest[..size].count(byte => byte == '\n')
+  @rest = @rest[size..]
+}
+
+fn Lexer.mistake(self, problem: Problem) -> Mistake { Mistake { problem, line: @line } }
