@@ -1,0 +1,34 @@
+// The strings in a record's data. They're bytes in no particular encoding, and keep their case.
+import ./escapes { Character }
+
+// Returns the bytes of a word, or of what's between a pair of quotes.
+pub fn parse(text: [u8]) -> List<u8> {
+  claim succeeds == (escapes.characters_of(text) succeeds)
+  claim if succeeds {
+    result == escapes.characters_of(text).map(character => character.byte)
+  }
+
+  escapes.decode(text).map(character => character.byte)
+}
+
+// What's written between the quotes.
+pub spec fn spelling(bytes: [u8]) -> [u8] { bytes.map(string_character).flat_map(escapes.spelling) }
+
+pub fn write(edit out: List<u8>, bytes: [u8]) {
+  claim out == old out + ['"'] + spelling(bytes) + ['"']
+
+  out.push('"')
+  for byte in bytes { escapes.write(edit out, string_character(byte)) }
+  out.push('"')
+}
+
+fn string_character(byte: u8) -> Character {
+  Character { byte, is_escaped: byte is '"' | '\\' or byte is not ' '..='~' }
+}
+
+// What's written between the quotes reads back as the same bytes.
+pub proof fn reads_back(bytes: [u8]) {
+  claim escapes.characters_of(spelling(bytes)).map(character => character.byte) == bytes
+
+  escapes.reads_back(bytes.map(string_character))
+}
