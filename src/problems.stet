@@ -12,6 +12,7 @@ pub table Problem      | message: Str {
   unopened_parenthesis | "there's no open parenthesis to close"
   escaped_line_end     | "a backslash can't continue a line, so use parentheses"
   bare_carriage_return | "lines have to end with LF or CR LF, and not with CR alone"
+  bad_ttl              | "expected a TTL of up to 2147483647 seconds, such as 3600 or 1h30m"
 }
 
 // A problem, and where it is. `word` is the text at fault, or is empty if no one word is.
