@@ -19,6 +19,12 @@ pub fn Token.mistake(self, problem: Problem) -> Mistake {
   Mistake { problem, line: @line, word: @text }
 }
 
+// Returns the text of a token that isn't a string, and so mustn't be quoted.
+pub fn Token.word(self) -> [u8] {
+  if @is_quoted { fail @mistake(:quoted) }
+  @text
+}
+
 pub fn Lexer.new(input: [u8]) -> Lexer {
   Lexer { rest: input.strip_prefix(byte_order_mark) else input, line: 1 }
 }

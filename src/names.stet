@@ -36,10 +36,16 @@ pub spec fn completed(text: [u8], origin: Name?) -> [[u8]] fails Problem {
   labels + (origin else fail :no_origin).labels
 }
 
+// Whether a text stands for this name, where `origin` is in force.
+pub spec fn means(text: [u8], origin: Name?, name: Name) -> Bool {
+  labels = completed(text, origin) catch _ { return false }
+  labels == name.labels
+}
+
 // Reads a name, and completes it with the origin unless it ends with a dot that isn't escaped.
 pub fn parse(text: [u8], origin: Name?) -> Name {
   claim succeeds == (completed(text, origin) succeeds and is_valid(completed(text, origin)))
-  claim if succeeds { result.labels == completed(text, origin) }
+  claim if succeeds { means(text, origin, result) }
 
   if text == "." { return root() }
   if text == "@" { return origin else fail Problem.no_origin }
@@ -118,7 +124,7 @@ fn label_character(byte: u8) -> Character {
 // A name that has been written reads back with the same labels, whatever bytes they hold and
 // whatever origin is in force.
 pub proof fn reads_back(name: Name, origin: Name?) {
-  claim completed(spelling(name.labels), origin) == name.labels
+  claim means(spelling(name.labels), origin, name)
 
   if name.labels.size > 0 { labels_read_back(name.labels) }
 }

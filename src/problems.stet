@@ -13,6 +13,16 @@ pub table Problem      | message: Str {
   escaped_line_end     | "a backslash can't continue a line, so use parentheses"
   bare_carriage_return | "lines have to end with LF or CR LF, and not with CR alone"
   bad_ttl              | "expected a TTL of up to 2147483647 seconds, such as 3600 or 1h30m"
+  quoted               | "only a string can be quoted"
+  missing_data         | "the record needs more data after this"
+  extra_data           | "the record's data should have ended before this"
+  generic_data         | "data in the generic form of RFC 3597 isn't supported"
+  bad_u16              | "expected a number from 0 to 65535"
+  bad_u32              | "expected a number from 0 to 4294967295"
+  bad_period           | "expected a time of up to 4294967295 seconds, such as 3600 or 1h30m"
+  bad_ipv4             | "expected an IPv4 address, with no leading zeros"
+  bad_ipv6             | "expected an IPv6 address"
+  long_string          | "a string can't be longer than 255 bytes, so split it in two"
 }
 
 // A problem, and where it is. `word` is the text at fault, or is empty if no one word is.

@@ -1,0 +1,68 @@
+import ./lexer { Lexer }
+import ./problems { Mistake, Problem }
+import ./record_types
+
+// Reads a type and its data, with the origin example.com.
+fn parse_text(text: Str) -> List<Value> {
+  var lexer = Lexer.new(text)
+  entry = lexer.next_entry() else panic("the text has a type")
+  record_type = record_types.find(entry.tokens[0].text) else panic("the type is supported")
+  parse(record_type, entry.tokens[0], entry.tokens[1..], names.parse("example.com.", none))
+}
+
+fn rewritten(text: Str) -> Text {
+  var out = List<u8>()
+  write(edit out, parse_text(text))
+  out.utf8_lossy()
+}
+
+fn is_refused(text: Str, problem: Problem, word: Str) -> Bool {
+  _ = parse_text(text) catch e {
+    return e is Mistake(mistake) and mistake == Mistake { problem, line: 1, word: word.bytes }
+  }
+
+  false
+}
+
+test "names in data are completed" {
+  expect rewritten(each("NS ns1", "cname NS1", "Ptr ns1.example.com.")) == "ns1.example.com."
+  expect rewritten("MX 010 @") == "10 example.com."
+  expect rewritten("SRV 0 65535 443 .") == "0 65535 443 ."
+  expect rewritten(`SOA ns john\.doe 4294967295 1h 15M 2w 300`)
+    == `ns.example.com. john\.doe.example.com. 4294967295 3600 900 1209600 300`
+}
+
+test "addresses are written in their shortest form" {
+  expect rewritten("A 192.0.2.1") == "192.0.2.1"
+  expect rewritten("AAAA 2001:0DB8:0:0:0:0:0:1") == "2001:db8::1"
+  expect rewritten("AAAA ::FFFF:c000:201") == "::ffff:192.0.2.1"
+}
+
+test "strings are neither completed nor joined" {
+  expect rewritten(`TXT @ Www "a b" ""`) == `"@" "Www" "a b" ""`
+  expect rewritten(`TXT "\#" \#`) == `"#" "#"`
+  expect rewritten(`HINFO PDP-11 "UNIX v7"`) == `"PDP-11" "UNIX v7"`
+}
+
+test "a string holds up to 255 bytes" {
+  expect rewritten("TXT {`\000`.repeat(255)}") == "\"{`\000`.repeat(255)}\""
+  expect is_refused("TXT a {"b".repeat(256)}", :long_string, "b".repeat(256))
+}
+
+test "bad data is refused, with the word at fault" {
+  expect is_refused("TXT", :missing_data, "TXT")
+  expect is_refused("MX 10", :missing_data, "10")
+  expect is_refused("A 192.0.2.1 192.0.2.2", :extra_data, "192.0.2.2")
+  expect is_refused("MX 65536 a", :bad_u16, "65536")
+  expect is_refused("MX -1 a", :bad_u16, "-1")
+  expect is_refused("SOA a b 1h 1 1 1 1", :bad_u32, "1h")
+  expect is_refused("SOA a b 1 1 1 1 1y", :bad_period, "1y")
+  expect is_refused("AAAA 192.0.2.1", :bad_ipv6, "192.0.2.1")
+  expect is_refused("NS a..b", :empty_label, "a..b")
+  expect is_refused(`NS "a.b"`, :quoted, "a.b")
+  expect is_refused(`TXT a "\256"`, :bad_escape, `\256`)
+  expect is_refused(`TXT \# 2 0161`, :generic_data, `\#`)
+
+  address = each("192.0.2", "192.0.2.256", "192.0.2.01", "::1")
+  expect is_refused("A {address}", :bad_ipv4, address)
+}
