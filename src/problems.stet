@@ -23,6 +23,12 @@ pub table Problem      | message: Str {
   bad_ipv4             | "expected an IPv4 address, with no leading zeros"
   bad_ipv6             | "expected an IPv6 address"
   long_string          | "a string can't be longer than 255 bytes, so split it in two"
+  unknown_directive    | "only the directives $ORIGIN and $TTL are supported"
+  bad_directive        | "this directive takes exactly one value"
+  no_owner             | "an indented record takes the previous record's name, but this is the first record"
+  no_ttl               | "the record has no TTL, and no $TTL or earlier record gives it one"
+  missing_type         | "the record needs a type after this"
+  unknown_type         | "expected a supported record type"
 }
 
 // A problem, and where it is. `word` is the text at fault, or is empty if no one word is.

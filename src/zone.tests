@@ -1,0 +1,74 @@
+import ./problems { Problem }
+
+// The records of a file with these lines, with spaces in place of tabs.
+fn records_of(lines: [Str]) -> List<Text> {
+  read(lines.join("\n"), none)
+    .map(record => record.line().utf8_lossy().trim_end().replace("\t", " "))
+}
+
+fn ttls_of(lines: [Str]) -> List<Int> {
+  read(lines.join("\n"), none).map(record => Int(record.ttl))
+}
+
+fn is_refused(lines: [Str], problem: Problem, line: Int) -> Bool {
+  _ = records_of(lines) catch mistake { return mistake.problem == problem and mistake.line == line }
+  false
+}
+
+test "a relative name gets the origin in force where it appears" {
+  expect records_of(["$ORIGIN a.", "x 1 NS y", "$origin b", "x NS @", "$ORIGIN c.", "@ NS y.a."])
+    == ["x.a. 1 IN NS y.a.", "x.b.a. 1 IN NS b.a.", "c. 1 IN NS y.a."]
+}
+
+test "an inherited owner keeps its old origin, while the data gets the new one" {
+  expect records_of([
+    "$ORIGIN a.",
+    each("x 1 NS y", "x.a. 1 NS y"),
+    "$ORIGIN b.",
+    "; note",
+    "\tNS y",
+    " NS @",
+  ]) == ["x.a. 1 IN NS y.a.", "x.a. 1 IN NS y.b.", "x.a. 1 IN NS b."]
+  expect records_of(["$ORIGIN a.", "@ 1 NS y", "$ORIGIN b.", " NS y"])[1] == "a. 1 IN NS y.b."
+}
+
+test "an owner may look like a TTL, a class, a type or a directive" {
+  expect records_of(["$ORIGIN .", "$TTL 1", "300 NS a", "IN NS a", "NS NS NS", `\$TTL NS a`])
+    == ["300. 1 IN NS a.", "in. 1 IN NS a.", "ns. 1 IN NS ns.", `\$ttl. 1 IN NS a.`]
+}
+
+test "the TTL and the class come in either order, and the class carries on" {
+  expect records_of(["a. 1 TXT x", "b. ch 2 TXT x", "c. TXT x", "d. 3 IN TXT x"])
+    == [`a. 1 IN TXT "x"`, `b. 2 CH TXT "x"`, `c. 2 CH TXT "x"`, `d. 3 IN TXT "x"`]
+}
+
+test "a missing TTL comes from $TTL, or else the last one stated, or else the SOA's minimum" {
+  expect ttls_of([". 1 NS .", "$TTL 2", ". NS .", ". 3 NS .", ". NS .", "$ttl 0", ". NS ."])
+    == [1, 2, 3, 2, 0]
+  expect ttls_of([". SOA . . 1 2 3 4 5", ". NS .", ". 0 NS .", ". NS ."]) == [5, 5, 0, 0]
+  expect ttls_of([". 9 SOA . . 1 2 3 4 5", ". NS ."]) == [9, 9]
+}
+
+test "what can't be filled in is refused, and not guessed" {
+  expect is_refused(["$ORIGIN a.", " 1 NS ."], :no_owner, 2)
+  expect is_refused(["a. 1 NS .", each("b NS .", "b. NS c", "$ORIGIN b")], :no_origin, 2)
+  expect is_refused(["", each("a. NS .", ". SOA . . 1 1 1 1 2147483648")], :no_ttl, 2)
+}
+
+test "what isn't supported is refused, and not skipped" {
+  expect is_refused(
+    [each("$INCLUDE other.zone", "$GENERATE 1-9 $ NS a.", "$")],
+    :unknown_directive,
+    1,
+  )
+  expect is_refused([each(". 1 DNSKEY 256 3 8 AA==", `. 1 TYPE99 \# 0`)], :unknown_type, 1)
+}
+
+test "a malformed entry is refused at the line of the word at fault" {
+  expect is_refused([each("$TTL", "$TTL 1 2", "$ORIGIN", "$ORIGIN a. b.")], :bad_directive, 1)
+  expect is_refused([each("$TTL x", ". 2147483648 NS .")], :bad_ttl, 1)
+  expect is_refused([each(". 1 2 NS .", ". 1 IN IN NS .")], :unknown_type, 1)
+  expect is_refused([each(".", ". 1 IN")], :missing_type, 1)
+  expect is_refused([each(`"a." 1 NS .`, `. 1 "NS" .`, `"$TTL" 1`, `$TTL "1"`)], :quoted, 1)
+  expect is_refused([". 1 SOA . . (", "1 2", "x 4 5 )"], :bad_period, 3)
+}
