@@ -29,6 +29,7 @@ pub table Problem      | message: Str {
   no_ttl               | "the record has no TTL, and no $TTL or earlier record gives it one"
   missing_type         | "the record needs a type after this"
   unknown_type         | "expected a supported record type"
+  long_data            | "a record's data can't be longer than 65535 bytes"
 }
 
 // A problem, and where it is. `word` is the text at fault, or is empty if no one word is.

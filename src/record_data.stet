@@ -3,8 +3,12 @@ import addr
 import ./lexer { Token }
 import ./names { Name }
 import ./periods
+import ./problems { Mistake }
 import ./record_types { Field, RecordType }
 import ./strings
+
+// A message gives the size of a record's data in 16 bits.
+const max_data_size = 65_535
 
 // The value of one field.
 pub type Value =
@@ -31,7 +35,7 @@ pub spec fn has_completed_names(
   }
 }
 
-// `type_token` is only used to say where data is missing.
+// `type_token` is only used to say where a mistake is.
 pub fn parse(
   record_type: RecordType,
   type_token: Token,
@@ -58,6 +62,10 @@ pub fn parse(
     invariant has_completed_names(values, fields[..i], tokens, origin)
 
     values.push(parse_field(field, tokens[i..], origin))
+  }
+
+  if encode(values).size > max_data_size {
+    fail Mistake { problem: :long_data, line: type_token.line }
   }
 
   values
@@ -120,4 +128,30 @@ pub fn write(edit out: List<u8>, values: [Value]) {
       }
     }
   }
+}
+
+// Returns the data as a server would send it, without name compression.
+pub fn encode(values: [Value]) -> List<u8> {
+  var out = List<u8>()
+  for value in values {
+    match value {
+      :number16(number) => out.put_be16(number)
+      :number32(number) => out.put_be32(number)
+      :address(address) => out.extend(address.bytes())
+      :name(name) => {
+        for label in name.labels { put_counted(edit out, label) }
+        out.push(0)
+      }
+      :strings(list) => for string in list { put_counted(edit out, string) }
+    }
+  }
+
+  out
+}
+
+fn put_counted(edit out: List<u8>, bytes: [u8]) {
+  require bytes.size <= 255
+
+  out.push(u8(bytes.size))
+  out.extend(bytes)
 }

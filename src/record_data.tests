@@ -66,3 +66,15 @@ test "bad data is refused, with the word at fault" {
   address = each("192.0.2", "192.0.2.256", "192.0.2.01", "::1")
   expect is_refused("A {address}", :bad_ipv4, address)
 }
+
+test "data is encoded as a server would send it" {
+  expect encode(parse_text("MX 258 a.bc.")) == [1, 2, 1, 'a', 2, 'b', 'c', 0]
+  expect encode(parse_text(`TXT "" a`)) == [0, 1, 'a']
+  expect encode(parse_text("A 192.0.2.1")) == [192, 0, 2, 1]
+}
+
+test "a record holds up to 65535 bytes of data" {
+  full_strings = " {"a".repeat(255)}".repeat(255)
+  expect encode(parse_text("TXT {full_strings} {"b".repeat(254)}")).size == 65_535
+  expect is_refused("TXT {full_strings} {"b".repeat(255)}", :long_data, "")
+}

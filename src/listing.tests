@@ -1,0 +1,54 @@
+import ./zone
+
+// Whether these records come out in this order, from this order and from the opposite one.
+fn is_output_order(lines: [Str]) -> Bool {
+  records = zone.read(lines.join("\n"), none)
+  expected = records.flat_map(record => record.line())
+  render(records) == expected and render(records.reversed()) == expected
+}
+
+test "names are in the order of the example in RFC 4034, section 6.1" {
+  expect is_output_order([
+    "example. 1 NS .",
+    "a.example. NS .",
+    "yljkjljk.a.example. NS .",
+    "Z.a.example. NS .",
+    "zABC.a.EXAMPLE. NS .",
+    "z.example. NS .",
+    `\001.z.example. NS .`,
+    "*.z.example. NS .",
+    `\200.z.example. NS .`,
+  ])
+}
+
+test "the names below a name come before one that merely starts like it" {
+  expect is_output_order(["a. 1 NS .", "z.a. NS .", `a\000. NS .`, "a-b. NS ."])
+}
+
+test "a name's records are sorted by class, type, data and then TTL" {
+  expect is_output_order([
+    ". 5 SOA . . 1 1 1 1 1",
+    ". 4 NS .",
+    ". 3 A 192.0.2.9",
+    ". 2 A 192.0.2.10",
+    ". 9 MX 5 z.",
+    ". 10 MX 5 z.",
+    ". 1 MX 10 a.",
+    ". 1 CH NS .",
+  ])
+}
+
+test "a repeated record is printed once, however it's spelled" {
+  expect render(zone.read("a. 60 TXT x\nb. TXT x\n\\065. 1m in txt \"x\"", none))
+    == "a.\t60\tIN\tTXT\t\"x\"\nb.\t60\tIN\tTXT\t\"x\"\n".bytes
+}
+
+test "records that only look alike are all kept" {
+  expect is_output_order([
+    `a\.b. 1 TXT x`,
+    "a.b. 1 TXT X",
+    "a.b. 1 TXT x",
+    "a.b. 1 TXT x y",
+    "a.b. 1 TXT xy",
+  ])
+}
