@@ -34,3 +34,11 @@ pub table Problem      | message: Str {
 
 // A problem, and where it is. `word` is the text at fault, or is empty if no one word is.
 pub data Mistake { problem: Problem, line: Int, word: List<u8> = [] }
+
+const max_shown_size = 60
+
+pub fn Mistake.description(self) -> Text {
+  if @word.is_empty() { return @problem.message }
+  word = @word.utf8_lossy()
+  "'{word.first_bytes(max_shown_size)}{if word.size > max_shown_size { "..." } else { "" }}': {@problem.message}"
+}
