@@ -17,11 +17,14 @@ pub table Problem      | message: Str {
   missing_data         | "the record needs more data after this"
   extra_data           | "the record's data should have ended before this"
   generic_data         | "data in the generic form of RFC 3597 isn't supported"
+  bad_u8               | "expected a number from 0 to 255"
   bad_u16              | "expected a number from 0 to 65535"
   bad_u32              | "expected a number from 0 to 4294967295"
   bad_period           | "expected a time of up to 4294967295 seconds, such as 3600 or 1h30m"
   bad_ipv4             | "expected an IPv4 address, with no leading zeros"
   bad_ipv6             | "expected an IPv6 address"
+  bad_hex              | "expected hexadecimal digits, two for each byte"
+  bad_tag              | "expected a tag of up to 255 letters and digits, such as issue"
   long_string          | "a string can't be longer than 255 bytes, so split it in two"
   unknown_directive    | "only the directives $ORIGIN and $TTL are supported"
   bad_directive        | "this directive takes exactly one value"

@@ -1,5 +1,6 @@
 // The data of a record, which is all that follows its type.
 import addr
+import codec
 import ./lexer { Token }
 import ./names { Name }
 import ./periods
@@ -12,11 +13,15 @@ const max_data_size = 65_535
 
 // The value of one field.
 pub type Value =
+  | number8(u8)
   | number16(u16)
   | number32(u32)
   | address(addr.Addr)
   | name(Name)
   | strings(List<ShortString>)
+  | long_string(List<u8>)
+  | tag(ShortString)
+  | hex(List<u8>)
 
 // RFC 1035's <character-string>, whose length has to fit in a byte.
 pub type ShortString = List<u8> where it.size <= 255
@@ -77,6 +82,7 @@ fn parse_field(field: Field, tokens: [Token], origin: Name?) -> Value {
 
   token = tokens[0]
   match field {
+    :number8 => :number8(parse_u8(token.word()) else fail token.mistake(:bad_u8))
     :number16 => :number16(parse_u16(token.word()) else fail token.mistake(:bad_u16))
     :number32 => :number32(parse_u32(token.word()) else fail token.mistake(:bad_u32))
     :period => :number32(periods.parse(token.word()) else fail token.mistake(:bad_period))
@@ -85,9 +91,13 @@ fn parse_field(field: Field, tokens: [Token], origin: Name?) -> Value {
     :name => :name(parse_name(token, origin))
     :string => :strings([parse_short_string(token)])
     :strings => :strings(tokens.map(parse_short_string))
+    :long_string => :long_string(parse_string(token))
+    :tag => :tag(parse_tag(token.word()) else fail token.mistake(:bad_tag))
+    :hex => :hex(parse_hex(tokens))
   }
 }
 
+fn parse_u8(word: [u8]) -> u8? { u8.of(try word.parse_digits(10)) }
 fn parse_u16(word: [u8]) -> u16? { u16.of(try word.parse_digits(10)) }
 fn parse_u32(word: [u8]) -> u32? { u32.of(try word.parse_digits(10)) }
 
@@ -108,9 +118,31 @@ pub fn parse_name(token: Token, origin: Name?) -> Name {
   names.parse(word, origin) catch problem { fail token.mistake(problem) }
 }
 
+fn parse_string(token: Token) -> List<u8> {
+  strings.parse(token.text) catch problem { fail token.mistake(problem) }
+}
+
 fn parse_short_string(token: Token) -> ShortString {
-  bytes = strings.parse(token.text) catch problem { fail token.mistake(problem) }
-  ShortString.of(bytes) else fail token.mistake(:long_string)
+  ShortString.of(parse_string(token)) else fail token.mistake(:long_string)
+}
+
+// The case of a CAA record's tag doesn't matter (RFC 8659, section 4.1).
+fn parse_tag(word: [u8]) -> ShortString? {
+  if not word.all(byte => byte.is_letter() or byte.is_digit()) { return none }
+  ShortString.of(word.lower_ascii())
+}
+
+// The digits may be split anywhere, even between the two of one byte.
+fn parse_hex(tokens: [Token]) -> List<u8> {
+  require tokens.size > 0
+
+  var digits = List<u8>()
+  for token in tokens {
+    if token.word().any(byte => byte.to_digit(16) is none) { fail token.mistake(:bad_hex) }
+    digits.extend(token.text)
+  }
+
+  codec.from_hex(digits) else fail tokens[tokens.size - 1].mistake(:bad_hex)
 }
 
 // Writes the values as they're printed, with a space between them.
@@ -118,6 +150,7 @@ pub fn write(edit out: List<u8>, values: [Value]) {
   for i, value in values {
     if i > 0 { out.push(' ') }
     match value {
+      :number8(number) => out.extend("{number}")
       :number16(number) => out.extend("{number}")
       :number32(number) => out.extend("{number}")
       :address(address) => out.extend("{address}")
@@ -126,6 +159,9 @@ pub fn write(edit out: List<u8>, values: [Value]) {
         if at > 0 { out.push(' ') }
         strings.write(edit out, string)
       }
+      :long_string(bytes) => strings.write(edit out, bytes)
+      :tag(tag) => out.extend(tag)
+      :hex(bytes) => out.extend(codec.hex(bytes))
     }
   }
 }
@@ -135,6 +171,7 @@ pub fn encode(values: [Value]) -> List<u8> {
   var out = List<u8>()
   for value in values {
     match value {
+      :number8(number) => out.push(number)
       :number16(number) => out.put_be16(number)
       :number32(number) => out.put_be32(number)
       :address(address) => out.extend(address.bytes())
@@ -143,6 +180,8 @@ pub fn encode(values: [Value]) -> List<u8> {
         out.push(0)
       }
       :strings(list) => for string in list { put_counted(edit out, string) }
+      :tag(tag) => put_counted(edit out, tag)
+      :long_string(bytes) | :hex(bytes) => out.extend(bytes)
     }
   }
 

@@ -78,3 +78,30 @@ test "a record holds up to 65535 bytes of data" {
   expect encode(parse_text("TXT {full_strings} {"b".repeat(254)}")).size == 65_535
   expect is_refused("TXT {full_strings} {"b".repeat(255)}", :long_data, "")
 }
+
+test "the less common types' names are completed too" {
+  expect rewritten(each("DNAME a", "MB a", "MG a", "MR a")) == "a.example.com."
+  expect rewritten(each(`MINFO a\.b .`, `RP a\.b .`)) == `a\.b.example.com. .`
+  expect rewritten(`NAPTR 100 10 U E2U+sip "!^(.*)$!sip:\\1@a!" next`)
+    == `100 10 "U" "E2U+sip" "!^(.*)$!sip:\\1@a!" next.example.com.`
+}
+
+test "the strings of CAA, URI and SPF records keep their case" {
+  expect rewritten("CAA 128 IssueWild CA.example") == `128 issuewild "CA.example"`
+  expect rewritten(`URI 10 1 "ftp://a/B"`) == `10 1 "ftp://a/B"`
+  expect rewritten(`SPF "v=spf1 A" -all`) == `"v=spf1 A" "-all"`
+}
+
+test "a CAA record's value has no length byte, and may be long" {
+  expect encode(parse_text("CAA 0 a bc")) == [0, 1, 'a', 'b', 'c']
+  expect rewritten("CAA 0 iodef {"a".repeat(300)}") == "0 iodef \"{"a".repeat(300)}\""
+  expect is_refused("CAA 256 issue a", :bad_u8, "256")
+  expect is_refused("CAA 0 is-sue a", :bad_tag, "is-sue")
+}
+
+test "hexadecimal data is joined, and put in lower case" {
+  expect rewritten("TLSA 3 1 1 ( 0AB\n cd E )") == "3 1 1 0abcde"
+  expect rewritten("SSHFP 4 2 00FF") == "4 2 00ff"
+  expect is_refused("SSHFP 4 2 0x 00", :bad_hex, "0x")
+  expect is_refused("SSHFP 4 2 00 f", :bad_hex, "f")
+}

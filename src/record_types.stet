@@ -2,6 +2,7 @@
 
 // A field that `takes_rest` comes last, and has all of the record's remaining tokens.
 pub table Field | takes_rest: Bool {
+  number8       | false
   number16      | false
   number32      | false
   period        | false
@@ -9,7 +10,10 @@ pub table Field | takes_rest: Bool {
   ipv6          | false
   name          | false
   string        | false
+  long_string   | false  // has no length byte, and so may have more than 255 bytes
+  tag           | false
   strings       | true
+  hex           | true
 }
 
 // The records of one name are printed in this order.
@@ -18,12 +22,24 @@ pub table RecordType | fields: [Field] {
   ns                 | [:name]
   a                  | [:ipv4]
   aaaa               | [:ipv6]
+  caa                | [:number8, :tag, :long_string]
   cname              | [:name]
+  dname              | [:name]
   hinfo              | [:string, :string]
+  mb                 | [:name]
+  mg                 | [:name]
+  minfo              | [:name, :name]
+  mr                 | [:name]
   mx                 | [:number16, :name]
+  naptr              | [:number16, :number16, :string, :string, :string, :name]
   ptr                | [:name]
+  rp                 | [:name, :name]
+  spf                | [:strings]
   srv                | [:number16, :number16, :number16, :name]
+  sshfp              | [:number8, :number8, :hex]
+  tlsa               | [:number8, :number8, :number8, :hex]
   txt                | [:strings]
+  uri                | [:number16, :number16, :long_string]
 }
 
 pub fn find(word: [u8]) -> RecordType? {
