@@ -1,5 +1,7 @@
 // These tests run the real main on a simulated machine.
 import server/scenarios { CommandResult, run_command }
+import ./model { Steps }
+import ./record_types { RecordType }
 
 // The example in RFC 1035, section 5.3, without its $INCLUDE.
 const example_lines: List<Text> = [
@@ -95,4 +97,83 @@ test "a bad command line or a missing file exits with 2" with scenarios {
     expect run_command("isi.zone isi.zone").exit_code == 2
     expect run_command("--help").stdout.contains("--origin NAME")
   })
+}
+
+// Normalizes the input, and expects a second run to change nothing, even with another origin.
+fn stable_output(input: [u8]) -> List<u8> {
+  output = normalize(input, none)
+  expect normalize(output, none) == output
+  expect normalize(output, names.parse("other.", none)) == output
+  output
+}
+
+test "a generated zone gives the model's lines, and so do those lines in another order" (
+  steps: Steps,
+) {
+  zone_model = model.model_of(steps)
+  output = stable_output(zone_model.file)
+  lines = zone_model.lines.keys()
+  expect output.utf8_lossy().lines().map(line => copy line).sorted() == lines.sorted()
+  expect normalize(lines.reversed().join("\n"), none) == output
+}
+
+test "every byte survives by itself and before digits, in an owner, a name and a string" {
+  for byte in 0..=255 {
+    for suffix in ["", "123"] {
+      word = "\\{byte.zero_pad(3)}{suffix}"
+      bytes = concat([[u8(byte)], suffix])
+      output = stable_output("{word}. 1 NAPTR 1 1 {word} a b {word}.")
+      [record] = zone.read(output, none) else panic("one record was written")
+      expect record.owner.labels == [bytes.lower_ascii()]
+      expect record.values[2] is :strings([string]) and string == bytes
+      expect record.values[5] is :name(name) and name == record.owner
+    }
+  }
+}
+
+const every_type = """
+  $ORIGIN Example.
+  $TTL 1h
+  @ IN SOA ns john\\.doe ( 1 2h 3m ; timers
+     4w 5 )
+    NS ns
+    60 MX 10 mail
+    CAA 0 issue "ca.example; a=b"
+    TXT "a \\"b\\"" c\\032d
+    SPF "v=spf1 -all"
+  ns A 192.0.2.1
+    AAAA 2001:db8::192.0.2.1
+    HINFO a b
+    RP a b
+    SSHFP 4 2 ab CD
+  $ORIGIN sub
+  * CNAME @
+  old DNAME new.
+  list CH MB a
+    MG a
+    MINFO a b
+    MR a
+  1 IN PTR a\\000
+  _sip._tcp SRV 1 2 3 .
+    NAPTR 1 2 u sip "!a!b!" .
+    TLSA 3 1 1 00ff
+    URI 1 2 "sip:a"
+  """
+
+test "a record of each type is stable" {
+  records = zone.read(stable_output(every_type), none)
+  expect records.size == RecordType.all.size
+  expect RecordType.all.all(wanted => records.any(record => record.record_type == wanted))
+}
+
+test "a damaged zone is either refused or stable" (position: u16, new_byte: u8?) {
+  var input = copy every_type.bytes
+  at = Int(position) % input.size
+  if new_byte is some(byte) { input[at] = byte } else { _ = input.remove(at) }
+  _ = zone.read(input, none) catch mistake {
+    expect 1 <= mistake.line <= input.count(byte => byte == '\n') + 1
+    return
+  }
+
+  _ = stable_output(input)
 }
