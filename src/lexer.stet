@@ -10,6 +10,8 @@ pub data Token { text: [u8], is_quoted: Bool, line: Int }
 pub data Entry { is_indented: Bool, tokens: List<Token> } where tokens.size > 0
 
 pub type Lexer { rest: [u8], line: Int }
+  // Each line ending that's counted uses up a byte, so the count can't overflow.
+  claim 1 <= @line and @line + @rest.size <= Size.largest() + 1
 
 const byte_order_mark = "\u{feff}"
 const blank = ascii_set(" \t")

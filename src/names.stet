@@ -88,7 +88,12 @@ fn from_labels(take labels: List<List<u8>>) -> Name {
   if labels.any(label => label.size > max_label_size) { fail Problem.long_label }
 
   // In a message, each label has a length byte, and a zero byte ends the name.
-  if labels.sum(label => label.size + 1) + 1 > max_name_size { fail Problem.long_name }
+  var size = 1
+  for label in labels {
+    size += 1 + label.size
+    if size > max_name_size { fail Problem.long_name }
+  }
+
   Name { labels }
 }
 
