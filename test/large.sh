@@ -1,0 +1,53 @@
+#!/bin/sh
+# Runs the built program, $PROGRAM, on large files. It starts in an empty folder.
+set -e
+
+# 200,000 records, whose owners are out of order. 7919 is prime, so each number comes up once.
+awk 'BEGIN {
+  print "$ORIGIN Example.COM.\n$TTL 1h"
+  for (i = 0; i < 100000; i++) printf "h%05d MX 10 mail\n A 192.0.2.1\n", i * 7919 % 100000
+}' > zone
+awk 'BEGIN {
+  for (i = 0; i < 100000; i++) {
+    printf "h%05d.example.com.\t3600\tIN\tA\t192.0.2.1\n", i
+    printf "h%05d.example.com.\t3600\tIN\tMX\t10 mail.example.com.\n", i
+  }
+}' > expected
+
+"$PROGRAM" zone > once
+cmp expected once
+cat once | "$PROGRAM" > twice
+cmp expected twice
+
+# Expects the file `bad` to be refused with this message, and with no output.
+expect_refusal() {
+  code=0
+  "$PROGRAM" bad > out 2> err || code=$?
+  if [ "$code" != 1 ] || [ -s out ] || ! grep -qF -- "$1" err; then
+    echo "expected '$1', but got exit code $code and: $(cat err)"
+    exit 1
+  fi
+}
+
+# Writes `bad` as a prefix and then two million of one character.
+write_run() {
+  { printf '%s' "$1"; head -c 2000000 /dev/zero | tr '\0' "$2"; } > bad
+}
+
+{ cat zone; echo 'last A 192.0.2.256'; } > bad
+expect_refusal "bad:200003: '192.0.2.256': expected an IPv4 address"
+write_run '' '('
+expect_refusal 'bad:1: this parenthesis is never closed'
+write_run '. 1 TXT "' '\n'
+expect_refusal 'bad:1: this quote is never closed'
+write_run '. 1 NS ' '.'
+expect_refusal "can't have an empty label"
+write_run '. 1 SSHFP 1 1 ' 'a'
+expect_refusal "can't be longer than 65535 bytes"
+
+# Output that can't be written isn't reported as a success.
+if [ -w /dev/full ]; then
+  code=0
+  "$PROGRAM" zone > /dev/full 2> err || code=$?
+  [ "$code" = 3 ]
+fi
