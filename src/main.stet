@@ -43,7 +43,7 @@ fn main() -> u8 {
     return report(mistake_code, "{source}:{mistake.line}: {mistake.description()}")
   }
 
-  io.write_stdout(output) catch e {
+  io.with_stdout(add => add(output)) catch e {
     return report(output_lost_code, "the output is incomplete: {e}")
   }
 

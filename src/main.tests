@@ -1,5 +1,5 @@
 // These tests run the real main on a simulated machine.
-import server/scenarios { CommandResult, run_command }
+import server/scenarios { CommandResult, run_command, start_command }
 import ./model { Steps }
 import ./record_types { RecordType }
 
@@ -96,6 +96,14 @@ test "a bad command line or a missing file exits with 2" with scenarios {
       == refusal(2, "--origin: a name can't have an empty label (see --help)")
     expect run_command("isi.zone isi.zone").exit_code == 2
     expect run_command("--help").stdout.contains("--origin NAME")
+  })
+}
+
+test "a reader that goes away, as head does, ends the run as it would any tool" with scenarios {
+  with_tool(() => {
+    process = start_command("--origin isi.edu isi.zone")
+    process.close_output()
+    expect process.wait_for_exit(1m) == 141
   })
 }
 
