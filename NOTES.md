@@ -7,7 +7,9 @@
   and if none has, the minimum field of the last SOA record. BIND differs in one case: once it has
   fallen back on the SOA's minimum, it keeps to that even after a record states a TTL.
 - **May a quoted string hold a line break?** Yes, as RFC 1035 says, though BIND refuses it. The
-  break is data, and is printed as `\010`, or as `\013\010` in a file with CR LF line endings.
+  break is data, and is printed as `\010`, or as `\013\010` in a file with CR LF line endings. A
+  forgotten closing quote is refused, unless a later stray quote, such as one in a comment, happens
+  to close it. The lines in between are then printed as part of that string.
 
 ## Rules that must always hold
 1. A relative name is completed with the origin in force where it appears, and a full name is left
@@ -19,3 +21,19 @@
 5. No record is lost, invented or given another TTL or class. A file that can't be read in full is
    refused with the line at fault, and nothing is printed.
 6. Two files with the same records give the same output, however they are ordered or spelled.
+
+## Other rules that a user would notice
+- The class carries on from the previous record, and is IN until a record states one.
+- Data is read the same way in every class, so Chaosnet's own form of an A record is refused.
+- A relative `$ORIGIN` is completed with the origin before it.
+- A directive has to start in the first column. Directives, classes and types may be in any case.
+- Only strings may be quoted, and only names and strings may have escapes.
+- A quote in the middle of a word is refused, but `"a""b"` is two strings.
+- Outside quotes, a backslash at the end of a line is refused, and so is a CR with no LF after it.
+- A UTF-8 byte order mark at the start is skipped. Other non-ASCII bytes are kept as bytes, and
+  names aren't converted to Punycode.
+- A period with units needs one after every number, so `1h30` is refused.
+- An IPv4 address with a leading zero is refused, since some programs read that as octal.
+- The DNS's own limits apply: 63 bytes in a label, 255 in a name or a string, 65535 in a record's
+  data, and 2147483647 seconds in a TTL. A CAA value or a URI may be longer than 255 bytes.
+- Only one mistake is reported in a run.

@@ -102,8 +102,8 @@ fn Lexer.read_quoted(edit self) -> Token {
     end += if byte == '\\' { 2 } else { 1 }
   }
 
-  // A string that lacks its closing quote runs on to the opening quote of a later record. The text
-  // after that quote gives it away, so the records in between aren't swallowed in silence.
+  // A string that lacks its closing quote runs on to the opening quote of a later one. That
+  // string's text then follows the quote directly, which gives the mistake away.
   if @rest.get(end + 1) is some(next) and next != '"' and not delimiter.has(next) {
     fail @mistake(:misplaced_quote)
   }
