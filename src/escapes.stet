@@ -30,7 +30,6 @@ pub fn decode(text: [u8]) -> List<Character> {
 
   var characters = List<Character>(), at = 0
   while at < text.size {
-    invariant 0 <= at <= text.size
     invariant (characters_of(text) succeeds) == (characters_of(text[at..]) succeeds)
     invariant if characters_of(text) succeeds {
       characters_of(text) == characters + characters_of(text[at..])
@@ -85,7 +84,6 @@ pub proof fn reads_back(characters: [Character]) {
   if characters.size > 0 {
     reads_back(characters[1..])
     flat_map_join([characters[0]], characters[1..], spelling)
-    prove characters == [characters[0]] + characters[1..]
     one_reads_back(characters[0], characters[1..].flat_map(spelling))
   }
 }

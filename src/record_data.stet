@@ -63,11 +63,7 @@ pub fn parse(
   }
 
   var values = List<Value>()
-  for i, field in fields {
-    invariant has_completed_names(values, fields[..i], tokens, origin)
-
-    values.push(parse_field(field, tokens[i..], origin))
-  }
+  for i, field in fields { values.push(parse_field(field, tokens[i..], origin)) }
 
   if encode(values).size > max_data_size {
     fail Mistake { problem: :long_data, line: type_token.line }

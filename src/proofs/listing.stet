@@ -11,14 +11,10 @@ proof fn dedup_leaves_no_ties(lines: [Line]) {
   claim lines.deduped().strictly_sorted(precedes)
 
   spec kept = lines.deduped()
-  prove every j in 0..kept.size {
-    every i in 0..j { not precedes(kept[j], kept[i]) }
-  }
 
   prove every j in 0..kept.size {
     every i in 0..j { precedes(kept[i], kept[j]) }
   } by {
     only_equal_lines_tie(kept[i], kept[j])
-    only_equal_lines_tie(kept[j - 1], kept[j])
   }
 }

@@ -27,13 +27,6 @@ proof fn spelled_by_characters(labels: [[u8]]) {
   if labels.size > 0 {
     spelled_by_characters(labels[1..])
     prove labels == [labels[0]] + labels[1..]
-    flat_map_join([labels[0]], labels[1..], label_spelling)
-    flat_map_join([labels[0]], labels[1..], label_characters)
-    flat_map_join(
-      label_characters(labels[0]),
-      labels[1..].flat_map(label_characters),
-      escapes.spelling,
-    )
     label_spelled_by_characters(labels[0])
   }
 }
@@ -65,11 +58,8 @@ proof fn splits_into_labels(labels: [[u8]]) {
     spec rest = labels[1..].flat_map(label_characters)
     spec whole = labels.flat_map(label_characters)
     prove labels == [labels[0]] + labels[1..]
-    flat_map_join([labels[0]], labels[1..], label_characters)
     prove whole == label_characters(labels[0]) + rest
     find_at(whole, is_separator, first.size)
-    prove whole[..first.size] == first and whole[first.size + 1..] == rest
-    prove whole.split_where(is_separator) == [first] + rest.split_where(is_separator)
     prove first.map(lower_byte) == labels[0]
   }
 }
