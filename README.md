@@ -63,8 +63,8 @@ zone is kept in memory: a million short records take about 2 seconds and 650 MB.
   or on repeats.
 - The program doesn't panic, though it can run out of memory.
 
-The first two are proved for one entry at a time. Splitting the file into entries and words, finding
-where a record's data starts, and which of a type's fields are names are only tested.
+The first two are proved for one accepted entry at a time. Which entries are accepted, how the file is
+split into entries and words, and which of a record's words are names are only tested.
 
 **Only tested:** that normalizing the whole output again changes nothing; comments, quotes and
 parentheses; TTLs and classes; numbers, addresses and the other fields; the layout of a line; the
