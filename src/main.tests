@@ -125,6 +125,10 @@ test "a generated zone gives the model's lines, and so do those lines in another
   expect normalize(lines.reversed().join("\n"), none) == output
 }
 
+test "the model has every type" {
+  expect model.type_names() == RecordType.all.map(record_type => copy record_type.name).sorted()
+}
+
 test "every byte survives by itself and before digits, in an owner, a name and a string" {
   for byte in 0..=255 {
     for suffix in ["", "123"] {

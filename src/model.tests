@@ -22,6 +22,7 @@ table Phrase | printed: Str | spellings: [Str] {
   delimiters | `"A; (b)"`   | [`"A; (b)"`, `A\;\ \(b\)`]
   escapes    | `"\"\\"`     | [`"\"\\"`, `\034\092`]
   line_break | `"\010"`     | ["\"\n\"", `\010`]
+  hash_sign  | `"#"`        | [`"\#"`, "#"]
 }
 
 table Period | seconds: Int | spellings: [Str] {
@@ -32,12 +33,70 @@ table Period | seconds: Int | spellings: [Str] {
 
 table Class | printed: Str | spellings: [Str] {
   internet  | "IN"         | ["IN", "in"]
+  csnet     | "CS"         | ["CS", "cS"]
+  chaos     | "CH"         | ["CH", "ch"]
   hesiod    | "HS"         | ["HS", "Hs"]
 }
 
+// What each type's data is made of, from its RFC.
+table Kind | parts: [Part] {
+  a        | [:ipv4]
+  aaaa     | [:ipv6]
+  caa      | [:byte, :tag, :string]
+  cname    | [:name]
+  dname    | [:name]
+  hinfo    | [:string, :string]
+  mb       | [:name]
+  mg       | [:name]
+  minfo    | [:name, :other_name]
+  mr       | [:name]
+  mx       | [:short, :name]
+  naptr    | [:short, :short, :string, :string, :string, :name]
+  ns       | [:name]
+  ptr      | [:name]
+  rp       | [:name, :other_name]
+  soa      | [:name, :other_name, :serial, :timer, :timer, :timer, :minimum]
+  spf      | [:strings]
+  srv      | [:short, :short, :short, :name]
+  sshfp    | [:byte, :byte, :hex]
+  tlsa     | [:byte, :byte, :byte, :hex]
+  txt      | [:strings]
+  uri      | [:short, :short, :string]
+}
+
+type Part =
+  | byte
+  | short
+  | serial
+  | timer
+  | minimum
+  | ipv4
+  | ipv6
+  | tag
+  | hex
+  | name
+  | other_name
+  | string
+  | strings
+
+// Each value is how it's printed, and then other ways to write it, with spaces between words.
+const bytes: List<List<Text>> = [["0", "000"], ["255", "0255"]]
+const shorts: List<List<Text>> = [["10", "010"], ["65535"]]
+const serials: List<List<Text>> = [["1", "01"], ["4294967295"]]
+const timers: List<List<Text>> = [["2", "2S"], ["691200", "1w1D"], ["4294967295", "4294967235s1m"]]
+const tags: List<List<Text>> = [["issue", "Issue"], ["60"]]
+const hexes: List<List<Text>> = [["00", "0 0"], ["0abcde", "0AB cd E"]]
+const ipv4s: List<List<Text>> = [["0.0.0.0"], ["192.0.2.255"]]
+
+const ipv6s: List<List<Text>> = [
+  ["::", "0:0:0:0:0:0:0:0"],
+  ["2001:db8::1:0:0:1", "2001:0DB8:0:0:1::1"],
+  ["::ffff:192.0.2.1", "::FFFF:c000:201"],
+]
+
 type Labels = List<Label> where it.size <= 2
 data WrittenName { labels: Labels, is_full: Bool }
-type Data = mx(WrittenName) | txt(Phrase, Phrase) | soa(WrittenName, minimum: Period)
+data Data { kind: Kind, name: WrittenName, other_name: WrittenName, minimum: Period }
 data WrittenRecord { owner: WrittenName?, ttl: Period?, class: Class?, data: Data }
 type Step = origin(WrittenName) | default_ttl(Period) | record(WrittenRecord)
 
@@ -54,6 +113,9 @@ pub type Model {
   stated_ttl: Int? = none,
   minimum: Int = 7,
 }
+
+// So that a test can tell when the program gains a type that the model lacks.
+pub fn type_names() -> List<Text> { Kind.all.map(kind => copy kind.name) }
 
 pub fn model_of(steps: Steps) -> Model {
   var model = Model {}
@@ -87,25 +149,57 @@ fn Model.add_record(edit self, record: WrittenRecord) {
     @class = class
   }
 
-  printed_data = match record.data {
-    :mx(name) => {
-      words.append(["mx", "010", spell(name)])
-      "MX\t10 {@full_name(name)}"
-    }
-    :txt(first, second) => {
-      words.append(["TXT", pick(first.spellings), pick(second.spellings)])
-      "TXT\t{first.printed} {second.printed}"
-    }
-    :soa(name, minimum) => {
-      words.append(["Soa", ".", spell(name), "1", "2", "3", "4", pick(minimum.spellings)])
-      @minimum = minimum.seconds
-      "SOA\t. {@full_name(name)} 1 2 3 4 {minimum.seconds}"
-    }
-  }
+  kind = record.data.kind
+  words.push(pick([kind.name, kind.name.upper_ascii()]))
+  var printed = List<Text>()
+  for part in kind.parts { printed.push(@add_part(edit words, part, record.data)) }
+  if kind == :soa { @minimum = record.data.minimum.seconds }
 
   ttl = record.ttl?.seconds else @default_ttl else @stated_ttl else @minimum
-  @lines.add("{@owner}\t{ttl}\t{@class.printed}\t{printed_data}")
+  @lines.add("{@owner}\t{ttl}\t{@class.printed}\t{kind.name.upper_ascii()}\t{printed.join(" ")}")
   @add_entry(record.owner.map(spell) else pick([" ", "\t"]), words)
+}
+
+// Adds the words that spell one part of the data, and returns how that part is printed.
+fn Model.add_part(self, edit words: List<Text>, part: Part, data: Data) -> Text {
+  match part {
+    :byte => add_one_of(edit words, bytes)
+    :short => add_one_of(edit words, shorts)
+    :serial => add_one_of(edit words, serials)
+    :timer => add_one_of(edit words, timers)
+    :ipv4 => add_one_of(edit words, ipv4s)
+    :ipv6 => add_one_of(edit words, ipv6s)
+    :tag => add_one_of(edit words, tags)
+    :hex => add_one_of(edit words, hexes)
+    :minimum => {
+      words.push(pick(data.minimum.spellings))
+      "{data.minimum.seconds}"
+    }
+    :name | :other_name => {
+      name = if part == :name { data.name } else { data.other_name }
+      words.push(spell(name))
+      @full_name(name)
+    }
+    :string => add_phrases(edit words, 1)
+    :strings => add_phrases(edit words, 1 + Sim.below(3))
+  }
+}
+
+fn add_one_of(edit words: List<Text>, values: [List<Text>]) -> Text {
+  spellings = sim.one_of(values)
+  for word in sim.one_of(spellings).words() { words.push(word) }
+  spellings[0]
+}
+
+fn add_phrases(edit words: List<Text>, count: Int) -> Text {
+  var printed = List<Text>()
+  for _ in 0..count {
+    phrase = sim.one_of(Phrase.all)
+    words.push(pick(phrase.spellings))
+    printed.push(phrase.printed)
+  }
+
+  printed.join(" ")
 }
 
 fn Model.add_entry(edit self, start: Str, words: [Text]) {
