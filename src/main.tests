@@ -1,6 +1,7 @@
 // These tests run the real main on a simulated machine.
 import server/scenarios { CommandResult, run_command, start_command }
 import ./model { Steps }
+import ./problems { Problem }
 import ./record_types { RecordType }
 
 // The example in RFC 1035, section 5.3, without its $INCLUDE.
@@ -123,6 +124,31 @@ test "a generated zone gives the model's lines, and so do those lines in another
   lines = zone_model.lines.keys()
   expect output.utf8_lossy().lines().map(line => copy line).sorted() == lines.sorted()
   expect normalize(lines.reversed().join("\n"), none) == output
+}
+
+// Entries that are wrong wherever they stand, and how many lines into each the fault is.
+table BadEntry | text: Str                         | problem: Problem      | lines_in: Int {
+  address      | "a. 1 A 192.0.2"                  | :bad_ipv4             | 0
+  continued    | "a. 1 MX ( 1 ; note\r\n\n a..b )" | :empty_label          | 2
+  after_string | "a. 1 HINFO \"a\n\\\nb\" c d"     | :extra_data           | 2
+  cut_short    | "a. 1 SRV (1\n2\n)"               | :missing_data         | 1
+  unknown_type | "a. (\n1 IN\nDS )"                | :unknown_type         | 2
+  directive    | "$TTL (\n1x )"                    | :bad_ttl              | 1
+  stray_close  | "a. 1 NS (\n. ))"                 | :unopened_parenthesis | 1
+  never_closed | "a. 1 NS (\n) ("                  | :unclosed_parenthesis | 1
+}
+
+test "a bad entry between generated zones is refused at its own line" (
+  before: Steps,
+  after: Steps,
+) {
+  start = model.model_of(before).file
+  end = model.model_of(after).file
+  for bad in BadEntry.all {
+    line = start.count("\n") + 1 + bad.lines_in
+    expect normalize("{start}{bad.text}\n{end}", none) fails mistake
+      and (mistake.problem, mistake.line) == (bad.problem, line)
+  }
 }
 
 test "the model has every type" {
