@@ -1,10 +1,12 @@
 // Splits a zone file into entries and their tokens (RFC 1035, section 5.1). Comments, parentheses
 // and quotes are dealt with here. Escapes are left in the tokens, since a name has to know which of
 // its dots were escaped.
+part specs/lexer
+
 import ./problems { Mistake, Problem }
 
 // A word, or what's between a pair of quotes. `line` is where it starts.
-pub data Token { text: [u8], is_quoted: Bool, line: Int }
+pub data Token { text: [u8], is_quoted: Bool, line: Int } where is_quoted or text.size > 0
 
 // A record or a directive. It's one line, unless parentheses or quotes continue it.
 pub data Entry { is_indented: Bool, tokens: List<Token> } where tokens.size > 0
@@ -28,12 +30,28 @@ pub fn Token.word(self) -> [u8] {
 }
 
 pub fn Lexer.new(input: [u8]) -> Lexer {
+  claim result.remaining() == statements_in(input)
+
   Lexer { rest: input.strip_prefix(byte_order_mark) else input, line: 1 }
 }
 
 // Returns none at the end of the file.
 pub fn Lexer.next_entry(edit self) -> Entry? {
+  // It gives each statement once and in order, and only fails on a text that has to be refused.
+  spec before = (old self).remaining()
+  claim if fails { before is none }
+  claim if succeeds and result is none { before is some(statements) and statements.size == 0 }
+  claim if succeeds and result is some(entry) {
+    if @remaining() is some(later) {
+      before == [entry.as_statement()] + later
+    } else {
+      before is none
+    }
+  }
+
   while @rest.first() is some(first) {
+    invariant @remaining() == before
+
     tokens = @read_line()
     if not tokens.is_empty() { return Entry { is_indented: blank.has(first), tokens } }
   }
@@ -43,8 +61,17 @@ pub fn Lexer.next_entry(edit self) -> Entry? {
 
 // Reads up to and including the next line ending that is outside parentheses and quotes.
 fn Lexer.read_line(edit self) -> List<Token> {
+  spec whole = line_of(old @rest, 0)
+  claim if succeeds {
+    whole == Line { words: words_of(result), rest: @rest }
+  } else {
+    whole is none
+  }
+
   var tokens = List<Token>(), open_parenthesis_lines = List<Int>()
   while @rest.first() is some(byte) {
+    invariant whole == preceded(words_of(tokens), line_of(@rest, open_parenthesis_lines.size))
+
     match byte {
       ' ' | '\t' => @skip(1)
       ';' => @skip(@rest.find_where(next => next is '\r' | '\n') else @rest.size)
@@ -78,8 +105,19 @@ fn Lexer.read_line(edit self) -> List<Token> {
 }
 
 fn Lexer.read_word(edit self) -> Token {
+  require @rest.first() is some(first) and first != '"' and not delimiter.has(first)
+  claim if succeeds {
+    first_word(old @rest) == result.as_word()
+      and @rest == (old @rest)[result.as_word().spelling().size..]
+  } else {
+    first_word(old @rest) is none
+  }
+
   var size = 0
   while @rest.get(size) is some(byte) and not delimiter.has(byte) {
+    invariant size <= @rest.size
+    invariant bare_size(@rest) == bare_size(@rest[size..]).map(more => size + more)
+
     if byte == '"' { fail @mistake(:misplaced_quote) }
     if byte == '\\' {
       if (@rest.get(size + 1) else '\n') is '\r' | '\n' { fail @mistake(:escaped_line_end) }
@@ -95,8 +133,19 @@ fn Lexer.read_word(edit self) -> Token {
 }
 
 fn Lexer.read_quoted(edit self) -> Token {
+  require @rest.first() == '"'
+  claim if succeeds {
+    first_word(old @rest) == result.as_word()
+      and @rest == (old @rest)[result.as_word().spelling().size..]
+  } else {
+    first_word(old @rest) is none
+  }
+
   var end = 1
   loop {
+    invariant quoted_size(@rest[1..])
+      == quoted_size(@rest[min(end, @rest.size)..]).map(more => end - 1 + more)
+
     byte = @rest.get(end) else fail @mistake(:unclosed_quote)
     if byte == '"' { break }
     end += if byte == '\\' { 2 } else { 1 }

@@ -1,0 +1,114 @@
+// What the lexer has to find, said a byte at a time and without line numbers. A function here
+// gives none for a text that has to be refused.
+part of lexer
+
+// A Token, without its line.
+pub spec data Word { text: List<u8>, is_quoted: Bool } where is_quoted or text.size > 0
+
+// An Entry, without its lines.
+pub spec data Statement { is_indented: Bool, words: List<Word> } where words.size > 0
+
+// The words up to the end of an entry, and the text after it.
+spec data Line { words: List<Word>, rest: List<u8> }
+
+pub spec fn Token.as_word(self) -> Word { Word { text: @text, is_quoted: @is_quoted } }
+
+pub spec fn words_of(tokens: [Token]) -> [Word] { tokens.map(token => token.as_word()) }
+
+pub spec fn Entry.as_statement(self) -> Statement {
+  Statement { is_indented: @is_indented, words: words_of(@tokens) }
+}
+
+// The statements of a whole file, which may start with a byte order mark.
+pub spec fn statements_in(file: [u8]) -> [Statement]? {
+  statements_of(if file.starts_with([0xef, 0xbb, 0xbf]) { file[3..] } else { file })
+}
+
+// The statements that the lexer hasn't read yet.
+pub spec fn Lexer.remaining(self) -> [Statement]? { statements_of(@rest) }
+
+spec fn statements_of(text: [u8]) -> [Statement]? {
+  decreases text.size
+
+  if text.size == 0 { return some([]) }
+  line = try line_of(text, 0)
+  later = try statements_of(line.rest)
+  if line.words.size == 0 { return later }
+  [Statement { is_indented: text[0] is ' ' | '\t', words: line.words }] + later
+}
+
+// `depth` is the number of parentheses that are open.
+spec fn line_of(text: [u8], depth: Int) -> Line? {
+  decreases text.size
+  claim if result is some(line) { line.rest.size < text.size or line.rest.size == 0 }
+
+  if text.size == 0 {
+    return if depth == 0 { Line { words: [], rest: [] } } else { none }
+  }
+
+  rest = text[1..]
+  match text[0] {
+    ' ' | '\t' => line_of(rest, depth)
+    ';' => line_of(rest[comment_size(rest)..], depth)
+    '\r' => if rest.first() == '\n' { line_of(rest, depth) } else { none }
+    '\n' => if depth == 0 { Line { words: [], rest } } else { line_of(rest, depth) }
+    '(' => line_of(rest, depth + 1)
+    ')' => if depth > 0 { line_of(rest, depth - 1) } else { none }
+    else => {
+      word = try first_word(text)
+      preceded([word], line_of(text[word.spelling().size..], depth))
+    }
+  }
+}
+
+spec fn preceded(words: [Word], line: Line?) -> Line? {
+  Line { words: later, rest } = try line
+  Line { words: words + later, rest }
+}
+
+spec fn comment_size(text: [u8]) -> Int {
+  text.find_where(byte => byte is '\r' | '\n') else text.size
+}
+
+pub spec fn Word.spelling(self) -> [u8] {
+  if @is_quoted { ['"'] + @text + ['"'] } else { @text }
+}
+
+spec fn first_word(text: [u8]) -> Word? {
+  claim if result is some(word) { 0 < word.spelling().size <= text.size }
+
+  if text.first() != '"' {
+    size = try bare_size(text)
+    return if size > 0 { Word { text: text[..size], is_quoted: false } } else { none }
+  }
+
+  end = 1 + (try quoted_size(text[1..]))
+  if text.get(end + 1) is some(next) and next != '"' and not ends_word(next) { return none }
+  Word { text: text[1..end], is_quoted: true }
+}
+
+// The size of the word without quotes that the text starts with.
+spec fn bare_size(text: [u8]) -> Int? {
+  decreases text.size
+  claim if result is some(size) { 0 <= size <= text.size }
+
+  if text.size == 0 or ends_word(text[0]) { return 0 }
+  if text[0] == '"' { return none }
+  if text[0] != '\\' { return 1 + (try bare_size(text[1..])) }
+  if text.size == 1 or text[1] is '\r' | '\n' { return none }
+  2 + (try bare_size(text[2..]))
+}
+
+// The number of bytes before the first quote that isn't escaped.
+spec fn quoted_size(text: [u8]) -> Int? {
+  decreases text.size
+  claim if result is some(size) { 0 <= size < text.size }
+
+  if text.size == 0 { return none }
+  if text[0] == '"' { return 0 }
+  if text[0] != '\\' { return 1 + (try quoted_size(text[1..])) }
+  if text.size == 1 { return none }
+  2 + (try quoted_size(text[2..]))
+}
+
+spec fn ends_word(byte: u8) -> Bool { byte is ' ' | '\t' | '\r' | '\n' | ';' | '(' | ')' }
