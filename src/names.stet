@@ -42,10 +42,19 @@ pub spec fn means(text: [u8], origin: Name?, name: Name) -> Bool {
   labels == name.labels
 }
 
+// The name that a text stands for, or none if it has to be refused.
+pub spec fn name_of(text: [u8], origin: Name?) -> Name? {
+  claim if result is some(name) { means(text, origin, name) }
+
+  labels = completed(text, origin) catch _ { return none }
+  if is_valid(labels) { Name { labels } } else { none }
+}
+
 // Reads a name, and completes it with the origin unless it ends with a dot that isn't escaped.
 pub fn parse(text: [u8], origin: Name?) -> Name {
   claim succeeds == (completed(text, origin) succeeds and is_valid(completed(text, origin)))
   claim if succeeds { means(text, origin, result) }
+  claim if succeeds { name_of(text, origin) == result } else { name_of(text, origin) is none }
 
   if text == "." { return root() }
   if text == "@" { return origin else fail Problem.no_origin }

@@ -1,7 +1,9 @@
 // The data of a record, which is all that follows its type.
+part specs/record_data
+
 import addr
 import codec
-import ./lexer { Token }
+import ./lexer { Token, Word, words_of }
 import ./names { Name }
 import ./periods
 import ./problems { Mistake }
@@ -51,6 +53,9 @@ pub fn parse(
     has_completed_names(result, record_type.fields, tokens, origin)
   }
 
+  spec expected = values_of(record_type, words_of(tokens), origin)
+  claim if succeeds { expected == result } else { expected is none }
+
   // Otherwise `TXT \# 2 0161` would be taken for three strings.
   if tokens.first() is some(first) and first.text == `\#` and not first.is_quoted {
     fail first.mistake(:generic_data)
@@ -63,7 +68,13 @@ pub fn parse(
   }
 
   var values = List<Value>()
-  for i, field in fields { values.push(parse_field(field, tokens[i..], origin)) }
+  for i, field in fields {
+    invariant field_values(fields[..i], words_of(tokens), origin) == values
+    invariant has_completed_names(values, fields[..i], tokens, origin)
+
+    prove words_of(tokens[i..]) == words_of(tokens)[i..]
+    values.push(parse_field(field, tokens[i..], origin))
+  }
 
   if encode(values).size > max_data_size {
     fail Mistake { problem: :long_data, line: type_token.line }
@@ -75,6 +86,8 @@ pub fn parse(
 // Reads the field that starts at the first of the tokens.
 fn parse_field(field: Field, tokens: [Token], origin: Name?) -> Value {
   require tokens.size > 0
+  spec expected = value_of(field, words_of(tokens), origin)
+  claim if succeeds { expected == result } else { expected is none }
 
   token = tokens[0]
   match field {
@@ -109,16 +122,33 @@ fn parse_ipv6(word: [u8]) -> addr.Addr? {
 
 pub fn parse_name(token: Token, origin: Name?) -> Name {
   claim if succeeds { names.means(token.text, origin, result) }
+  claim if succeeds {
+    name_of(token.as_word(), origin) == result
+  } else {
+    name_of(token.as_word(), origin) is none
+  }
 
   word = token.word()
   names.parse(word, origin) catch problem { fail token.mistake(problem) }
 }
 
 fn parse_string(token: Token) -> List<u8> {
+  claim if succeeds {
+    strings.bytes_of(token.text) == result
+  } else {
+    strings.bytes_of(token.text) is none
+  }
+
   strings.parse(token.text) catch problem { fail token.mistake(problem) }
 }
 
 fn parse_short_string(token: Token) -> ShortString {
+  claim if succeeds {
+    short_string_of(token.as_word()) == result
+  } else {
+    short_string_of(token.as_word()) is none
+  }
+
   ShortString.of(parse_string(token)) else fail token.mistake(:long_string)
 }
 
@@ -131,9 +161,13 @@ fn parse_tag(word: [u8]) -> ShortString? {
 // The digits may be split anywhere, even between the two of one byte.
 fn parse_hex(tokens: [Token]) -> List<u8> {
   require tokens.size > 0
+  spec expected = value_of(:hex, words_of(tokens), none)
+  claim if succeeds { expected == :hex(result) } else { expected is none }
 
   var digits = List<u8>()
-  for token in tokens {
+  for i, token in tokens {
+    invariant digits == words_of(tokens)[..i].flat_map(word => word.text)
+
     if token.word().any(byte => byte.to_digit(16) is none) { fail token.mistake(:bad_hex) }
     digits.extend(token.text)
   }
@@ -164,6 +198,8 @@ pub fn write(edit out: List<u8>, values: [Value]) {
 
 // Returns the data as a server would send it, without name compression.
 pub fn encode(values: [Value]) -> List<u8> {
+  claim result.size == values.sum(sent_size)
+
   var out = List<u8>()
   for value in values {
     match value {

@@ -1,6 +1,12 @@
 // The strings in a record's data. They're bytes in no particular encoding, and keep their case.
 import ./escapes { Character }
 
+// The bytes that a text stands for, or none if it has a bad escape.
+pub spec fn bytes_of(text: [u8]) -> [u8]? {
+  characters = escapes.characters_of(text) catch _ { return none }
+  characters.map(character => character.byte)
+}
+
 // Returns the bytes of a word, or of what's between a pair of quotes.
 pub fn parse(text: [u8]) -> List<u8> {
   claim succeeds == (escapes.characters_of(text) succeeds)

@@ -11,6 +11,11 @@ pub spec data Statement { is_indented: Bool, words: List<Word> } where words.siz
 // The words up to the end of an entry, and the text after it.
 spec data Line { words: List<Word>, rest: List<u8> }
 
+// The text of a word that mustn't be quoted.
+pub spec fn Word.bare(self) -> [u8]? {
+  if @is_quoted { none } else { @text }
+}
+
 pub spec fn Token.as_word(self) -> Word { Word { text: @text, is_quoted: @is_quoted } }
 
 pub spec fn words_of(tokens: [Token]) -> [Word] { tokens.map(token => token.as_word()) }

@@ -1,0 +1,108 @@
+// What the words of a record's data mean. A function here gives none for words that have to be
+// refused.
+part of record_data
+
+pub spec fn values_of(record_type: RecordType, words: [Word], origin: Name?) -> [Value]? {
+  fields = record_type.fields
+  if words.size < fields.size { return none }
+  if words.size > fields.size and not fields.any(field => field.takes_rest) { return none }
+  if words.first() is some(first) and first.text == ['\\', '#'] and not first.is_quoted {
+    return none
+  }
+
+  values = try field_values(fields, words, origin)
+  if values.sum(sent_size) <= 65_535 { values } else { none }
+}
+
+// Each field starts at the word that has its position.
+spec fn field_values(fields: [Field], words: [Word], origin: Name?) -> [Value]? {
+  require fields.size <= words.size
+  decreases fields.size
+  claim (result is not none)
+    == every i, field in fields { value_of(field, words[i..], origin) is not none }
+  claim if result is some(values) {
+    values.size == fields.size
+      and every i, field in fields { value_of(field, words[i..], origin) == values[i] }
+  }
+
+  if fields.size == 0 { return some([]) }
+  at = fields.size - 1
+  (try field_values(fields[..at], words, origin)) + [try value_of(fields[at], words[at..], origin)]
+}
+
+spec fn value_of(field: Field, words: [Word], origin: Name?) -> Value? {
+  word = try words.first()
+  match field {
+    :number8 => :number8(u8(try number_of(word, 255)))
+    :number16 => :number16(u16(try number_of(word, 65_535)))
+    :number32 => :number32(u32(try number_of(word, 4_294_967_295)))
+    :period => :number32(try periods.period_of(try word.bare()))
+    :ipv4 => if addr.parse_spec(try word.bare()) is some(:v4(bits)) {
+      :address(:v4(bits))
+    } else {
+      none
+    }
+    :ipv6 => if addr.parse_spec(try word.bare()) is some(:v6(high, low)) {
+      :address(:v6(high, low))
+    } else {
+      none
+    }
+    :name => :name(try name_of(word, origin))
+    :string => :strings([try short_string_of(word)])
+    :strings => {
+      list = try short_strings_of(words)
+      if list.size <= Size.max_items() { :strings(list) } else { none }
+    }
+    :long_string => {
+      bytes = try strings.bytes_of(word.text)
+      if bytes.size <= Size.max_items() { :long_string(bytes) } else { none }
+    }
+    :tag => {
+      text = try word.bare()
+      is_tag = text.size <= 255 and every byte in text { byte is 'a'..='z' | 'A'..='Z' | '0'..='9' }
+      if is_tag { :tag(text.lower_ascii()) } else { none }
+    }
+    :hex => {
+      if words.any(each => each.is_quoted) { return none }
+      bytes = try codec.hex_decoded(words.flat_map(each => each.text))
+      if bytes.size <= Size.max_items() { :hex(bytes) } else { none }
+    }
+  }
+}
+
+pub spec fn name_of(word: Word, origin: Name?) -> Name? { names.name_of(try word.bare(), origin) }
+
+spec fn number_of(word: Word, largest: Int) -> Int? {
+  number = try (try word.bare()).parse_digits(10)
+  if 0 <= number <= largest { number } else { none }
+}
+
+spec fn short_string_of(word: Word) -> ShortString? {
+  bytes = try strings.bytes_of(word.text)
+  if bytes.size <= 255 { bytes } else { none }
+}
+
+spec fn short_strings_of(words: [Word]) -> [ShortString]? {
+  decreases words.size
+  claim (result is not none) == every word in words { short_string_of(word) is not none }
+  claim if result is some(list) {
+    list.size == words.size and every i, word in words { short_string_of(word) == list[i] }
+  }
+
+  last = words.last() else return some([])
+  (try short_strings_of(words[..words.size - 1])) + [try short_string_of(last)]
+}
+
+// The bytes that a value takes in a message.
+pub spec fn sent_size(value: Value) -> Int {
+  match value {
+    :number8(_) => 1
+    :number16(_) => 2
+    :number32(_) | :address(:v4(_)) => 4
+    :address(:v6(_, _)) => 16
+    :name(name) => name.labels.sum(label => label.size + 1) + 1
+    :strings(list) => list.sum(string => string.size + 1)
+    :tag(tag) => tag.size + 1
+    :long_string(bytes) | :hex(bytes) => bytes.size
+  }
+}
