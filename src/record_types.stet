@@ -42,6 +42,12 @@ pub table RecordType | fields: [Field] {
   uri                | [:number16, :number16, :long_string]
 }
 
+pub spec fn type_of(word: [u8]) -> RecordType? {
+  RecordType.all.first_where(record_type => word.lower_ascii() == record_type.name)
+}
+
 pub fn find(word: [u8]) -> RecordType? {
+  claim result == type_of(word)
+
   RecordType.all.first_where(record_type => word.equals_no_case_ascii(record_type.name))
 }

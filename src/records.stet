@@ -19,7 +19,17 @@ pub data Record {
   values: List<Value>,
 }
 
+pub spec fn class_of(word: [u8]) -> Class? {
+  name = word.lower_ascii()
+  if name == "in" { return :internet }
+  if name == "cs" { return :csnet }
+  if name == "ch" { return :chaos }
+  if name == "hs" { :hesiod } else { none }
+}
+
 pub fn find_class(word: [u8]) -> Class? {
+  claim result == class_of(word)
+
   Class.all.first_where(class => word.equals_no_case_ascii(class.mnemonic))
 }
 

@@ -1,9 +1,11 @@
 // Reads a zone file's entries in order, and fills in what each record leaves out.
-import ./lexer { Entry, Lexer, Token }
+part specs/zone, proofs/zone
+
+import ./lexer { Entry, Lexer, Statement, Token, Word, statements_in, words_of }
 import ./names { Name }
 import ./periods { Ttl }
 import ./problems { Mistake }
-import ./record_data
+import ./record_data { Value }
 import ./record_types { RecordType }
 import ./records { Class, Record }
 
@@ -23,8 +25,23 @@ data Header { ttl: Ttl?, class: Class?, record_type: RecordType, type_at: Size }
 
 // Returns the file's records in the order that they're written. `origin` is in force at the start.
 pub fn read(input: [u8], take origin: Name?) -> List<Record> {
+  spec expected = records_in(input, old origin)
+  claim if succeeds { expected == result } else { expected is none }
+
   var lexer = Lexer.new(input), context = Context { origin }, found = List<Record>()
+  spec var done: List<Statement> = []
   while lexer.next_entry() is some(entry) {
+    invariant if lexer.remaining() is some(later) {
+      statements_in(input) == done + later
+    } else {
+      statements_in(input) is none
+    }
+
+    invariant records_of(done, old origin) == found
+    invariant context == context_after(done, found, old origin)
+
+    spec done += [entry.as_statement()]
+    proof later_statements_mend_nothing(done, lexer.remaining() else [], old origin)
     if is_directive(entry) {
       context.apply_directive(entry)
     } else {
@@ -36,10 +53,13 @@ pub fn read(input: [u8], take origin: Name?) -> List<Record> {
 }
 
 fn is_directive(entry: Entry) -> Bool {
+  claim result == not is_record(entry.as_statement())
+
   not entry.is_indented and entry.tokens[0].text.starts_with("$")
 }
 
 fn Context.apply_directive(edit self, entry: Entry) {
+  proved require not is_record(entry.as_statement())
   claim @previous_owner == old @previous_owner
   claim if succeeds {
     if entry.tokens[0].text.equals_no_case_ascii("$ORIGIN") {
@@ -48,6 +68,17 @@ fn Context.apply_directive(edit self, entry: Entry) {
         and names.means(entry.tokens[1].text, old @origin, origin)
     } else {
       @origin == old @origin
+    }
+  }
+
+  spec stated_origin = new_origin(entry.as_statement(), old @origin)
+  spec stated_ttl = new_default_ttl(entry.as_statement())
+  claim fails == (stated_origin is none and stated_ttl is none)
+  claim if succeeds {
+    self == Context {
+      ..old self,
+      origin: stated_origin else old @origin,
+      default_ttl: stated_ttl else old @default_ttl,
     }
   }
 
@@ -82,6 +113,22 @@ fn Context.read_record(edit self, entry: Entry) -> Record {
     record_data.has_completed_names(result.values, result.record_type.fields, data_tokens, @origin)
   }
 
+  spec expected = record_of(entry.as_statement(), old self)
+  claim if succeeds { expected == result } else { expected is none }
+  claim if succeeds {
+    self == Context {
+      ..old self,
+      previous_owner: result.owner,
+      class: result.class,
+      stated_ttl: header_of(entry.as_statement())?.ttl else old @stated_ttl,
+      soa_minimum: if result.record_type == :soa {
+        minimum_of(result.values)
+      } else {
+        old @soa_minimum
+      },
+    }
+  }
+
   line = entry.tokens[0].line
   owner = if entry.is_indented {
     @previous_owner else fail Mistake { problem: :no_owner, line }
@@ -90,6 +137,7 @@ fn Context.read_record(edit self, entry: Entry) -> Record {
   }
 
   Header { ttl: stated_ttl, class, record_type, type_at } = parse_header(entry)
+  prove words_of(entry.tokens[type_at + 1..]) == words_of(entry.tokens)[type_at + 1..]
   values =
     record_data.parse(record_type, entry.tokens[type_at], entry.tokens[type_at + 1..], @origin)
 
@@ -111,9 +159,30 @@ fn Context.inherited_ttl(self) -> Ttl? { @default_ttl else @stated_ttl else @soa
 // The TTL and the class are optional, and may come in either order.
 fn parse_header(entry: Entry) -> Header {
   claim if succeeds { result.type_at < entry.tokens.size }
+  claim if succeeds {
+    header_of(entry.as_statement()) == result
+  } else {
+    header_of(entry.as_statement()) is none
+  }
 
   var ttl: Ttl? = none, class: Class? = none
-  for at in (if entry.is_indented { 0 } else { 1 })..entry.tokens.size {
+  spec words = words_of(entry.tokens)
+  start = if entry.is_indented { 0 } else { 1 }
+  for at in start..entry.tokens.size {
+    invariant at == start + (if ttl is none { 0 } else { 1 }) + (if class is none { 0 } else { 1 })
+    invariant if starts_with_digit(words, start) and at > start {
+      ttl is not none
+        and ttl == ttl_at(words, start)
+        and (class is none or class == class_at(words, start + 1))
+    }
+
+    invariant if not starts_with_digit(words, start) and at > start {
+      class is not none
+        and class == class_at(words, start)
+        and (ttl is none
+          or (starts_with_digit(words, start + 1) and ttl == ttl_at(words, start + 1)))
+    }
+
     token = entry.tokens[at]
     word = token.word()
     if ttl is none and word.first() is some('0'..='9') {
@@ -130,6 +199,9 @@ fn parse_header(entry: Entry) -> Header {
 }
 
 fn parse_ttl(token: Token) -> Ttl {
+  spec expected = ttl_at([token.as_word()], 0)
+  claim if succeeds { expected == result } else { expected is none }
+
   word = token.word()
   periods.parse_ttl(word) catch problem { fail token.mistake(problem) }
 }

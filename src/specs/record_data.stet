@@ -3,6 +3,10 @@
 part of record_data
 
 pub spec fn values_of(record_type: RecordType, words: [Word], origin: Name?) -> [Value]? {
+  opaque
+
+  claim if result is some(values) { values.size == record_type.fields.size }
+
   fields = record_type.fields
   if words.size < fields.size { return none }
   if words.size > fields.size and not fields.any(field => field.takes_rest) { return none }
