@@ -1,5 +1,5 @@
 // Reads a zone file's entries in order, and fills in what each record leaves out.
-part specs/zone, proofs/zone
+part specs/zone
 
 import ./lexer { Entry, Lexer, Statement, Token, Word, statements_in, words_of }
 import ./names { Name }
@@ -41,7 +41,7 @@ pub fn read(input: [u8], take origin: Name?) -> List<Record> {
     invariant context == context_after(done, found, old origin)
 
     spec done += [entry.as_statement()]
-    proof later_statements_mend_nothing(done, lexer.remaining() else [], old origin)
+    proof later_lines_change_nothing(done, lexer.remaining() else [], old origin)
     if is_directive(entry) {
       context.apply_directive(entry)
     } else {
@@ -204,4 +204,50 @@ fn parse_ttl(token: Token) -> Ttl {
 
   word = token.word()
   periods.parse_ttl(word) catch problem { fail token.mistake(problem) }
+}
+
+// No record of the file is skipped, repeated or moved, and none is given another owner, type, TTL
+// or class than the one that it states. No directive comes between an indented record and its
+// owner.
+pub proof fn nothing_is_lost_or_overridden(statements: [Statement], origin: Name?) {
+  decreases statements.size
+
+  spec written = statements.filter(is_record)
+  claim if records_of(statements, origin) is some(found) {
+    found.size == written.size and every i, statement in written {
+      has_what_it_states(found[i], statement)
+        and (not statement.is_indented or (i > 0 and found[i].owner == found[i - 1].owner))
+    }
+  }
+
+  if statements.size > 0 {
+    nothing_is_lost_or_overridden(statements[..statements.size - 1], origin)
+  }
+}
+
+spec fn has_what_it_states(record: Record, statement: Statement) -> Bool {
+  header = header_of(statement) else return false
+  record.record_type == header.record_type
+    and (header.ttl is none or header.ttl == record.ttl)
+    and (header.class is none or header.class == record.class)
+    and (statement.is_indented or states_owner(statement.words[0], record.owner))
+}
+
+// An owner that needs no origin is the same under every origin.
+spec fn states_owner(word: Word, owner: Name) -> Bool {
+  full_name = record_data.name_of(word, none)
+  full_name is none or full_name == owner
+}
+
+// Nothing further down, such as an $ORIGIN or a $TTL, changes the records above it.
+pub proof fn later_lines_change_nothing(start: [Statement], later: [Statement], origin: Name?) {
+  decreases later.size
+  claim if records_of(start + later, origin) is some(all) {
+    records_of(start, origin) is some(found) and found.is_prefix_of(all)
+  }
+
+  if later.size > 0 {
+    later_lines_change_nothing(start, later[..later.size - 1], origin)
+    prove (start + later)[..start.size + later.size - 1] == start + later[..later.size - 1]
+  }
 }
