@@ -175,24 +175,54 @@ fn parse_hex(tokens: [Token]) -> List<u8> {
   codec.from_hex(digits) else fail tokens[tokens.size - 1].mistake(:bad_hex)
 }
 
-// Writes the values as they're printed, with a space between them.
+// How the values are printed, with a space between them.
+pub spec fn spelling(values: [Value]) -> [u8] { values.map(value_spelling).join(" ") }
+
+spec fn value_spelling(value: Value) -> [u8] {
+  match value {
+    :number8(number) => signed_decimal(number)
+    :number16(number) => signed_decimal(number)
+    :number32(number) => signed_decimal(number)
+    :address(address) => addr.text_of(address)
+    :name(name) => names.spelling(name.labels)
+    :strings(list) => list.map(string => quoted(string)).join(" ")
+    :long_string(bytes) => quoted(bytes)
+    :tag(tag) => tag
+    :hex(bytes) => codec.hex_of(bytes)
+  }
+}
+
+spec fn quoted(bytes: [u8]) -> [u8] { ['"'] + strings.spelling(bytes) + ['"'] }
+
 pub fn write(edit out: List<u8>, values: [Value]) {
+  claim out == old out + spelling(values)
+
   for i, value in values {
+    invariant out == old out + spelling(values[..i])
+
     if i > 0 { out.push(' ') }
-    match value {
-      :number8(number) => out.extend("{number}")
-      :number16(number) => out.extend("{number}")
-      :number32(number) => out.extend("{number}")
-      :address(address) => out.extend("{address}")
-      :name(name) => name.write(edit out)
-      :strings(list) => for at, string in list {
-        if at > 0 { out.push(' ') }
-        strings.write(edit out, string)
-      }
-      :long_string(bytes) => strings.write(edit out, bytes)
-      :tag(tag) => out.extend(tag)
-      :hex(bytes) => out.extend(codec.hex(bytes))
+    write_value(edit out, value)
+  }
+}
+
+fn write_value(edit out: List<u8>, value: Value) {
+  claim out == old out + value_spelling(value)
+
+  match value {
+    :number8(number) => out.extend("{number}")
+    :number16(number) => out.extend("{number}")
+    :number32(number) => out.extend("{number}")
+    :address(address) => out.extend("{address}")
+    :name(name) => name.write(edit out)
+    :strings(list) => for at, string in list {
+      invariant out == old out + list[..at].map(each => quoted(each)).join(" ")
+
+      if at > 0 { out.push(' ') }
+      strings.write(edit out, string)
     }
+    :long_string(bytes) => strings.write(edit out, bytes)
+    :tag(tag) => out.extend(tag)
+    :hex(bytes) => out.extend(codec.hex(bytes))
   }
 }
 

@@ -42,6 +42,8 @@ pub table RecordType | fields: [Field] {
   uri                | [:number16, :number16, :long_string]
 }
 
+pub spec fn RecordType.spelling(self) -> [u8] { @name.bytes.map(byte => byte.upper_ascii()) }
+
 pub spec fn type_of(word: [u8]) -> RecordType? {
   RecordType.all.first_where(record_type => word.lower_ascii() == record_type.name)
 }

@@ -33,8 +33,23 @@ pub fn find_class(word: [u8]) -> Class? {
   Class.all.first_where(class => word.equals_no_case_ascii(class.mnemonic))
 }
 
-// Returns the record's line in the output, with its line ending.
+// The record's line in the output, with its line ending.
+pub spec fn Record.spelling(self) -> [u8] {
+  names.spelling(@owner.labels)
+    + "\t"
+    + signed_decimal(@ttl)
+    + "\t"
+    + @class.mnemonic
+    + "\t"
+    + @record_type.spelling()
+    + "\t"
+    + record_data.spelling(@values)
+    + "\n"
+}
+
 pub fn Record.line(self) -> List<u8> {
+  claim result == @spelling()
+
   var out = List<u8>()
   @owner.write(edit out)
   out.extend("\t{@ttl}\t{@class.mnemonic}\t{@record_type.name.upper_ascii()}\t")
