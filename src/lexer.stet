@@ -1,8 +1,9 @@
 // Splits a zone file into entries and their tokens (RFC 1035, section 5.1). Comments, parentheses
 // and quotes are dealt with here. Escapes are left in the tokens, since a name has to know which of
 // its dots were escaped.
-part specs/lexer
+part specs/lexer, proofs/lexer
 
+import ./escapes { Character }
 import ./problems { Mistake, Problem }
 
 // A word, or what's between a pair of quotes. `line` is where it starts.

@@ -3,6 +3,7 @@
 part proofs/names
 
 import ./escapes { Character }
+import ./lexer { Word }
 import ./problems { Problem }
 
 // These limits are from RFC 1035, section 2.3.4.
@@ -141,4 +142,18 @@ pub proof fn reads_back(name: Name, origin: Name?) {
   claim means(spelling(name.labels), origin, name)
 
   if name.labels.size > 0 { labels_read_back(name.labels) }
+}
+
+// A name that has been written is one word, and can't be taken for a directive or a byte order
+// mark.
+pub proof fn is_one_word(name: Name) {
+  spec text = spelling(name.labels)
+  claim text.size > 0 and lexer.spells(text, [Word { text, is_quoted: false }])
+  claim text[0] < 128 and text[0] != '$' and text[text.size - 1] == '.'
+
+  if name.labels.size > 0 {
+    spelled_by_characters(name.labels)
+    lexer.escaped_text_is_whole(name.labels.flat_map(label_characters), false)
+    starts_with_first_byte(name.labels)
+  }
 }

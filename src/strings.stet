@@ -1,5 +1,6 @@
 // The strings in a record's data. They're bytes in no particular encoding, and keep their case.
 import ./escapes { Character }
+import ./lexer { Word }
 
 // The bytes that a text stands for, or none if it has a bad escape.
 pub spec fn bytes_of(text: [u8]) -> [u8]? {
@@ -37,4 +38,12 @@ pub proof fn reads_back(bytes: [u8]) {
   claim escapes.characters_of(spelling(bytes)).map(character => character.byte) == bytes
 
   escapes.reads_back(bytes.map(string_character))
+}
+
+// A string that has been written is one word, whatever bytes it holds.
+pub proof fn is_one_word(bytes: [u8]) {
+  spec text = spelling(bytes)
+  claim lexer.spells(['"'] + text + ['"'], [Word { text, is_quoted: true }])
+
+  lexer.escaped_text_is_whole(bytes.map(string_character), true)
 }

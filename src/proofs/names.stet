@@ -1,4 +1,4 @@
-// The lemmas behind `reads_back`.
+// The lemmas behind `reads_back` and `is_one_word`.
 part of names
 
 spec fn label_characters(label: [u8]) -> [Character] {
@@ -21,7 +21,7 @@ proof fn spelled_by_characters(labels: [[u8]]) {
   claim labels.flat_map(label_spelling)
     == labels.flat_map(label_characters).flat_map(escapes.spelling)
   claim every character in labels.flat_map(label_characters) {
-    character.is_escaped or character.byte != '\\'
+    character.is_escaped or lexer.is_plain(character.byte)
   }
 
   if labels.size > 0 {
@@ -62,4 +62,16 @@ proof fn splits_into_labels(labels: [[u8]]) {
     find_at(whole, is_separator, first.size)
     prove first.map(lower_byte) == labels[0]
   }
+}
+
+proof fn starts_with_first_byte(labels: [[u8]]) {
+  require labels.size > 0 and labels[0].size > 0
+  claim labels.flat_map(label_spelling).first()
+    == escapes.spelling(label_character(labels[0][0]))[0]
+
+  prove labels == [labels[0]] + labels[1..]
+
+  flat_map_join([labels[0]], labels[1..], label_spelling)
+  prove labels[0] == [labels[0][0]] + labels[0][1..]
+  flat_map_join([labels[0][0]], labels[0][1..], byte => escapes.spelling(label_character(byte)))
 }

@@ -32,7 +32,7 @@ pub spec fn statements_in(file: [u8]) -> [Statement]? {
 // The statements that the lexer hasn't read yet.
 pub spec fn Lexer.remaining(self) -> [Statement]? { statements_of(@rest) }
 
-spec fn statements_of(text: [u8]) -> [Statement]? {
+pub spec fn statements_of(text: [u8]) -> [Statement]? {
   decreases text.size
 
   if text.size == 0 { return some([]) }
@@ -117,3 +117,22 @@ spec fn quoted_size(text: [u8]) -> Int? {
 }
 
 spec fn ends_word(byte: u8) -> Bool { byte is ' ' | '\t' | '\r' | '\n' | ';' | '(' | ')' }
+
+// Whether a text is just these words, with one blank between each and the next.
+pub spec fn spells(text: [u8], words: [Word]) -> Bool {
+  decreases words.size
+
+  first = words.first() else return false
+  size = first.spelling().size
+  if not first.is_whole() or size > text.size or text[..size] != first.spelling() { return false }
+  if words.size == 1 { return size == text.size }
+  text.get(size) is some(' ' | '\t') and spells(text[size + 1..], words[1..])
+}
+
+// Whether nothing in a word's text ends it early, or escapes what follows it.
+pub spec fn Word.is_whole(self) -> Bool {
+  if @is_quoted { quoted_size(@text + ['"']) == @text.size } else { bare_size(@text) == @text.size }
+}
+
+// Whether a byte needs no escape outside quotes.
+pub spec fn is_plain(byte: u8) -> Bool { not ends_word(byte) and byte is not '"' | '\\' }

@@ -1,0 +1,152 @@
+// The lemmas that show that a printed line is split into the words that it was made of.
+part of lexer
+
+pub proof fn line_reads_back(text: [u8], words: [Word], rest: [u8]) {
+  require words.size > 0 and spells(text, words)
+  claim if statements_of(rest) is some(later) {
+    statements_of(text + ['\n'] + rest) == [Statement { is_indented: false, words }] + later
+  }
+
+  words_read_back(text, words, rest)
+}
+
+proof fn words_read_back(text: [u8], words: [Word], rest: [u8]) {
+  require spells(text, words)
+  decreases words.size
+  claim line_of(text + ['\n'] + rest, 0) == Line { words, rest }
+  claim text.size > 0 and text[0] is not ' ' | '\t'
+
+  spec size = words[0].spelling().size
+  spec after = text[size..] + ['\n'] + rest
+  prove text + ['\n'] + rest == words[0].spelling() + after
+  word_reads_back(words[0], after)
+  if words.size > 1 {
+    words_read_back(text[size + 1..], words[1..], rest)
+    prove after[1..] == text[size + 1..] + ['\n'] + rest
+    prove words == [words[0]] + words[1..]
+  }
+}
+
+proof fn word_reads_back(word: Word, rest: [u8]) {
+  require word.is_whole() and rest.first() is some(' ' | '\t' | '\n')
+  claim line_of(word.spelling() + rest, 0) == preceded([word], line_of(rest, 0))
+
+  if word.is_quoted {
+    quoted_size_ignores_rest(word.text + ['"'], rest)
+    prove (word.spelling() + rest)[1..] == word.text + ['"'] + rest
+  } else {
+    bare_size_ignores_rest(word.text, rest)
+  }
+
+  prove first_word(word.spelling() + rest) == word
+  prove (word.spelling() + rest)[word.spelling().size..] == rest
+}
+
+proof fn bare_size_ignores_rest(text: [u8], rest: [u8]) {
+  require bare_size(text) == text.size and bare_size(rest) is not none
+  decreases text.size
+  claim bare_size(text + rest) == text.size + (bare_size(rest) else 0)
+
+  if text.size > 0 {
+    spec step = if text[0] == '\\' { 2 } else { 1 }
+    bare_size_ignores_rest(text[step..], rest)
+    prove (text + rest)[step..] == text[step..] + rest
+  }
+}
+
+proof fn quoted_size_ignores_rest(text: [u8], rest: [u8]) {
+  require quoted_size(text) is not none
+  decreases text.size
+  claim quoted_size(text + rest) == quoted_size(text)
+
+  if text[0] != '"' {
+    spec step = if text[0] == '\\' { 2 } else { 1 }
+    quoted_size_ignores_rest(text[step..], rest)
+    prove (text + rest)[step..] == text[step..] + rest
+  }
+}
+
+pub proof fn spells_both(
+  left: [u8],
+  left_words: [Word],
+  gap: u8,
+  right: [u8],
+  right_words: [Word],
+) {
+  require spells(left, left_words) and gap is ' ' | '\t' and spells(right, right_words)
+  decreases left_words.size
+  claim spells(left + [gap] + right, left_words + right_words)
+
+  spec size = left_words[0].spelling().size
+  prove (left + [gap] + right)[..size] == left[..size]
+  prove (left_words + right_words)[1..] == left_words[1..] + right_words
+  if left_words.size > 1 {
+    spells_both(left[size + 1..], left_words[1..], gap, right, right_words)
+    prove (left + [gap] + right)[size + 1..] == left[size + 1..] + [gap] + right
+  } else {
+    prove (left + [gap] + right)[size + 1..] == right
+  }
+}
+
+pub proof fn plain_text_is_one_word(text: [u8]) {
+  require text.size > 0 and every byte in text { is_plain(byte) }
+  claim spells(text, [Word { text, is_quoted: false }])
+
+  plain_text_is_whole(text)
+}
+
+proof fn plain_text_is_whole(text: [u8]) {
+  require every byte in text { is_plain(byte) }
+  claim bare_size(text) == text.size
+
+  if text.size > 0 { plain_text_is_whole(text[1..]) }
+}
+
+// Characters stay in one word, so long as those that could end it are escaped.
+pub proof fn escaped_text_is_whole(characters: [Character], is_quoted: Bool) {
+  require every character in characters {
+    character.is_escaped
+      or if is_quoted { character.byte is not '"' | '\\' } else { is_plain(character.byte) }
+  }
+
+  decreases characters.size
+
+  spec text = characters.flat_map(escapes.spelling)
+  claim if is_quoted {
+    quoted_size(text + ['"']) == text.size
+  } else {
+    bare_size(text) == text.size
+  }
+
+  if characters.size > 0 {
+    escaped_text_is_whole(characters[1..], is_quoted)
+    prove characters == [characters[0]] + characters[1..]
+    flat_map_join([characters[0]], characters[1..], escapes.spelling)
+    spec rest = characters[1..].flat_map(escapes.spelling)
+    if is_quoted {
+      character_stays_in_quotes(characters[0], rest + ['"'])
+      prove text + ['"'] == escapes.spelling(characters[0]) + (rest + ['"'])
+    } else {
+      character_stays_in_word(characters[0], rest)
+    }
+  }
+}
+
+proof fn character_stays_in_word(character: Character, rest: [u8]) {
+  require character.is_escaped or is_plain(character.byte)
+
+  spec text = escapes.spelling(character)
+  claim if bare_size(rest) is some(size) { bare_size(text + rest) == text.size + size }
+
+  prove bare_size(text) == text.size by { unfold bare_size(text) 4 }
+  if bare_size(rest) is not none { bare_size_ignores_rest(text, rest) }
+}
+
+proof fn character_stays_in_quotes(character: Character, rest: [u8]) {
+  require character.is_escaped or character.byte is not '"' | '\\'
+
+  spec text = escapes.spelling(character)
+  claim if quoted_size(rest) is some(size) { quoted_size(text + rest) == text.size + size }
+
+  unfold quoted_size(text + rest) 3
+}
