@@ -82,3 +82,10 @@ pub fn parse_ttl(text: [u8]) -> Ttl {
   seconds = parse(text) else fail Problem.bad_ttl
   Ttl.of(seconds) else fail Problem.bad_ttl
 }
+
+// A number of seconds reads back as it's printed.
+pub proof fn reads_back(seconds: u32) {
+  claim seconds_in(signed_decimal(seconds)) == Int(seconds)
+
+  number_reads_back(seconds, 0)
+}

@@ -1,5 +1,5 @@
 // The data of a record, which is all that follows its type.
-part specs/record_data
+part specs/record_data, proofs/record_data
 
 import addr
 import codec
@@ -255,4 +255,38 @@ fn put_counted(edit out: List<u8>, bytes: [u8]) {
 
   out.push(u8(bytes.size))
   out.extend(bytes)
+}
+
+pub proof fn accepted_values_are_valid(record_type: RecordType, words: [Word], origin: Name?) {
+  claim if values_of(record_type, words, origin) is some(values) { is_valid(record_type, values) }
+
+  unfold values_of(record_type, words, origin)
+  if values_of(record_type, words, origin) is some(values) {
+    prove every i, value in values { fits(value, record_type.fields[i]) } by {
+      accepted_value_fits(record_type.fields[i], words[i..], origin)
+    }
+  }
+}
+
+// Data that has been written is accepted, and gives the same values, whatever origin is in force.
+pub proof fn reads_back(record_type: RecordType, values: [Value], origin: Name?) {
+  require is_valid(record_type, values)
+  claim lexer.spells(spelling(values), printed_words(values))
+  claim values_of(record_type, printed_words(values), origin) == values
+
+  spec fields = record_type.fields
+  spec words = printed_words(values)
+  spec last = values.size - 1
+  only_the_last_field_takes_the_rest(record_type)
+  values_are_spelled(values, fields)
+  value_is_spelled(values[0], fields[0])
+  value_is_spelled(values[last], fields[last])
+  field_reads_back(record_type, values, 0, origin)
+  field_reads_back(record_type, values, last, origin)
+  prove every i in 0..values.size { value_of(fields[i], words[i..], origin) == values[i] } by {
+    field_reads_back(record_type, values, i, origin)
+  }
+
+  prove field_values(fields, words, origin) == values
+  unfold values_of(record_type, words, origin)
 }

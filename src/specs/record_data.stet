@@ -110,3 +110,27 @@ pub spec fn sent_size(value: Value) -> Int {
     :long_string(bytes) | :hex(bytes) => bytes.size
   }
 }
+
+// Whether a record of this type can hold these values.
+pub spec fn is_valid(record_type: RecordType, values: [Value]) -> Bool {
+  values.size == record_type.fields.size
+    and (every i, value in values { fits(value, record_type.fields[i]) })
+    and values.sum(sent_size) <= 65_535
+}
+
+spec fn fits(value: Value, field: Field) -> Bool {
+  match value {
+    :number8(_) => field == :number8
+    :number16(_) => field == :number16
+    :number32(_) => field is :number32 | :period
+    :address(:v4(_)) => field == :ipv4
+    :address(:v6(_, _)) => field == :ipv6
+    :name(_) => field == :name
+    :strings(list) => (field == :string and list.size == 1) or (field == :strings and list.size > 0)
+    :long_string(_) => field == :long_string
+    :tag(tag) => field == :tag
+      and tag.size > 0
+      and every byte in tag { byte is 'a'..='z' | '0'..='9' }
+    :hex(bytes) => field == :hex and bytes.size > 0
+  }
+}

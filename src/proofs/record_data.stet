@@ -1,0 +1,160 @@
+// The lemmas behind `accepted_values_are_valid` and `reads_back`.
+part of record_data
+
+// The words that the values are printed as.
+pub spec fn printed_words(values: [Value]) -> [Word] { values.flat_map(value_words) }
+
+spec fn value_words(value: Value) -> [Word] {
+  match value {
+    :strings(list) => list.map(string => string_word(string))
+    :long_string(bytes) => [string_word(bytes)]
+    else => {
+      text = value_spelling(value)
+      if text.size == 0 { [] } else { [Word { text, is_quoted: false }] }
+    }
+  }
+}
+
+spec fn string_word(bytes: [u8]) -> Word { Word { text: strings.spelling(bytes), is_quoted: true } }
+
+proof fn accepted_value_fits(field: Field, words: [Word], origin: Name?) {
+  claim if value_of(field, words, origin) is some(value) { fits(value, field) }
+
+  if words.size > 0 {
+    prove words == [words[0]] + words[1..]
+    flat_map_join([words[0]], words[1..], each => each.text)
+  }
+}
+
+proof fn values_are_spelled(values: [Value], fields: [Field]) {
+  require values.size == fields.size > 0 and every i, value in values { fits(value, fields[i]) }
+  decreases values.size
+  claim lexer.spells(spelling(values), printed_words(values))
+
+  spec last = values.size - 1
+  value_is_spelled(values[last], fields[last])
+  if last > 0 {
+    values_are_spelled(values[..last], fields[..last])
+    lexer.spells_both(
+      spelling(values[..last]),
+      printed_words(values[..last]),
+      ' ',
+      value_spelling(values[last]),
+      value_words(values[last]),
+    )
+  }
+}
+
+proof fn value_is_spelled(value: Value, field: Field) {
+  require fits(value, field)
+  claim lexer.spells(value_spelling(value), value_words(value))
+  claim value_words(value).size == 1 or (field == :strings and value_words(value).size > 1)
+  claim value_words(value)[0].is_quoted or value_words(value)[0].text != ['\\', '#']
+
+  if value is :strings(list) {
+    strings_are_spelled(list)
+  } else if value is :long_string(bytes) {
+    strings.is_one_word(bytes)
+  } else if value is :name(name) {
+    names.is_one_word(name)
+  } else {
+    if value is :number8(number) { number_reads_back(number, 0) }
+    if value is :number16(number) { number_reads_back(number, 0) }
+    if value is :number32(number) { number_reads_back(number, 0) }
+    if value is :address(address) { address_is_plain(address) }
+    if value is :hex(bytes) { codec.hex_digits_match_bytes(bytes) }
+    lexer.plain_text_is_one_word(value_spelling(value))
+  }
+}
+
+proof fn address_is_plain(address: addr.Addr) {
+  claim addr.text_of(address).size > 0
+  claim every byte in addr.text_of(address) { lexer.is_plain(byte) }
+
+  addr.text_round_trip(address)
+  addr.address_characters(addr.text_of(address), address)
+}
+
+proof fn strings_are_spelled(list: [ShortString]) {
+  require list.size > 0
+  decreases list.size
+  claim lexer.spells(
+    list.map(string => quoted(string)).join(" "),
+    list.map(string => string_word(string)),
+  )
+
+  spec last = list.size - 1
+  strings.is_one_word(list[last])
+  if last > 0 {
+    strings_are_spelled(list[..last])
+    lexer.spells_both(
+      list[..last].map(string => quoted(string)).join(" "),
+      list[..last].map(string => string_word(string)),
+      ' ',
+      quoted(list[last]),
+      [string_word(list[last])],
+    )
+  }
+}
+
+proof fn value_reads_back(value: Value, field: Field, later: [Word], origin: Name?) {
+  require fits(value, field) and (later.size == 0 or not field.takes_rest)
+  claim value_of(field, value_words(value) + later, origin) == value
+
+  value_is_spelled(value, field)
+  if value is :number8(number) { number_reads_back(number, 0) }
+  if value is :number16(number) { number_reads_back(number, 0) }
+  if value is :number32(number) {
+    number_reads_back(number, 0)
+    periods.reads_back(number)
+  }
+
+  if value is :address(address) { addr.text_round_trip(address) }
+  if value is :name(name) { names.reads_back(name, origin) }
+  if value is :long_string(bytes) { strings.reads_back(bytes) }
+  if value is :tag(tag) { prove value_spelling(value).lower_ascii() == tag }
+  if value is :hex(bytes) { codec.hex_round_trip(bytes) }
+  if value is :strings(list) {
+    prove every string in list { short_string_of(string_word(string)) == string } by {
+      strings.reads_back(string)
+    }
+
+    prove short_strings_of(value_words(value)) == list
+  }
+}
+
+proof fn only_the_last_field_takes_the_rest(record_type: RecordType) {
+  claim record_type.fields.size > 0
+  claim every i in 0..record_type.fields.size - 1 { not record_type.fields[i].takes_rest }
+}
+
+// Every value but the last has one word, so each starts at the word that has its position.
+proof fn field_reads_back(record_type: RecordType, values: [Value], at: Int, origin: Name?) {
+  require is_valid(record_type, values) and 0 <= at < values.size
+
+  spec words = printed_words(values)
+  claim words.size == at + value_words(values[at]).size + printed_words(values[at + 1..]).size
+  claim at < words.size and words[at] == value_words(values[at])[0]
+  claim value_of(record_type.fields[at], words[at..], origin) == values[at]
+
+  only_the_last_field_takes_the_rest(record_type)
+  one_word_each(values[..at], record_type.fields[..at])
+  value_is_spelled(values[at], record_type.fields[at])
+  prove values == values[..at + 1] + values[at + 1..]
+  flat_map_join(values[..at + 1], values[at + 1..], value_words)
+  prove words[at..] == value_words(values[at]) + printed_words(values[at + 1..])
+  value_reads_back(values[at], record_type.fields[at], printed_words(values[at + 1..]), origin)
+}
+
+proof fn one_word_each(values: [Value], fields: [Field]) {
+  require values.size == fields.size
+  require every i, value in values { fits(value, fields[i]) and not fields[i].takes_rest }
+  decreases values.size
+  claim printed_words(values).size == values.size
+
+  if values.size > 0 {
+    spec last = values.size - 1
+    one_word_each(values[..last], fields[..last])
+    value_is_spelled(values[last], fields[last])
+  }
+}
