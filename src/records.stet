@@ -19,6 +19,9 @@ pub data Record {
   values: List<Value>,
 }
 
+// Whether the data is what the type calls for.
+pub spec fn Record.is_valid(self) -> Bool { record_data.is_valid(@record_type, @values) }
+
 pub spec fn class_of(word: [u8]) -> Class? {
   name = word.lower_ascii()
   if name == "in" { return :internet }

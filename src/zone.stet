@@ -1,5 +1,5 @@
 // Reads a zone file's entries in order, and fills in what each record leaves out.
-part specs/zone
+part specs/zone, proofs/zone
 
 import ./lexer { Entry, Lexer, Statement, Token, Word, statements_in, words_of }
 import ./names { Name }
@@ -250,4 +250,32 @@ pub proof fn later_lines_change_nothing(start: [Statement], later: [Statement], 
     later_lines_change_nothing(start, later[..later.size - 1], origin)
     prove (start + later)[..start.size + later.size - 1] == start + later[..later.size - 1]
   }
+}
+
+pub proof fn accepted_records_are_valid(statements: [Statement], origin: Name?) {
+  decreases statements.size
+  claim if records_of(statements, origin) is some(found) {
+    every record in found { record.is_valid() }
+  }
+
+  if statements.last() is some(last) {
+    spec above = statements[..statements.size - 1]
+    accepted_records_are_valid(above, origin)
+    if header_of(last) is some(header) {
+      record_data.accepted_values_are_valid(
+        header.record_type,
+        last.words[header.type_at + 1..],
+        origin_after(above, origin),
+      )
+    }
+  }
+}
+
+// Printed lines are accepted as a file, and give the same records, whatever origin it starts with.
+pub proof fn reads_back(listed: [Record], origin: Name?) {
+  require every record in listed { record.is_valid() }
+  claim records_in(listed.flat_map(record => record.spelling()), origin) == listed
+
+  lines_read_back(listed)
+  statements_read_back(listed, origin)
 }

@@ -1,0 +1,121 @@
+// The lemmas behind `reads_back`.
+part of zone
+
+spec fn bare_word(text: [u8]) -> [Word] {
+  if text.size == 0 { [] } else { [Word { text, is_quoted: false }] }
+}
+
+spec fn printed_words(record: Record) -> [Word] {
+  claim result.size > 0
+
+  bare_word(names.spelling(record.owner.labels))
+    + bare_word(signed_decimal(record.ttl))
+    + bare_word(record.class.mnemonic)
+    + bare_word(record.record_type.spelling())
+    + record_data.printed_words(record.values)
+}
+
+spec fn printed_statement(record: Record) -> Statement {
+  Statement { is_indented: false, words: printed_words(record) }
+}
+
+proof fn mnemonics_read_back(class: Class, record_type: RecordType) {
+  claim records.class_of(class.mnemonic) == class
+  claim record_types.type_of(record_type.spelling()) == record_type
+  claim class.mnemonic.size > 0 and every byte in class.mnemonic.bytes { lexer.is_plain(byte) }
+  claim record_type.spelling().size > 0
+    and every byte in record_type.spelling() { lexer.is_plain(byte) }
+}
+
+proof fn line_reads_back(record: Record, rest: [u8]) {
+  require record.is_valid()
+  claim if lexer.statements_of(rest) is some(later) {
+    lexer.statements_of(record.spelling() + rest) == [printed_statement(record)] + later
+  }
+
+  claim record.spelling().size > 0 and record.spelling()[0] < 128
+
+  spec owner = names.spelling(record.owner.labels)
+  spec ttl = signed_decimal(record.ttl)
+  spec class = record.class.mnemonic.bytes
+  spec type_name = record.record_type.spelling()
+  spec values = record_data.spelling(record.values)
+  names.is_one_word(record.owner)
+  number_reads_back(record.ttl, 0)
+  mnemonics_read_back(record.class, record.record_type)
+  record_data.reads_back(record.record_type, record.values, none)
+
+  spec to_ttl = owner + ['\t'] + ttl
+  spec to_class = to_ttl + ['\t'] + class
+  spec to_type = to_class + ['\t'] + type_name
+  spec ttl_words = bare_word(owner) + bare_word(ttl)
+  spec class_words = ttl_words + bare_word(class)
+  spec type_words = class_words + bare_word(type_name)
+  one_more_word(owner, bare_word(owner), ttl)
+  one_more_word(to_ttl, ttl_words, class)
+  one_more_word(to_class, class_words, type_name)
+  lexer.spells_both(to_type, type_words, '\t', values, record_data.printed_words(record.values))
+  lexer.line_reads_back(to_type + ['\t'] + values, printed_words(record), rest)
+  prove record.spelling() == to_type + ['\t'] + values + ['\n']
+}
+
+proof fn one_more_word(start: [u8], words: [Word], text: [u8]) {
+  require lexer.spells(start, words)
+  require text.size > 0 and every byte in text { lexer.is_plain(byte) }
+  claim lexer.spells(start + ['\t'] + text, words + bare_word(text))
+
+  lexer.plain_text_is_one_word(text)
+  lexer.spells_both(start, words, '\t', text, bare_word(text))
+}
+
+proof fn lines_read_back(listed: [Record]) {
+  require every record in listed { record.is_valid() }
+  decreases listed.size
+
+  spec text = listed.flat_map(record => record.spelling())
+  claim lexer.statements_of(text) == listed.map(printed_statement)
+  claim text.size == 0 or text[0] < 128
+
+  if listed.size > 0 {
+    lines_read_back(listed[1..])
+    prove listed == [listed[0]] + listed[1..]
+    flat_map_join([listed[0]], listed[1..], record => record.spelling())
+    line_reads_back(listed[0], listed[1..].flat_map(record => record.spelling()))
+  }
+}
+
+// A printed record takes nothing from its context.
+proof fn statement_reads_back(record: Record, context: Context) {
+  require record.is_valid()
+
+  spec statement = printed_statement(record)
+  claim is_record(statement) and record_of(statement, context) == record
+
+  names.is_one_word(record.owner)
+  names.reads_back(record.owner, context.origin)
+  number_reads_back(record.ttl, 0)
+  periods.reads_back(u32(record.ttl))
+  mnemonics_read_back(record.class, record.record_type)
+  record_data.reads_back(record.record_type, record.values, context.origin)
+  prove statement.words[4..] == record_data.printed_words(record.values)
+  prove record_data.name_of(statement.words[0], context.origin) == record.owner
+  unfold header_of(statement)
+  prove header_of(statement)
+    == Header { ttl: record.ttl, class: record.class, record_type: record.record_type, type_at: 3 }
+}
+
+proof fn statements_read_back(listed: [Record], origin: Name?) {
+  require every record in listed { record.is_valid() }
+  decreases listed.size
+  claim records_of(listed.map(printed_statement), origin) == listed
+
+  if listed.size > 0 {
+    spec above = listed[..listed.size - 1]
+    statements_read_back(above, origin)
+    prove listed.map(printed_statement)[..above.size] == above.map(printed_statement)
+    statement_reads_back(
+      listed[above.size],
+      context_after(above.map(printed_statement), above, origin),
+    )
+  }
+}
