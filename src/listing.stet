@@ -4,6 +4,7 @@ part proofs/listing
 import ./names { Name }
 import ./record_data
 import ./records { Record }
+import ./zone
 
 // A line of the output, after the fields that it's sorted by. Names and data are in the canonical
 // order of RFC 4034, section 6, which keeps each name next to those below it.
@@ -70,4 +71,45 @@ pub proof fn order_is_ignored(first: [Record], second: [Record]) {
   claim render(first) == render(second)
 
   same_members_sorted(sorted_lines(first), sorted_lines(second), precedes)
+}
+
+// Whether a file is accepted, and has each of these records exactly once and no others.
+pub spec fn lists_each_once(file: [u8], origin: Name?, records: [Record]) -> Bool {
+  listed = zone.records_in(file, origin) else return false
+  (every record in records { listed.has(record) })
+    and (every record in listed { records.has(record) })
+    and every j in 0..listed.size {
+      every i in 0..j { listed[i] != listed[j] }
+    }
+}
+
+// No record is lost, invented, changed or repeated in the bytes of the output.
+pub proof fn output_has_each_record_once(records: [Record], origin: Name?) {
+  require every record in records { record.is_valid() }
+  claim lists_each_once(render(records), origin, records)
+
+  spec lines = sorted_lines(records)
+  spec listed = printed_records(lines, records)
+  flat_map_same(lines, line => line.text, listed, record => record.spelling())
+  zone.reads_back(listed, origin)
+  prove every record in records { listed.has(record) } by {
+    if lines.find(line_of(record)) is some(at) {
+      different_records_print_differently(record, listed[at])
+    }
+  }
+
+  prove every i in 0..lines.size { lines[i] == line_of(listed[i]) } by {
+    prove every record in records {
+      if lines[i] == line_of(record) { record == listed[i] }
+    } by {
+      different_records_print_differently(record, listed[i])
+    }
+  }
+
+  prove every j in 0..lines.size {
+    every i in 0..j { listed[i] != listed[j] }
+  } by {
+    prove precedes(lines[i], lines[j]) and not precedes(lines[j], lines[i])
+    prove lines[i] == line_of(listed[i]) and lines[j] == line_of(listed[j])
+  }
 }

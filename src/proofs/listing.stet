@@ -1,4 +1,5 @@
-// The lemmas that show that sorted lines are in strict order once their repeats are gone.
+// The lemmas that show that sorted lines are in strict order once their repeats are gone, and
+// that each stands for one record.
 part of listing
 
 proof fn only_equal_lines_tie(a: Line, b: Line) { claim a == b or precedes(a, b) or precedes(b, a) }
@@ -17,4 +18,24 @@ proof fn dedup_leaves_no_ties(lines: [Line]) {
   } by {
     only_equal_lines_tie(kept[i], kept[j])
   }
+}
+
+// The record that each line prints.
+spec fn printed_records(lines: [Line], records: [Record]) -> [Record] {
+  require every line in lines { records.any(record => record.spelling() == line.text) }
+  decreases lines.size
+  claim result.size == lines.size
+  claim every i, line in lines { records.has(result[i]) and result[i].spelling() == line.text }
+
+  last = lines.last() else return []
+  source = records.first_where(record => record.spelling() == last.text) else never
+  printed_records(lines[..lines.size - 1], records) + [source]
+}
+
+proof fn different_records_print_differently(a: Record, b: Record) {
+  require a.is_valid() and b.is_valid()
+  claim if a.spelling() == b.spelling() { a == b }
+
+  zone.reads_back([a], none)
+  zone.reads_back([b], none)
 }
