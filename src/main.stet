@@ -3,6 +3,7 @@ must not panic
 import cli
 import io
 import system
+import ./lexer
 import ./listing
 import ./names { Name }
 import ./zone
@@ -19,7 +20,45 @@ const mistake_code: u8 = 1
 const unreadable_code: u8 = 2
 const output_lost_code: u8 = 3
 
-fn normalize(input: [u8], origin: Name?) -> List<u8> { listing.render(zone.read(input, origin)) }
+fn normalize(input: [u8], origin: Name?) -> List<u8> {
+  // A file is only refused if it breaks a rule, and otherwise the output has just its records.
+  spec records = zone.records_in(input, origin)
+  claim fails == (records is none)
+  claim if succeeds and records is some(found) {
+    every other_origin: Name? { listing.lists_each_once(result, other_origin, found) }
+  }
+
+  found = zone.read(input, origin)
+  proof zone.accepted_records_are_valid(lexer.statements_in(input) else [], origin)
+  output = listing.render(found)
+  prove every other_origin: Name? { listing.lists_each_once(output, other_origin, found) } by {
+    listing.output_has_each_record_once(found, other_origin)
+  }
+
+  output
+}
+
+// Two files with the same records give the same output, however they are ordered or spelled.
+pub proof fn only_the_records_matter(a: [u8], a_origin: Name?, b: [u8], b_origin: Name?) {
+  require zone.records_in(a, a_origin) is some(first)
+    and zone.records_in(b, b_origin) is some(second)
+    and (every record in first { second.has(record) })
+    and (every record in second { first.has(record) })
+  claim normalize(a, a_origin) == normalize(b, b_origin)
+
+  listing.order_is_ignored(zone.read(a, a_origin), zone.read(b, b_origin))
+}
+
+// Normalizing the output again is never refused and changes nothing, even with another --origin.
+pub proof fn a_second_run_changes_nothing(input: [u8], origin: Name?, other_origin: Name?) {
+  require zone.records_in(input, origin) is not none
+
+  spec output = normalize(input, origin)
+  claim normalize(output, other_origin) == output
+
+  prove listing.lists_each_once(output, other_origin, zone.records_in(input, origin) else [])
+  only_the_records_matter(input, origin, output, other_origin)
+}
 
 fn parse_origin(text: Text?) -> Name? {
   names.parse(system.raw_name_bytes(try text), names.root()) catch problem {
