@@ -41,6 +41,7 @@ pub fn Lexer.next_entry(edit self) -> Entry? {
   // It gives each statement once and in order, and only fails on a text that has to be refused.
   spec before = (old self).remaining()
   claim if fails { before is none }
+  claim if succeeds and result is not none { @rest.size < old @rest.size }
   claim if succeeds and result is none { before is some(statements) and statements.size == 0 }
   claim if succeeds and result is some(entry) {
     if @remaining() is some(later) {

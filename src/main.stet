@@ -28,6 +28,9 @@ fn normalize(input: [u8], origin: Name?) -> List<u8> {
     every other_origin: Name? { listing.lists_each_once(result, other_origin, found) }
   }
 
+  claim never panics
+  claim terminates
+
   found = zone.read(input, origin)
   proof zone.accepted_records_are_valid(lexer.statements_in(input) else [], origin)
   output = listing.render(found)
