@@ -74,6 +74,25 @@ fn report(code: u8, message: Str) -> u8 {
 }
 
 fn main() -> u8 {
+  // All of the input is normalized, once, with the origin that was given.
+  claim normalize.calls.size <= 1
+  claim before normalize(input, origin) {
+    (any io.Reader.read_all(_, _) returned all { all == input })
+      and (any parse_origin(_) returned given { given == origin })
+  }
+
+  // A file that's refused prints nothing, and a run that succeeds prints just the normalized zone.
+  claim if normalize failed _ {
+    result == 1 and io.printed() is some(printed) and printed.size == 0
+  }
+
+  claim if result == 0 {
+    every normalize(_, _) returned output { io.printed() == output }
+  }
+
+  // Only a request for help succeeds without that.
+  claim if result == 0 { normalize returned _ or cli.report returned 0 }
+
   options = cli.read<Options>("zonenorm") catch e { return cli.report(e) }
   origin = parse_origin(options.origin) catch e { return cli.report(e) }
   input = io.reader_or_stdin(options.file?.path()).read_all() catch e {
