@@ -1,3 +1,4 @@
+import ./record_types { RecordType }
 import ./zone
 
 // Whether these records come out in this order, from this order and from the opposite one.
@@ -36,6 +37,11 @@ test "a name's records are sorted by class, type, data and then TTL" {
     ". 1 MX 10 a.",
     ". 1 CH NS .",
   ])
+}
+
+test "SOA and NS come first, and the other types are in alphabetical order" {
+  order = RecordType.all.map(record_type => copy record_type.name)
+  expect order[..2] == ["soa", "ns"] and order[2..].is_sorted()
 }
 
 test "a repeated record is printed once, however it's spelled" {

@@ -71,6 +71,10 @@ test "data is encoded as a server would send it" {
   expect encode(parse_text("MX 258 a.bc.")) == [1, 2, 1, 'a', 2, 'b', 'c', 0]
   expect encode(parse_text(`TXT "" a`)) == [0, 1, 'a']
   expect encode(parse_text("A 192.0.2.1")) == [192, 0, 2, 1]
+  expect encode(parse_text("AAAA 102::304")) == [1, 2, 0, 0, 0, 0, 0, 0, 0, 0, 0, 0, 0, 0, 3, 4]
+  expect encode(parse_text("SSHFP 1 2 0aFF")) == [1, 2, 10, 255]
+  expect encode(parse_text("SOA . . 16909060 1 2 3 256"))
+    == [0, 0, 1, 2, 3, 4, 0, 0, 0, 1, 0, 0, 0, 2, 0, 0, 0, 3, 0, 0, 1, 0]
 }
 
 test "a record holds up to 65535 bytes of data" {

@@ -49,6 +49,20 @@ test "a missing TTL comes from $TTL, or else the last one stated, or else the SO
   expect ttls_of([". 9 SOA . . 1 2 3 4 5", ". NS ."]) == [9, 9]
 }
 
+test "the minimum is that of the last SOA record, which may be the record itself" {
+  expect ttls_of([". SOA . . 1 2 3 4 5", "a. SOA . . 1 2 3 4 6", ". NS ."]) == [5, 6, 6]
+  expect is_refused([". SOA . . 1 2 3 4 5", "a. SOA . . 1 2 3 4 2147483648"], :no_ttl, 2)
+}
+
+test "a line break in a string is data, whichever line ending it is" {
+  expect records_of([`. 1 TXT "a`, "b\r", `c"`]) == [`. 1 IN TXT "a\010b\013\010c"`]
+}
+
+test "data is read the same way in every class" {
+  expect records_of([". 1 CH A 192.0.2.1"]) == [". 1 CH A 192.0.2.1"]
+  expect is_refused([". 1 CH A mit. 2420"], :extra_data, 1)
+}
+
 test "what can't be filled in is refused, and not guessed" {
   expect is_refused(["$ORIGIN a.", " 1 NS ."], :no_owner, 2)
   expect is_refused(["a. 1 NS .", each("b NS .", "b. NS c", "$ORIGIN b")], :no_origin, 2)
