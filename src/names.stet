@@ -82,9 +82,19 @@ fn split_labels(text: [u8]) -> List<List<u8>> {
   escapes.decode(text).split_where(is_separator).map(part => part.map(lower_byte))
 }
 
-fn is_separator(character: Character) -> Bool { character.byte == '.' and not character.is_escaped }
+// `labels_of` uses these two as well, so a slip in one would otherwise change the rule with the
+// code.
+fn is_separator(character: Character) -> Bool {
+  claim result == (character == Character { byte: '.', is_escaped: false })
 
-fn lower_byte(character: Character) -> u8 { character.byte.lower_ascii() }
+  character.byte == '.' and not character.is_escaped
+}
+
+fn lower_byte(character: Character) -> u8 {
+  claim result == character.byte + if character.byte is 'A'..='Z' { 32 } else { 0 }
+
+  character.byte.lower_ascii()
+}
 
 fn from_labels(take labels: List<List<u8>>) -> Name {
   proved require every label in labels {
