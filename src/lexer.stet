@@ -52,8 +52,6 @@ pub fn Lexer.next_entry(edit self) -> Entry? {
   }
 
   while @rest.first() is some(first) {
-    invariant @remaining() == before
-
     tokens = @read_line()
     if not tokens.is_empty() { return Entry { is_indented: blank.has(first), tokens } }
   }
@@ -117,7 +115,6 @@ fn Lexer.read_word(edit self) -> Token {
 
   var size = 0
   while @rest.get(size) is some(byte) and not delimiter.has(byte) {
-    invariant size <= @rest.size
     invariant bare_size(@rest) == bare_size(@rest[size..]).map(more => size + more)
 
     if byte == '"' { fail @mistake(:misplaced_quote) }

@@ -59,6 +59,7 @@ pub proof fn a_second_run_changes_nothing(input: [u8], origin: Name?, other_orig
   spec output = normalize(input, origin)
   claim normalize(output, other_origin) == output
 
+  // The output is itself a file with the same records as the input.
   prove listing.lists_each_once(output, other_origin, zone.records_in(input, origin) else [])
   only_the_records_matter(input, origin, output, other_origin)
 }

@@ -84,8 +84,4 @@ pub fn parse_ttl(text: [u8]) -> Ttl {
 }
 
 // A number of seconds reads back as it's printed.
-pub proof fn reads_back(seconds: u32) {
-  claim seconds_in(signed_decimal(seconds)) == Int(seconds)
-
-  number_reads_back(seconds, 0)
-}
+pub proof fn reads_back(seconds: u32) { claim seconds_in(signed_decimal(seconds)) == Int(seconds) }

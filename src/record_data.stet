@@ -215,8 +215,6 @@ fn write_value(edit out: List<u8>, value: Value) {
     :address(address) => out.extend("{address}")
     :name(name) => name.write(edit out)
     :strings(list) => for at, string in list {
-      invariant out == old out + list[..at].map(each => quoted(each)).join(" ")
-
       if at > 0 { out.push(' ') }
       strings.write(edit out, string)
     }
@@ -260,7 +258,6 @@ fn put_counted(edit out: List<u8>, bytes: [u8]) {
 pub proof fn accepted_values_are_valid(record_type: RecordType, words: [Word], origin: Name?) {
   claim if values_of(record_type, words, origin) is some(values) { is_valid(record_type, values) }
 
-  unfold values_of(record_type, words, origin)
   if values_of(record_type, words, origin) is some(values) {
     prove every i, value in values { fits(value, record_type.fields[i]) } by {
       accepted_value_fits(record_type.fields[i], words[i..], origin)

@@ -248,7 +248,6 @@ pub proof fn later_lines_change_nothing(start: [Statement], later: [Statement], 
 
   if later.size > 0 {
     later_lines_change_nothing(start, later[..later.size - 1], origin)
-    prove (start + later)[..start.size + later.size - 1] == start + later[..later.size - 1]
   }
 }
 

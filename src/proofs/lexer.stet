@@ -20,11 +20,7 @@ proof fn words_read_back(text: [u8], words: [Word], rest: [u8]) {
   spec after = text[size..] + ['\n'] + rest
   prove text + ['\n'] + rest == words[0].spelling() + after
   word_reads_back(words[0], after)
-  if words.size > 1 {
-    words_read_back(text[size + 1..], words[1..], rest)
-    prove after[1..] == text[size + 1..] + ['\n'] + rest
-    prove words == [words[0]] + words[1..]
-  }
+  if words.size > 1 { words_read_back(text[size + 1..], words[1..], rest) }
 }
 
 proof fn word_reads_back(word: Word, rest: [u8]) {
@@ -33,13 +29,11 @@ proof fn word_reads_back(word: Word, rest: [u8]) {
 
   if word.is_quoted {
     quoted_size_ignores_rest(word.text + ['"'], rest)
-    prove (word.spelling() + rest)[1..] == word.text + ['"'] + rest
   } else {
     bare_size_ignores_rest(word.text, rest)
   }
 
   prove first_word(word.spelling() + rest) == word
-  prove (word.spelling() + rest)[word.spelling().size..] == rest
 }
 
 proof fn bare_size_ignores_rest(text: [u8], rest: [u8]) {
@@ -50,7 +44,6 @@ proof fn bare_size_ignores_rest(text: [u8], rest: [u8]) {
   if text.size > 0 {
     spec step = if text[0] == '\\' { 2 } else { 1 }
     bare_size_ignores_rest(text[step..], rest)
-    prove (text + rest)[step..] == text[step..] + rest
   }
 }
 
@@ -62,7 +55,6 @@ proof fn quoted_size_ignores_rest(text: [u8], rest: [u8]) {
   if text[0] != '"' {
     spec step = if text[0] == '\\' { 2 } else { 1 }
     quoted_size_ignores_rest(text[step..], rest)
-    prove (text + rest)[step..] == text[step..] + rest
   }
 }
 
@@ -78,13 +70,8 @@ pub proof fn spells_both(
   claim spells(left + [gap] + right, left_words + right_words)
 
   spec size = left_words[0].spelling().size
-  prove (left + [gap] + right)[..size] == left[..size]
-  prove (left_words + right_words)[1..] == left_words[1..] + right_words
   if left_words.size > 1 {
     spells_both(left[size + 1..], left_words[1..], gap, right, right_words)
-    prove (left + [gap] + right)[size + 1..] == left[size + 1..] + [gap] + right
-  } else {
-    prove (left + [gap] + right)[size + 1..] == right
   }
 }
 
@@ -120,12 +107,9 @@ pub proof fn escaped_text_is_whole(characters: [Character], is_quoted: Bool) {
 
   if characters.size > 0 {
     escaped_text_is_whole(characters[1..], is_quoted)
-    prove characters == [characters[0]] + characters[1..]
-    flat_map_join([characters[0]], characters[1..], escapes.spelling)
     spec rest = characters[1..].flat_map(escapes.spelling)
     if is_quoted {
       character_stays_in_quotes(characters[0], rest + ['"'])
-      prove text + ['"'] == escapes.spelling(characters[0]) + (rest + ['"'])
     } else {
       character_stays_in_word(characters[0], rest)
     }
@@ -137,9 +121,6 @@ proof fn character_stays_in_word(character: Character, rest: [u8]) {
 
   spec text = escapes.spelling(character)
   claim if bare_size(rest) is some(size) { bare_size(text + rest) == text.size + size }
-
-  prove bare_size(text) == text.size by { unfold bare_size(text) 4 }
-  if bare_size(rest) is not none { bare_size_ignores_rest(text, rest) }
 }
 
 proof fn character_stays_in_quotes(character: Character, rest: [u8]) {
@@ -147,6 +128,4 @@ proof fn character_stays_in_quotes(character: Character, rest: [u8]) {
 
   spec text = escapes.spelling(character)
   claim if quoted_size(rest) is some(size) { quoted_size(text + rest) == text.size + size }
-
-  unfold quoted_size(text + rest) 3
 }

@@ -71,7 +71,5 @@ proof fn starts_with_first_byte(labels: [[u8]]) {
 
   prove labels == [labels[0]] + labels[1..]
 
-  flat_map_join([labels[0]], labels[1..], label_spelling)
   prove labels[0] == [labels[0][0]] + labels[0][1..]
-  flat_map_join([labels[0][0]], labels[0][1..], byte => escapes.spelling(label_character(byte)))
 }

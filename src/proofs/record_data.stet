@@ -19,11 +19,6 @@ spec fn string_word(bytes: [u8]) -> Word { Word { text: strings.spelling(bytes),
 
 proof fn accepted_value_fits(field: Field, words: [Word], origin: Name?) {
   claim if value_of(field, words, origin) is some(value) { fits(value, field) }
-
-  if words.size > 0 {
-    prove words == [words[0]] + words[1..]
-    flat_map_join([words[0]], words[1..], each => each.text)
-  }
 }
 
 proof fn values_are_spelled(values: [Value], fields: [Field]) {
@@ -58,9 +53,6 @@ proof fn value_is_spelled(value: Value, field: Field) {
   } else if value is :name(name) {
     names.is_one_word(name)
   } else {
-    if value is :number8(number) { number_reads_back(number, 0) }
-    if value is :number16(number) { number_reads_back(number, 0) }
-    if value is :number32(number) { number_reads_back(number, 0) }
     if value is :address(address) { address_is_plain(address) }
     if value is :hex(bytes) { codec.hex_digits_match_bytes(bytes) }
     lexer.plain_text_is_one_word(value_spelling(value))
@@ -72,7 +64,6 @@ proof fn address_is_plain(address: addr.Addr) {
   claim every byte in addr.text_of(address) { lexer.is_plain(byte) }
 
   addr.text_round_trip(address)
-  addr.address_characters(addr.text_of(address), address)
 }
 
 proof fn strings_are_spelled(list: [ShortString]) {
@@ -137,11 +128,8 @@ proof fn field_reads_back(record_type: RecordType, values: [Value], at: Int, ori
   claim at < words.size and words[at] == value_words(values[at])[0]
   claim value_of(record_type.fields[at], words[at..], origin) == values[at]
 
-  only_the_last_field_takes_the_rest(record_type)
   one_word_each(values[..at], record_type.fields[..at])
   value_is_spelled(values[at], record_type.fields[at])
-  prove values == values[..at + 1] + values[at + 1..]
-  flat_map_join(values[..at + 1], values[at + 1..], value_words)
   prove words[at..] == value_words(values[at]) + printed_words(values[at + 1..])
   value_reads_back(values[at], record_type.fields[at], printed_words(values[at + 1..]), origin)
 }

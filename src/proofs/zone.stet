@@ -41,7 +41,6 @@ proof fn line_reads_back(record: Record, rest: [u8]) {
   spec type_name = record.record_type.spelling()
   spec values = record_data.spelling(record.values)
   names.is_one_word(record.owner)
-  number_reads_back(record.ttl, 0)
   mnemonics_read_back(record.class, record.record_type)
   record_data.reads_back(record.record_type, record.values, none)
 
@@ -51,12 +50,13 @@ proof fn line_reads_back(record: Record, rest: [u8]) {
   spec ttl_words = bare_word(owner) + bare_word(ttl)
   spec class_words = ttl_words + bare_word(class)
   spec type_words = class_words + bare_word(type_name)
+
+  // The line is put together a column at a time.
   one_more_word(owner, bare_word(owner), ttl)
   one_more_word(to_ttl, ttl_words, class)
   one_more_word(to_class, class_words, type_name)
   lexer.spells_both(to_type, type_words, '\t', values, record_data.printed_words(record.values))
   lexer.line_reads_back(to_type + ['\t'] + values, printed_words(record), rest)
-  prove record.spelling() == to_type + ['\t'] + values + ['\n']
 }
 
 proof fn one_more_word(start: [u8], words: [Word], text: [u8]) {
@@ -79,7 +79,6 @@ proof fn lines_read_back(listed: [Record]) {
   if listed.size > 0 {
     lines_read_back(listed[1..])
     prove listed == [listed[0]] + listed[1..]
-    flat_map_join([listed[0]], listed[1..], record => record.spelling())
     line_reads_back(listed[0], listed[1..].flat_map(record => record.spelling()))
   }
 }
@@ -112,7 +111,6 @@ proof fn statements_read_back(listed: [Record], origin: Name?) {
   if listed.size > 0 {
     spec above = listed[..listed.size - 1]
     statements_read_back(above, origin)
-    prove listed.map(printed_statement)[..above.size] == above.map(printed_statement)
     statement_reads_back(
       listed[above.size],
       context_after(above.map(printed_statement), above, origin),
