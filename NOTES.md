@@ -24,6 +24,8 @@
 
 ## Other rules that a user would notice
 - The class carries on from the previous record, and is IN until a record states one.
+- An SOA record that has to fall back on a minimum takes its own. A minimum that's too large for a
+  TTL gives none, and an earlier SOA record's doesn't stand in for it.
 - Data is read the same way in every class, so Chaosnet's own form of an A record is refused.
 - A relative `$ORIGIN` is completed with the origin before it.
 - A directive has to start in the first column. Directives, classes and types may be in any case.

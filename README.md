@@ -53,22 +53,39 @@ It doesn't check that the records make a good zone, such as that there's exactly
 zone is kept in memory: a million short records take about 2 seconds and 650 MB.
 
 ## How far to trust it
-**Proved,** for every input:
-- A name in a record or in `$ORIGIN` is completed with the origin in force, unless it ends with an
-  unescaped dot. Only an unescaped dot ends a label. Only `$ORIGIN` changes the origin.
-- An indented record gets the previous record's full name, and no directive changes that name.
-- A printed name reads back as the same labels under any origin, and the text printed between a
-  string's quotes reads back as the same bytes.
-- Sorting loses no record's line and adds none, and the output doesn't depend on the records' order
-  or on repeats.
-- The program doesn't panic, though it can run out of memory.
+**Proved,** for every input and all 22 types:
+- **Normalizing the output again changes nothing.** It's never refused, whatever `--origin` is.
+- **No record is lost, invented, changed or repeated.** The bytes of the output read back as just
+  the file's records, once each. That holds whatever bytes a label or a string has, so an escaped
+  dot never splits a label.
+- Two files with the same records give the same output, however they are ordered or spelled.
+- A file is accepted exactly when the rules in src/specs/ accept it, and has the records that they
+  give. They cover comments, quotes, parentheses, directives, each kind of field and the size limits.
+  Each entry that isn't a directive gives one record, and no later line changes it.
+- A name is completed with the origin in force, unless it ends with an unescaped dot. Only `$ORIGIN`
+  changes the origin. An indented record gets the previous record's full name.
+- A record keeps the TTL and the class that it states. Otherwise its TTL is from `$TTL`, the last
+  one stated or the SOA's minimum, in that order, and its class is the previous record's, or IN.
+- A line has the name, TTL, class, type and data, with tabs between them.
+- A run that normalizes a file and exits with 0 has printed just that output. If the file is
+  refused, it prints nothing and exits with 1.
+- The program doesn't panic, and normalizing always ends, though it can run out of memory.
 
-The first two are proved for one accepted entry at a time. Which entries are accepted, how the file is
-split into entries and words, and which of a record's words are names are only tested.
+**Where the proofs stop:**
+- The rules in src/specs/, and the spec functions that they call, are one reading of the RFCs. The
+  proofs show that the code follows them, and only tests show that they're the right rules. For
+  instance, they let a stray quote close a forgotten one, and the lines between then aren't records.
+- The rules and the code share one table of each type's fields, in src/record_types.stet. That it
+  matches the RFCs, and so which of a record's words are names, is only tested.
+- Stet's standard library reads and writes addresses, decimal numbers and hexadecimal data, and does
+  the input and output. Its own claims are taken as given.
 
-**Only tested:** that normalizing the whole output again changes nothing; comments, quotes and
-parentheses; TTLs and classes; numbers, addresses and the other fields; the layout of a line; the
-particular sort order; and the messages and exit codes. The tests include RFC 1035's example,
-generated zones compared with a separate model, damaged zones and a file of 200,000 records.
+**Only tested:** the particular sort order; which characters are printed with an escape, beyond
+those that need one to read back; which mistake is reported, its line and its wording; how the
+command line chooses the file and the origin; exit codes 2 and 3; and speed. The tests include RFC
+1035's example, generated zones of every type compared with a separate model, damaged zones and a
+file of 200,000 records. None compares the program with another zone parser.
+
+No rule is left to a check at run time.
 
 NOTES.md has the open questions and the finer rules.
