@@ -68,7 +68,7 @@ zone is kept in memory: a million short records take about 2 seconds and 650 MB.
   one stated or the SOA's minimum, in that order, and its class is the previous record's, or IN.
 - A line has the name, TTL, class, type and data, with tabs between them.
 - A run that normalizes a file and exits with 0 has printed just that output. If the file is
-  refused, it prints nothing and exits with 1.
+  refused, it prints no record and exits with 1, and no other run exits with 1.
 - The program doesn't panic, and normalizing always ends, though it can run out of memory.
 
 **Where the proofs stop:**

@@ -94,6 +94,11 @@ fn main() -> u8 {
   // Only a request for help succeeds without that.
   claim if result == 0 { normalize returned _ or cli.report returned 0 }
 
+  // A good file isn't turned away, and its run only fails if the output can't be written.
+  claim (result == 1) == (normalize failed _)
+  claim after io.Reader.read_all(_, _) returned _ { normalize called }
+  claim result == 0 or not (normalize returned _) or io.with_stdout failed _
+
   options = cli.read<Options>("zonenorm") catch e { return cli.report(e) }
   origin = parse_origin(options.origin) catch e { return cli.report(e) }
   input = io.reader_or_stdin(options.file?.path()).read_all() catch e {
