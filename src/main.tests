@@ -50,6 +50,11 @@ fn refusal(exit_code: u8, message: Str) -> CommandResult {
   CommandResult { exit_code, stderr: "zonenorm: {message}\n" }
 }
 
+fn run_on_warning(first_line: Int, last_line: Int) -> Text {
+  advice = "so check that its closing quote isn't missing"
+  "zonenorm: <stdin>:{first_line}: warning: this string runs on to line {last_line}, {advice}\n"
+}
+
 test "the example in RFC 1035 is normalized, from a file or from standard input" with scenarios {
   with_tool(() => {
     expected = CommandResult { stdout: example_output }
@@ -78,6 +83,26 @@ test "a mistake is reported with its place, and no record is printed" with scena
       == refusal(1, "isi.zone:1: '@': a relative name needs an origin, from $ORIGIN or --origin")
     expect run_command("", input: "a. 1 NS b.\n\nb. TXT (\n")
       == refusal(1, "<stdin>:3: this parenthesis is never closed")
+  })
+}
+
+test "a forgotten quote doesn't take in the records after it without a warning" with scenarios {
+  with_tool(() => {
+    expect run_command("", input: "a. 1 TXT \"one\nb. A 192.0.2.1\nc. CAA 0 issue \";\"\n")
+      == CommandResult {
+        stdout: "a.\t1\tIN\tTXT\t\"one\\010b. A 192.0.2.1\\010c. CAA 0 issue \"\n",
+        stderr: run_on_warning(1, 3),
+      }
+  })
+}
+
+test "a forgotten quote's line is named, even if the file is refused further down" with scenarios {
+  with_tool(() => {
+    expect run_command("", input: "a. 1 TXT \"one\nb. A 192.0.2.1\nc. CAA 0 issue \"\"\n")
+      == CommandResult {
+        exit_code: 1,
+        stderr: run_on_warning(1, 3) + "zonenorm: <stdin>:3: this quote is never closed\n",
+      }
   })
 }
 
