@@ -176,6 +176,42 @@ test "a bad entry between generated zones is refused at its own line" (
   }
 }
 
+test "a generated zone gets a warning for each string with a line break, and for nothing else" (
+  steps: Steps,
+) with scenarios {
+  zone_model = model.model_of(steps)
+  warnings = zone_model.multi_line_strings.map(((first, last)) => run_on_warning(first, last))
+  with_tool(() => {
+    expect run_command("", input: zone_model.file) == CommandResult {
+      stdout: normalize(zone_model.file, none).utf8_lossy(),
+      stderr: warnings.join(""),
+    }
+  })
+}
+
+// Entries with a string that isn't closed, and how many lines into each that string starts.
+table OpenString | text: Str                    | lines_in: Int {
+  plain          | "a. 1 TXT \"a"               | 0
+  before_crlf    | "a. 1 TXT \"a\" \"b\r"       | 0
+  escaped_quote  | `a. 1 TXT "c:\"`             | 0
+  escaped_break  | `a. 1 TXT "a\`               | 0
+  continued      | "a. 1 TXT ( \"a\"\n \"b\n )" | 1
+}
+
+test "a forgotten quote between generated zones is reported at its own line, whatever follows" (
+  before: Steps,
+  after: Steps,
+) with scenarios {
+  start = model.model_of(before)
+  end = model.model_of(after)
+  with_tool(() => {
+    for open in OpenString.all {
+      run = run_command("", input: "{start.file}{open.text}\n{end.file}")
+      expect run.stderr.contains("zonenorm: <stdin>:{start.last_line() + open.lines_in}: ")
+    }
+  })
+}
+
 test "the model has every type" {
   expect model.type_names() == RecordType.all.map(record_type => copy record_type.name).sorted()
 }

@@ -23,6 +23,8 @@ table Phrase | printed: Str | spellings: [Str] {
   escapes    | `"\"\\"`     | [`"\"\\"`, `\034\092`]
   line_break | `"\010"`     | ["\"\n\"", `\010`]
   hash_sign  | `"#"`        | [`"\#"`, "#"]
+  semicolon  | `";"`        | [`";"`, `\;`]
+  spaced     | `" a"`       | [`" a"`, `\032a`]
 }
 
 table Period | seconds: Int | spellings: [Str] {
@@ -106,6 +108,7 @@ pub type Steps = List<Step> where it.size <= 16
 pub type Model {
   pub file: Text = "$ORIGIN test.\nfirst SOA . . 1 1 1 1 7\n",
   pub lines: Set<Text> = Set.of(["first.test.\t7\tIN\tSOA\t. . 1 1 1 1 7"]),
+  pub multi_line_strings: List<(Int, Int)> = [],  // the first and the last line of each
   origin: Text = "test.",
   owner: Text = "first.test.",
   class: Class = :internet,
@@ -208,12 +211,16 @@ fn Model.add_entry(edit self, start: Str, words: [Text]) {
   for i, word in words {
     if i == parenthesis_at { @file.add("(") } else { @file.add(pick([" ", "\t "])) }
     if i >= parenthesis_at { @file.add(pick(["", "\n", "; \" )\r\n\n  "])) }
+    first_line = @last_line()
     @file.add(word)
+    if word.has('\n') { @multi_line_strings.push((first_line, @last_line())) }
   }
 
   if parenthesis_at < words.size { @file.add(pick([")", "\n)"])) }
   @file.add(pick(["\n", "\r\n", "; ( \\\n", " \n\n\t; note\n"]))
 }
+
+pub fn Model.last_line(self) -> Int { @file.count("\n") + 1 }
 
 fn Model.full_name(self, name: WrittenName) -> Text {
   suffix = if name.is_full { "." } else { @origin[..] }
