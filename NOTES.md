@@ -7,9 +7,11 @@
   and if none has, the minimum field of the last SOA record. BIND differs in one case: once it has
   fallen back on the SOA's minimum, it keeps to that even after a record states a TTL.
 - **May a quoted string hold a line break?** Yes, as RFC 1035 says, though BIND refuses it. The
-  break is data, and is printed as `\010`, or as `\013\010` in a file with CR LF line endings. A
-  forgotten closing quote is refused, unless a later stray quote, such as one in a comment, happens
-  to close it. The lines in between are then printed as part of that string.
+  break is data, and is printed as `\010`, or as `\013\010` in a file with CR LF line endings. So a
+  file with a forgotten closing quote can be accepted, if the next quote is in a comment or opens a
+  string such as `";"`. The lines in between are then printed as part of the string, with a warning
+  but with exit code 0. Refusing such strings would be safer for scripts, but would turn away some
+  files that the RFC allows.
 
 ## Rules that must always hold
 1. A relative name is completed with the origin in force where it appears, and a full name is left
@@ -21,6 +23,7 @@
 5. No record is lost, invented or given another TTL or class. A file that can't be read in full is
    refused with the line at fault, and nothing is printed.
 6. Two files with the same records give the same output, however they are ordered or spelled.
+7. No string takes in a later line without a warning or an error that names the line it starts on.
 
 ## Other rules that a user would notice
 - The class carries on from the previous record, and is IN until a record states one.
@@ -38,4 +41,4 @@
 - An IPv4 address with a leading zero is refused, since some programs read that as octal.
 - The DNS's own limits apply: 63 bytes in a label, 255 in a name or a string, 65535 in a record's
   data, and 2147483647 seconds in a TTL. A CAA value or a URI may be longer than 255 bytes.
-- Only one mistake is reported in a run.
+- Only one mistake is reported in a run, after any warnings.

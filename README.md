@@ -29,6 +29,10 @@ www.example.com.	3600	IN	TXT	"still www" "caf\195\169"
 A mistake is reported as `zonenorm: FILE:LINE: what's wrong`, with exit code 1 and no output. The
 code is 2 for a bad command line or an unreadable file, and 3 if the output can't be written.
 
+A string may have a line break in it, but that's also how a forgotten closing quote looks. So each
+such string gets a warning on standard error, with its first and last lines. A warning changes
+neither the output nor the exit code.
+
 ## The output
 - Each line has the name, TTL in seconds, class, type and data, with tabs between them. Comments
   are dropped, and a repeated record is printed once.
@@ -74,7 +78,8 @@ zone is kept in memory: a million short records take about 2 seconds and 650 MB.
 **Where the proofs stop:**
 - The rules in src/specs/, and the spec functions that they call, are one reading of the RFCs. The
   proofs show that the code follows them, and only tests show that they're the right rules. For
-  instance, they let a stray quote close a forgotten one, and the lines between then aren't records.
+  instance, they let a later quote close a forgotten one, and the lines between then aren't records.
+  The warning that you get for that is only tested.
 - The rules and the code share one table of each type's fields, in src/record_types.stet. That it
   matches the RFCs, and so which of a record's words are names, is only tested.
 - Stet's standard library reads and writes addresses, decimal numbers and hexadecimal data, and does

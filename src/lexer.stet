@@ -12,7 +12,9 @@ pub data Token { text: [u8], is_quoted: Bool, line: Int } where is_quoted or tex
 // A record or a directive. It's one line, unless parentheses or quotes continue it.
 pub data Entry { is_indented: Bool, tokens: List<Token> } where tokens.size > 0
 
-pub type Lexer { rest: [u8], line: Int }
+pub data LineSpan { first: Int, last: Int }
+
+pub type Lexer { rest: [u8], line: Int, multi_line_strings: List<LineSpan> = [] }
   // Each line ending that's counted uses up a byte, so the count can't overflow.
   claim 1 <= @line and @line + @rest.size <= Size.largest() + 1
 
@@ -34,6 +36,20 @@ pub fn Lexer.new(input: [u8]) -> Lexer {
   claim result.remaining() == statements_in(input)
 
   Lexer { rest: input.strip_prefix(byte_order_mark) else input, line: 1 }
+}
+
+// Returns the lines of each string that has a line break in it, up to where the file ends or can no
+// longer be split into tokens.
+pub fn find_multi_line_strings(input: [u8]) -> List<LineSpan> {
+  claim terminates
+
+  var lexer = Lexer.new(input)
+  loop {
+    entry = lexer.next_entry() catch _ { break }
+    if entry is none { break }
+  }
+
+  lexer.multi_line_strings
 }
 
 // Returns none at the end of the file.
@@ -151,13 +167,17 @@ fn Lexer.read_quoted(edit self) -> Token {
   }
 
   // A string that lacks its closing quote runs on to the opening quote of a later one. That
-  // string's text then follows the quote directly, which gives the mistake away.
+  // string's text then follows the quote directly, which usually gives the mistake away.
   if @rest.get(end + 1) is some(next) and next != '"' and not delimiter.has(next) {
     fail @mistake(:misplaced_quote)
   }
 
   token = Token { text: @rest[1..end], is_quoted: true, line: @line }
   @skip(end + 1)
+  if @line > token.line {
+    @multi_line_strings.push(LineSpan { first: token.line, last: @line })
+  }
+
   token
 }
 
