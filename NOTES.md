@@ -12,6 +12,10 @@
   string such as `";"`. The lines in between are then printed as part of the string, with a warning
   but with exit code 0. Refusing such strings would be safer for scripts, but would turn away some
   files that the RFC allows.
+- **Should an invisible character in a name be refused?** It isn't, since a label may hold any byte.
+  So a line that's indented with a no-break space starts with a name, and so does one with the byte
+  order mark of a second file that was joined on. There's no warning, but the output shows the
+  bytes, as in `\239\187\191www.example.com.`
 
 ## Rules that must always hold
 1. A relative name is completed with the origin in force where it appears, and a full name is left
@@ -31,6 +35,10 @@
   TTL gives none, and an earlier SOA record's doesn't stand in for it.
 - Data is read the same way in every class, so Chaosnet's own form of an A record is refused.
 - A relative `$ORIGIN` is completed with the origin before it.
+- `--origin` is completed with the root, so `--origin @` means `.`, and a space in it is part of a
+  label.
+- Parentheses pair up across any number of lines. If a TXT record lacks its `)` and a later record
+  lacks its `(`, the words in between become the first record's strings.
 - A directive has to start in the first column. Directives, classes and types may be in any case.
 - Only strings may be quoted, and only names and strings may have escapes.
 - A quote in the middle of a word is refused, but `"a""b"` is two strings.

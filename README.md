@@ -54,7 +54,8 @@ These are left out, and a file that uses one is refused:
 - the generic `TYPE99`, `CLASS99` and `\#` forms of RFC 3597
 
 It doesn't check that the records make a good zone, such as that there's exactly one SOA. The whole
-zone is kept in memory: a million short records take about 2 seconds and 650 MB.
+zone is kept in memory: a million short records take about 2 seconds and 650 MB. Names with many
+labels cost more, so a million IPv6 PTR records take about 9 seconds and 2.8 GB.
 
 ## How far to trust it
 **Proved,** for every input and all 22 types:
