@@ -1,5 +1,5 @@
 // These tests run the real main on a simulated machine.
-import server/scenarios { CommandResult, run_command, start_command }
+import server/scenarios { CommandResult, run_command, start_command, write_file }
 import ./model { Steps }
 import ./problems { Problem }
 import ./record_types { RecordType }
@@ -86,23 +86,33 @@ test "a mistake is reported with its place, and no record is printed" with scena
   })
 }
 
-test "a forgotten quote doesn't take in the records after it without a warning" with scenarios {
+fn missing_quote(place: Str) -> CommandResult {
+  refusal(1, "{place}: the closing quote is missing, and a string can't go on to the next line")
+}
+
+test "a forgotten quote is refused, and doesn't take in the records after it" with scenarios {
   with_tool(() => {
-    expect run_command("", input: "a. 1 TXT \"one\nb. A 192.0.2.1\nc. CAA 0 issue \";\"\n")
-      == CommandResult {
-        stdout: "a.\t1\tIN\tTXT\t\"one\\010b. A 192.0.2.1\\010c. CAA 0 issue \"\n",
-        stderr: run_on_warning(1, 3),
-      }
+    for value in [`";"`, `""`] {
+      expect run_command("", input: "a. 1 TXT \"one\nb. A 192.0.2.1\nc. CAA 0 issue {value}\n")
+        == missing_quote("<stdin>:1")
+    }
+
+    write_file(
+      "zone.db",
+      "$ORIGIN example.com.\n$TTL 300\n@ TXT \"v=spf1 -all\nwww A 192.0.2.1\n@ CAA 0 issuewild \";\"\n",
+    )
+
+    expect run_command("zone.db") == missing_quote("zone.db:3")
   })
 }
 
-test "a forgotten quote's line is named, even if the file is refused further down" with scenarios {
+test "neither parentheses nor a backslash continue a string" with scenarios {
   with_tool(() => {
-    expect run_command("", input: "a. 1 TXT \"one\nb. A 192.0.2.1\nc. CAA 0 issue \"\"\n")
-      == CommandResult {
-        exit_code: 1,
-        stderr: run_on_warning(1, 3) + "zonenorm: <stdin>:3: this quote is never closed\n",
-      }
+    key = "k._domainkey TXT ( \"v=DKIM1; \"\r\n  \"p=MIIB\r\n  IjAN\" )\r\n"
+    expect run_command("", input: "$ORIGIN example.com.\r\n$TTL 300\r\n{key}")
+      == missing_quote("<stdin>:4")
+    expect run_command("", input: "$ORIGIN example.com.\n$TTL 300\na TXT \"one\\\ntwo\"\n")
+      == missing_quote("<stdin>:3")
   })
 }
 
