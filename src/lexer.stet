@@ -189,3 +189,16 @@ fn Lexer.skip(edit self, size: Int) {
 }
 
 fn Lexer.mistake(self, problem: Problem) -> Mistake { Mistake { problem, line: @line } }
+
+// No string or other word of an accepted file runs past the end of its line, so none can take in
+// the records below it.
+pub proof fn no_word_spans_lines(file: [u8]) {
+  claim if statements_in(file) is some(statements) {
+    every statement in statements {
+      every word in statement.words { not word.text.has('\n') }
+    }
+  }
+
+  statements_stay_on_their_lines(file)
+  if file.size >= 3 { statements_stay_on_their_lines(file[3..]) }
+}

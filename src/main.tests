@@ -205,10 +205,12 @@ table OpenString | text: Str                    | lines_in: Int {
   before_crlf    | "a. 1 TXT \"a\" \"b\r"       | 0
   escaped_quote  | `a. 1 TXT "c:\"`             | 0
   escaped_break  | `a. 1 TXT "a\`               | 0
+  escaped_crlf   | "a. 1 TXT \"a\\\r"           | 0
   continued      | "a. 1 TXT ( \"a\"\n \"b\n )" | 1
+  closed_below   | "a. 1 TXT ( \"a\nb\" )"      | 0
 }
 
-test "a forgotten quote between generated zones is reported at its own line, whatever follows" (
+test "a forgotten quote between generated zones is refused at its own line, whatever follows" (
   before: Steps,
   after: Steps,
 ) with scenarios {
@@ -216,8 +218,8 @@ test "a forgotten quote between generated zones is reported at its own line, wha
   end = model.model_of(after)
   with_tool(() => {
     for open in OpenString.all {
-      run = run_command("", input: "{start.file}{open.text}\n{end.file}")
-      expect run.stderr.contains("zonenorm: <stdin>:{start.last_line() + open.lines_in}: ")
+      expect run_command("", input: "{start.file}{open.text}\n{end.file}")
+        == missing_quote("<stdin>:{start.last_line() + open.lines_in}")
     }
   })
 }

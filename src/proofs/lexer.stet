@@ -1,4 +1,5 @@
-// The lemmas that show that a printed line is split into the words that it was made of.
+// The lemmas that show that a printed line is split into the words that it was made of, and that
+// no word has a line break.
 part of lexer
 
 pub proof fn line_reads_back(text: [u8], words: [Word], rest: [u8]) {
@@ -128,4 +129,60 @@ proof fn character_stays_in_quotes(character: Character, rest: [u8]) {
 
   spec text = escapes.spelling(character)
   claim if quoted_size(rest) is some(size) { quoted_size(text + rest) == text.size + size }
+}
+
+proof fn statements_stay_on_their_lines(text: [u8]) {
+  decreases text.size
+  claim if statements_of(text) is some(statements) {
+    every statement in statements {
+      every word in statement.words { not word.text.has('\n') }
+    }
+  }
+
+  if text.size > 0 and line_of(text, 0) is some(line) {
+    words_stay_on_their_lines(text, 0)
+    statements_stay_on_their_lines(line.rest)
+  }
+}
+
+proof fn words_stay_on_their_lines(text: [u8], depth: Int) {
+  decreases text.size
+  claim if line_of(text, depth) is some(line) {
+    every word in line.words { not word.text.has('\n') }
+  }
+
+  if text.size > 0 {
+    spec rest = text[1..]
+    match text[0] {
+      ' ' | '\t' | '\r' | '\n' => words_stay_on_their_lines(rest, depth)
+      ';' => words_stay_on_their_lines(rest[comment_size(rest)..], depth)
+      '(' => words_stay_on_their_lines(rest, depth + 1)
+      ')' => words_stay_on_their_lines(rest, depth - 1)
+      else => if first_word(text) is some(word) {
+        bare_word_stays_on_its_line(text)
+        string_stays_on_its_line(rest)
+        words_stay_on_their_lines(text[word.spelling().size..], depth)
+      }
+    }
+  }
+}
+
+proof fn bare_word_stays_on_its_line(text: [u8]) {
+  decreases text.size
+  claim if bare_size(text) is some(size) {
+    every i in 0..size { text[i] != '\n' }
+  }
+
+  if text.size >= 1 { bare_word_stays_on_its_line(text[1..]) }
+  if text.size >= 2 { bare_word_stays_on_its_line(text[2..]) }
+}
+
+proof fn string_stays_on_its_line(text: [u8]) {
+  decreases text.size
+  claim if quoted_size(text) is some(size) {
+    every i in 0..size { text[i] != '\n' }
+  }
+
+  if text.size >= 1 { string_stays_on_its_line(text[1..]) }
+  if text.size >= 2 { string_stays_on_its_line(text[2..]) }
 }
