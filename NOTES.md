@@ -6,12 +6,6 @@
 - **Which TTL applies when there's no `$TTL`?** The last one that a record stated, as RFC 1035 says,
   and if none has, the minimum field of the last SOA record. BIND differs in one case: once it has
   fallen back on the SOA's minimum, it keeps to that even after a record states a TTL.
-- **May a quoted string hold a line break?** Yes, as RFC 1035 says, though BIND refuses it. The
-  break is data, and is printed as `\010`, or as `\013\010` in a file with CR LF line endings. So a
-  file with a forgotten closing quote can be accepted, if the next quote is in a comment or opens a
-  string such as `";"`. The lines in between are then printed as part of the string, with a warning
-  but with exit code 0. Refusing such strings would be safer for scripts, but would turn away some
-  files that the RFC allows.
 - **Should an invisible character in a name be refused?** It isn't, since a label may hold any byte.
   So a line that's indented with a no-break space starts with a name, and so does one with the byte
   order mark of a second file that was joined on. There's no warning, but the output shows the
@@ -27,7 +21,7 @@
 5. No record is lost, invented or given another TTL or class. A file that can't be read in full is
    refused with the line at fault, and nothing is printed.
 6. Two files with the same records give the same output, however they are ordered or spelled.
-7. No string takes in a later line without a warning or an error that names the line it starts on.
+7. No quoted string in an accepted file runs past the end of its line.
 
 ## Other rules that a user would notice
 - The class carries on from the previous record, and is IN until a record states one.
@@ -43,10 +37,11 @@
 - Only strings may be quoted, and only names and strings may have escapes.
 - A quote in the middle of a word is refused, but `"a""b"` is two strings.
 - Outside quotes, a backslash at the end of a line is refused, and so is a CR with no LF after it.
+  Inside quotes, such a CR doesn't end the line, and is one of the string's bytes.
 - A UTF-8 byte order mark at the start is skipped. Other non-ASCII bytes are kept as bytes, and
   names aren't converted to Punycode.
 - A period with units needs one after every number, so `1h30` is refused.
 - An IPv4 address with a leading zero is refused, since some programs read that as octal.
 - The DNS's own limits apply: 63 bytes in a label, 255 in a name or a string, 65535 in a record's
   data, and 2147483647 seconds in a TTL. A CAA value or a URI may be longer than 255 bytes.
-- Only one mistake is reported in a run, after any warnings.
+- Only one mistake is reported in a run.

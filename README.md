@@ -29,9 +29,9 @@ www.example.com.	3600	IN	TXT	"still www" "caf\195\169"
 A mistake is reported as `zonenorm: FILE:LINE: what's wrong`, with exit code 1 and no output. The
 code is 2 for a bad command line or an unreadable file, and 3 if the output can't be written.
 
-A string may have a line break in it, but that's also how a forgotten closing quote looks. So each
-such string gets a warning on standard error, with its first and last lines. A warning changes
-neither the output nor the exit code.
+A quoted string has to close on the line where it opens, even inside parentheses or after a
+backslash. That's stricter than RFC 1035, so that a forgotten quote can't hide the records below it.
+Write `\010` and `\013` for LF and CR, or spread several strings over lines in parentheses.
 
 ## The output
 - Each line has the name, TTL in seconds, class, type and data, with tabs between them. Comments
@@ -67,6 +67,7 @@ labels cost more, so a million IPv6 PTR records take about 9 seconds and 2.8 GB.
 - A file is accepted exactly when the rules in src/specs/ accept it, and has the records that they
   give. They cover comments, quotes, parentheses, directives, each kind of field and the size limits.
   Each entry that isn't a directive gives one record, and no later line changes it.
+- No quoted string in an accepted file runs past the end of its line.
 - A name is completed with the origin in force, unless it ends with an unescaped dot. Only `$ORIGIN`
   changes the origin. An indented record gets the previous record's full name.
 - A record keeps the TTL and the class that it states. Otherwise its TTL is from `$TTL`, the last
@@ -79,8 +80,7 @@ labels cost more, so a million IPv6 PTR records take about 9 seconds and 2.8 GB.
 **Where the proofs stop:**
 - The rules in src/specs/, and the spec functions that they call, are one reading of the RFCs. The
   proofs show that the code follows them, and only tests show that they're the right rules. For
-  instance, they let a later quote close a forgotten one, and the lines between then aren't records.
-  The warning that you get for that is only tested.
+  instance, they let a lost `)` pair up with a lost `(`, and the lines between then aren't records.
 - The rules and the code share one table of each type's fields, in src/record_types.stet. That it
   matches the RFCs, and so which of a record's words are names, is only tested.
 - Stet's standard library reads and writes addresses, decimal numbers and hexadecimal data, and does

@@ -6,15 +6,13 @@ part specs/lexer, proofs/lexer
 import ./escapes { Character }
 import ./problems { Mistake, Problem }
 
-// A word, or what's between a pair of quotes. `line` is where it starts.
+// A word, or what's between a pair of quotes. It never runs past the end of its line.
 pub data Token { text: [u8], is_quoted: Bool, line: Int } where is_quoted or text.size > 0
 
-// A record or a directive. It's one line, unless parentheses or quotes continue it.
+// A record or a directive. It's one line, unless parentheses continue it.
 pub data Entry { is_indented: Bool, tokens: List<Token> } where tokens.size > 0
 
-pub data LineSpan { first: Int, last: Int }
-
-pub type Lexer { rest: [u8], line: Int, multi_line_strings: List<LineSpan> = [] }
+pub type Lexer { rest: [u8], line: Int }
   // Each line ending that's counted uses up a byte, so the count can't overflow.
   claim 1 <= @line and @line + @rest.size <= Size.largest() + 1
 
@@ -36,20 +34,6 @@ pub fn Lexer.new(input: [u8]) -> Lexer {
   claim result.remaining() == statements_in(input)
 
   Lexer { rest: input.strip_prefix(byte_order_mark) else input, line: 1 }
-}
-
-// Returns the lines of each string that has a line break in it, up to where the file ends or can no
-// longer be split into tokens.
-pub fn find_multi_line_strings(input: [u8]) -> List<LineSpan> {
-  claim terminates
-
-  var lexer = Lexer.new(input)
-  loop {
-    entry = lexer.next_entry() catch _ { break }
-    if entry is none { break }
-  }
-
-  lexer.multi_line_strings
 }
 
 // Returns none at the end of the file.
@@ -75,7 +59,7 @@ pub fn Lexer.next_entry(edit self) -> Entry? {
   none
 }
 
-// Reads up to and including the next line ending that is outside parentheses and quotes.
+// Reads up to and including the next line ending that is outside parentheses.
 fn Lexer.read_line(edit self) -> List<Token> {
   spec whole = line_of(old @rest, 0)
   claim if succeeds {
@@ -147,6 +131,8 @@ fn Lexer.read_word(edit self) -> Token {
   token
 }
 
+// RFC 1035 allows a line break in a string. It's refused here, even after a backslash, because a
+// string that lacks its closing quote looks just the same, and would take in the records below it.
 fn Lexer.read_quoted(edit self) -> Token {
   require @rest.first() == '"'
   claim if succeeds {
@@ -162,22 +148,19 @@ fn Lexer.read_quoted(edit self) -> Token {
       == quoted_size(@rest[min(end, @rest.size)..]).map(more => end - 1 + more)
 
     byte = @rest.get(end) else fail @mistake(:unclosed_quote)
+    if byte == '\n' { fail @mistake(:unclosed_quote) }
     if byte == '"' { break }
-    end += if byte == '\\' { 2 } else { 1 }
+    end += if byte == '\\' and @rest.get(end + 1) != '\n' { 2 } else { 1 }
   }
 
-  // A string that lacks its closing quote runs on to the opening quote of a later one. That
-  // string's text then follows the quote directly, which usually gives the mistake away.
+  // A string that lacks its closing quote runs on to the opening quote of the next one on its line.
+  // That string's text then follows the quote directly, which usually gives the mistake away.
   if @rest.get(end + 1) is some(next) and next != '"' and not delimiter.has(next) {
     fail @mistake(:misplaced_quote)
   }
 
   token = Token { text: @rest[1..end], is_quoted: true, line: @line }
   @skip(end + 1)
-  if @line > token.line {
-    @multi_line_strings.push(LineSpan { first: token.line, last: @line })
-  }
-
   token
 }
 

@@ -28,7 +28,7 @@ test "parentheses continue an entry" {
 
 test "nothing is special between quotes" {
   expect entries(`a "b ; (c" "" "\"" "\\" d`) == [`a|<b ; (c>|<>|<\">|<\\>|d`]
-  expect entries("(\"a\"\"b\");c\n\"d\ne\"") == ["<a>|<b>", "<d\ne>"]
+  expect entries("(\"a\"\"b\");c\n\"d\re\"") == ["<a>|<b>", "<d\re>"]
 }
 
 test "an escaped delimiter stays in its word" {
@@ -38,7 +38,12 @@ test "an escaped delimiter stays in its word" {
 test "a mistake is reported at the line where it starts" {
   expect entries("a\nb (\nc (d)\n") fails Mistake { problem: :unclosed_parenthesis, line: 2, .. }
   expect entries("(a\n)\n)") fails Mistake { problem: :unopened_parenthesis, line: 3, .. }
-  expect entries("\"a\nb\"\n\"c\\\"\nd\\") fails Mistake { problem: :unclosed_quote, line: 3, .. }
+  expect entries("(\"a\"\n\"b\")\n\"c\\\"\nd\\") fails Mistake {
+    problem: :unclosed_quote,
+    line: 3,
+    ..,
+  }
+
   expect entries("a\nb\"c\"") fails Mistake { problem: :misplaced_quote, line: 2, .. }
   expect entries(each("a\\\nb", "a\\\r\nb", "a\\")) fails Mistake {
     problem: :escaped_line_end,
@@ -47,12 +52,23 @@ test "a mistake is reported at the line where it starts" {
   }
 }
 
+test "a string has to close on the line where it opens" {
+  start = each("\"a", "\"", "\"a\\", "\"a\\\\", "\"a\\\"")
+  end = each("", "\n\"", "\r\n\"", "\nb\" )")
+  expect entries("\n{each("", "( ")}{start}{end}") fails Mistake {
+    problem: :unclosed_quote,
+    line: 2,
+    ..,
+  }
+}
+
 test "a missing quote or a bare CR doesn't swallow the records after it" {
   expect entries("a TXT \"one\nb TXT \"two\n") fails Mistake {
-    problem: :misplaced_quote,
+    problem: :unclosed_quote,
     line: 1,
     ..,
   }
 
+  expect entries("a TXT \"one \"two\n") fails Mistake { problem: :misplaced_quote, line: 1, .. }
   expect entries("; a\rb TXT c\r") fails Mistake { problem: :bare_carriage_return, line: 1, .. }
 }

@@ -74,16 +74,6 @@ fn report(code: u8, message: Str) -> u8 {
   io.report(code, "zonenorm: {system.unquoted_line(message)}")
 }
 
-// RFC 1035 allows a line break in a string. But a string that lacks its closing quote can look just
-// the same, and takes in the records below it.
-fn warn_of_multi_line_strings(source: Str, input: [u8]) {
-  advice = "so check that its closing quote isn't missing"
-  for span in lexer.find_multi_line_strings(input) {
-    message = "{source}:{span.first}: warning: this string runs on to line {span.last}, {advice}"
-    Log.line("zonenorm: {system.unquoted_line(message)}")
-  }
-}
-
 fn main() -> u8 {
   // All of the input is normalized, once, with the origin that was given.
   claim normalize.calls.size <= 1
@@ -116,7 +106,6 @@ fn main() -> u8 {
   }
 
   source = options.file?.file()?.text() else "<stdin>"
-  warn_of_multi_line_strings(source, input)
   output = normalize(input, origin) catch mistake {
     return report(mistake_code, "{source}:{mistake.line}: {mistake.description()}")
   }

@@ -50,11 +50,6 @@ fn refusal(exit_code: u8, message: Str) -> CommandResult {
   CommandResult { exit_code, stderr: "zonenorm: {message}\n" }
 }
 
-fn run_on_warning(first_line: Int, last_line: Int) -> Text {
-  advice = "so check that its closing quote isn't missing"
-  "zonenorm: <stdin>:{first_line}: warning: this string runs on to line {last_line}, {advice}\n"
-}
-
 test "the example in RFC 1035 is normalized, from a file or from standard input" with scenarios {
   with_tool(() => {
     expected = CommandResult { stdout: example_output }
@@ -165,7 +160,7 @@ test "a generated zone gives the model's lines, and so do those lines in another
 table BadEntry | text: Str                         | problem: Problem      | lines_in: Int {
   address      | "a. 1 A 192.0.2"                  | :bad_ipv4             | 0
   continued    | "a. 1 MX ( 1 ; note\r\n\n a..b )" | :empty_label          | 2
-  after_string | "a. 1 HINFO \"a\n\\\nb\" c d"     | :extra_data           | 2
+  after_string | "a. 1 HINFO (\"a\"\n\n\"b\" c)"   | :extra_data           | 2
   cut_short    | "a. 1 SRV (1\n2\n)"               | :missing_data         | 1
   unknown_type | "a. (\n1 IN\nDS )"                | :unknown_type         | 2
   directive    | "$TTL (\n1x )"                    | :bad_ttl              | 1
@@ -186,16 +181,11 @@ test "a bad entry between generated zones is refused at its own line" (
   }
 }
 
-test "a generated zone gets a warning for each string with a line break, and for nothing else" (
-  steps: Steps,
-) with scenarios {
-  zone_model = model.model_of(steps)
-  warnings = zone_model.multi_line_strings.map(((first, last)) => run_on_warning(first, last))
+test "a generated zone is printed with no message" (steps: Steps) with scenarios {
+  file = model.model_of(steps).file
   with_tool(() => {
-    expect run_command("", input: zone_model.file) == CommandResult {
-      stdout: normalize(zone_model.file, none).utf8_lossy(),
-      stderr: warnings.join(""),
-    }
+    expect run_command("", input: file)
+      == CommandResult { stdout: normalize(file, none).utf8_lossy() }
   })
 }
 

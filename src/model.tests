@@ -16,15 +16,16 @@ table Label     | printed: Str   | spellings: [Str] {
   class         | "in"           | ["IN", "in"]
 }
 
-table Phrase | printed: Str | spellings: [Str] {
-  empty      | `""`         | [`""`]
-  at_sign    | `"@"`        | ["@", `"\064"`]
-  delimiters | `"A; (b)"`   | [`"A; (b)"`, `A\;\ \(b\)`]
-  escapes    | `"\"\\"`     | [`"\"\\"`, `\034\092`]
-  line_break | `"\010"`     | ["\"\n\"", `\010`]
-  hash_sign  | `"#"`        | [`"\#"`, "#"]
-  semicolon  | `";"`        | [`";"`, `\;`]
-  spaced     | `" a"`       | [`" a"`, `\032a`]
+table Phrase  | printed: Str | spellings: [Str] {
+  empty       | `""`         | [`""`]
+  at_sign     | `"@"`        | ["@", `"\064"`]
+  delimiters  | `"A; (b)"`   | [`"A; (b)"`, `A\;\ \(b\)`]
+  escapes     | `"\"\\"`     | [`"\"\\"`, `\034\092`]
+  line_break  | `"\010"`     | [`"\010"`, `\010`]
+  bare_return | `"\013"`     | ["\"\r\"", "\"\\\r\"", `"\013"`]
+  hash_sign   | `"#"`        | [`"\#"`, "#"]
+  semicolon   | `";"`        | [`";"`, `\;`]
+  spaced      | `" a"`       | [`" a"`, `\032a`]
 }
 
 table Period | seconds: Int | spellings: [Str] {
@@ -108,7 +109,6 @@ pub type Steps = List<Step> where it.size <= 16
 pub type Model {
   pub file: Text = "$ORIGIN test.\nfirst SOA . . 1 1 1 1 7\n",
   pub lines: Set<Text> = Set.of(["first.test.\t7\tIN\tSOA\t. . 1 1 1 1 7"]),
-  pub multi_line_strings: List<(Int, Int)> = [],  // the first and the last line of each
   origin: Text = "test.",
   owner: Text = "first.test.",
   class: Class = :internet,
@@ -211,9 +211,7 @@ fn Model.add_entry(edit self, start: Str, words: [Text]) {
   for i, word in words {
     if i == parenthesis_at { @file.add("(") } else { @file.add(pick([" ", "\t "])) }
     if i >= parenthesis_at { @file.add(pick(["", "\n", "; \" )\r\n\n  "])) }
-    first_line = @last_line()
     @file.add(word)
-    if word.has('\n') { @multi_line_strings.push((first_line, @last_line())) }
   }
 
   if parenthesis_at < words.size { @file.add(pick([")", "\n)"])) }

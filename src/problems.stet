@@ -6,7 +6,7 @@ pub table Problem      | message: Str {
   empty_label          | "a name can't have an empty label"
   long_label           | "a label can't be longer than 63 bytes"
   long_name            | "a full name can't be longer than 255 bytes"
-  unclosed_quote       | "this quote is never closed"
+  unclosed_quote       | "the closing quote is missing, and a string can't go on to the next line"
   misplaced_quote      | "a quote is missing, or one in the middle of a word needs a backslash"
   unclosed_parenthesis | "this parenthesis is never closed"
   unopened_parenthesis | "there's no open parenthesis to close"

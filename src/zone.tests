@@ -54,8 +54,9 @@ test "the minimum is that of the last SOA record, which may be the record itself
   expect is_refused([". SOA . . 1 2 3 4 5", "a. SOA . . 1 2 3 4 2147483648"], :no_ttl, 2)
 }
 
-test "a line break in a string is data, whichever line ending it is" {
-  expect records_of([`. 1 TXT "a`, "b\r", `c"`]) == [`. 1 IN TXT "a\010b\013\010c"`]
+test "a line break in a string has to be written as an escape" {
+  expect records_of([`. 1 TXT ( "a\010b"`, `"\013\010c" )`]) == [`. 1 IN TXT "a\010b" "\013\010c"`]
+  expect is_refused([`. 1 TXT "a`, "b\r", `c"`], :unclosed_quote, 1)
 }
 
 test "data is read the same way in every class" {

@@ -39,7 +39,9 @@ expect_refusal "bad:200003: '192.0.2.256': expected an IPv4 address"
 write_run '' '('
 expect_refusal 'bad:1: this parenthesis is never closed'
 write_run '. 1 TXT "' '\n'
-expect_refusal 'bad:1: this quote is never closed'
+expect_refusal 'bad:1: the closing quote is missing'
+write_run '. 1 TXT "' 'a'
+expect_refusal 'bad:1: the closing quote is missing'
 write_run '. 1 NS ' '.'
 expect_refusal "can't have an empty label"
 write_run '. 1 SSHFP 1 1 ' 'a'

@@ -94,7 +94,7 @@ proof fn plain_text_is_whole(text: [u8]) {
 pub proof fn escaped_text_is_whole(characters: [Character], is_quoted: Bool) {
   require every character in characters {
     character.is_escaped
-      or if is_quoted { character.byte is not '"' | '\\' } else { is_plain(character.byte) }
+      or if is_quoted { character.byte is not '"' | '\\' | '\n' } else { is_plain(character.byte) }
   }
 
   decreases characters.size
@@ -125,7 +125,7 @@ proof fn character_stays_in_word(character: Character, rest: [u8]) {
 }
 
 proof fn character_stays_in_quotes(character: Character, rest: [u8]) {
-  require character.is_escaped or character.byte is not '"' | '\\'
+  require character.is_escaped or character.byte is not '"' | '\\' | '\n'
 
   spec text = escapes.spelling(character)
   claim if quoted_size(rest) is some(size) { quoted_size(text + rest) == text.size + size }

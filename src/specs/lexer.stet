@@ -104,15 +104,15 @@ spec fn bare_size(text: [u8]) -> Int? {
   2 + (try bare_size(text[2..]))
 }
 
-// The number of bytes before the first quote that isn't escaped.
+// The number of bytes before the first quote that isn't escaped, which has to be on this line.
 spec fn quoted_size(text: [u8]) -> Int? {
   decreases text.size
   claim if result is some(size) { 0 <= size < text.size }
 
-  if text.size == 0 { return none }
+  if text.size == 0 or text[0] == '\n' { return none }
   if text[0] == '"' { return 0 }
   if text[0] != '\\' { return 1 + (try quoted_size(text[1..])) }
-  if text.size == 1 { return none }
+  if text.size == 1 or text[1] == '\n' { return none }
   2 + (try quoted_size(text[2..]))
 }
 
