@@ -111,6 +111,43 @@ test "neither parentheses nor a backslash continue a string" with scenarios {
   })
 }
 
+fn unescaped(name: Str) -> Text {
+  "'{name}': a name can't have an unescaped byte that isn't printable ASCII, shown here as \\DDD"
+}
+
+test "an invisible character doesn't move a record to another name" with scenarios {
+  with_tool(() => {
+    start = "$ORIGIN example.com.\n$TTL 300\n"
+    expect run_command("", input: "{start}www A 192.0.2.1\n\u{a0}\u{a0} AAAA 2001:db8::1\n")
+      == refusal(1, "<stdin>:4: {unescaped(`\194\160\194\160`)}")
+    expect run_command("", input: "\u{feff}{start}www A 192.0.2.1\n\u{feff}mail A 192.0.2.2\n")
+      == refusal(1, "<stdin>:4: {unescaped(`\239\187\191mail`)}")
+    expect run_command("", input: "{start}@ MX ( 10\n  mail.example.net.\u{200b} )\n")
+      == refusal(1, "<stdin>:4: {unescaped(`mail.example.net.\226\128\139`)}")
+    expect run_command("--origin café.example", input: "@ 300 A 192.0.2.1\n")
+      == refusal(2, "--origin: {unescaped(`caf\195\169.example`)} (see --help)")
+  })
+}
+
+test "a name may have any escaped byte, and a string or a comment needs no escape" with scenarios {
+  lines = [
+    "\u{feff}$ORIGIN example.com.",
+    "$TTL 300",
+    `caf\195\169 TXT ( "one\013\010two" ; the café's 19" rack`,
+    "  \"café\" \u{a0} )",
+    "a\\\tb CNAME caf\\195\\169\n",
+  ]
+
+  stdout = """
+    a\\009b.example.com.\t300\tIN\tCNAME\tcaf\\195\\169.example.com.
+    caf\\195\\169.example.com.\t300\tIN\tTXT\t"one\\013\\010two" "caf\\195\\169" "\\194\\160"\n
+    """
+
+  with_tool(() => {
+    expect run_command("", input: lines.join("\n")) == CommandResult { stdout }
+  })
+}
+
 test "the word at fault is cut short, and can't control the terminal" with scenarios {
   with_tool(() => {
     expect run_command("", input: "a. 1 {"x".repeat(61)}")
