@@ -251,6 +251,38 @@ test "a forgotten quote between generated zones is refused at its own line, what
   })
 }
 
+// What comes before and after a name in an entry, and how many lines into it the name is.
+table NamePlace | before: Str                 | after: Str      | lines_in: Int {
+  owner         | ""                          | " 1 TXT a"      | 0
+  origin        | "$ORIGIN "                  | ""              | 0
+  only_field    | "a. 1 CNAME "               | ""              | 0
+  middle_field  | "a. 1 SOA ( .\r\n"          | "\n1 1 1 1 1 )" | 1
+  after_strings | "a. 1 NAPTR 1 1 é é (\né\n" | ")"             | 2
+}
+
+// The other bytes that aren't printable ASCII end a word.
+type HiddenByte = u8 where it is not '\t' | '\n' | '\r' | ' '..='~'
+
+test "an unescaped byte in any name between generated zones is refused, and shown at its line" (
+  before: Steps,
+  after: Steps,
+  byte: HiddenByte,
+  position: u8,
+) with scenarios {
+  start = model.model_of(before)
+  end = model.model_of(after)
+  at = Int(position) % 5
+  (left, right) = ("a.b."[..at], "a.b."[at..])
+  shown = unescaped("{left}\\{byte.zero_pad(3)}{right}")
+  with_tool(() => {
+    for place in NamePlace.all {
+      entry = concat([place.before, left, [byte], right, place.after, "\n"])
+      expect run_command("", input: concat([start.file, entry, end.file]))
+        == refusal(1, "<stdin>:{start.last_line() + place.lines_in}: {shown}")
+    }
+  })
+}
+
 test "the model has every type" {
   expect model.type_names() == RecordType.all.map(record_type => copy record_type.name).sorted()
 }

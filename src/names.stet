@@ -43,9 +43,16 @@ pub spec fn means(text: [u8], origin: Name?, name: Name) -> Bool {
   labels == name.labels
 }
 
+// Whether every byte that a text stands for is printable ASCII, or was written with an escape.
+pub spec fn hides_no_byte(text: [u8]) -> Bool {
+  characters = escapes.characters_of(text) catch _ { return false }
+  every character in characters { character.is_escaped or 32 <= character.byte <= 126 }
+}
+
 // The name that a text stands for, or none if it has to be refused.
 pub spec fn name_of(text: [u8], origin: Name?) -> Name? {
   claim if result is some(name) { means(text, origin, name) }
+  claim if result is not none { hides_no_byte(text) }
 
   labels = completed(text, origin) catch _ { return none }
   if is_valid(labels) { Name { labels } } else { none }

@@ -265,6 +265,16 @@ pub proof fn accepted_values_are_valid(record_type: RecordType, words: [Word], o
   }
 }
 
+pub proof fn no_name_hides_a_byte(record_type: RecordType, words: [Word], origin: Name?) {
+  claim if values_of(record_type, words, origin) is not none {
+    every at, word in words {
+      if record_type.fields.get(at) == :name { names.hides_no_byte(word.text) }
+    }
+  }
+
+  unfold values_of(record_type, words, origin)
+}
+
 // Data that has been written is accepted, and gives the same values, whatever origin is in force.
 pub proof fn reads_back(record_type: RecordType, values: [Value], origin: Name?) {
   require is_valid(record_type, values)

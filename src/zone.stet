@@ -239,6 +239,42 @@ spec fn states_owner(word: Word, owner: Name) -> Bool {
   full_name is none or full_name == owner
 }
 
+// In an accepted file, every byte of a name is printable ASCII or is escaped, so a name can't
+// differ from what its author sees.
+pub proof fn no_name_hides_a_byte(statements: [Statement], origin: Name?) {
+  decreases statements.size
+  claim if records_of(statements, origin) is not none {
+    every statement in statements {
+      every at, word in statement.words {
+        if is_name_at(statement, at) { names.hides_no_byte(word.text) }
+      }
+    }
+  }
+
+  if statements.last() is some(last) {
+    spec above = statements[..statements.size - 1]
+    no_name_hides_a_byte(above, origin)
+    if header_of(last) is some(header) {
+      record_data.no_name_hides_a_byte(
+        header.record_type,
+        last.words[header.type_at + 1..],
+        origin_after(above, origin),
+      )
+    }
+  }
+}
+
+// Whether a word is the value of an $ORIGIN, an owner, or a name in a record's data.
+spec fn is_name_at(statement: Statement, at: Int) -> Bool {
+  if not is_record(statement) {
+    return at == 1 and argument_of(statement, "$ORIGIN") is not none
+  }
+
+  if at == 0 and not statement.is_indented { return true }
+  header_of(statement) is some(header)
+    and header.record_type.fields.get(at - header.type_at - 1) == :name
+}
+
 // Nothing further down, such as an $ORIGIN or a $TTL, changes the records above it.
 pub proof fn later_lines_change_nothing(start: [Statement], later: [Statement], origin: Name?) {
   decreases later.size
