@@ -6,10 +6,6 @@
 - **Which TTL applies when there's no `$TTL`?** The last one that a record stated, as RFC 1035 says,
   and if none has, the minimum field of the last SOA record. BIND differs in one case: once it has
   fallen back on the SOA's minimum, it keeps to that even after a record states a TTL.
-- **Should an invisible character in a name be refused?** It isn't, since a label may hold any byte.
-  So a line that's indented with a no-break space starts with a name, and so does one with the byte
-  order mark of a second file that was joined on. There's no warning, but the output shows the
-  bytes, as in `\239\187\191www.example.com.`
 
 ## Rules that must always hold
 1. A relative name is completed with the origin in force where it appears, and a full name is left
@@ -22,6 +18,8 @@
    refused with the line at fault, and nothing is printed.
 6. Two files with the same records give the same output, however they are ordered or spelled.
 7. No quoted string in an accepted file runs past the end of its line.
+8. No name in an accepted file has an unescaped byte that isn't printable ASCII.
+9. Any byte can be written in a name or a string by an escape.
 
 ## Other rules that a user would notice
 - The class carries on from the previous record, and is IN until a record states one.
@@ -38,8 +36,10 @@
 - A quote in the middle of a word is refused, but `"a""b"` is two strings.
 - Outside quotes, a backslash at the end of a line is refused, and so is a CR with no LF after it.
   Inside quotes, such a CR doesn't end the line, and is one of the string's bytes.
-- A UTF-8 byte order mark at the start is skipped. Other non-ASCII bytes are kept as bytes, and
-  names aren't converted to Punycode.
+- A UTF-8 byte order mark at the very start is skipped. Names aren't converted to Punycode.
+- A backslash escapes one byte, so `\é` in a name is refused for the second byte of the `é`.
+- A message cuts the word at fault to 60 bytes. A name with an unescaped byte gets 1,020, so any
+  name within the DNS's limit is shown in full.
 - A period with units needs one after every number, so `1h30` is refused.
 - An IPv4 address with a leading zero is refused, since some programs read that as octal.
 - The DNS's own limits apply: 63 bytes in a label, 255 in a name or a string, 65535 in a record's

@@ -33,6 +33,11 @@ A quoted string has to close on the line where it opens, even inside parentheses
 backslash. That's stricter than RFC 1035, so that a forgotten quote can't hide the records below it.
 Write `\010` and `\013` for LF and CR, or spread several strings over lines in parentheses.
 
+In a name, any byte that isn't printable ASCII (32 to 126) has to be escaped, as `\DDD` or by a
+backslash right before it, so that an invisible character can't move a record to another name. So
+`café` is refused, and `caf\195\169` is accepted. That goes for owners, names in a record's data,
+`$ORIGIN` and `--origin`. Strings and comments may hold such bytes as they are.
+
 ## The output
 - Each line has the name, TTL in seconds, class, type and data, with tabs between them. Comments
   are dropped, and a repeated record is printed once.
@@ -68,6 +73,7 @@ labels cost more, so a million IPv6 PTR records take about 9 seconds and 2.8 GB.
   give. They cover comments, quotes, parentheses, directives, each kind of field and the size limits.
   Each entry that isn't a directive gives one record, and no later line changes it.
 - No quoted string in an accepted file runs past the end of its line.
+- No name in an accepted file has an unescaped byte that isn't printable ASCII.
 - A name is completed with the origin in force, unless it ends with an unescaped dot. Only `$ORIGIN`
   changes the origin. An indented record gets the previous record's full name.
 - A record keeps the TTL and the class that it states. Otherwise its TTL is from `$TTL`, the last

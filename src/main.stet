@@ -65,8 +65,10 @@ pub proof fn a_second_run_changes_nothing(input: [u8], origin: Name?, other_orig
 }
 
 fn parse_origin(text: Text?) -> Name? {
-  names.parse(system.raw_name_bytes(try text), names.root()) catch problem {
-    fail cli.invalid("zonenorm", "--origin: {system.unquoted_line(problem.message)}")
+  name = system.raw_name_bytes(try text)
+  names.parse(name, names.root()) catch problem {
+    message = if problem == :unescaped_byte { problem.description(name) } else { problem.message }
+    fail cli.invalid("zonenorm", "--origin: {system.unquoted_line(message)}")
   }
 }
 

@@ -129,6 +129,26 @@ test "an invisible character doesn't move a record to another name" with scenari
   })
 }
 
+test "a name with an unescaped byte is shown in full, in a spelling that's accepted"
+    with scenarios {
+  long_start = "{`\000`.repeat(63)}.".repeat(3) + `\000`.repeat(60)
+  names_and_shown = [
+    (`Caf\é\046`, `Caf\195\169\046`),
+    (`\\é`, `\\\195\169`),
+    ("\\\t\u{1b}1", `\009\0271`),
+    ("{long_start}\u{7f}.", "{long_start}\\127."),
+  ]
+
+  with_tool(() => {
+    for (name, shown) in names_and_shown {
+      expect run_command("", input: "{name} 1 NS .") == refusal(1, "<stdin>:1: {unescaped(shown)}")
+      expect run_command("--origin '{name}'")
+        == refusal(2, "--origin: {unescaped(shown)} (see --help)")
+      expect run_command("--origin '{shown}'", input: "@ 1 NS .").exit_code == 0
+    }
+  })
+}
+
 test "a name may have any escaped byte, and a string or a comment needs no escape" with scenarios {
   lines = [
     "\u{feff}$ORIGIN example.com.",

@@ -11,7 +11,8 @@ table Label     | printed: Str   | spellings: [Str] {
   at_sign       | `\@`           | [`\@`, `\064`]
   directive     | `\$ttl`        | [`\$TTL`, `\036ttl`]
   delimiters    | `\032\;\(\)\"` | [`\ \;\(\)\"`, `\032\059\040\041\034`]
-  accented      | `\195\169`     | ["é", `\195\169`]
+  accented      | `\195\169`     | [`\195\169`]
+  control       | `\009\127`     | ["\\\t\\\u{7f}", `\009\127`]
   number        | "60"           | ["60", `\0540`]
   class         | "in"           | ["IN", "in"]
 }
@@ -23,6 +24,7 @@ table Phrase  | printed: Str | spellings: [Str] {
   escapes     | `"\"\\"`     | [`"\"\\"`, `\034\092`]
   line_break  | `"\010"`     | [`"\010"`, `\010`]
   bare_return | `"\013"`     | ["\"\r\"", "\"\\\r\"", `"\013"`]
+  accented    | `"\195\169"` | ["é", `"é"`, `\195\169`]
   hash_sign   | `"#"`        | [`"\#"`, "#"]
   semicolon   | `";"`        | [`";"`, `\;`]
   spaced      | `" a"`       | [`" a"`, `\032a`]

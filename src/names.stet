@@ -25,7 +25,9 @@ pub fn root() -> Name { Name { labels: [] } }
 // The lower-case labels that a text spells. Only a dot that isn't escaped ends a label, so the last
 // label of a full name is empty.
 pub spec fn labels_of(text: [u8]) -> [[u8]] fails Problem {
-  escapes.characters_of(text).split_where(is_separator).map(part => part.map(lower_byte))
+  characters = escapes.characters_of(text)
+  if characters.any(is_hidden) { fail :unescaped_byte }
+  characters.split_where(is_separator).map(part => part.map(lower_byte))
 }
 
 // The labels of the full name that a text means, where `origin` is in force.
@@ -86,15 +88,23 @@ fn split_labels(text: [u8]) -> List<List<u8>> {
     }
   }
 
-  escapes.decode(text).split_where(is_separator).map(part => part.map(lower_byte))
+  characters = escapes.decode(text)
+  if characters.any(is_hidden) { fail Problem.unescaped_byte }
+  characters.split_where(is_separator).map(part => part.map(lower_byte))
 }
 
-// `labels_of` uses these two as well, so a slip in one would otherwise change the rule with the
+// `labels_of` uses these three as well, so a slip in one would otherwise change the rule with the
 // code.
 fn is_separator(character: Character) -> Bool {
   claim result == (character == Character { byte: '.', is_escaped: false })
 
   character.byte == '.' and not character.is_escaped
+}
+
+fn is_hidden(character: Character) -> Bool {
+  claim result == not (character.is_escaped or 32 <= character.byte <= 126)
+
+  not character.is_escaped and character.byte is not ' '..='~'
 }
 
 fn lower_byte(character: Character) -> u8 {

@@ -30,7 +30,29 @@ test "only a bare @ is the origin" {
 }
 
 test "only ASCII letters are put in lower case, whether or not they're escaped" {
-  expect labels(`W\W\087.É.`) == ["www", "É"]
+  expect labels(`W\W\087.\195\137.`) == ["www", "É"]
+}
+
+test "a byte needs an escape exactly when it isn't printable ASCII" {
+  for number in 0..=255 {
+    byte = u8(number)
+    label = [byte.lower_ascii()]
+    expect parse("\\{number.zero_pad(3)}", root()).labels == [label]
+    if not byte.is_digit() { expect parse(['\\', byte], root()).labels == [label] }
+    if number < 32 or number > 126 {
+      expect parse([byte], root()) fails :unescaped_byte
+    } else if byte is not '.' | '@' | '\\' {
+      expect parse([byte], root()).labels == [label]
+    }
+  }
+}
+
+test "a backslash escapes only the byte right after it" {
+  expect labels(each(`\é`, "\\\\\t", "\\a\t", "\\009\t")) fails :unescaped_byte
+}
+
+test "an unescaped byte is reported before the mistakes that it can cause" {
+  expect parse(each("a.\u{200b}", "@\u{a0}", "{"é".repeat(32)}."), none) fails :unescaped_byte
 }
 
 test "a relative name is refused if there's no origin" {
@@ -61,5 +83,5 @@ test "each name has one spelling" {
   expect rewritten(`\W\087w.*.0/25._a-b`) == "www.*.0/25._a-b."
   expect rewritten(`a\046b.c`) == `a\.b.c.`
   expect rewritten(`\092\034\040\041\059\064\036`) == `\\\"\(\)\;\@\$.`
-  expect rewritten(`a\ b\000\127é`) == `a\032b\000\127\195\169.`
+  expect rewritten(`a\ b\000\127\195\169`) == `a\032b\000\127\195\169.`
 }

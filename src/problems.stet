@@ -3,6 +3,7 @@
 pub table Problem      | message: Str {
   bad_escape           | "a backslash needs a character after it, or three digits from 000 to 255"
   no_origin            | "a relative name needs an origin, from $ORIGIN or --origin"
+  unescaped_byte       | "a name can't have an unescaped byte that isn't printable ASCII, shown here as \\DDD"
   empty_label          | "a name can't have an empty label"
   long_label           | "a label can't be longer than 63 bytes"
   long_name            | "a full name can't be longer than 255 bytes"
@@ -40,8 +41,39 @@ pub data Mistake { problem: Problem, line: Int, word: List<u8> = [] }
 
 const max_shown_size = 60
 
-pub fn Mistake.description(self) -> Text {
-  if @word.is_empty() { return @problem.message }
-  word = @word.utf8_lossy()
-  "'{word.first_bytes(max_shown_size)}{if word.size > max_shown_size { "..." } else { "" }}': {@problem.message}"
+// The byte at fault may be anywhere in a name, so this has room for the longest, all in escapes.
+const max_shown_name_size = 255 * 4
+
+pub fn Mistake.description(self) -> Text { @problem.description(@word) }
+
+pub fn Problem.description(self, word: [u8]) -> Text {
+  if word.is_empty() { return @message }
+  shown = if self == :unescaped_byte {
+    shortened(with_visible_bytes(word), max_shown_name_size)
+  } else {
+    shortened(word.utf8_lossy(), max_shown_size)
+  }
+
+  "'{shown}': {@message}"
+}
+
+fn shortened(text: Str, max_size: Size) -> Text {
+  "{text.first_bytes(max_size)}{if text.size > max_size { "..." } else { "" }}"
+}
+
+// Spells the same name with `\DDD` for each byte that isn't printable ASCII.
+fn with_visible_bytes(name: [u8]) -> Text {
+  var shown = "", is_escaped = false
+  for byte in name {
+    if byte is ' '..='~' {
+      shown.push(byte)
+    } else {
+      if not is_escaped { shown.push('\\') }
+      shown.add(byte.zero_pad(3))
+    }
+
+    is_escaped = byte == '\\' and not is_escaped
+  }
+
+  shown
 }

@@ -44,6 +44,8 @@ write_run '. 1 TXT "' 'a'
 expect_refusal 'bad:1: the closing quote is missing'
 write_run '. 1 NS ' '.'
 expect_refusal "can't have an empty label"
+write_run '' '\240'
+expect_refusal "\\160\\160...': a name can't have an unescaped byte"
 write_run '. 1 SSHFP 1 1 ' 'a'
 expect_refusal "can't be longer than 65535 bytes"
 

@@ -21,7 +21,7 @@ proof fn spelled_by_characters(labels: [[u8]]) {
   claim labels.flat_map(label_spelling)
     == labels.flat_map(label_characters).flat_map(escapes.spelling)
   claim every character in labels.flat_map(label_characters) {
-    character.is_escaped or lexer.is_plain(character.byte)
+    character.is_escaped or (lexer.is_plain(character.byte) and not is_hidden(character))
   }
 
   if labels.size > 0 {
