@@ -54,4 +54,7 @@ if [ -w /dev/full ]; then
   code=0
   "$PROGRAM" zone > /dev/full 2> err || code=$?
   [ "$code" = 3 ]
+  code=0
+  "$PROGRAM" --help > /dev/full 2> err || code=$?
+  [ "$code" = 3 ] || { echo "--help exited with $code"; exit 1; }
 fi
