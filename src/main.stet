@@ -101,6 +101,10 @@ fn main() -> u8 {
   claim after io.Reader.read_all(_, _) returned _ { normalize called }
   claim result == 0 or not (normalize returned _) or io.with_stdout failed _
 
+  // Whatever is printed, the code is 3 if it can't be written. Console doesn't report a loss.
+  claim (result == 3) == (io.with_stdout failed _)
+  claim Console.print never called and Console.line never called
+
   options = cli.read<Options>("zonenorm") catch e { return cli.report(e) }
   origin = parse_origin(options.origin) catch e { return cli.report(e) }
   input = io.reader_or_stdin(options.file?.path()).read_all() catch e {
