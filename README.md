@@ -81,6 +81,7 @@ labels cost more, so a million IPv6 PTR records take about 9 seconds and 2.8 GB.
 - A line has the name, TTL, class, type and data, with tabs between them.
 - A run that normalizes a file and exits with 0 has printed just that output. If the file is
   refused, it prints no record and exits with 1, and no other run exits with 1.
+- A run exits with 3 exactly when writing the records or the help fails.
 - The program doesn't panic, and normalizing always ends, though it can run out of memory.
 
 **Where the proofs stop:**
@@ -94,7 +95,7 @@ labels cost more, so a million IPv6 PTR records take about 9 seconds and 2.8 GB.
 
 **Only tested:** the particular sort order; which characters are printed with an escape, beyond
 those that need one to read back; which mistake is reported, its line and its wording; how the
-command line chooses the file and the origin; exit codes 2 and 3; and speed. The tests include RFC
+command line chooses the file and the origin; the help; exit code 2; and speed. The tests include RFC
 1035's example, generated zones of every type compared with a separate model, damaged zones and a
 file of 200,000 records. None compares the program with another zone parser.
 

@@ -76,6 +76,19 @@ fn report(code: u8, message: Str) -> u8 {
   io.report(code, "zonenorm: {system.unquoted_line(message)}")
 }
 
+// Returns the exit code.
+fn print(output: [u8]) -> u8 {
+  io.with_stdout(add => add(output)) catch e {
+    return report(output_lost_code, "the output is incomplete: {e}")
+  }
+
+  0
+}
+
+fn help_text(request: cli.Error) -> Text {
+  request.help.map(line => "{line.unquoted()}\n").join("")
+}
+
 fn main() -> u8 {
   // All of the input is normalized, once, with the origin that was given.
   claim normalize.calls.size <= 1
@@ -94,7 +107,9 @@ fn main() -> u8 {
   }
 
   // Only a request for help succeeds without that.
-  claim if result == 0 { normalize returned _ or cli.report returned 0 }
+  claim if result == 0 {
+    normalize returned _ or any cli.read<Options>(_) failed stop { stop.reason == :help }
+  }
 
   // A good file isn't turned away, and its run only fails if the output can't be written.
   claim (result == 1) == (normalize failed _)
@@ -105,7 +120,10 @@ fn main() -> u8 {
   claim (result == 3) == (io.with_stdout failed _)
   claim Console.print never called and Console.line never called
 
-  options = cli.read<Options>("zonenorm") catch e { return cli.report(e) }
+  options = cli.read<Options>("zonenorm", prints_help: false) catch e {
+    return if e.reason == :help { print(help_text(e)) } else { cli.report(e) }
+  }
+
   origin = parse_origin(options.origin) catch e { return cli.report(e) }
   input = io.reader_or_stdin(options.file?.path()).read_all() catch e {
     return report(unreadable_code, "{e}")
@@ -116,9 +134,5 @@ fn main() -> u8 {
     return report(mistake_code, "{source}:{mistake.line}: {mistake.description()}")
   }
 
-  io.with_stdout(add => add(output)) catch e {
-    return report(output_lost_code, "the output is incomplete: {e}")
-  }
-
-  0
+  print(output)
 }

@@ -187,6 +187,22 @@ test "a bad command line or a missing file exits with 2" with scenarios {
   })
 }
 
+test "the help is printed on standard output" with scenarios {
+  stdout = """
+    usage: zonenorm [options] [FILE]
+    Prints a DNS zone file's records one to a line, sorted, and with full names, TTLs and classes.
+      FILE           the zone file, or standard input if there's none
+      --origin NAME  the origin until the file sets one, with or without its final dot
+      -h, --help\n
+    """
+
+  with_tool(() => {
+    for arguments in ["--help", "-h", "isi.zone --help"] {
+      expect run_command(arguments) == CommandResult { stdout }
+    }
+  })
+}
+
 test "a reader that goes away, as head does, ends the run as it would any tool" with scenarios {
   with_tool(() => {
     process = start_command("--origin isi.edu isi.zone")
