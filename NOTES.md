@@ -1,11 +1,9 @@
 # Notes
 
 ## Open questions about the spec
-- **Should a repeated record be printed twice?** It's printed once, since a server holds it once
-  (RFC 2181, section 5). Two records that differ only in their TTL are both printed.
-- **Which TTL applies when there's no `$TTL`?** The last one that a record stated, as RFC 1035 says,
-  and if none has, the minimum field of the last SOA record. BIND differs in one case: once it has
-  fallen back on the SOA's minimum, it keeps to that even after a record states a TTL.
+- **Should a CR with no LF after it be refused inside a string?** It isn't, since only LF and CR LF
+  end a line, and it's printed as `\013`. Outside quotes it's refused, so a file whose lines end
+  with CR alone is only accepted if every one of them is inside a string.
 
 ## Rules that must always hold
 1. A relative name is completed with the origin in force where it appears, and a full name is left
@@ -22,6 +20,9 @@
 9. Any byte can be written in a name or a string by an escape.
 
 ## Other rules that a user would notice
+- Two records that differ only in their TTL are both printed.
+- With no `$TTL`, the last stated TTL wins over the SOA's minimum, even after an earlier record fell
+  back on that minimum. BIND differs there.
 - The class carries on from the previous record, and is IN until a record states one.
 - An SOA record that has to fall back on a minimum takes its own. A minimum that's too large for a
   TTL gives none, and an earlier SOA record's doesn't stand in for it.
@@ -35,7 +36,6 @@
 - Only strings may be quoted, and only names and strings may have escapes.
 - A quote in the middle of a word is refused, but `"a""b"` is two strings.
 - Outside quotes, a backslash at the end of a line is refused, and so is a CR with no LF after it.
-  Inside quotes, such a CR doesn't end the line, and is one of the string's bytes.
 - A UTF-8 byte order mark at the very start is skipped. Names aren't converted to Punycode.
 - A backslash escapes one byte, so `\é` in a name is refused for the second byte of the `é`.
 - A message cuts the word at fault to 60 bytes. A name with an unescaped byte gets 1,020, so any
