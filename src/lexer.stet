@@ -183,5 +183,5 @@ pub proof fn no_word_spans_lines(file: [u8]) {
   }
 
   statements_stay_on_their_lines(file)
-  if file.size >= 3 { statements_stay_on_their_lines(file[3..]) }
+  if file.size >= 3 { statements_stay_on_their_lines(file[3..]) }  // after a byte order mark
 }

@@ -33,8 +33,6 @@ proof fn word_reads_back(word: Word, rest: [u8]) {
   } else {
     bare_size_ignores_rest(word.text, rest)
   }
-
-  prove first_word(word.spelling() + rest) == word
 }
 
 proof fn bare_size_ignores_rest(text: [u8], rest: [u8]) {

@@ -54,7 +54,7 @@ proof fn line_reads_back(record: Record, rest: [u8]) {
   // The line is put together a column at a time.
   one_more_word(owner, bare_word(owner), ttl)
   one_more_word(to_ttl, ttl_words, class)
-  one_more_word(to_class, class_words, type_name)
+  one_more_word(to_class, class_words, type_name)  // the last column before the data
   lexer.spells_both(to_type, type_words, '\t', values, record_data.printed_words(record.values))
   lexer.line_reads_back(to_type + ['\t'] + values, printed_words(record), rest)
 }
