@@ -81,7 +81,8 @@ labels cost more, so a million IPv6 PTR records take about 9 seconds and 2.8 GB.
 - A line has the name, TTL, class, type and data, with tabs between them.
 - A run that normalizes a file and exits with 0 has printed just that output. If the file is
   refused, it prints no record and exits with 1, and no other run exits with 1.
-- A run exits with 3 exactly when writing the records or the help fails.
+- A run exits with 3 exactly when writing the records or the help fails. A closed pipe, as
+  after `| head`, ends it with 141 before that.
 - The program doesn't panic, and normalizing always ends, though it can run out of memory.
 
 **Where the proofs stop:**
