@@ -1,9 +1,8 @@
 # Notes
 
 ## Open questions about the spec
-- **Should a CR with no LF after it be refused inside a string?** It isn't, since only LF and CR LF
-  end a line, and it's printed as `\013`. Outside quotes it's refused, so a file whose lines end
-  with CR alone is only accepted if every one of them is inside a string.
+- **Should `key03` be refused?** RFC 9460 gives `keyN` no leading zeros, and the ticket doesn't say.
+  It's accepted, as are `TYPE01` and `CLASS01`, since other numbers here may have them.
 
 ## Rules that must always hold
 1. A relative name is completed with the origin in force where it appears, and a full name is left
@@ -11,13 +10,15 @@
 2. A record with no leading name gets the previous record's full name, even if the origin has
    changed since.
 3. Escaped characters survive. An escaped dot never splits a label in two.
-4. Normalizing the output again changes nothing.
+4. Normalizing the output again changes nothing, and nor does running `--generic` on its own output.
 5. No record is lost, invented or given another TTL or class. A file that can't be read in full is
    refused with the line at fault, and nothing is printed.
 6. Two files with the same records give the same output, however they are ordered or spelled.
-7. No quoted string in an accepted file runs past the end of its line.
+7. No quoted string in an accepted file has a raw LF or CR, even after a backslash.
 8. No name in an accepted file has an unescaped byte that isn't printable ASCII.
 9. Any byte can be written in a name or a string by an escape.
+10. A record is the same record in its own form and in the generic one, so normalizing the output of
+    `--generic` gives exactly the plain output.
 
 ## Other rules that a user would notice
 - Two records that differ only in their TTL are both printed.
@@ -33,8 +34,9 @@
 - Parentheses pair up across any number of lines. If a TXT record lacks its `)` and a later record
   lacks its `(`, the words in between become the first record's strings.
 - A directive has to start in the first column. Directives, classes and types may be in any case.
-- Only strings may be quoted, and only names and strings may have escapes.
-- A quote in the middle of a word is refused, but `"a""b"` is two strings.
+- Only strings and parameters' values may be quoted, and only they and names may have escapes.
+- A quote in the middle of a word is refused, except in a parameter's `key="value"`. `"a""b"` is two
+  strings.
 - Outside quotes, a backslash at the end of a line is refused, and so is a CR with no LF after it.
 - A UTF-8 byte order mark at the very start is skipped. Names aren't converted to Punycode.
 - A backslash escapes one byte, so `\é` in a name is refused for the second byte of the `é`.
@@ -44,4 +46,16 @@
 - An IPv4 address with a leading zero is refused, since some programs read that as octal.
 - The DNS's own limits apply: 63 bytes in a label, 255 in a name or a string, 65535 in a record's
   data, and 2147483647 seconds in a TTL. A CAA value or a URI may be longer than 255 bytes.
+- Hexadecimal and base64 data may be split into words anywhere, even inside a byte.
+- `key=` and `key=""` are the same as `key`.
+- A value given by `keyN` has to be one that the key's name could give, so `key3=a` is refused, and
+  so is a `key0` whose keys are out of order.
+- RFC 9460's other rules aren't checked, so a record of priority 0 may have parameters, and
+  `no-default-alpn` doesn't need `alpn`. An `alpn` item or an address may be repeated.
+- Only the first word of a record's data can start the generic form, so `TXT a \#` is two strings.
+- The data of a type with no name here is kept byte for byte, even if it holds a name. Any number
+  will do, including RRSIG's and those that are meant for queries.
+- A repeated key is reported where it's repeated, and a missing one where `mandatory` lists it.
+  Generic data of the wrong size is reported at its length, and bytes that don't suit the type at
+  the `\#`.
 - Only one mistake is reported in a run.
