@@ -31,7 +31,8 @@ code is 2 for a bad command line or an unreadable file, and 3 if the output can'
 
 A quoted string has to close on the line where it opens, even inside parentheses or after a
 backslash. That's stricter than RFC 1035, so that a forgotten quote can't hide the records below it.
-Write `\010` and `\013` for LF and CR, or spread several strings over lines in parentheses.
+A CR by itself counts as a line ending there. Write `\010` and `\013` for LF and CR, or spread
+several strings over lines in parentheses.
 
 In a name, any byte that isn't printable ASCII (32 to 126) has to be escaped, as `\DDD` or by a
 backslash right before it, so that an invisible character can't move a record to another name. So

@@ -133,6 +133,7 @@ fn Lexer.read_word(edit self) -> Token {
 
 // RFC 1035 allows a line break in a string. It's refused here, even after a backslash, because a
 // string that lacks its closing quote looks just the same, and would take in the records below it.
+// A CR counts as one, since some files end their lines with it.
 fn Lexer.read_quoted(edit self) -> Token {
   require @rest.first() == '"'
   claim if succeeds {
@@ -148,9 +149,9 @@ fn Lexer.read_quoted(edit self) -> Token {
       == quoted_size(@rest[min(end, @rest.size)..]).map(more => end - 1 + more)
 
     byte = @rest.get(end) else fail @mistake(:unclosed_quote)
-    if byte == '\n' { fail @mistake(:unclosed_quote) }
+    if byte is '\r' | '\n' { fail @mistake(:unclosed_quote) }
     if byte == '"' { break }
-    end += if byte == '\\' and @rest.get(end + 1) != '\n' { 2 } else { 1 }
+    end += if byte == '\\' and @rest.get(end + 1) is not some('\r' | '\n') { 2 } else { 1 }
   }
 
   // A string that lacks its closing quote runs on to the opening quote of the next one on its line.
@@ -178,7 +179,7 @@ fn Lexer.mistake(self, problem: Problem) -> Mistake { Mistake { problem, line: @
 pub proof fn no_word_spans_lines(file: [u8]) {
   claim if statements_in(file) is some(statements) {
     every statement in statements {
-      every word in statement.words { not word.text.has('\n') }
+      every word in statement.words { not word.text.has('\n') and not word.text.has('\r') }
     }
   }
 

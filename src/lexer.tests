@@ -28,7 +28,7 @@ test "parentheses continue an entry" {
 
 test "nothing is special between quotes" {
   expect entries(`a "b ; (c" "" "\"" "\\" d`) == [`a|<b ; (c>|<>|<\">|<\\>|d`]
-  expect entries("(\"a\"\"b\");c\n\"d\re\"") == ["<a>|<b>", "<d\re>"]
+  expect entries("(\"a\"\"b\");c\n\"d\te\"") == ["<a>|<b>", "<d\te>"]
 }
 
 test "an escaped delimiter stays in its word" {
@@ -54,7 +54,7 @@ test "a mistake is reported at the line where it starts" {
 
 test "a string has to close on the line where it opens" {
   start = each("\"a", "\"", "\"a\\", "\"a\\\\", "\"a\\\"")
-  end = each("", "\n\"", "\r\n\"", "\nb\" )")
+  end = each("", "\n\"", "\r\n\"", "\r\"", "\rb\"", "\nb\" )")
   expect entries("\n{each("", "( ")}{start}{end}") fails Mistake {
     problem: :unclosed_quote,
     line: 2,

@@ -111,6 +111,13 @@ test "neither parentheses nor a backslash continue a string" with scenarios {
   })
 }
 
+test "a forgotten quote doesn't take in records that end with CR alone" with scenarios {
+  with_tool(() => {
+    expect run_command("", input: "$TTL 300\na. TXT \"one\rb. A 192.0.2.1\rc. CAA 0 issue \";\"\n")
+      == missing_quote("<stdin>:2")
+  })
+}
+
 fn unescaped(name: Str) -> Text {
   "'{name}': a name can't have an unescaped byte that isn't printable ASCII, shown here as \\DDD"
 }
@@ -269,6 +276,8 @@ table OpenString | text: Str                    | lines_in: Int {
   escaped_quote  | `a. 1 TXT "c:\"`             | 0
   escaped_break  | `a. 1 TXT "a\`               | 0
   escaped_crlf   | "a. 1 TXT \"a\\\r"           | 0
+  bare_return    | "a. 1 TXT \"a\rb\""          | 0
+  escaped_return | "a. 1 TXT \"a\\\rb\""        | 0
   continued      | "a. 1 TXT ( \"a\"\n \"b\n )" | 1
   closed_below   | "a. 1 TXT ( \"a\nb\" )"      | 0
 }

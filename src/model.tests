@@ -23,7 +23,7 @@ table Phrase  | printed: Str | spellings: [Str] {
   delimiters  | `"A; (b)"`   | [`"A; (b)"`, `A\;\ \(b\)`]
   escapes     | `"\"\\"`     | [`"\"\\"`, `\034\092`]
   line_break  | `"\010"`     | [`"\010"`, `\010`]
-  bare_return | `"\013"`     | ["\"\r\"", "\"\\\r\"", `"\013"`]
+  bare_return | `"\013"`     | [`\013`, `"\013"`]
   accented    | `"\195\169"` | ["é", `"é"`, `\195\169`]
   hash_sign   | `"#"`        | [`"\#"`, "#"]
   semicolon   | `";"`        | [`";"`, `\;`]

@@ -92,7 +92,11 @@ proof fn plain_text_is_whole(text: [u8]) {
 pub proof fn escaped_text_is_whole(characters: [Character], is_quoted: Bool) {
   require every character in characters {
     character.is_escaped
-      or if is_quoted { character.byte is not '"' | '\\' | '\n' } else { is_plain(character.byte) }
+      or if is_quoted {
+        character.byte is not '"' | '\\' | '\r' | '\n'
+      } else {
+        is_plain(character.byte)
+      }
   }
 
   decreases characters.size
@@ -123,7 +127,7 @@ proof fn character_stays_in_word(character: Character, rest: [u8]) {
 }
 
 proof fn character_stays_in_quotes(character: Character, rest: [u8]) {
-  require character.is_escaped or character.byte is not '"' | '\\' | '\n'
+  require character.is_escaped or character.byte is not '"' | '\\' | '\r' | '\n'
 
   spec text = escapes.spelling(character)
   claim if quoted_size(rest) is some(size) { quoted_size(text + rest) == text.size + size }
@@ -133,7 +137,7 @@ proof fn statements_stay_on_their_lines(text: [u8]) {
   decreases text.size
   claim if statements_of(text) is some(statements) {
     every statement in statements {
-      every word in statement.words { not word.text.has('\n') }
+      every word in statement.words { not word.text.has('\n') and not word.text.has('\r') }
     }
   }
 
@@ -146,7 +150,7 @@ proof fn statements_stay_on_their_lines(text: [u8]) {
 proof fn words_stay_on_their_lines(text: [u8], depth: Int) {
   decreases text.size
   claim if line_of(text, depth) is some(line) {
-    every word in line.words { not word.text.has('\n') }
+    every word in line.words { not word.text.has('\n') and not word.text.has('\r') }
   }
 
   if text.size > 0 {
@@ -168,7 +172,7 @@ proof fn words_stay_on_their_lines(text: [u8], depth: Int) {
 proof fn bare_word_stays_on_its_line(text: [u8]) {
   decreases text.size
   claim if bare_size(text) is some(size) {
-    every i in 0..size { text[i] != '\n' }
+    every i in 0..size { text[i] is not '\r' | '\n' }
   }
 
   if text.size >= 1 { bare_word_stays_on_its_line(text[1..]) }
@@ -178,7 +182,7 @@ proof fn bare_word_stays_on_its_line(text: [u8]) {
 proof fn string_stays_on_its_line(text: [u8]) {
   decreases text.size
   claim if quoted_size(text) is some(size) {
-    every i in 0..size { text[i] != '\n' }
+    every i in 0..size { text[i] is not '\r' | '\n' }
   }
 
   if text.size >= 1 { string_stays_on_its_line(text[1..]) }

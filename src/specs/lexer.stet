@@ -109,10 +109,10 @@ spec fn quoted_size(text: [u8]) -> Int? {
   decreases text.size
   claim if result is some(size) { 0 <= size < text.size }
 
-  if text.size == 0 or text[0] == '\n' { return none }
+  if text.size == 0 or text[0] is '\r' | '\n' { return none }
   if text[0] == '"' { return 0 }
   if text[0] != '\\' { return 1 + (try quoted_size(text[1..])) }
-  if text.size == 1 or text[1] == '\n' { return none }
+  if text.size == 1 or text[1] is '\r' | '\n' { return none }
   2 + (try quoted_size(text[2..]))
 }
 
