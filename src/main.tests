@@ -242,7 +242,7 @@ table BadEntry | text: Str                         | problem: Problem      | lin
   continued    | "a. 1 MX ( 1 ; note\r\n\n a..b )" | :empty_label          | 2
   after_string | "a. 1 HINFO (\"a\"\n\n\"b\" c)"   | :extra_data           | 2
   cut_short    | "a. 1 SRV (1\n2\n)"               | :missing_data         | 1
-  unknown_type | "a. (\n1 IN\nDS )"                | :unknown_type         | 2
+  unknown_type | "a. (\n1 IN\nRRSIG )"             | :unknown_type         | 2
   directive    | "$TTL (\n1x )"                    | :bad_ttl              | 1
   stray_close  | "a. 1 NS (\n. ))"                 | :unopened_parenthesis | 1
   never_closed | "a. 1 NS (\n) ("                  | :unclosed_parenthesis | 1
@@ -356,6 +356,10 @@ const every_type = """
     CAA 0 issue "ca.example; a=b"
     TXT "a \\"b\\"" c\\032d
     SPF "v=spf1 -all"
+    DS 1 13 2 ab CD
+    CDS 0 0 0 00
+    DNSKEY 257 3 15 AQID BA==
+    CDNSKEY 0 3 0 AA==
   ns A 192.0.2.1
     AAAA 2001:db8::192.0.2.1
     HINFO a b

@@ -48,8 +48,12 @@ table Kind | parts: [Part] {
   a        | [:ipv4]
   aaaa     | [:ipv6]
   caa      | [:byte, :tag, :string]
+  cdnskey  | [:short, :byte, :byte, :base64]
+  cds      | [:short, :byte, :byte, :hex]
   cname    | [:name]
   dname    | [:name]
+  dnskey   | [:short, :byte, :byte, :base64]
+  ds       | [:short, :byte, :byte, :hex]
   hinfo    | [:string, :string]
   mb       | [:name]
   mg       | [:name]
@@ -79,6 +83,7 @@ type Part =
   | ipv6
   | tag
   | hex
+  | base64
   | name
   | other_name
   | string
@@ -91,6 +96,7 @@ const serials: List<List<Text>> = [["1", "01"], ["4294967295"]]
 const timers: List<List<Text>> = [["2", "2S"], ["691200", "1w1D"], ["4294967295", "4294967235s1m"]]
 const tags: List<List<Text>> = [["issue", "Issue"], ["60"]]
 const hexes: List<List<Text>> = [["00", "0 0"], ["0abcde", "0AB cd E"]]
+const keys: List<List<Text>> = [["AA==", "A A= ="], ["a+/Z", "a+ /Z"], ["AQIDBAU="]]
 const ipv4s: List<List<Text>> = [["0.0.0.0"], ["192.0.2.255"]]
 
 const ipv6s: List<List<Text>> = [
@@ -176,6 +182,7 @@ fn Model.add_part(self, edit words: List<Text>, part: Part, data: Data) -> Text 
     :ipv6 => add_one_of(edit words, ipv6s)
     :tag => add_one_of(edit words, tags)
     :hex => add_one_of(edit words, hexes)
+    :base64 => add_one_of(edit words, keys)
     :minimum => {
       words.push(pick(data.minimum.spellings))
       "{data.minimum.seconds}"

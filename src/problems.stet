@@ -25,6 +25,7 @@ pub table Problem      | message: Str {
   bad_ipv4             | "expected an IPv4 address, with no leading zeros"
   bad_ipv6             | "expected an IPv6 address"
   bad_hex              | "expected hexadecimal digits, two for each byte"
+  bad_base64           | "expected base64, with its padding and with zeros in its spare bits"
   bad_tag              | "expected a tag of up to 255 letters and digits, such as issue"
   long_string          | "a string can't be longer than 255 bytes, so split it in two"
   unknown_directive    | "only the directives $ORIGIN and $TTL are supported"

@@ -13,6 +13,11 @@ import ./strings
 // A message gives the size of a record's data in 16 bits.
 const max_data_size = 65_535
 
+const hex_digits = ascii_set("0123456789abcdefABCDEF")
+
+const base64_digits =
+  ascii_set_where(byte => byte is 'a'..='z' | 'A'..='Z' | '0'..='9' | '+' | '/' | '=')
+
 // The value of one field.
 pub type Value =
   | number8(u8)
@@ -24,6 +29,7 @@ pub type Value =
   | long_string(List<u8>)
   | tag(ShortString)
   | hex(List<u8>)
+  | base64(List<u8>)
 
 // RFC 1035's <character-string>, whose length has to fit in a byte.
 pub type ShortString = List<u8> where it.size <= 255
@@ -103,6 +109,7 @@ fn parse_field(field: Field, tokens: [Token], origin: Name?) -> Value {
     :long_string => :long_string(parse_string(token))
     :tag => :tag(parse_tag(token.word()) else fail token.mistake(:bad_tag))
     :hex => :hex(parse_hex(tokens))
+    :base64 => :base64(parse_base64(tokens))
   }
 }
 
@@ -161,18 +168,41 @@ fn parse_tag(word: [u8]) -> ShortString? {
 // The digits may be split anywhere, even between the two of one byte.
 fn parse_hex(tokens: [Token]) -> List<u8> {
   require tokens.size > 0
-  spec expected = value_of(:hex, words_of(tokens), none)
-  claim if succeeds { expected == :hex(result) } else { expected is none }
+  spec expected = hex_of(words_of(tokens))
+  claim if succeeds { expected == result } else { expected is none }
 
-  var digits = List<u8>()
+  codec.from_hex(join_words(tokens)) else fail at_fault(tokens, hex_digits).mistake(:bad_hex)
+}
+
+fn parse_base64(tokens: [Token]) -> List<u8> {
+  require tokens.size > 0
+  spec expected = base64_of(words_of(tokens))
+  claim if succeeds { expected == result } else { expected is none }
+
+  codec.from_base64_exact(join_words(tokens), codec.base64_standard)
+    else fail at_fault(tokens, base64_digits).mistake(:bad_base64)
+}
+
+fn join_words(tokens: [Token]) -> List<u8> {
+  spec expected = joined(words_of(tokens))
+  claim if succeeds { expected == result } else { expected is none }
+
+  var text = List<u8>()
   for i, token in tokens {
-    invariant digits == words_of(tokens)[..i].flat_map(word => word.text)
+    invariant text == words_of(tokens)[..i].flat_map(word => word.text)
 
-    if token.word().any(byte => byte.to_digit(16) is none) { fail token.mistake(:bad_hex) }
-    digits.extend(token.text)
+    text.extend(token.word())
   }
 
-  codec.from_hex(digits) else fail tokens[tokens.size - 1].mistake(:bad_hex)
+  text
+}
+
+// The first token with a byte that isn't one of the digits, or else the one where the data ends.
+fn at_fault(tokens: [Token], digits: AsciiSet) -> Token {
+  require tokens.size > 0
+
+  tokens.first_where(token => token.text.any(byte => not digits.has(byte)))
+    else tokens[tokens.size - 1]
 }
 
 // How the values are printed, with a space between them.
@@ -189,6 +219,7 @@ spec fn value_spelling(value: Value) -> [u8] {
     :long_string(bytes) => quoted(bytes)
     :tag(tag) => tag
     :hex(bytes) => codec.hex_of(bytes)
+    :base64(bytes) => codec.standard_base64_of(bytes)
   }
 }
 
@@ -221,6 +252,7 @@ fn write_value(edit out: List<u8>, value: Value) {
     :long_string(bytes) => strings.write(edit out, bytes)
     :tag(tag) => out.extend(tag)
     :hex(bytes) => out.extend(codec.hex(bytes))
+    :base64(bytes) => out.extend(codec.base64(bytes))
   }
 }
 
@@ -241,7 +273,7 @@ pub fn encode(values: [Value]) -> List<u8> {
       }
       :strings(list) => for string in list { put_counted(edit out, string) }
       :tag(tag) => put_counted(edit out, tag)
-      :long_string(bytes) | :hex(bytes) => out.extend(bytes)
+      :long_string(bytes) | :hex(bytes) | :base64(bytes) => out.extend(bytes)
     }
   }
 

@@ -109,3 +109,19 @@ test "hexadecimal data is joined, and put in lower case" {
   expect is_refused("SSHFP 4 2 0x 00", :bad_hex, "0x")
   expect is_refused("SSHFP 4 2 00 f", :bad_hex, "f")
 }
+
+test "a digest is hexadecimal, and a key is base64 that keeps its case" {
+  expect rewritten("{each("DS", "cds")} 065535 255 2 ( D4B\n 7 )") == "65535 255 2 d4b7"
+  expect rewritten("{each("DNSKEY", "cdnskey")} 257 3 15 ( a+/\n Zq A= = )") == "257 3 15 a+/ZqA=="
+  expect encode(parse_text("DNSKEY 258 3 4 AQID")) == [1, 2, 3, 4, 1, 2, 3]
+  expect is_refused("{each("DS", "CDS", "DNSKEY", "CDNSKEY")} 1 2 3", :missing_data, "3")
+  expect is_refused("DS 1 256 3 00", :bad_u8, "256")
+  expect is_refused("DS 1 2 3 AA==", :bad_hex, "AA==")
+  expect is_refused(`DNSKEY 1 2 3 "AA=="`, :quoted, "AA==")
+}
+
+test "base64 needs its padding, and zeros in its spare bits" {
+  key = each("AA", "AA=", "AAA", "A", "AA===", "AB==", "AAB=", "====", "AA==AA==")
+  expect is_refused("DNSKEY 1 2 3 AQID {key}", :bad_base64, key)
+  expect is_refused("DNSKEY 1 2 3 a-_b AQID", :bad_base64, "a-_b")
+}

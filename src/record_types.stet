@@ -14,6 +14,7 @@ pub table Field | takes_rest: Bool {
   tag           | false
   strings       | true
   hex           | true
+  base64        | true
 }
 
 // The records of one name are printed in this order.
@@ -23,8 +24,12 @@ pub table RecordType | fields: [Field] {
   a                  | [:ipv4]
   aaaa               | [:ipv6]
   caa                | [:number8, :tag, :long_string]
+  cdnskey            | [:number16, :number8, :number8, :base64]
+  cds                | [:number16, :number8, :number8, :hex]
   cname              | [:name]
   dname              | [:name]
+  dnskey             | [:number16, :number8, :number8, :base64]
+  ds                 | [:number16, :number8, :number8, :hex]
   hinfo              | [:string, :string]
   mb                 | [:name]
   mg                 | [:name]

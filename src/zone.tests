@@ -76,7 +76,7 @@ test "what isn't supported is refused, and not skipped" {
     :unknown_directive,
     1,
   )
-  expect is_refused([each(". 1 DNSKEY 256 3 8 AA==", `. 1 TYPE99 \# 0`)], :unknown_type, 1)
+  expect is_refused([each(". 1 NSEC . A", `. 1 TYPE99 \# 0`)], :unknown_type, 1)
 }
 
 test "a malformed entry is refused at the line of the word at fault" {

@@ -66,12 +66,24 @@ spec fn value_of(field: Field, words: [Word], origin: Name?) -> Value? {
       is_tag = text.size <= 255 and every byte in text { byte is 'a'..='z' | 'A'..='Z' | '0'..='9' }
       if is_tag { :tag(text.lower_ascii()) } else { none }
     }
-    :hex => {
-      if words.any(each => each.is_quoted) { return none }
-      bytes = try codec.hex_decoded(words.flat_map(each => each.text))
-      if bytes.size <= Size.max_items() { :hex(bytes) } else { none }
-    }
+    :hex => :hex(try hex_of(words))
+    :base64 => :base64(try base64_of(words))
   }
+}
+
+spec fn hex_of(words: [Word]) -> [u8]? {
+  bytes = try codec.hex_decoded(try joined(words))
+  if bytes.size <= Size.max_items() { bytes } else { none }
+}
+
+spec fn base64_of(words: [Word]) -> [u8]? {
+  bytes = try codec.base64_decoded_strict(try joined(words), codec.base64_standard)
+  if bytes.size <= Size.max_items() { bytes } else { none }
+}
+
+// The text of data that may be split over words.
+spec fn joined(words: [Word]) -> [u8]? {
+  if words.any(word => word.is_quoted) { none } else { words.flat_map(word => word.text) }
 }
 
 pub spec fn name_of(word: Word, origin: Name?) -> Name? { names.name_of(try word.bare(), origin) }
@@ -107,7 +119,7 @@ pub spec fn sent_size(value: Value) -> Int {
     :name(name) => name.labels.sum(label => label.size + 1) + 1
     :strings(list) => list.sum(string => string.size + 1)
     :tag(tag) => tag.size + 1
-    :long_string(bytes) | :hex(bytes) => bytes.size
+    :long_string(bytes) | :hex(bytes) | :base64(bytes) => bytes.size
   }
 }
 
@@ -132,5 +144,6 @@ spec fn fits(value: Value, field: Field) -> Bool {
       and tag.size > 0
       and every byte in tag { byte is 'a'..='z' | '0'..='9' }
     :hex(bytes) => field == :hex and bytes.size > 0
+    :base64(bytes) => field == :base64 and bytes.size > 0
   }
 }
