@@ -37,40 +37,40 @@ table Period | seconds: Int | spellings: [Str] {
 }
 
 table Class | printed: Str | spellings: [Str] {
-  internet  | "IN"         | ["IN", "in"]
-  csnet     | "CS"         | ["CS", "cS"]
-  chaos     | "CH"         | ["CH", "ch"]
-  hesiod    | "HS"         | ["HS", "Hs"]
+  internet  | "IN"         | ["IN", "in", "CLASS1"]
+  csnet     | "CS"         | ["CS", "cS", "class2"]
+  chaos     | "CH"         | ["CH", "ch", "Class3"]
+  hesiod    | "HS"         | ["HS", "Hs", "CLASS04"]
 }
 
 // What each type's data is made of, from its RFC.
-table Kind | parts: [Part] {
-  a        | [:ipv4]
-  aaaa     | [:ipv6]
-  caa      | [:byte, :tag, :string]
-  cdnskey  | [:short, :byte, :byte, :base64]
-  cds      | [:short, :byte, :byte, :hex]
-  cname    | [:name]
-  dname    | [:name]
-  dnskey   | [:short, :byte, :byte, :base64]
-  ds       | [:short, :byte, :byte, :hex]
-  hinfo    | [:string, :string]
-  mb       | [:name]
-  mg       | [:name]
-  minfo    | [:name, :other_name]
-  mr       | [:name]
-  mx       | [:short, :name]
-  naptr    | [:short, :short, :string, :string, :string, :name]
-  ns       | [:name]
-  ptr      | [:name]
-  rp       | [:name, :other_name]
-  soa      | [:name, :other_name, :serial, :timer, :timer, :timer, :minimum]
-  spf      | [:strings]
-  srv      | [:short, :short, :short, :name]
-  sshfp    | [:byte, :byte, :hex]
-  tlsa     | [:byte, :byte, :byte, :hex]
-  txt      | [:strings]
-  uri      | [:short, :short, :string]
+table Kind | number: Int | parts: [Part] {
+  a        | 1           | [:ipv4]
+  aaaa     | 28          | [:ipv6]
+  caa      | 257         | [:byte, :tag, :string]
+  cdnskey  | 60          | [:short, :byte, :byte, :base64]
+  cds      | 59          | [:short, :byte, :byte, :hex]
+  cname    | 5           | [:name]
+  dname    | 39          | [:name]
+  dnskey   | 48          | [:short, :byte, :byte, :base64]
+  ds       | 43          | [:short, :byte, :byte, :hex]
+  hinfo    | 13          | [:string, :string]
+  mb       | 7           | [:name]
+  mg       | 8           | [:name]
+  minfo    | 14          | [:name, :other_name]
+  mr       | 9           | [:name]
+  mx       | 15          | [:short, :name]
+  naptr    | 35          | [:short, :short, :string, :string, :string, :name]
+  ns       | 2           | [:name]
+  ptr      | 12          | [:name]
+  rp       | 17          | [:name, :other_name]
+  soa      | 6           | [:name, :other_name, :serial, :timer, :timer, :timer, :minimum]
+  spf      | 99          | [:strings]
+  srv      | 33          | [:short, :short, :short, :name]
+  sshfp    | 44          | [:byte, :byte, :hex]
+  tlsa     | 52          | [:byte, :byte, :byte, :hex]
+  txt      | 16          | [:strings]
+  uri      | 256         | [:short, :short, :string]
 }
 
 type Part =
@@ -161,7 +161,7 @@ fn Model.add_record(edit self, record: WrittenRecord) {
   }
 
   kind = record.data.kind
-  words.push(pick([kind.name, kind.name.upper_ascii()]))
+  words.push(pick([kind.name, kind.name.upper_ascii(), "TYPE{kind.number}", "type0{kind.number}"]))
   var printed = List<Text>()
   for part in kind.parts { printed.push(@add_part(edit words, part, record.data)) }
   if kind == :soa { @minimum = record.data.minimum.seconds }

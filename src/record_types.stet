@@ -1,4 +1,5 @@
 // The record types that are supported, and what the data of each is made of.
+import ./numbered
 
 // A field that `takes_rest` comes last, and has all of the record's remaining tokens.
 pub table Field | takes_rest: Bool {
@@ -17,44 +18,52 @@ pub table Field | takes_rest: Bool {
   base64        | true
 }
 
-// The records of one name are printed in this order.
-pub table RecordType | fields: [Field] {
-  soa                | [:name, :name, :number32, :period, :period, :period, :period]
-  ns                 | [:name]
-  a                  | [:ipv4]
-  aaaa               | [:ipv6]
-  caa                | [:number8, :tag, :long_string]
-  cdnskey            | [:number16, :number8, :number8, :base64]
-  cds                | [:number16, :number8, :number8, :hex]
-  cname              | [:name]
-  dname              | [:name]
-  dnskey             | [:number16, :number8, :number8, :base64]
-  ds                 | [:number16, :number8, :number8, :hex]
-  hinfo              | [:string, :string]
-  mb                 | [:name]
-  mg                 | [:name]
-  minfo              | [:name, :name]
-  mr                 | [:name]
-  mx                 | [:number16, :name]
-  naptr              | [:number16, :number16, :string, :string, :string, :name]
-  ptr                | [:name]
-  rp                 | [:name, :name]
-  spf                | [:strings]
-  srv                | [:number16, :number16, :number16, :name]
-  sshfp              | [:number8, :number8, :hex]
-  tlsa               | [:number8, :number8, :number8, :hex]
-  txt                | [:strings]
-  uri                | [:number16, :number16, :long_string]
+// The records of one name are printed in this order. The numbers are IANA's.
+pub table RecordType | number: u16 | fields: [Field] {
+  soa                | 6           | [:name, :name, :number32, :period, :period, :period, :period]
+  ns                 | 2           | [:name]
+  a                  | 1           | [:ipv4]
+  aaaa               | 28          | [:ipv6]
+  caa                | 257         | [:number8, :tag, :long_string]
+  cdnskey            | 60          | [:number16, :number8, :number8, :base64]
+  cds                | 59          | [:number16, :number8, :number8, :hex]
+  cname              | 5           | [:name]
+  dname              | 39          | [:name]
+  dnskey             | 48          | [:number16, :number8, :number8, :base64]
+  ds                 | 43          | [:number16, :number8, :number8, :hex]
+  hinfo              | 13          | [:string, :string]
+  mb                 | 7           | [:name]
+  mg                 | 8           | [:name]
+  minfo              | 14          | [:name, :name]
+  mr                 | 9           | [:name]
+  mx                 | 15          | [:number16, :name]
+  naptr              | 35          | [:number16, :number16, :string, :string, :string, :name]
+  ptr                | 12          | [:name]
+  rp                 | 17          | [:name, :name]
+  spf                | 99          | [:strings]
+  srv                | 33          | [:number16, :number16, :number16, :name]
+  sshfp              | 44          | [:number8, :number8, :hex]
+  tlsa               | 52          | [:number8, :number8, :number8, :hex]
+  txt                | 16          | [:strings]
+  uri                | 256         | [:number16, :number16, :long_string]
 }
 
 pub spec fn RecordType.spelling(self) -> [u8] { @name.bytes.map(byte => byte.upper_ascii()) }
 
 pub spec fn type_of(word: [u8]) -> RecordType? {
+  if numbered.number_of(word, "type") is some(number) { return with_number(number) }
   RecordType.all.first_where(record_type => word.lower_ascii() == record_type.name)
 }
 
 pub fn find(word: [u8]) -> RecordType? {
   claim result == type_of(word)
 
+  if numbered.parse(word, "type") is some(number) { return with_number(number) }
   RecordType.all.first_where(record_type => word.equals_no_case_ascii(record_type.name))
+}
+
+fn with_number(number: u16) -> RecordType? {
+  claim if result is some(record_type) { record_type.number == number }
+
+  RecordType.all.first_where(record_type => record_type.number == number)
 }

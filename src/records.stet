@@ -1,14 +1,15 @@
 // A resource record, with nothing left implicit.
 import ./names { Name }
+import ./numbered
 import ./periods { Ttl }
 import ./record_data { Value }
 import ./record_types { RecordType }
 
-pub table Class | mnemonic: Str {
-  internet      | "IN"
-  csnet         | "CS"
-  chaos         | "CH"
-  hesiod        | "HS"
+pub table Class | mnemonic: Str | number: u16 {
+  internet      | "IN"          | 1
+  csnet         | "CS"          | 2
+  chaos         | "CH"          | 3
+  hesiod        | "HS"          | 4
 }
 
 pub data Record {
@@ -24,16 +25,20 @@ pub spec fn Record.is_valid(self) -> Bool { record_data.is_valid(@record_type, @
 
 pub spec fn class_of(word: [u8]) -> Class? {
   name = word.lower_ascii()
-  if name == "in" { return :internet }
-  if name == "cs" { return :csnet }
-  if name == "ch" { return :chaos }
-  if name == "hs" { :hesiod } else { none }
+  number = numbered.number_of(word, "class")
+  if name == "in" or number == 1 { return :internet }
+  if name == "cs" or number == 2 { return :csnet }
+  if name == "ch" or number == 3 { return :chaos }
+  if name == "hs" or number == 4 { :hesiod } else { none }
 }
 
 pub fn find_class(word: [u8]) -> Class? {
   claim result == class_of(word)
 
-  Class.all.first_where(class => word.equals_no_case_ascii(class.mnemonic))
+  number = numbered.parse(word, "class")
+  Class.all.first_where(
+    class => word.equals_no_case_ascii(class.mnemonic) or number == class.number
+  )
 }
 
 // The record's line in the output, with its line ending.

@@ -76,7 +76,7 @@ test "what isn't supported is refused, and not skipped" {
     :unknown_directive,
     1,
   )
-  expect is_refused([each(". 1 NSEC . A", `. 1 TYPE99 \# 0`)], :unknown_type, 1)
+  expect is_refused([each(". 1 NSEC . A", `. 1 RRSIG \# 0`)], :unknown_type, 1)
 }
 
 test "a malformed entry is refused at the line of the word at fault" {
@@ -86,4 +86,15 @@ test "a malformed entry is refused at the line of the word at fault" {
   expect is_refused([each(".", ". 1 IN")], :missing_type, 1)
   expect is_refused([each(`"a." 1 NS .`, `. 1 "NS" .`, `"$TTL" 1`, `$TTL "1"`)], :quoted, 1)
   expect is_refused([". 1 SOA . . (", "1 2", "x 4 5 )"], :bad_period, 3)
+}
+
+test "a type or a class may be given by its number" {
+  expect records_of([". 1 CLASS3 TYPE1 192.0.2.1", ". class1 2 type257 0 a b"])
+    == [". 1 CH A 192.0.2.1", `. 2 IN CAA 0 a "b"`]
+  expect is_refused(
+    [". 1 {each("CLASS0", "CLASS5", "CLASS65537", "CLASS")} NS ."],
+    :unknown_type,
+    1,
+  )
+  expect is_refused([". 1 TYPE{each("0", "65536", "65538", "", "+2", "2x")} ."], :unknown_type, 1)
 }
