@@ -5,6 +5,7 @@ part proofs/names
 import ./escapes { Character }
 import ./lexer { Word }
 import ./problems { Problem }
+import ./strings
 
 // These limits are from RFC 1035, section 2.3.4.
 const max_label_size = 63
@@ -132,6 +133,37 @@ fn from_labels(take labels: List<List<u8>>) -> Name {
   }
 
   Name { labels }
+}
+
+// The name that some bytes of a message start with.
+pub spec fn decoded(bytes: [u8]) -> Name? {
+  labels = try decoded_labels(bytes)
+  if is_valid(labels) { Name { labels } } else { none }
+}
+
+spec fn decoded_labels(bytes: [u8]) -> [[u8]]? {
+  decreases bytes.size
+
+  label = try strings.first_counted(bytes)
+  if label.size == 0 { return some([]) }
+  [label.lower_ascii()] + (try decoded_labels(bytes[1 + label.size..]))
+}
+
+// A compression pointer looks like the length of a label that's too long, and so is refused.
+pub fn decode(bytes: [u8]) -> Name? {
+  claim result == decoded(bytes)
+
+  var labels = List<List<u8>>(), rest = bytes
+  loop {
+    invariant decoded_labels(bytes) == decoded_labels(rest).map(later => labels + later)
+
+    label = try strings.decode_first(rest)
+    if label.is_empty() { break }
+    labels.push(label.lower_ascii())
+    rest = rest[1 + label.size..]
+  }
+
+  from_labels(labels) catch _ { return none }
 }
 
 // How a name is written: in full, with a dot after each label.

@@ -17,7 +17,8 @@ pub table Problem      | message: Str {
   quoted               | "only a string can be quoted"
   missing_data         | "the record needs more data after this"
   extra_data           | "the record's data should have ended before this"
-  generic_data         | "data in the generic form of RFC 3597 isn't supported"
+  wrong_length         | "the hexadecimal data has to have exactly this many bytes"
+  bad_bytes            | "these bytes aren't data of the record's type, or have a compression pointer"
   bad_u8               | "expected a number from 0 to 255"
   bad_u16              | "expected a number from 0 to 65535"
   bad_u32              | "expected a number from 0 to 4294967295"

@@ -1,5 +1,5 @@
 // The data of a record, which is all that follows its type.
-part specs/record_data, proofs/record_data
+part generic_data, specs/generic_data, specs/record_data, proofs/record_data
 
 import addr
 import codec
@@ -8,7 +8,7 @@ import ./names { Name }
 import ./periods
 import ./problems { Mistake }
 import ./record_types { Field, RecordType }
-import ./strings
+import ./strings { ShortString }
 
 // A message gives the size of a record's data in 16 bits.
 const max_data_size = 65_535
@@ -31,9 +31,6 @@ pub type Value =
   | hex(List<u8>)
   | base64(List<u8>)
 
-// RFC 1035's <character-string>, whose length has to fit in a byte.
-pub type ShortString = List<u8> where it.size <= 255
-
 // Whether the fields that are names hold what their tokens mean, where `origin` is in force.
 pub spec fn has_completed_names(
   values: [Value],
@@ -55,19 +52,31 @@ pub fn parse(
   tokens: [Token],
   origin: Name?,
 ) -> List<Value> {
-  claim if succeeds {
+  claim if succeeds and not is_generic(words_of(tokens)) {
     has_completed_names(result, record_type.fields, tokens, origin)
   }
 
   spec expected = values_of(record_type, words_of(tokens), origin)
   claim if succeeds { expected == result } else { expected is none }
 
-  // Otherwise `TXT \# 2 0161` would be taken for three strings.
   if tokens.first() is some(first) and first.text == `\#` and not first.is_quoted {
-    fail first.mistake(:generic_data)
+    return decode(record_type.fields, parse_generic(tokens)) else fail first.mistake(:bad_bytes)
   }
 
-  fields = record_type.fields
+  parse_own_form(record_type.fields, type_token, tokens, origin)
+}
+
+fn parse_own_form(
+  fields: [Field],
+  type_token: Token,
+  tokens: [Token],
+  origin: Name?,
+) -> List<Value> {
+  claim if succeeds { has_completed_names(result, fields, tokens, origin) }
+
+  spec expected = own_form_values(fields, words_of(tokens), origin)
+  claim if succeeds { expected == result } else { expected is none }
+
   if tokens.size < fields.size { fail (tokens.last() else type_token).mistake(:missing_data) }
   if tokens.get(fields.size) is some(extra) and not fields.any(field => field.takes_rest) {
     fail extra.mistake(:extra_data)
@@ -161,7 +170,9 @@ fn parse_short_string(token: Token) -> ShortString {
 
 // The case of a CAA record's tag doesn't matter (RFC 8659, section 4.1).
 fn parse_tag(word: [u8]) -> ShortString? {
-  if not word.all(byte => byte.is_letter() or byte.is_digit()) { return none }
+  claim result == tag_of(word)
+
+  if word.is_empty() or not word.all(byte => byte.is_letter() or byte.is_digit()) { return none }
   ShortString.of(word.lower_ascii())
 }
 
@@ -268,23 +279,16 @@ pub fn encode(values: [Value]) -> List<u8> {
       :number32(number) => out.put_be32(number)
       :address(address) => out.extend(address.bytes())
       :name(name) => {
-        for label in name.labels { put_counted(edit out, label) }
+        for label in name.labels { strings.put_counted(edit out, label) }
         out.push(0)
       }
-      :strings(list) => for string in list { put_counted(edit out, string) }
-      :tag(tag) => put_counted(edit out, tag)
+      :strings(list) => for string in list { strings.put_counted(edit out, string) }
+      :tag(tag) => strings.put_counted(edit out, tag)
       :long_string(bytes) | :hex(bytes) | :base64(bytes) => out.extend(bytes)
     }
   }
 
   out
-}
-
-fn put_counted(edit out: List<u8>, bytes: [u8]) {
-  require bytes.size <= 255
-
-  out.push(u8(bytes.size))
-  out.extend(bytes)
 }
 
 pub proof fn accepted_values_are_valid(record_type: RecordType, words: [Word], origin: Name?) {
@@ -298,7 +302,7 @@ pub proof fn accepted_values_are_valid(record_type: RecordType, words: [Word], o
 }
 
 pub proof fn no_name_hides_a_byte(record_type: RecordType, words: [Word], origin: Name?) {
-  claim if values_of(record_type, words, origin) is not none {
+  claim if values_of(record_type, words, origin) is not none and not is_generic(words) {
     every at, word in words {
       if record_type.fields.get(at) == :name { names.hides_no_byte(word.text) }
     }

@@ -61,7 +61,6 @@ test "bad data is refused, with the word at fault" {
   expect is_refused("NS a..b", :empty_label, "a..b")
   expect is_refused(`NS "a.b"`, :quoted, "a.b")
   expect is_refused(`TXT a "\256"`, :bad_escape, `\256`)
-  expect is_refused(`TXT \# 2 0161`, :generic_data, `\#`)
 
   address = each("192.0.2", "192.0.2.256", "192.0.2.01", "::1")
   expect is_refused("A {address}", :bad_ipv4, address)
@@ -124,4 +123,57 @@ test "base64 needs its padding, and zeros in its spare bits" {
   key = each("AA", "AA=", "AAA", "A", "AA===", "AB==", "AAB=", "====", "AA==AA==")
   expect is_refused("DNSKEY 1 2 3 AQID {key}", :bad_base64, key)
   expect is_refused("DNSKEY 1 2 3 a-_b AQID", :bad_base64, "a-_b")
+}
+
+test "generic data is printed in its type's own form" {
+  expect rewritten(`A \# 4 C0000201`) == "192.0.2.1"
+  expect rewritten(`TXT \# 03 ( 0 1 61 00 )`) == `"a" ""`
+  expect rewritten(`MX \# 7 000A 03412E42 00`) == `10 a\.b.`
+  expect rewritten(`CAA \# 4 80 0141 42`) == `128 a "B"`
+  expect rewritten(`URI \# 4 0001 0002`) == `1 2 ""`
+  expect rewritten(`DNSKEY \# 5 0101030f 00`) == "257 3 15 AA=="
+}
+
+test "generic data needs a length, and exactly that much hexadecimal" {
+  expect is_refused(`TXT \#`, :missing_data, `\#`)
+  expect is_refused(`TXT \# 65536 00`, :bad_u16, "65536")
+  expect is_refused("TXT \\# 2 {each("", "01", "016100")}", :wrong_length, "2")
+  expect is_refused(`TXT \# 0 00`, :wrong_length, "0")
+  expect is_refused(`TXT \# 1 000`, :bad_hex, "000")
+  expect is_refused(each(`TXT \# "00"`, `TXT \# 1 "00"`), :quoted, "00")
+}
+
+fn generic(type_name: Str, hex: Str) -> Text { "{type_name} \\# {hex.size / 2} {hex}" }
+
+test "bytes that a type's own form can't express are refused" {
+  for (type_name, hex) in [
+    ("A", "c00002"),
+    ("A", "c000020100"),
+    ("A", "20010db8000000000000000000000001"),
+    ("AAAA", "c0000201"),
+    ("NS", ""),
+    ("NS", "0161"),
+    ("NS", "0000"),
+    ("MX", "000ac00c"),
+    ("TXT", ""),
+    ("TXT", "0261"),
+    ("HINFO", "00"),
+    ("HINFO", "000000"),
+    ("CAA", "0000"),
+    ("CAA", "00012d"),
+    ("SSHFP", "0101"),
+    ("DS", "00010203"),
+    ("DNSKEY", "00010203"),
+  ] {
+    expect is_refused(generic(type_name, hex), :bad_bytes, `\#`)
+  }
+}
+
+fn sent_label(size: Size) -> Text { size.hex(2) + "61".repeat(size) }
+
+test "a name in generic data has the limits of any other" {
+  start = sent_label(63).repeat(3)
+  expect rewritten(generic("NS", "{start}{sent_label(61)}00")).size == 254
+  expect is_refused(generic("NS", "{start}{sent_label(62)}00"), :bad_bytes, `\#`)
+  expect is_refused(generic("NS", "{sent_label(each(64, 192))}00"), :bad_bytes, `\#`)
 }

@@ -2,6 +2,9 @@
 import ./escapes { Character }
 import ./lexer { Word }
 
+// RFC 1035's <character-string>, whose length has to fit in a byte.
+pub type ShortString = List<u8> where it.size <= 255
+
 // The bytes that a text stands for, or none if it has a bad escape.
 pub spec fn bytes_of(text: [u8]) -> [u8]? {
   characters = escapes.characters_of(text) catch _ { return none }
@@ -31,6 +34,54 @@ pub fn write(edit out: List<u8>, bytes: [u8]) {
 
 fn string_character(byte: u8) -> Character {
   Character { byte, is_escaped: byte is '"' | '\\' or byte is not ' '..='~' }
+}
+
+// In a message, a short string or a label comes after a byte that has its length.
+pub spec fn counted(bytes: [u8]) -> [u8] { [u8(bytes.size % 256)] + bytes }
+
+pub fn put_counted(edit out: List<u8>, bytes: [u8]) {
+  require bytes.size <= 255
+  claim out == old out + counted(bytes)
+
+  out.push(u8(bytes.size))
+  out.extend(bytes)
+}
+
+// The string that some bytes of a message start with.
+pub spec fn first_counted(bytes: [u8]) -> ShortString? {
+  size = Int(try bytes.first())
+  if size < bytes.size { bytes[1..1 + size] } else { none }
+}
+
+pub fn decode_first(bytes: [u8]) -> ShortString? {
+  claim result == first_counted(bytes)
+
+  ShortString.of(copy try bytes.slice(1, 1 + Int(try bytes.first())))
+}
+
+// The strings that make up all of the bytes.
+pub spec fn all_counted(bytes: [u8]) -> [ShortString]? {
+  decreases bytes.size
+  claim if result is some(list) { list.size <= bytes.size }
+
+  if bytes.size == 0 { return some([]) }
+  first = try first_counted(bytes)
+  [first] + (try all_counted(bytes[1 + first.size..]))
+}
+
+pub fn decode_all(bytes: [u8]) -> List<ShortString>? {
+  claim result == all_counted(bytes)
+
+  var list = List<ShortString>(), rest = bytes
+  while not rest.is_empty() {
+    invariant all_counted(bytes) == all_counted(rest).map(later => list + later)
+
+    string = try decode_first(rest)
+    rest = rest[1 + string.size..]
+    list.push(string)
+  }
+
+  list
 }
 
 // What's written between the quotes reads back as the same bytes.

@@ -110,7 +110,10 @@ fn Context.read_record(edit self, entry: Entry) -> Record {
 
   claim if succeeds {
     data_tokens = entry.tokens[parse_header(entry).type_at + 1..]
-    record_data.has_completed_names(result.values, result.record_type.fields, data_tokens, @origin)
+    record_data.is_generic(words_of(data_tokens))
+      or record_data.has_completed_names(
+        result.values, result.record_type.fields, data_tokens, @origin,
+      )
   }
 
   spec expected = record_of(entry.as_statement(), old self)
@@ -264,7 +267,8 @@ pub proof fn no_name_hides_a_byte(statements: [Statement], origin: Name?) {
   }
 }
 
-// Whether a word is the value of an $ORIGIN, an owner, or a name in a record's data.
+// Whether a word is the value of an $ORIGIN, an owner, or a name in a record's data. In the generic
+// form, a name is only hexadecimal digits.
 spec fn is_name_at(statement: Statement, at: Int) -> Bool {
   if not is_record(statement) {
     return at == 1 and argument_of(statement, "$ORIGIN") is not none
@@ -272,6 +276,7 @@ spec fn is_name_at(statement: Statement, at: Int) -> Bool {
 
   if at == 0 and not statement.is_indented { return true }
   header_of(statement) is some(header)
+    and not record_data.is_generic(statement.words[header.type_at + 1..])
     and header.record_type.fields.get(at - header.type_at - 1) == :name
 }
 

@@ -98,3 +98,7 @@ test "a type or a class may be given by its number" {
   )
   expect is_refused([". 1 TYPE{each("0", "65536", "65538", "", "+2", "2x")} ."], :unknown_type, 1)
 }
+
+test "an SOA record in the generic form has a minimum like any other" {
+  expect ttls_of([". TYPE6 \\# 22 00 00 {"00000001".repeat(4)} 00000005", ". NS ."]) == [5, 5]
+}

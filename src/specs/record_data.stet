@@ -7,13 +7,16 @@ pub spec fn values_of(record_type: RecordType, words: [Word], origin: Name?) -> 
 
   claim if result is some(values) { values.size == record_type.fields.size }
 
-  fields = record_type.fields
+  if is_generic(words) {
+    decoded(record_type.fields, try generic_bytes(words))
+  } else {
+    own_form_values(record_type.fields, words, origin)
+  }
+}
+
+spec fn own_form_values(fields: [Field], words: [Word], origin: Name?) -> [Value]? {
   if words.size < fields.size { return none }
   if words.size > fields.size and not fields.any(field => field.takes_rest) { return none }
-  if words.first() is some(first) and first.text == ['\\', '#'] and not first.is_quoted {
-    return none
-  }
-
   values = try field_values(fields, words, origin)
   if values.sum(sent_size) <= 65_535 { values } else { none }
 }
@@ -61,14 +64,16 @@ spec fn value_of(field: Field, words: [Word], origin: Name?) -> Value? {
       bytes = try strings.bytes_of(word.text)
       if bytes.size <= Size.max_items() { :long_string(bytes) } else { none }
     }
-    :tag => {
-      text = try word.bare()
-      is_tag = text.size <= 255 and every byte in text { byte is 'a'..='z' | 'A'..='Z' | '0'..='9' }
-      if is_tag { :tag(text.lower_ascii()) } else { none }
-    }
+    :tag => :tag(try tag_of(try word.bare()))
     :hex => :hex(try hex_of(words))
     :base64 => :base64(try base64_of(words))
   }
+}
+
+spec fn tag_of(text: [u8]) -> ShortString? {
+  is_tag = 1 <= text.size <= 255
+    and every byte in text { byte is 'a'..='z' | 'A'..='Z' | '0'..='9' }
+  if is_tag { text.lower_ascii() } else { none }
 }
 
 spec fn hex_of(words: [Word]) -> [u8]? {

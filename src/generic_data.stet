@@ -1,0 +1,52 @@
+// The generic form of RFC 3597, which has a record's data as a server would send it.
+part of record_data
+
+// The first token is the `\#`.
+fn parse_generic(tokens: [Token]) -> List<u8> {
+  require tokens.size > 0
+  spec expected = generic_bytes(words_of(tokens))
+  claim if succeeds { expected == result } else { expected is none }
+
+  length = tokens.get(1) else fail tokens[0].mistake(:missing_data)
+  size = parse_u16(length.word()) else fail length.mistake(:bad_u16)
+  bytes = if tokens.size > 2 { parse_hex(tokens[2..]) } else { [] }
+  if bytes.size != size { fail length.mistake(:wrong_length) }
+  bytes
+}
+
+// Undoes `encode`. Returns none for bytes that the type's own form can't express.
+fn decode(fields: [Field], bytes: [u8]) -> List<Value>? {
+  claim result == decoded(fields, bytes)
+
+  var values = List<Value>(), rest = bytes
+  for i, field in fields {
+    invariant decoded(fields, bytes) == decoded(fields[i..], rest).map(later => values + later)
+
+    value = try decode_field(field, rest)
+    rest = rest[encode([value]).size..]
+    values.push(value)
+  }
+
+  if rest.is_empty() { values } else { none }
+}
+
+// Reads the field that the bytes start with.
+fn decode_field(field: Field, bytes: [u8]) -> Value? {
+  claim result == decoded_value(field, bytes)
+
+  if bytes.is_empty() and field != :long_string { return none }
+  match field {
+    :number8 => :number8(bytes[0])
+    :number16 => :number16(try bytes.be16(0))
+    :number32 | :period => :number32(try bytes.be32(0))
+    :ipv4 => :address(try addr.from_bytes(try bytes.slice(0, 4)))
+    :ipv6 => :address(try addr.from_bytes(try bytes.slice(0, 16)))
+    :name => :name(try names.decode(bytes))
+    :string => :strings([try strings.decode_first(bytes)])
+    :strings => :strings(try strings.decode_all(bytes))
+    :long_string => :long_string(bytes)
+    :tag => :tag(try parse_tag(try strings.decode_first(bytes)))
+    :hex => :hex(bytes)
+    :base64 => :base64(bytes)
+  }
+}

@@ -1,0 +1,48 @@
+// What data in the generic form means. A function here gives none for data that has to be refused.
+part of record_data
+
+pub spec fn is_generic(words: [Word]) -> Bool { words.first()?.bare() == ['\\', '#'] }
+
+// After the `\#` come a length, and exactly that many bytes in hexadecimal.
+spec fn generic_bytes(words: [Word]) -> [u8]? {
+  size = try number_of(try words.get(1), 65_535)
+  bytes = try hex_of(words[2..])
+  if bytes.size == size { bytes } else { none }
+}
+
+// Each field starts where the one before it ends, and no byte is left over.
+spec fn decoded(fields: [Field], bytes: [u8]) -> [Value]? {
+  decreases fields.size
+  claim if result is some(values) { values.size == fields.size }
+
+  if fields.size == 0 {
+    return if bytes.size == 0 { some([]) } else { none }
+  }
+
+  value = try decoded_value(fields[0], bytes)
+  [value] + (try decoded(fields[1..], bytes[sent_size(value)..]))
+}
+
+spec fn decoded_value(field: Field, bytes: [u8]) -> Value? {
+  claim if result is some(value) { 0 <= sent_size(value) <= bytes.size }
+
+  if bytes.size > Size.max_items() { return none }
+  match field {
+    :number8 => :number8(try bytes.first())
+    :number16 => :number16(u16(big_endian(try first_bytes(bytes, 2))))
+    :number32 | :period => :number32(u32(big_endian(try first_bytes(bytes, 4))))
+    :ipv4 => :address(try addr.from_bytes(try first_bytes(bytes, 4)))
+    :ipv6 => :address(try addr.from_bytes(try first_bytes(bytes, 16)))
+    :name => :name(try names.decoded(bytes))
+    :string => :strings([try strings.first_counted(bytes)])
+    :strings => if bytes.size > 0 { :strings(try strings.all_counted(bytes)) } else { none }
+    :long_string => :long_string(bytes)
+    :tag => :tag(try tag_of(try strings.first_counted(bytes)))
+    :hex => if bytes.size > 0 { :hex(bytes) } else { none }
+    :base64 => if bytes.size > 0 { :base64(bytes) } else { none }
+  }
+}
+
+spec fn first_bytes(bytes: [u8], size: Size) -> [u8]? {
+  if size <= bytes.size { bytes[..size] } else { none }
+}
