@@ -14,6 +14,20 @@ fn parse_generic(tokens: [Token]) -> List<u8> {
   bytes
 }
 
+pub spec fn generic_spelling(values: [Value]) -> [u8] {
+  bytes = sent(values)
+  start = ['\\', '#', ' '] + signed_decimal(bytes.size)
+  if bytes.size == 0 { start } else { start + [' '] + codec.hex_of(bytes) }
+}
+
+pub fn write_generic(edit out: List<u8>, values: [Value]) {
+  claim out == old out + generic_spelling(values)
+
+  bytes = encode(values)
+  out.extend("\\# {bytes.size}")
+  if not bytes.is_empty() { out.extend(" {codec.hex(bytes)}") }
+}
+
 // Undoes `encode`. Returns none for bytes that the type's own form can't express.
 fn decode(fields: [Field], bytes: [u8]) -> List<Value>? {
   claim result == decoded(fields, bytes)

@@ -46,7 +46,7 @@ fn line_of(record: Record) -> Line {
   Line {
     owner_key: name_key(record.owner),
     class_position: Int(record.class),
-    type_position: Int(record.record_type),
+    type_position: record.record_type.position(),
     encoded_data: record_data.encode(record.values),
     ttl: record.ttl,
     text: record.line(),

@@ -1,4 +1,4 @@
-import ./record_types { RecordType }
+import ./record_types { NamedType }
 import ./zone
 
 // Whether these records come out in this order, from this order and from the opposite one.
@@ -40,8 +40,21 @@ test "a name's records are sorted by class, type, data and then TTL" {
 }
 
 test "SOA and NS come first, and the other types are in alphabetical order" {
-  order = RecordType.all.map(record_type => copy record_type.name)
+  order = NamedType.all.map(record_type => copy record_type.name)
   expect order[..2] == ["soa", "ns"] and order[2..].is_sorted()
+}
+
+test "unnamed types follow the others, by number" {
+  expect is_output_order([
+    `. 1 TYPE256 \# 4 00000000`,
+    `. 1 TYPE3 \# 1 ff`,
+    `. 1 TYPE46 \# 0`,
+    `. 1 TYPE46 \# 2 0000`,
+    `. 1 TYPE46 \# 1 01`,
+    `. 1 TYPE100 \# 0`,
+    `. 1 TYPE65535 \# 0`,
+    ". 1 CH NS .",
+  ])
 }
 
 test "a repeated record is printed once, however it's spelled" {

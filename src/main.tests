@@ -2,7 +2,7 @@
 import server/scenarios { CommandResult, run_command, start_command, write_file }
 import ./model { Steps }
 import ./problems { Problem }
-import ./record_types { RecordType }
+import ./record_types { NamedType }
 
 // The example in RFC 1035, section 5.3, without its $INCLUDE.
 const example_lines: List<Text> = [
@@ -329,7 +329,7 @@ test "an unescaped byte in any name between generated zones is refused, and show
 }
 
 test "the model has every type" {
-  expect model.type_names() == RecordType.all.map(record_type => copy record_type.name).sorted()
+  expect model.type_names() == NamedType.all.map(record_type => copy record_type.name).sorted()
 }
 
 test "every byte survives by itself and before digits, in an owner, a name and a string" {
@@ -381,8 +381,8 @@ const every_type = """
 
 test "a record of each type is stable" {
   records = zone.read(stable_output(every_type), none)
-  expect records.size == RecordType.all.size
-  expect RecordType.all.all(wanted => records.any(record => record.record_type == wanted))
+  expect records.size == NamedType.all.size
+  expect NamedType.all.all(wanted => records.any(record => record.record_type == :named(wanted)))
 }
 
 test "a damaged zone is either refused or stable" (position: u16, new_byte: u8?) {
@@ -395,4 +395,14 @@ test "a damaged zone is either refused or stable" (position: u16, new_byte: u8?)
   }
 
   _ = stable_output(input)
+}
+
+test "a compression pointer is refused, unless the type's data isn't understood" with scenarios {
+  input = "$ORIGIN example.com.\n$TTL 300\na TYPE731 \\# 4 000ac00c\nb TYPE15 \\# 4 000ac00c\n"
+  with_tool(() => {
+    expect run_command("", input: input) == refusal(
+      1,
+      `<stdin>:4: '\#': these bytes aren't data of the record's type, or have a compression pointer`,
+    )
+  })
 }

@@ -18,6 +18,7 @@ pub table Problem      | message: Str {
   missing_data         | "the record needs more data after this"
   extra_data           | "the record's data should have ended before this"
   wrong_length         | "the hexadecimal data has to have exactly this many bytes"
+  needs_generic_data   | "this type's data has to be in the generic form, which starts with \\#"
   bad_bytes            | "these bytes aren't data of the record's type, or have a compression pointer"
   bad_u8               | "expected a number from 0 to 255"
   bad_u16              | "expected a number from 0 to 65535"

@@ -53,17 +53,18 @@ pub fn parse(
   origin: Name?,
 ) -> List<Value> {
   claim if succeeds and not is_generic(words_of(tokens)) {
-    has_completed_names(result, record_type.fields, tokens, origin)
+    has_completed_names(result, record_type.fields(), tokens, origin)
   }
 
   spec expected = values_of(record_type, words_of(tokens), origin)
   claim if succeeds { expected == result } else { expected is none }
 
   if tokens.first() is some(first) and first.text == `\#` and not first.is_quoted {
-    return decode(record_type.fields, parse_generic(tokens)) else fail first.mistake(:bad_bytes)
+    return decode(record_type.fields(), parse_generic(tokens)) else fail first.mistake(:bad_bytes)
   }
 
-  parse_own_form(record_type.fields, type_token, tokens, origin)
+  :named(named) = record_type else fail type_token.mistake(:needs_generic_data)
+  parse_own_form(named.fields, type_token, tokens, origin)
 }
 
 fn parse_own_form(
@@ -269,6 +270,7 @@ fn write_value(edit out: List<u8>, value: Value) {
 
 // Returns the data as a server would send it, without name compression.
 pub fn encode(values: [Value]) -> List<u8> {
+  claim result == sent(values)
   claim result.size == values.sum(sent_size)
 
   var out = List<u8>()
@@ -295,8 +297,8 @@ pub proof fn accepted_values_are_valid(record_type: RecordType, words: [Word], o
   claim if values_of(record_type, words, origin) is some(values) { is_valid(record_type, values) }
 
   if values_of(record_type, words, origin) is some(values) {
-    prove every i, value in values { fits(value, record_type.fields[i]) } by {
-      accepted_value_fits(record_type.fields[i], words[i..], origin)
+    prove every i, value in values { fits(value, record_type.fields()[i]) } by {
+      accepted_value_fits(record_type.fields()[i], words[i..], origin)
     }
   }
 }
@@ -304,7 +306,7 @@ pub proof fn accepted_values_are_valid(record_type: RecordType, words: [Word], o
 pub proof fn no_name_hides_a_byte(record_type: RecordType, words: [Word], origin: Name?) {
   claim if values_of(record_type, words, origin) is not none and not is_generic(words) {
     every at, word in words {
-      if record_type.fields.get(at) == :name { names.hides_no_byte(word.text) }
+      if record_type.fields().get(at) == :name { names.hides_no_byte(word.text) }
     }
   }
 
@@ -317,7 +319,7 @@ pub proof fn reads_back(record_type: RecordType, values: [Value], origin: Name?)
   claim lexer.spells(spelling(values), printed_words(values))
   claim values_of(record_type, printed_words(values), origin) == values
 
-  spec fields = record_type.fields
+  spec fields = record_type.fields()
   spec words = printed_words(values)
   spec last = values.size - 1
   only_the_last_field_takes_the_rest(record_type)

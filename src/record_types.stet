@@ -1,4 +1,4 @@
-// The record types that are supported, and what the data of each is made of.
+// The record types, and what the data of each is made of.
 import ./numbered
 
 // A field that `takes_rest` comes last, and has all of the record's remaining tokens.
@@ -19,51 +19,86 @@ pub table Field | takes_rest: Bool {
 }
 
 // The records of one name are printed in this order. The numbers are IANA's.
-pub table RecordType | number: u16 | fields: [Field] {
-  soa                | 6           | [:name, :name, :number32, :period, :period, :period, :period]
-  ns                 | 2           | [:name]
-  a                  | 1           | [:ipv4]
-  aaaa               | 28          | [:ipv6]
-  caa                | 257         | [:number8, :tag, :long_string]
-  cdnskey            | 60          | [:number16, :number8, :number8, :base64]
-  cds                | 59          | [:number16, :number8, :number8, :hex]
-  cname              | 5           | [:name]
-  dname              | 39          | [:name]
-  dnskey             | 48          | [:number16, :number8, :number8, :base64]
-  ds                 | 43          | [:number16, :number8, :number8, :hex]
-  hinfo              | 13          | [:string, :string]
-  mb                 | 7           | [:name]
-  mg                 | 8           | [:name]
-  minfo              | 14          | [:name, :name]
-  mr                 | 9           | [:name]
-  mx                 | 15          | [:number16, :name]
-  naptr              | 35          | [:number16, :number16, :string, :string, :string, :name]
-  ptr                | 12          | [:name]
-  rp                 | 17          | [:name, :name]
-  spf                | 99          | [:strings]
-  srv                | 33          | [:number16, :number16, :number16, :name]
-  sshfp              | 44          | [:number8, :number8, :hex]
-  tlsa               | 52          | [:number8, :number8, :number8, :hex]
-  txt                | 16          | [:strings]
-  uri                | 256         | [:number16, :number16, :long_string]
+pub table NamedType | number: u16 | fields: [Field] {
+  soa               | 6           | [:name, :name, :number32, :period, :period, :period, :period]
+  ns                | 2           | [:name]
+  a                 | 1           | [:ipv4]
+  aaaa              | 28          | [:ipv6]
+  caa               | 257         | [:number8, :tag, :long_string]
+  cdnskey           | 60          | [:number16, :number8, :number8, :base64]
+  cds               | 59          | [:number16, :number8, :number8, :hex]
+  cname             | 5           | [:name]
+  dname             | 39          | [:name]
+  dnskey            | 48          | [:number16, :number8, :number8, :base64]
+  ds                | 43          | [:number16, :number8, :number8, :hex]
+  hinfo             | 13          | [:string, :string]
+  mb                | 7           | [:name]
+  mg                | 8           | [:name]
+  minfo             | 14          | [:name, :name]
+  mr                | 9           | [:name]
+  mx                | 15          | [:number16, :name]
+  naptr             | 35          | [:number16, :number16, :string, :string, :string, :name]
+  ptr               | 12          | [:name]
+  rp                | 17          | [:name, :name]
+  spf               | 99          | [:strings]
+  srv               | 33          | [:number16, :number16, :number16, :name]
+  sshfp             | 44          | [:number8, :number8, :hex]
+  tlsa              | 52          | [:number8, :number8, :number8, :hex]
+  txt               | 16          | [:strings]
+  uri               | 256         | [:number16, :number16, :long_string]
 }
 
-pub spec fn RecordType.spelling(self) -> [u8] { @name.bytes.map(byte => byte.upper_ascii()) }
+// A type that has no name here only has the generic form.
+pub type RecordType = named(NamedType) | unnamed(UnusedNumber)
+
+type UnusedNumber = u16 where it > 0 and with_number(it) is none
+
+// An unnamed type's data is any bytes at all.
+const unnamed_fields: [Field] = [:long_string]
+
+pub fn RecordType.fields(self) -> [Field] {
+  if self is :named(named) { named.fields } else { unnamed_fields }
+}
+
+pub fn RecordType.number(self) -> u16 {
+  match self {
+    :named(named) => named.number
+    :unnamed(number) => number
+  }
+}
+
+// Where its records are printed. The unnamed types follow all the others, by number.
+pub fn RecordType.position(self) -> Int {
+  match self {
+    :named(named) => Int(named)
+    :unnamed(number) => NamedType.all.size + number
+  }
+}
+
+pub spec fn NamedType.spelling(self) -> [u8] { @name.bytes.map(byte => byte.upper_ascii()) }
 
 pub spec fn type_of(word: [u8]) -> RecordType? {
-  if numbered.number_of(word, "type") is some(number) { return with_number(number) }
-  RecordType.all.first_where(record_type => word.lower_ascii() == record_type.name)
+  if numbered.number_of(word, "type") is some(number) { return from_number(number) }
+  :named(try NamedType.all.first_where(named => word.lower_ascii() == named.name))
 }
 
 pub fn find(word: [u8]) -> RecordType? {
   claim result == type_of(word)
 
-  if numbered.parse(word, "type") is some(number) { return with_number(number) }
-  RecordType.all.first_where(record_type => word.equals_no_case_ascii(record_type.name))
+  if numbered.parse(word, "type") is some(number) { return from_number(number) }
+  :named(try NamedType.all.first_where(named => word.equals_no_case_ascii(named.name)))
 }
 
-fn with_number(number: u16) -> RecordType? {
-  claim if result is some(record_type) { record_type.number == number }
+fn from_number(number: u16) -> RecordType? {
+  claim if result is some(record_type) { record_type.number() == number } else { number == 0 }
 
-  RecordType.all.first_where(record_type => record_type.number == number)
+  if with_number(number) is some(named) {
+    :named(named)
+  } else {
+    :unnamed(try UnusedNumber.of(number))
+  }
+}
+
+fn with_number(number: u16) -> NamedType? {
+  NamedType.all.first_where(named => named.number == number)
 }

@@ -49,10 +49,26 @@ pub spec fn Record.spelling(self) -> [u8] {
     + "\t"
     + @class.mnemonic
     + "\t"
-    + @record_type.spelling()
+    + @type_spelling()
     + "\t"
-    + record_data.spelling(@values)
+    + @data_spelling()
     + "\n"
+}
+
+pub spec fn Record.type_spelling(self) -> [u8] {
+  if @record_type is :named(named) {
+    named.spelling()
+  } else {
+    "TYPE" + signed_decimal(@record_type.number())
+  }
+}
+
+pub spec fn Record.data_spelling(self) -> [u8] {
+  if @record_type is :named(_) {
+    record_data.spelling(@values)
+  } else {
+    record_data.generic_spelling(@values)
+  }
 }
 
 pub fn Record.line(self) -> List<u8> {
@@ -60,8 +76,15 @@ pub fn Record.line(self) -> List<u8> {
 
   var out = List<u8>()
   @owner.write(edit out)
-  out.extend("\t{@ttl}\t{@class.mnemonic}\t{@record_type.name.upper_ascii()}\t")
-  record_data.write(edit out, @values)
+  out.extend("\t{@ttl}\t{@class.mnemonic}\t")
+  if @record_type is :named(named) {
+    out.extend("{named.name.upper_ascii()}\t")
+    record_data.write(edit out, @values)
+  } else {
+    out.extend("TYPE{@record_type.number()}\t")
+    record_data.write_generic(edit out, @values)
+  }
+
   out.push('\n')
   out
 }

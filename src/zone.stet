@@ -112,7 +112,10 @@ fn Context.read_record(edit self, entry: Entry) -> Record {
     data_tokens = entry.tokens[parse_header(entry).type_at + 1..]
     record_data.is_generic(words_of(data_tokens))
       or record_data.has_completed_names(
-        result.values, result.record_type.fields, data_tokens, @origin,
+        result.values,
+        result.record_type.fields(),
+        data_tokens,
+        @origin,
       )
   }
 
@@ -124,7 +127,7 @@ fn Context.read_record(edit self, entry: Entry) -> Record {
       previous_owner: result.owner,
       class: result.class,
       stated_ttl: header_of(entry.as_statement())?.ttl else old @stated_ttl,
-      soa_minimum: if result.record_type == :soa {
+      soa_minimum: if result.record_type == :named(:soa) {
         minimum_of(result.values)
       } else {
         old @soa_minimum
@@ -147,7 +150,7 @@ fn Context.read_record(edit self, entry: Entry) -> Record {
   @previous_owner = owner
   @class = class else @class
   @stated_ttl = stated_ttl else @stated_ttl
-  if record_type == :soa and values.last() is some(:number32(minimum)) {
+  if record_type == :named(:soa) and values.last() is some(:number32(minimum)) {
     @soa_minimum = Ttl.of(minimum)
   }
 
@@ -277,7 +280,7 @@ spec fn is_name_at(statement: Statement, at: Int) -> Bool {
   if at == 0 and not statement.is_indented { return true }
   header_of(statement) is some(header)
     and not record_data.is_generic(statement.words[header.type_at + 1..])
-    and header.record_type.fields.get(at - header.type_at - 1) == :name
+    and header.record_type.fields().get(at - header.type_at - 1) == :name
 }
 
 // Nothing further down, such as an $ORIGIN or a $TTL, changes the records above it.

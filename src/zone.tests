@@ -102,3 +102,10 @@ test "a type or a class may be given by its number" {
 test "an SOA record in the generic form has a minimum like any other" {
   expect ttls_of([". TYPE6 \\# 22 00 00 {"00000001".repeat(4)} 00000005", ". NS ."]) == [5, 5]
 }
+
+test "any other type needs generic data, which is kept as it is" {
+  expect records_of([`. 1 type0731 \# 03 ( 01 41`, "C0 )", `. TYPE65535 \# 0`])
+    == [`. 1 IN TYPE731 \# 3 0141c0`, `. 1 IN TYPE65535 \# 0`]
+  expect is_refused([". 1 TYPE731 {each("", "0a0b", `"\#" 0`)}"], :needs_generic_data, 1)
+  expect is_refused([". 1 TYPE{each("0", "65536")} \\# 0"], :unknown_type, 1)
+}

@@ -115,8 +115,8 @@ proof fn value_reads_back(value: Value, field: Field, later: [Word], origin: Nam
 }
 
 proof fn only_the_last_field_takes_the_rest(record_type: RecordType) {
-  claim record_type.fields.size > 0
-  claim every i in 0..record_type.fields.size - 1 { not record_type.fields[i].takes_rest }
+  claim record_type.fields().size > 0
+  claim every i in 0..record_type.fields().size - 1 { not record_type.fields()[i].takes_rest }
 }
 
 // Every value but the last has one word, so each starts at the word that has its position.
@@ -126,12 +126,12 @@ proof fn field_reads_back(record_type: RecordType, values: [Value], at: Int, ori
   spec words = printed_words(values)
   claim words.size == at + value_words(values[at]).size + printed_words(values[at + 1..]).size
   claim at < words.size and words[at] == value_words(values[at])[0]
-  claim value_of(record_type.fields[at], words[at..], origin) == values[at]
+  claim value_of(record_type.fields()[at], words[at..], origin) == values[at]
 
-  one_word_each(values[..at], record_type.fields[..at])
-  value_is_spelled(values[at], record_type.fields[at])
+  one_word_each(values[..at], record_type.fields()[..at])
+  value_is_spelled(values[at], record_type.fields()[at])
   prove words[at..] == value_words(values[at]) + printed_words(values[at + 1..])
-  value_reads_back(values[at], record_type.fields[at], printed_words(values[at + 1..]), origin)
+  value_reads_back(values[at], record_type.fields()[at], printed_words(values[at + 1..]), origin)
 }
 
 proof fn one_word_each(values: [Value], fields: [Field]) {

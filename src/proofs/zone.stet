@@ -11,7 +11,7 @@ spec fn printed_words(record: Record) -> [Word] {
   bare_word(names.spelling(record.owner.labels))
     + bare_word(signed_decimal(record.ttl))
     + bare_word(record.class.mnemonic)
-    + bare_word(record.record_type.spelling())
+    + bare_word(record.type_spelling())
     + record_data.printed_words(record.values)
 }
 
@@ -19,12 +19,13 @@ spec fn printed_statement(record: Record) -> Statement {
   Statement { is_indented: false, words: printed_words(record) }
 }
 
-proof fn mnemonics_read_back(class: Class, record_type: RecordType) {
+proof fn mnemonics_read_back(record: Record) {
+  spec class = record.class
   claim records.class_of(class.mnemonic) == class
-  claim record_types.type_of(record_type.spelling()) == record_type
+  claim record_types.type_of(record.type_spelling()) == record.record_type
   claim class.mnemonic.size > 0 and every byte in class.mnemonic.bytes { lexer.is_plain(byte) }
-  claim record_type.spelling().size > 0
-    and every byte in record_type.spelling() { lexer.is_plain(byte) }
+  claim record.type_spelling().size > 0
+    and every byte in record.type_spelling() { lexer.is_plain(byte) }
 }
 
 proof fn line_reads_back(record: Record, rest: [u8]) {
@@ -38,10 +39,10 @@ proof fn line_reads_back(record: Record, rest: [u8]) {
   spec owner = names.spelling(record.owner.labels)
   spec ttl = signed_decimal(record.ttl)
   spec class = record.class.mnemonic.bytes
-  spec type_name = record.record_type.spelling()
+  spec type_name = record.type_spelling()
   spec values = record_data.spelling(record.values)
   names.is_one_word(record.owner)
-  mnemonics_read_back(record.class, record.record_type)
+  mnemonics_read_back(record)
   record_data.reads_back(record.record_type, record.values, none)
 
   spec to_ttl = owner + ['\t'] + ttl
@@ -94,7 +95,7 @@ proof fn statement_reads_back(record: Record, context: Context) {
   names.reads_back(record.owner, context.origin)
   number_reads_back(record.ttl, 0)
   periods.reads_back(u32(record.ttl))
-  mnemonics_read_back(record.class, record.record_type)
+  mnemonics_read_back(record)
   record_data.reads_back(record.record_type, record.values, context.origin)
   prove statement.words[4..] == record_data.printed_words(record.values)
   prove record_data.name_of(statement.words[0], context.origin) == record.owner

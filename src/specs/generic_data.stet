@@ -10,6 +10,24 @@ spec fn generic_bytes(words: [Word]) -> [u8]? {
   if bytes.size == size { bytes } else { none }
 }
 
+// The data as a server would send it.
+pub spec fn sent(values: [Value]) -> [u8] { values.flat_map(sent_value) }
+
+spec fn sent_value(value: Value) -> [u8] {
+  claim result.size == sent_size(value)
+
+  match value {
+    :number8(number) => [number]
+    :number16(number) => big_endian_bytes(number, 2)
+    :number32(number) => big_endian_bytes(number, 4)
+    :address(address) => addr.bytes_of(address)
+    :name(name) => name.labels.flat_map(label => strings.counted(label)) + [0]
+    :strings(list) => list.flat_map(string => strings.counted(string))
+    :tag(tag) => strings.counted(tag)
+    :long_string(bytes) | :hex(bytes) | :base64(bytes) => bytes
+  }
+}
+
 // Each field starts where the one before it ends, and no byte is left over.
 spec fn decoded(fields: [Field], bytes: [u8]) -> [Value]? {
   decreases fields.size

@@ -5,12 +5,14 @@ part of record_data
 pub spec fn values_of(record_type: RecordType, words: [Word], origin: Name?) -> [Value]? {
   opaque
 
-  claim if result is some(values) { values.size == record_type.fields.size }
+  claim if result is some(values) { values.size == record_type.fields().size }
 
   if is_generic(words) {
-    decoded(record_type.fields, try generic_bytes(words))
+    decoded(record_type.fields(), try generic_bytes(words))
+  } else if record_type is :named(named) {
+    own_form_values(named.fields, words, origin)
   } else {
-    own_form_values(record_type.fields, words, origin)
+    none
   }
 }
 
@@ -130,8 +132,8 @@ pub spec fn sent_size(value: Value) -> Int {
 
 // Whether a record of this type can hold these values.
 pub spec fn is_valid(record_type: RecordType, values: [Value]) -> Bool {
-  values.size == record_type.fields.size
-    and (every i, value in values { fits(value, record_type.fields[i]) })
+  values.size == record_type.fields().size
+    and (every i, value in values { fits(value, record_type.fields()[i]) })
     and values.sum(sent_size) <= 65_535
 }
 

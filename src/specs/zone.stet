@@ -37,7 +37,7 @@ spec fn record_of(statement: Statement, context: Context) -> Record? {
 
   Header { ttl, class, record_type, type_at } = try header_of(statement)
   values = try record_data.values_of(record_type, words[type_at + 1..], context.origin)
-  minimum = if record_type == :soa { minimum_of(values) } else { context.soa_minimum }
+  minimum = if record_type == :named(:soa) { minimum_of(values) } else { context.soa_minimum }
   Record {
     owner,
     ttl: try (ttl else context.default_ttl else context.stated_ttl else minimum),
@@ -117,7 +117,7 @@ spec fn last_soa_minimum(found: [Record]) -> Ttl? {
   decreases found.size
 
   last = try found.last()
-  if last.record_type == :soa {
+  if last.record_type == :named(:soa) {
     minimum_of(last.values)
   } else {
     last_soa_minimum(found[..found.size - 1])
