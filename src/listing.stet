@@ -3,7 +3,7 @@ part proofs/listing
 
 import ./names { Name }
 import ./record_data
-import ./records { Record }
+import ./records { Form, Record }
 import ./zone
 
 // A line of the output, after the fields that it's sorted by. Names and data are in the canonical
@@ -20,18 +20,20 @@ data Line {
 Line is Ordered
 
 // Returns the whole output, in which a record that's repeated has only one line.
-pub fn render(records: [Record]) -> List<u8> { sorted_lines(records).flat_map(line => line.text) }
+pub fn render(records: [Record], form: Form) -> List<u8> {
+  sorted_lines(records, form).flat_map(line => line.text)
+}
 
-fn sorted_lines(records: [Record]) -> List<Line> {
+fn sorted_lines(records: [Record], form: Form) -> List<Line> {
   // No record is lost, and no line is invented.
-  claim every record in records { result.has(line_of(record)) }
+  claim every record in records { result.has(line_of(record, form)) }
   claim every line in result {
-    any record in records { line == line_of(record) }
+    any record in records { line == line_of(record, form) }
   }
 
   claim result.strictly_sorted(precedes)
 
-  var lines = records.map(line_of)
+  var lines = records.map(record => line_of(record, form))
   lines.sort_with(precedes)
   proof dedup_leaves_no_ties(lines)
   lines.dedup()
@@ -40,8 +42,8 @@ fn sorted_lines(records: [Record]) -> List<Line> {
 
 fn precedes(a: Line, b: Line) -> Bool { a < b }
 
-fn line_of(record: Record) -> Line {
-  claim result.text == record.line()
+fn line_of(record: Record, form: Form) -> Line {
+  claim result.text == record.line(form)
 
   Line {
     owner_key: name_key(record.owner),
@@ -49,7 +51,7 @@ fn line_of(record: Record) -> Line {
     type_position: record.record_type.position(),
     encoded_data: record_data.encode(record.values),
     ttl: record.ttl,
-    text: record.line(),
+    text: record.line(form),
   }
 }
 
@@ -65,12 +67,12 @@ fn name_key(name: Name) -> List<i16> {
 }
 
 // The output depends only on which records there are, and not on their order or on repeats.
-pub proof fn order_is_ignored(first: [Record], second: [Record]) {
+pub proof fn order_is_ignored(first: [Record], second: [Record], form: Form) {
   require every record in first { second.has(record) }
   require every record in second { first.has(record) }
-  claim render(first) == render(second)
+  claim render(first, form) == render(second, form)
 
-  same_members_sorted(sorted_lines(first), sorted_lines(second), precedes)
+  same_members_sorted(sorted_lines(first, form), sorted_lines(second, form), precedes)
 }
 
 // Whether a file is accepted, and has each of these records exactly once and no others.
@@ -84,25 +86,25 @@ pub spec fn lists_each_once(file: [u8], origin: Name?, records: [Record]) -> Boo
 }
 
 // No record is lost, invented, changed or repeated in the bytes of the output.
-pub proof fn output_has_each_record_once(records: [Record], origin: Name?) {
+pub proof fn output_has_each_record_once(records: [Record], form: Form, origin: Name?) {
   require every record in records { record.is_valid() }
-  claim lists_each_once(render(records), origin, records)
+  claim lists_each_once(render(records, form), origin, records)
 
-  spec lines = sorted_lines(records)
-  spec listed = printed_records(lines, records)
-  flat_map_same(lines, line => line.text, listed, record => record.spelling())
-  zone.reads_back(listed, origin)
+  spec lines = sorted_lines(records, form)
+  spec listed = printed_records(lines, records, form)
+  flat_map_same(lines, line => line.text, listed, record => record.spelling(form))
+  zone.reads_back(listed, form, origin)
   prove every record in records { listed.has(record) } by {
-    if lines.find(line_of(record)) is some(at) {
-      different_records_print_differently(record, listed[at])
+    if lines.find(line_of(record, form)) is some(at) {
+      different_records_print_differently(record, listed[at], form)
     }
   }
 
-  prove every i in 0..lines.size { lines[i] == line_of(listed[i]) } by {
+  prove every i in 0..lines.size { lines[i] == line_of(listed[i], form) } by {
     prove every record in records {
-      if lines[i] == line_of(record) { record == listed[i] }
+      if lines[i] == line_of(record, form) { record == listed[i] }
     } by {
-      different_records_print_differently(record, listed[i])
+      different_records_print_differently(record, listed[i], form)
     }
   }
 
@@ -110,6 +112,6 @@ pub proof fn output_has_each_record_once(records: [Record], origin: Name?) {
     every i in 0..j { listed[i] != listed[j] }
   } by {
     prove precedes(lines[i], lines[j]) and not precedes(lines[j], lines[i])
-    prove lines[i] == line_of(listed[i]) and lines[j] == line_of(listed[j])
+    prove lines[i] == line_of(listed[i], form) and lines[j] == line_of(listed[j], form)
   }
 }

@@ -4,8 +4,10 @@ import ./zone
 // Whether these records come out in this order, from this order and from the opposite one.
 fn is_output_order(lines: [Str]) -> Bool {
   records = zone.read(lines.join("\n"), none)
-  expected = records.flat_map(record => record.line())
-  render(records) == expected and render(records.reversed()) == expected
+  Form.all.all(form => {
+    expected = records.flat_map(record => record.line(form))
+    render(records, form) == expected and render(records.reversed(), form) == expected
+  })
 }
 
 test "names are in the order of the example in RFC 4034, section 6.1" {
@@ -58,7 +60,7 @@ test "unnamed types follow the others, by number" {
 }
 
 test "a repeated record is printed once, however it's spelled" {
-  expect render(zone.read("a. 60 TXT x\nb. TXT x\n\\065. 1m in txt \"x\"", none))
+  expect render(zone.read("a. 60 TXT x\nb. TXT x\n\\065. 1m in txt \"x\"", none), :own)
     == "a.\t60\tIN\tTXT\t\"x\"\nb.\t60\tIN\tTXT\t\"x\"\n".bytes
 }
 

@@ -6,12 +6,14 @@ import system
 import ./lexer
 import ./listing
 import ./names { Name }
+import ./records { Form }
 import ./zone
 
 // Prints a DNS zone file's records one to a line, sorted, and with full names, TTLs and classes.
 data Options {
   file: cli.FileOrDash?,  // the zone file, or standard input if there's none
   origin: Text?,          // the origin until the file sets one, with or without its final dot
+  generic: Bool,          // print every type and its data in the generic form of RFC 3597
 }
 
 Options is cli.Cli { file as "FILE", origin as "--origin NAME" }
@@ -20,7 +22,7 @@ const mistake_code: u8 = 1
 const unreadable_code: u8 = 2
 const output_lost_code: u8 = 3
 
-fn normalize(input: [u8], origin: Name?) -> List<u8> {
+fn normalize(input: [u8], origin: Name?, form: Form) -> List<u8> {
   // A file is only refused if it breaks a rule, and otherwise the output has just its records.
   spec records = zone.records_in(input, origin)
   claim fails == (records is none)
@@ -33,35 +35,49 @@ fn normalize(input: [u8], origin: Name?) -> List<u8> {
 
   found = zone.read(input, origin)
   proof zone.accepted_records_are_valid(lexer.statements_in(input) else [], origin)
-  output = listing.render(found)
+  output = listing.render(found, form)
   prove every other_origin: Name? { listing.lists_each_once(output, other_origin, found) } by {
-    listing.output_has_each_record_once(found, other_origin)
+    listing.output_has_each_record_once(found, form, other_origin)
   }
 
   output
 }
 
 // Two files with the same records give the same output, however they are ordered or spelled.
-pub proof fn only_the_records_matter(a: [u8], a_origin: Name?, b: [u8], b_origin: Name?) {
+pub proof fn only_the_records_matter(
+  a: [u8],
+  a_origin: Name?,
+  b: [u8],
+  b_origin: Name?,
+  form: Form,
+) {
   require zone.records_in(a, a_origin) is some(first)
     and zone.records_in(b, b_origin) is some(second)
     and (every record in first { second.has(record) })
     and (every record in second { first.has(record) })
-  claim normalize(a, a_origin) == normalize(b, b_origin)
+  claim normalize(a, a_origin, form) == normalize(b, b_origin, form)
 
-  listing.order_is_ignored(zone.read(a, a_origin), zone.read(b, b_origin))
+  listing.order_is_ignored(zone.read(a, a_origin), zone.read(b, b_origin), form)
 }
 
-// Normalizing the output again is never refused and changes nothing, even with another --origin.
-pub proof fn a_second_run_changes_nothing(input: [u8], origin: Name?, other_origin: Name?) {
+// Normalizing the output again is never refused, even with another --origin, and gives just what
+// the input itself would. So a second run in the same form changes nothing, and a plain run on the
+// output of --generic gives the plain output.
+pub proof fn a_second_run_changes_nothing(
+  input: [u8],
+  origin: Name?,
+  form: Form,
+  other_origin: Name?,
+  other_form: Form,
+) {
   require zone.records_in(input, origin) is not none
 
-  spec output = normalize(input, origin)
-  claim normalize(output, other_origin) == output
+  spec output = normalize(input, origin, form)
+  claim normalize(output, other_origin, other_form) == normalize(input, origin, other_form)
 
   // The output is itself a file with the same records as the input.
   prove listing.lists_each_once(output, other_origin, zone.records_in(input, origin) else [])
-  only_the_records_matter(input, origin, output, other_origin)
+  only_the_records_matter(input, origin, output, other_origin, other_form)
 }
 
 fn parse_origin(text: Text?) -> Name? {
@@ -90,11 +106,12 @@ fn help_text(request: cli.Error) -> Text {
 }
 
 fn main() -> u8 {
-  // All of the input is normalized, once, with the origin that was given.
+  // All of the input is normalized, once, with the origin and in the form that were given.
   claim normalize.calls.size <= 1
-  claim before normalize(input, origin) {
+  claim before normalize(input, origin, form) {
     (any io.Reader.read_all(_, _) returned all { all == input })
       and (any parse_origin(_) returned given { given == origin })
+      and (any cli.read<Options>(_) returned given { given.generic == (form == :generic) })
   }
 
   // A file that's refused prints nothing, and a run that succeeds prints just the normalized zone.
@@ -103,7 +120,7 @@ fn main() -> u8 {
   }
 
   claim if result == 0 {
-    every normalize(_, _) returned output { io.printed() == output }
+    every normalize(_, _, _) returned output { io.printed() == output }
   }
 
   // Only a request for help succeeds without that.
@@ -130,7 +147,8 @@ fn main() -> u8 {
   }
 
   source = options.file?.file()?.text() else "<stdin>"
-  output = normalize(input, origin) catch mistake {
+  form: Form = if options.generic { :generic } else { :own }
+  output = normalize(input, origin, form) catch mistake {
     return report(mistake_code, "{source}:{mistake.line}: {mistake.description()}")
   }
 

@@ -200,6 +200,7 @@ test "the help is printed on standard output" with scenarios {
     Prints a DNS zone file's records one to a line, sorted, and with full names, TTLs and classes.
       FILE           the zone file, or standard input if there's none
       --origin NAME  the origin until the file sets one, with or without its final dot
+      --generic      print every type and its data in the generic form of RFC 3597
       -h, --help\n
     """
 
@@ -218,12 +219,19 @@ test "a reader that goes away, as head does, ends the run as it would any tool" 
   })
 }
 
-// Normalizes the input, and expects a second run to change nothing, even with another origin.
+// Normalizes the input. Either form of the output has to give the same again, and the other form,
+// even with another origin.
 fn stable_output(input: [u8]) -> List<u8> {
-  output = normalize(input, none)
-  expect normalize(output, none) == output
-  expect normalize(output, names.parse("other.", none)) == output
-  output
+  for form in Form.all {
+    output = normalize(input, none, form)
+    for other_form in Form.all {
+      expected = normalize(input, none, other_form)
+      expect normalize(output, none, other_form) == expected
+      expect normalize(output, names.parse("other.", none), other_form) == expected
+    }
+  }
+
+  normalize(input, none, :own)
 }
 
 test "a generated zone gives the model's lines, and so do those lines in another order" (
@@ -233,7 +241,7 @@ test "a generated zone gives the model's lines, and so do those lines in another
   output = stable_output(zone_model.file)
   lines = zone_model.lines.keys()
   expect output.utf8_lossy().lines().map(line => copy line).sorted() == lines.sorted()
-  expect normalize(lines.reversed().join("\n"), none) == output
+  expect normalize(lines.reversed().join("\n"), none, :own) == output
 }
 
 // Entries that are wrong wherever they stand, and how many lines into each the fault is.
@@ -256,7 +264,7 @@ test "a bad entry between generated zones is refused at its own line" (
   end = model.model_of(after).file
   for bad in BadEntry.all {
     line = start.count("\n") + 1 + bad.lines_in
-    expect normalize("{start}{bad.text}\n{end}", none) fails mistake
+    expect normalize("{start}{bad.text}\n{end}", none, :own) fails mistake
       and (mistake.problem, mistake.line) == (bad.problem, line)
   }
 }
@@ -265,7 +273,7 @@ test "a generated zone is printed with no message" (steps: Steps) with scenarios
   file = model.model_of(steps).file
   with_tool(() => {
     expect run_command("", input: file)
-      == CommandResult { stdout: normalize(file, none).utf8_lossy() }
+      == CommandResult { stdout: normalize(file, none, :own).utf8_lossy() }
   })
 }
 
@@ -404,5 +412,31 @@ test "a compression pointer is refused, unless the type's data isn't understood"
       1,
       `<stdin>:4: '\#': these bytes aren't data of the record's type, or have a compression pointer`,
     )
+  })
+}
+
+test "--generic prints every type and its data by number, in the same order" with scenarios {
+  input = """
+    $ORIGIN Ex.
+    $TTL 60
+    @ TYPE731 \\# 0
+      TXT "Hi" ""
+      MX 10 Mail
+      CAA 0 ISSUE "Ca"
+      A 192.0.2.1
+      NS .\n
+    """
+
+  stdout = """
+    ex.\t60\tIN\tTYPE2\t\\# 1 00
+    ex.\t60\tIN\tTYPE1\t\\# 4 c0000201
+    ex.\t60\tIN\tTYPE257\t\\# 9 000569737375654361
+    ex.\t60\tIN\tTYPE15\t\\# 11 000a046d61696c02657800
+    ex.\t60\tIN\tTYPE16\t\\# 4 02486900
+    ex.\t60\tIN\tTYPE731\t\\# 0\n
+    """
+
+  with_tool(() => {
+    expect run_command("--generic", input: input) == CommandResult { stdout }
   })
 }

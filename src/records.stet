@@ -12,6 +12,9 @@ pub table Class | mnemonic: Str | number: u16 {
   hesiod        | "HS"          | 4
 }
 
+// How a record's type and data are printed. A type with no name has only the generic form.
+pub type Form = own | generic
+
 pub data Record {
   owner: Name,
   ttl: Ttl,
@@ -42,42 +45,42 @@ pub fn find_class(word: [u8]) -> Class? {
 }
 
 // The record's line in the output, with its line ending.
-pub spec fn Record.spelling(self) -> [u8] {
+pub spec fn Record.spelling(self, form: Form) -> [u8] {
   names.spelling(@owner.labels)
     + "\t"
     + signed_decimal(@ttl)
     + "\t"
     + @class.mnemonic
     + "\t"
-    + @type_spelling()
+    + @type_spelling(form)
     + "\t"
-    + @data_spelling()
+    + @data_spelling(form)
     + "\n"
 }
 
-pub spec fn Record.type_spelling(self) -> [u8] {
-  if @record_type is :named(named) {
+pub spec fn Record.type_spelling(self, form: Form) -> [u8] {
+  if form == :own and @record_type is :named(named) {
     named.spelling()
   } else {
     "TYPE" + signed_decimal(@record_type.number())
   }
 }
 
-pub spec fn Record.data_spelling(self) -> [u8] {
-  if @record_type is :named(_) {
+pub spec fn Record.data_spelling(self, form: Form) -> [u8] {
+  if form == :own and @record_type is :named(_) {
     record_data.spelling(@values)
   } else {
     record_data.generic_spelling(@values)
   }
 }
 
-pub fn Record.line(self) -> List<u8> {
-  claim result == @spelling()
+pub fn Record.line(self, form: Form) -> List<u8> {
+  claim result == @spelling(form)
 
   var out = List<u8>()
   @owner.write(edit out)
   out.extend("\t{@ttl}\t{@class.mnemonic}\t")
-  if @record_type is :named(named) {
+  if form == :own and @record_type is :named(named) {
     out.extend("{named.name.upper_ascii()}\t")
     record_data.write(edit out, @values)
   } else {

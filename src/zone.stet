@@ -7,7 +7,7 @@ import ./periods { Ttl }
 import ./problems { Mistake }
 import ./record_data { Value }
 import ./record_types { RecordType }
-import ./records { Class, Record }
+import ./records { Class, Form, Record }
 
 // What the entries so far have put in force. The previous owner is a full name, so a later $ORIGIN
 // can't affect it.
@@ -315,10 +315,10 @@ pub proof fn accepted_records_are_valid(statements: [Statement], origin: Name?) 
 }
 
 // Printed lines are accepted as a file, and give the same records, whatever origin it starts with.
-pub proof fn reads_back(listed: [Record], origin: Name?) {
+pub proof fn reads_back(listed: [Record], form: Form, origin: Name?) {
   require every record in listed { record.is_valid() }
-  claim records_in(listed.flat_map(record => record.spelling()), origin) == listed
+  claim records_in(listed.flat_map(record => record.spelling(form)), origin) == listed
 
-  lines_read_back(listed)
-  statements_read_back(listed, origin)
+  lines_read_back(listed, form)
+  statements_read_back(listed, form, origin)
 }

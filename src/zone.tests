@@ -3,7 +3,7 @@ import ./problems { Problem }
 // The records of a file with these lines, with spaces in place of tabs.
 fn records_of(lines: [Str]) -> List<Text> {
   read(lines.join("\n"), none)
-    .map(record => record.line().utf8_lossy().trim_end().replace("\t", " "))
+    .map(record => record.line(:own).utf8_lossy().trim_end().replace("\t", " "))
 }
 
 fn ttls_of(lines: [Str]) -> List<Int> {

@@ -21,21 +21,23 @@ proof fn dedup_leaves_no_ties(lines: [Line]) {
 }
 
 // The record that each line prints.
-spec fn printed_records(lines: [Line], records: [Record]) -> [Record] {
-  require every line in lines { records.any(record => record.spelling() == line.text) }
+spec fn printed_records(lines: [Line], records: [Record], form: Form) -> [Record] {
+  require every line in lines { records.any(record => record.spelling(form) == line.text) }
   decreases lines.size
   claim result.size == lines.size
-  claim every i, line in lines { records.has(result[i]) and result[i].spelling() == line.text }
+  claim every i, line in lines {
+    records.has(result[i]) and result[i].spelling(form) == line.text
+  }
 
   last = lines.last() else return []
-  source = records.first_where(record => record.spelling() == last.text) else never
-  printed_records(lines[..lines.size - 1], records) + [source]
+  source = records.first_where(record => record.spelling(form) == last.text) else never
+  printed_records(lines[..lines.size - 1], records, form) + [source]
 }
 
-proof fn different_records_print_differently(a: Record, b: Record) {
+proof fn different_records_print_differently(a: Record, b: Record, form: Form) {
   require a.is_valid() and b.is_valid()
-  claim if a.spelling() == b.spelling() { a == b }
+  claim if a.spelling(form) == b.spelling(form) { a == b }
 
-  zone.reads_back([a], none)
-  zone.reads_back([b], none)
+  zone.reads_back([a], form, none)
+  zone.reads_back([b], form, none)
 }

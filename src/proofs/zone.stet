@@ -5,44 +5,44 @@ spec fn bare_word(text: [u8]) -> [Word] {
   if text.size == 0 { [] } else { [Word { text, is_quoted: false }] }
 }
 
-spec fn printed_words(record: Record) -> [Word] {
+spec fn printed_words(record: Record, form: Form) -> [Word] {
   claim result.size > 0
 
   bare_word(names.spelling(record.owner.labels))
     + bare_word(signed_decimal(record.ttl))
     + bare_word(record.class.mnemonic)
-    + bare_word(record.type_spelling())
+    + bare_word(record.type_spelling(form))
     + record_data.printed_words(record.values)
 }
 
-spec fn printed_statement(record: Record) -> Statement {
-  Statement { is_indented: false, words: printed_words(record) }
+spec fn printed_statement(record: Record, form: Form) -> Statement {
+  Statement { is_indented: false, words: printed_words(record, form) }
 }
 
-proof fn mnemonics_read_back(record: Record) {
+proof fn mnemonics_read_back(record: Record, form: Form) {
   spec class = record.class
   claim records.class_of(class.mnemonic) == class
-  claim record_types.type_of(record.type_spelling()) == record.record_type
+  claim record_types.type_of(record.type_spelling(form)) == record.record_type
   claim class.mnemonic.size > 0 and every byte in class.mnemonic.bytes { lexer.is_plain(byte) }
-  claim record.type_spelling().size > 0
-    and every byte in record.type_spelling() { lexer.is_plain(byte) }
+  claim record.type_spelling(form).size > 0
+    and every byte in record.type_spelling(form) { lexer.is_plain(byte) }
 }
 
-proof fn line_reads_back(record: Record, rest: [u8]) {
+proof fn line_reads_back(record: Record, form: Form, rest: [u8]) {
   require record.is_valid()
   claim if lexer.statements_of(rest) is some(later) {
-    lexer.statements_of(record.spelling() + rest) == [printed_statement(record)] + later
+    lexer.statements_of(record.spelling(form) + rest) == [printed_statement(record, form)] + later
   }
 
-  claim record.spelling().size > 0 and record.spelling()[0] < 128
+  claim record.spelling(form).size > 0 and record.spelling(form)[0] < 128
 
   spec owner = names.spelling(record.owner.labels)
   spec ttl = signed_decimal(record.ttl)
   spec class = record.class.mnemonic.bytes
-  spec type_name = record.type_spelling()
+  spec type_name = record.type_spelling(form)
   spec values = record_data.spelling(record.values)
   names.is_one_word(record.owner)
-  mnemonics_read_back(record)
+  mnemonics_read_back(record, form)
   record_data.reads_back(record.record_type, record.values, none)
 
   spec to_ttl = owner + ['\t'] + ttl
@@ -57,7 +57,7 @@ proof fn line_reads_back(record: Record, rest: [u8]) {
   one_more_word(to_ttl, ttl_words, class)
   one_more_word(to_class, class_words, type_name)  // the last column before the data
   lexer.spells_both(to_type, type_words, '\t', values, record_data.printed_words(record.values))
-  lexer.line_reads_back(to_type + ['\t'] + values, printed_words(record), rest)
+  lexer.line_reads_back(to_type + ['\t'] + values, printed_words(record, form), rest)
 }
 
 proof fn one_more_word(start: [u8], words: [Word], text: [u8]) {
@@ -69,33 +69,33 @@ proof fn one_more_word(start: [u8], words: [Word], text: [u8]) {
   lexer.spells_both(start, words, '\t', text, bare_word(text))
 }
 
-proof fn lines_read_back(listed: [Record]) {
+proof fn lines_read_back(listed: [Record], form: Form) {
   require every record in listed { record.is_valid() }
   decreases listed.size
 
-  spec text = listed.flat_map(record => record.spelling())
-  claim lexer.statements_of(text) == listed.map(printed_statement)
+  spec text = listed.flat_map(record => record.spelling(form))
+  claim lexer.statements_of(text) == listed.map(record => printed_statement(record, form))
   claim text.size == 0 or text[0] < 128
 
   if listed.size > 0 {
-    lines_read_back(listed[1..])
+    lines_read_back(listed[1..], form)
     prove listed == [listed[0]] + listed[1..]
-    line_reads_back(listed[0], listed[1..].flat_map(record => record.spelling()))
+    line_reads_back(listed[0], form, listed[1..].flat_map(record => record.spelling(form)))
   }
 }
 
 // A printed record takes nothing from its context.
-proof fn statement_reads_back(record: Record, context: Context) {
+proof fn statement_reads_back(record: Record, form: Form, context: Context) {
   require record.is_valid()
 
-  spec statement = printed_statement(record)
+  spec statement = printed_statement(record, form)
   claim is_record(statement) and record_of(statement, context) == record
 
   names.is_one_word(record.owner)
   names.reads_back(record.owner, context.origin)
   number_reads_back(record.ttl, 0)
   periods.reads_back(u32(record.ttl))
-  mnemonics_read_back(record)
+  mnemonics_read_back(record, form)
   record_data.reads_back(record.record_type, record.values, context.origin)
   prove statement.words[4..] == record_data.printed_words(record.values)
   prove record_data.name_of(statement.words[0], context.origin) == record.owner
@@ -104,17 +104,18 @@ proof fn statement_reads_back(record: Record, context: Context) {
     == Header { ttl: record.ttl, class: record.class, record_type: record.record_type, type_at: 3 }
 }
 
-proof fn statements_read_back(listed: [Record], origin: Name?) {
+proof fn statements_read_back(listed: [Record], form: Form, origin: Name?) {
   require every record in listed { record.is_valid() }
   decreases listed.size
-  claim records_of(listed.map(printed_statement), origin) == listed
+  claim records_of(listed.map(record => printed_statement(record, form)), origin) == listed
 
   if listed.size > 0 {
     spec above = listed[..listed.size - 1]
-    statements_read_back(above, origin)
+    statements_read_back(above, form, origin)
     statement_reads_back(
       listed[above.size],
-      context_after(above.map(printed_statement), above, origin),
+      form,
+      context_after(above.map(record => printed_statement(record, form)), above, origin),
     )
   }
 }
