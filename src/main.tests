@@ -238,10 +238,19 @@ test "a generated zone gives the model's lines, and so do those lines in another
   steps: Steps,
 ) {
   zone_model = model.model_of(steps)
-  output = stable_output(zone_model.file)
-  lines = zone_model.lines.keys()
-  expect output.utf8_lossy().lines().map(line => copy line).sorted() == lines.sorted()
-  expect normalize(lines.reversed().join("\n"), none, :own) == output
+  _ = stable_output(zone_model.file)
+  for form in Form.all {
+    output = normalize(zone_model.file, none, form)
+    lines = if form == :own { zone_model.lines.keys() } else { zone_model.generic_lines.keys() }
+    expect output.utf8_lossy().lines().map(line => copy line).sorted() == lines.sorted()
+    expect normalize(lines.reversed().join("\n"), none, form) == output
+  }
+}
+
+test "--generic prints a generated zone's records in the same order" (steps: Steps) {
+  file = model.model_of(steps).file
+  expect zone.read(normalize(file, none, :generic), none)
+    == zone.read(normalize(file, none, :own), none)
 }
 
 // Entries that are wrong wherever they stand, and how many lines into each the fault is.

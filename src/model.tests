@@ -1,33 +1,34 @@
 // Writes a generated zone in a generated style, and works out the lines that it should give. It
-// keeps names as their printed text, and shares no code with the program.
+// keeps names as their printed text, and shares no code with the program. Whatever is called `sent`
+// is the bytes of a message, in hexadecimal.
 import sim
 
 // There are few labels, so that names often repeat.
-table Label     | printed: Str   | spellings: [Str] {
-  plain         | "a"            | ["a", "A", `\a`, `\065`]
-  dotted        | `a\.a`         | [`a\.a`, `A\046a`]
-  ends_with_dot | `a\.`          | [`a\.`, `a\046`]
-  backslash     | `\\`           | [`\\`, `\092`]
-  at_sign       | `\@`           | [`\@`, `\064`]
-  directive     | `\$ttl`        | [`\$TTL`, `\036ttl`]
-  delimiters    | `\032\;\(\)\"` | [`\ \;\(\)\"`, `\032\059\040\041\034`]
-  accented      | `\195\169`     | [`\195\169`]
-  control       | `\009\127`     | ["\\\t\\\u{7f}", `\009\127`]
-  number        | "60"           | ["60", `\0540`]
-  class         | "in"           | ["IN", "in"]
+table Label     | sent: Str    | printed: Str   | spellings: [Str] {
+  plain         | "61"         | "a"            | ["a", "A", `\a`, `\065`]
+  dotted        | "612e61"     | `a\.a`         | [`a\.a`, `A\046a`]
+  ends_with_dot | "612e"       | `a\.`          | [`a\.`, `a\046`]
+  backslash     | "5c"         | `\\`           | [`\\`, `\092`]
+  at_sign       | "40"         | `\@`           | [`\@`, `\064`]
+  directive     | "2474746c"   | `\$ttl`        | [`\$TTL`, `\036ttl`]
+  delimiters    | "203b282922" | `\032\;\(\)\"` | [`\ \;\(\)\"`, `\032\059\040\041\034`]
+  accented      | "c3a9"       | `\195\169`     | [`\195\169`]
+  control       | "097f"       | `\009\127`     | ["\\\t\\\u{7f}", `\009\127`]
+  number        | "3630"       | "60"           | ["60", `\0540`]
+  class         | "696e"       | "in"           | ["IN", "in"]
 }
 
-table Phrase  | printed: Str | spellings: [Str] {
-  empty       | `""`         | [`""`]
-  at_sign     | `"@"`        | ["@", `"\064"`]
-  delimiters  | `"A; (b)"`   | [`"A; (b)"`, `A\;\ \(b\)`]
-  escapes     | `"\"\\"`     | [`"\"\\"`, `\034\092`]
-  line_break  | `"\010"`     | [`"\010"`, `\010`]
-  bare_return | `"\013"`     | [`\013`, `"\013"`]
-  accented    | `"\195\169"` | ["é", `"é"`, `\195\169`]
-  hash_sign   | `"#"`        | [`"\#"`, "#"]
-  semicolon   | `";"`        | [`";"`, `\;`]
-  spaced      | `" a"`       | [`" a"`, `\032a`]
+table Phrase  | sent: Str      | printed: Str | spellings: [Str] {
+  empty       | ""             | `""`         | [`""`]
+  at_sign     | "40"           | `"@"`        | ["@", `"\064"`]
+  delimiters  | "413b20286229" | `"A; (b)"`   | [`"A; (b)"`, `A\;\ \(b\)`]
+  escapes     | "225c"         | `"\"\\"`     | [`"\"\\"`, `\034\092`]
+  line_break  | "0a"           | `"\010"`     | [`"\010"`, `\010`]
+  bare_return | "0d"           | `"\013"`     | [`\013`, `"\013"`]
+  accented    | "c3a9"         | `"\195\169"` | ["é", `"é"`, `\195\169`]
+  hash_sign   | "23"           | `"#"`        | [`"\#"`, "#"]
+  semicolon   | "3b"           | `";"`        | [`";"`, `\;`]
+  spaced      | "2061"         | `" a"`       | [`" a"`, `\032a`]
 }
 
 table Period | seconds: Int | spellings: [Str] {
@@ -44,33 +45,35 @@ table Class | printed: Str | spellings: [Str] {
 }
 
 // What each type's data is made of, from its RFC.
-table Kind | number: Int | parts: [Part] {
-  a        | 1           | [:ipv4]
-  aaaa     | 28          | [:ipv6]
-  caa      | 257         | [:byte, :tag, :string]
-  cdnskey  | 60          | [:short, :byte, :byte, :base64]
-  cds      | 59          | [:short, :byte, :byte, :hex]
-  cname    | 5           | [:name]
-  dname    | 39          | [:name]
-  dnskey   | 48          | [:short, :byte, :byte, :base64]
-  ds       | 43          | [:short, :byte, :byte, :hex]
-  hinfo    | 13          | [:string, :string]
-  mb       | 7           | [:name]
-  mg       | 8           | [:name]
-  minfo    | 14          | [:name, :other_name]
-  mr       | 9           | [:name]
-  mx       | 15          | [:short, :name]
-  naptr    | 35          | [:short, :short, :string, :string, :string, :name]
-  ns       | 2           | [:name]
-  ptr      | 12          | [:name]
-  rp       | 17          | [:name, :other_name]
-  soa      | 6           | [:name, :other_name, :serial, :timer, :timer, :timer, :minimum]
-  spf      | 99          | [:strings]
-  srv      | 33          | [:short, :short, :short, :name]
-  sshfp    | 44          | [:byte, :byte, :hex]
-  tlsa     | 52          | [:byte, :byte, :byte, :hex]
-  txt      | 16          | [:strings]
-  uri      | 256         | [:short, :short, :string]
+table Kind  | number: Int | parts: [Part] {
+  a         | 1           | [:ipv4]
+  aaaa      | 28          | [:ipv6]
+  caa       | 257         | [:byte, :tag, :last_string]
+  cdnskey   | 60          | [:short, :byte, :byte, :base64]
+  cds       | 59          | [:short, :byte, :byte, :hex]
+  cname     | 5           | [:name]
+  dname     | 39          | [:name]
+  dnskey    | 48          | [:short, :byte, :byte, :base64]
+  ds        | 43          | [:short, :byte, :byte, :hex]
+  hinfo     | 13          | [:string, :string]
+  mb        | 7           | [:name]
+  mg        | 8           | [:name]
+  minfo     | 14          | [:name, :other_name]
+  mr        | 9           | [:name]
+  mx        | 15          | [:short, :name]
+  naptr     | 35          | [:short, :short, :string, :string, :string, :name]
+  ns        | 2           | [:name]
+  ptr       | 12          | [:name]
+  rp        | 17          | [:name, :other_name]
+  soa       | 6           | [:name, :other_name, :serial, :timer, :timer, :timer, :minimum]
+  spf       | 99          | [:strings]
+  srv       | 33          | [:short, :short, :short, :name]
+  sshfp     | 44          | [:byte, :byte, :hex]
+  tlsa      | 52          | [:byte, :byte, :byte, :hex]
+  txt       | 16          | [:strings]
+  uri       | 256         | [:short, :short, :last_string]
+  type3     | 3           | [:hex]
+  type65535 | 65535       | []
 }
 
 type Part =
@@ -87,23 +90,38 @@ type Part =
   | name
   | other_name
   | string
+  | last_string
   | strings
 
-// Each value is how it's printed, and then other ways to write it, with spaces between words.
-const bytes: List<List<Text>> = [["0", "000"], ["255", "0255"]]
-const shorts: List<List<Text>> = [["10", "010"], ["65535"]]
-const serials: List<List<Text>> = [["1", "01"], ["4294967295"]]
-const timers: List<List<Text>> = [["2", "2S"], ["691200", "1w1D"], ["4294967295", "4294967235s1m"]]
-const tags: List<List<Text>> = [["issue", "Issue"], ["60"]]
-const hexes: List<List<Text>> = [["00", "0 0"], ["0abcde", "0AB cd E"]]
-const keys: List<List<Text>> = [["AA==", "A A= ="], ["a+/Z", "a+ /Z"], ["AQIDBAU="]]
-const ipv4s: List<List<Text>> = [["0.0.0.0"], ["192.0.2.255"]]
+// Each value is how it's sent, how it's printed, and then other ways to write it, with spaces
+// between words.
+const bytes: List<List<Text>> = [["00", "0", "000"], ["ff", "255", "0255"]]
+const shorts: List<List<Text>> = [["000a", "10", "010"], ["ffff", "65535"]]
+const serials: List<List<Text>> = [["00000001", "1", "01"], ["ffffffff", "4294967295"]]
+const tags: List<List<Text>> = [["056973737565", "issue", "Issue"], ["023630", "60"]]
+const hexes: List<List<Text>> = [["00", "00", "0 0"], ["0abcde", "0abcde", "0AB cd E"]]
+const ipv4s: List<List<Text>> = [["00000000", "0.0.0.0"], ["c00002ff", "192.0.2.255"]]
+
+const timers: List<List<Text>> = [
+  ["00000002", "2", "2S"],
+  ["000a8c00", "691200", "1w1D"],
+  ["ffffffff", "4294967295", "4294967235s1m"],
+]
+
+const keys: List<List<Text>> = [
+  ["00", "AA==", "A A= ="],
+  ["6befd9", "a+/Z", "a+ /Z"],
+  ["0102030405", "AQIDBAU="],
+]
 
 const ipv6s: List<List<Text>> = [
-  ["::", "0:0:0:0:0:0:0:0"],
-  ["2001:db8::1:0:0:1", "2001:0DB8:0:0:1::1"],
-  ["::ffff:192.0.2.1", "::FFFF:c000:201"],
+  ["00000000000000000000000000000000", "::", "0:0:0:0:0:0:0:0"],
+  ["20010db8000000000001000000000001", "2001:db8::1:0:0:1", "2001:0DB8:0:0:1::1"],
+  ["00000000000000000000ffffc0000201", "::ffff:192.0.2.1", "::FFFF:c000:201"],
 ]
+
+// A part of a record's data, in both forms.
+data Piece { printed: Text, sent: Text }
 
 type Labels = List<Label> where it.size <= 2
 data WrittenName { labels: Labels, is_full: Bool }
@@ -117,7 +135,9 @@ pub type Steps = List<Step> where it.size <= 16
 pub type Model {
   pub file: Text = "$ORIGIN test.\nfirst SOA . . 1 1 1 1 7\n",
   pub lines: Set<Text> = Set.of(["first.test.\t7\tIN\tSOA\t. . 1 1 1 1 7"]),
-  origin: Text = "test.",
+  pub generic_lines: Set<Text> =
+    Set.of(["first.test.\t7\tIN\tTYPE6\t\\# 22 0000{"00000001".repeat(4)}00000007"]),
+  origin: Piece = Piece { printed: "test.", sent: "047465737400" },
   owner: Text = "first.test.",
   class: Class = :internet,
   default_ttl: Int? = none,
@@ -126,7 +146,9 @@ pub type Model {
 }
 
 // So that a test can tell when the program gains a type that the model lacks.
-pub fn type_names() -> List<Text> { Kind.all.map(kind => copy kind.name) }
+pub fn type_names() -> List<Text> { Kind.all.filter(is_named).map(kind => copy kind.name) }
+
+fn is_named(kind: Kind) -> Bool { not kind.name.starts_with("type") }
 
 pub fn model_of(steps: Steps) -> Model {
   var model = Model {}
@@ -149,7 +171,7 @@ pub fn model_of(steps: Steps) -> Model {
 
 fn Model.add_record(edit self, record: WrittenRecord) {
   var words = List<Text>()
-  if record.owner is some(name) { @owner = @full_name(name) }
+  if record.owner is some(name) { @owner = @full_name(name).printed }
   if record.ttl is some(period) {
     words.push(pick(period.spellings))
     @stated_ttl = period.seconds
@@ -162,17 +184,42 @@ fn Model.add_record(edit self, record: WrittenRecord) {
 
   kind = record.data.kind
   words.push(pick([kind.name, kind.name.upper_ascii(), "TYPE{kind.number}", "type0{kind.number}"]))
-  var printed = List<Text>()
-  for part in kind.parts { printed.push(@add_part(edit words, part, record.data)) }
+  var data_words = List<Text>(), pieces = List<Piece>()
+  for part in kind.parts { pieces.push(@add_part(edit data_words, part, record.data)) }
+  Piece { printed, sent } = joined(pieces)
+  words.append(if is_named(kind) and Sim.below(3) > 0 { data_words } else { generic_words(sent) })
   if kind == :soa { @minimum = record.data.minimum.seconds }
 
   ttl = record.ttl?.seconds else @default_ttl else @stated_ttl else @minimum
-  @lines.add("{@owner}\t{ttl}\t{@class.printed}\t{kind.name.upper_ascii()}\t{printed.join(" ")}")
+  start = "{@owner}\t{ttl}\t{@class.printed}"
+  generic_line = "{start}\tTYPE{kind.number}\t\\# {sent.size / 2} {sent}"
+  own_line = if is_named(kind) {
+    "{start}\t{kind.name.upper_ascii()}\t{printed}"
+  } else {
+    generic_line
+  }
+
+  @lines.add(own_line.trim_end())
+  @generic_lines.add(generic_line.trim_end())
   @add_entry(record.owner.map(spell) else pick([" ", "\t"]), words)
 }
 
-// Adds the words that spell one part of the data, and returns how that part is printed.
-fn Model.add_part(self, edit words: List<Text>, part: Part, data: Data) -> Text {
+fn generic_words(sent: Str) -> List<Text> {
+  at = Sim.below(sent.size + 1)
+  "\\# {sent.size / 2} {sent[..at]} {sent[at..].upper_ascii()}".words().map(word => copy word)
+}
+
+fn joined(pieces: [Piece]) -> Piece {
+  Piece {
+    printed: pieces.map(piece => copy piece.printed).join(" "),
+    sent: pieces.map(piece => copy piece.sent).join(""),
+  }
+}
+
+fn counted(sent: Str) -> Text { "{(sent.size / 2).hex(2)}{sent}" }
+
+// Adds the words that spell one part of the data.
+fn Model.add_part(self, edit words: List<Text>, part: Part, data: Data) -> Piece {
   match part {
     :byte => add_one_of(edit words, bytes)
     :short => add_one_of(edit words, shorts)
@@ -185,7 +232,7 @@ fn Model.add_part(self, edit words: List<Text>, part: Part, data: Data) -> Text 
     :base64 => add_one_of(edit words, keys)
     :minimum => {
       words.push(pick(data.minimum.spellings))
-      "{data.minimum.seconds}"
+      Piece { printed: "{data.minimum.seconds}", sent: data.minimum.seconds.hex(8) }
     }
     :name | :other_name => {
       name = if part == :name { data.name } else { data.other_name }
@@ -193,25 +240,31 @@ fn Model.add_part(self, edit words: List<Text>, part: Part, data: Data) -> Text 
       @full_name(name)
     }
     :string => add_phrases(edit words, 1)
+    :last_string => add_phrase(edit words)
     :strings => add_phrases(edit words, 1 + Sim.below(3))
   }
 }
 
-fn add_one_of(edit words: List<Text>, values: [List<Text>]) -> Text {
-  spellings = sim.one_of(values)
-  for word in sim.one_of(spellings).words() { words.push(word) }
-  spellings[0]
+fn add_one_of(edit words: List<Text>, values: [List<Text>]) -> Piece {
+  value = sim.one_of(values)
+  for word in sim.one_of(value[1..]).words() { words.push(word) }
+  Piece { printed: value[1], sent: value[0] }
 }
 
-fn add_phrases(edit words: List<Text>, count: Int) -> Text {
-  var printed = List<Text>()
+fn add_phrase(edit words: List<Text>) -> Piece {
+  phrase = sim.one_of(Phrase.all)
+  words.push(pick(phrase.spellings))
+  Piece { printed: phrase.printed, sent: phrase.sent }
+}
+
+fn add_phrases(edit words: List<Text>, count: Int) -> Piece {
+  var pieces = List<Piece>()
   for _ in 0..count {
-    phrase = sim.one_of(Phrase.all)
-    words.push(pick(phrase.spellings))
-    printed.push(phrase.printed)
+    Piece { printed, sent } = add_phrase(edit words)
+    pieces.push(Piece { printed, sent: counted(sent) })
   }
 
-  printed.join(" ")
+  joined(pieces)
 }
 
 fn Model.add_entry(edit self, start: Str, words: [Text]) {
@@ -229,11 +282,14 @@ fn Model.add_entry(edit self, start: Str, words: [Text]) {
 
 pub fn Model.last_line(self) -> Int { @file.count("\n") + 1 }
 
-fn Model.full_name(self, name: WrittenName) -> Text {
-  suffix = if name.is_full { "." } else { @origin[..] }
+fn Model.full_name(self, name: WrittenName) -> Piece {
+  suffix = if name.is_full { Piece { printed: ".", sent: "00" } } else { @origin }
   if name.labels.is_empty() { return suffix }
   start = name.labels.map(label => label.printed).join(".")
-  if suffix == "." { "{start}." } else { "{start}.{suffix}" }
+  Piece {
+    printed: if suffix.printed == "." { "{start}." } else { "{start}.{suffix.printed}" },
+    sent: name.labels.map(label => counted(label.sent)).join("") + suffix.sent,
+  }
 }
 
 fn spell(name: WrittenName) -> Text {
