@@ -6,8 +6,10 @@ part specs/lexer, proofs/lexer
 import ./escapes { Character }
 import ./problems { Mistake, Problem }
 
-// A word, or what's between a pair of quotes. It never runs past the end of its line.
-pub data Token { text: [u8], is_quoted: Bool, line: Int } where is_quoted or text.size > 0
+// A word, or what's between a pair of quotes. It never runs past the end of its line. `prefix` is
+// the `key=` of `key="value"`, which is only allowed as a parameter of an HTTPS or SVCB record.
+pub data Token { text: [u8], is_quoted: Bool, line: Int, prefix: [u8] = "" }
+  where is_quoted or (text.size > 0 and prefix.size == 0)
 
 // A record or a directive. It's one line, unless parentheses continue it.
 pub data Entry { is_indented: Bool, tokens: List<Token> } where tokens.size > 0
@@ -19,8 +21,11 @@ pub type Lexer { rest: [u8], line: Int }
 const byte_order_mark = "\u{feff}"
 const blank = ascii_set(" \t")
 const delimiter = ascii_set(" \t\r\n;()")
+const key_bytes = ascii_set_where(byte => byte is 'a'..='z' | 'A'..='Z' | '0'..='9' | '-')
 
+// Wherever a parameter doesn't belong, what's wrong with it is the quote inside its word.
 pub fn Token.mistake(self, problem: Problem) -> Mistake {
+  if not @prefix.is_empty() { return Mistake { problem: :misplaced_quote, line: @line } }
   Mistake { problem, line: @line, word: @text }
 }
 
@@ -92,8 +97,9 @@ fn Lexer.read_line(edit self) -> List<Token> {
         if open_parenthesis_lines.pop() is none { fail @mistake(:unopened_parenthesis) }
         @skip(1)
       }
-      '"' => tokens.push(@read_quoted())
-      else => tokens.push(@read_word())
+      else => {
+        tokens.push(if opening_quote(@rest) is some(at) { @read_quoted(at) } else { @read_word() })
+      }
     }
   }
 
@@ -104,8 +110,18 @@ fn Lexer.read_line(edit self) -> List<Token> {
   tokens
 }
 
+// Where the quote is, if the text starts with `"` or with `key="`.
+fn opening_quote(text: [u8]) -> Size? {
+  claim result == prefix_size(text)
+
+  if text.first() == '"' { return 0 }
+  size = text.skip(0, key_bytes)
+  if size > 0 and text.get(size) == '=' and text.get(size + 1) == '"' { size + 1 } else { none }
+}
+
 fn Lexer.read_word(edit self) -> Token {
-  require @rest.first() is some(first) and first != '"' and not delimiter.has(first)
+  require @rest.first() is some(first) and not delimiter.has(first)
+  proved require prefix_size(@rest) is none
   claim if succeeds {
     first_word(old @rest) == result.as_word()
       and @rest == (old @rest)[result.as_word().spelling().size..]
@@ -134,8 +150,8 @@ fn Lexer.read_word(edit self) -> Token {
 // RFC 1035 allows a line break in a string. It's refused here, even after a backslash, because a
 // string that lacks its closing quote looks just the same, and would take in the records below it.
 // A CR counts as one, since some files end their lines with it.
-fn Lexer.read_quoted(edit self) -> Token {
-  require @rest.first() == '"'
+fn Lexer.read_quoted(edit self, quote_at: Size) -> Token {
+  proved require prefix_size(@rest) == quote_at
   claim if succeeds {
     first_word(old @rest) == result.as_word()
       and @rest == (old @rest)[result.as_word().spelling().size..]
@@ -143,10 +159,11 @@ fn Lexer.read_quoted(edit self) -> Token {
     first_word(old @rest) is none
   }
 
-  var end = 1
+  start = quote_at + 1
+  var end = start
   loop {
-    invariant quoted_size(@rest[1..])
-      == quoted_size(@rest[min(end, @rest.size)..]).map(more => end - 1 + more)
+    invariant quoted_size(@rest[start..])
+      == quoted_size(@rest[min(end, @rest.size)..]).map(more => end - start + more)
 
     byte = @rest.get(end) else fail @mistake(:unclosed_quote)
     if byte is '\r' | '\n' { fail @mistake(:unclosed_quote) }
@@ -160,7 +177,7 @@ fn Lexer.read_quoted(edit self) -> Token {
     fail @mistake(:misplaced_quote)
   }
 
-  token = Token { text: @rest[1..end], is_quoted: true, line: @line }
+  token = Token { text: @rest[start..end], is_quoted: true, line: @line, prefix: @rest[..quote_at] }
   @skip(end + 1)
   token
 }
@@ -174,12 +191,14 @@ fn Lexer.skip(edit self, size: Int) {
 
 fn Lexer.mistake(self, problem: Problem) -> Mistake { Mistake { problem, line: @line } }
 
+pub spec fn is_on_one_line(text: [u8]) -> Bool { not text.has('\n') and not text.has('\r') }
+
 // No string or other word of an accepted file runs past the end of its line, so none can take in
 // the records below it.
 pub proof fn no_word_spans_lines(file: [u8]) {
   claim if statements_in(file) is some(statements) {
     every statement in statements {
-      every word in statement.words { not word.text.has('\n') and not word.text.has('\r') }
+      every word in statement.words { is_on_one_line(word.text) and is_on_one_line(word.prefix) }
     }
   }
 

@@ -3,7 +3,8 @@ fn entries(input: Str) -> List<Text> {
   var lexer = Lexer.new(input), shown = List<Text>()
   while lexer.next_entry() is some(entry) {
     words = entry.tokens.map(token => {
-      if token.is_quoted { "<{token.text.utf8_lossy()}>" } else { token.text.utf8_lossy() }
+      text = token.text.utf8_lossy()
+      if token.is_quoted { "{token.prefix.utf8_lossy()}<{text}>" } else { text }
     })
 
     shown.push("{if entry.is_indented { ">" } else { "" }}{words.join("|")}")
@@ -31,6 +32,13 @@ test "nothing is special between quotes" {
   expect entries("(\"a\"\"b\");c\n\"d\te\"") == ["<a>|<b>", "<d\te>"]
 }
 
+test "a quote may open after a key and an equals sign" {
+  expect entries(`(a="b ; (\"" Key-9="")c= "d" e=f`) == [`a=<b ; (\">|Key-9=<>|c=|<d>|e=f`]
+  expect entries(
+    each(`="a"`, `a=b"c"`, `a=b="c"`, `a\="b"`, `a="b"c`, `a="b"c="d"`)
+  ) fails Mistake { problem: :misplaced_quote, .. }
+}
+
 test "an escaped delimiter stays in its word" {
   expect entries(`a\ b\;c\(\)\" d\\ e`) == [`a\ b\;c\(\)\"|d\\|e`]
 }
@@ -55,7 +63,7 @@ test "a mistake is reported at the line where it starts" {
 test "a string has to close on the line where it opens" {
   start = each("\"a", "\"", "\"a\\", "\"a\\\\", "\"a\\\"")
   end = each("", "\n\"", "\r\n\"", "\r\"", "\rb\"", "\nb\" )")
-  expect entries("\n{each("", "( ")}{start}{end}") fails Mistake {
+  expect entries("\n{each("", "( ", "key=")}{start}{end}") fails Mistake {
     problem: :unclosed_quote,
     line: 2,
     ..,

@@ -150,12 +150,10 @@ pub fn parse_name(token: Token, origin: Name?) -> Name {
 }
 
 fn parse_string(token: Token) -> List<u8> {
-  claim if succeeds {
-    strings.bytes_of(token.text) == result
-  } else {
-    strings.bytes_of(token.text) is none
-  }
+  spec expected = string_of(token.as_word())
+  claim if succeeds { expected == result } else { expected is none }
 
+  if not token.prefix.is_empty() { fail token.mistake(:misplaced_quote) }
   strings.parse(token.text) catch problem { fail token.mistake(problem) }
 }
 

@@ -109,3 +109,23 @@ test "any other type needs generic data, which is kept as it is" {
   expect is_refused([". 1 TYPE731 {each("", "0a0b", `"\#" 0`)}"], :needs_generic_data, 1)
   expect is_refused([". 1 TYPE{each("0", "65536")} \\# 0"], :unknown_type, 1)
 }
+
+test "a word with a quote inside it is refused as a name, a string or anything else" {
+  (before, after) = each(
+    ("", " 1 NS ."),
+    ("$ORIGIN ", ""),
+    ("$TTL ", ""),
+    (". ", " NS ."),
+    (". 1 NS ", ""),
+    (". 1 NS . ", ""),
+    (". 1 MX ", ""),
+    (". 1 TXT a ", ""),
+    (". 1 HINFO ", " a"),
+    (". 1 CAA 0 issue ", ""),
+    (". 1 DS 1 1 1 ", ""),
+    (". 1 TXT \\# 1 ", ""),
+  )
+
+  expect records_of(["{before}a=\"00\"{after}"]) fails mistake
+    and mistake == Mistake { problem: :misplaced_quote, line: 1 }
+}

@@ -137,7 +137,7 @@ proof fn statements_stay_on_their_lines(text: [u8]) {
   decreases text.size
   claim if statements_of(text) is some(statements) {
     every statement in statements {
-      every word in statement.words { not word.text.has('\n') and not word.text.has('\r') }
+      every word in statement.words { is_on_one_line(word.text) and is_on_one_line(word.prefix) }
     }
   }
 
@@ -150,7 +150,7 @@ proof fn statements_stay_on_their_lines(text: [u8]) {
 proof fn words_stay_on_their_lines(text: [u8], depth: Int) {
   decreases text.size
   claim if line_of(text, depth) is some(line) {
-    every word in line.words { not word.text.has('\n') and not word.text.has('\r') }
+    every word in line.words { is_on_one_line(word.text) and is_on_one_line(word.prefix) }
   }
 
   if text.size > 0 {

@@ -3,7 +3,8 @@
 part of lexer
 
 // A Token, without its line.
-pub spec data Word { text: List<u8>, is_quoted: Bool } where is_quoted or text.size > 0
+pub spec data Word { text: List<u8>, is_quoted: Bool, prefix: List<u8> = [] }
+  where is_quoted or (text.size > 0 and prefix.size == 0)
 
 // An Entry, without its lines.
 pub spec data Statement { is_indented: Bool, words: List<Word> } where words.size > 0
@@ -16,7 +17,9 @@ pub spec fn Word.bare(self) -> [u8]? {
   if @is_quoted { none } else { @text }
 }
 
-pub spec fn Token.as_word(self) -> Word { Word { text: @text, is_quoted: @is_quoted } }
+pub spec fn Token.as_word(self) -> Word {
+  Word { text: @text, is_quoted: @is_quoted, prefix: @prefix }
+}
 
 pub spec fn words_of(tokens: [Token]) -> [Word] { tokens.map(token => token.as_word()) }
 
@@ -76,21 +79,32 @@ spec fn comment_size(text: [u8]) -> Int {
 }
 
 pub spec fn Word.spelling(self) -> [u8] {
-  if @is_quoted { ['"'] + @text + ['"'] } else { @text }
+  if @is_quoted { @prefix + ['"'] + @text + ['"'] } else { @text }
 }
 
 spec fn first_word(text: [u8]) -> Word? {
   claim if result is some(word) { 0 < word.spelling().size <= text.size }
 
-  if text.first() != '"' {
+  quote_at = prefix_size(text) else {
     size = try bare_size(text)
     return if size > 0 { Word { text: text[..size], is_quoted: false } } else { none }
   }
 
-  end = 1 + (try quoted_size(text[1..]))
+  end = quote_at + 1 + (try quoted_size(text[quote_at + 1..]))
   if text.get(end + 1) is some(next) and next != '"' and not ends_word(next) { return none }
-  Word { text: text[1..end], is_quoted: true }
+  Word { text: text[quote_at + 1..end], is_quoted: true, prefix: text[..quote_at] }
 }
+
+// A quote may open at the start of a word, or after a key and an equals sign.
+spec fn prefix_size(text: [u8]) -> Int? {
+  claim if result is some(size) { 0 <= size < text.size and text[size] == '"' }
+
+  if text.first() == '"' { return 0 }
+  size = try text.find_where(byte => not is_key_byte(byte))
+  if size > 0 and text[size] == '=' and text.get(size + 1) == '"' { size + 1 } else { none }
+}
+
+pub spec fn is_key_byte(byte: u8) -> Bool { byte is 'a'..='z' | 'A'..='Z' | '0'..='9' | '-' }
 
 // The size of the word without quotes that the text starts with.
 spec fn bare_size(text: [u8]) -> Int? {
@@ -131,7 +145,8 @@ pub spec fn spells(text: [u8], words: [Word]) -> Bool {
 
 // Whether nothing in a word's text ends it early, or escapes what follows it.
 pub spec fn Word.is_whole(self) -> Bool {
-  if @is_quoted { quoted_size(@text + ['"']) == @text.size } else { bare_size(@text) == @text.size }
+  if not @is_quoted { return bare_size(@text) == @text.size }
+  prefix_size(@prefix + ['"']) == @prefix.size and quoted_size(@text + ['"']) == @text.size
 }
 
 // Whether a byte needs no escape outside quotes.

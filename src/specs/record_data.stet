@@ -63,7 +63,7 @@ spec fn value_of(field: Field, words: [Word], origin: Name?) -> Value? {
       if list.size <= Size.max_items() { :strings(list) } else { none }
     }
     :long_string => {
-      bytes = try strings.bytes_of(word.text)
+      bytes = try string_of(word)
       if bytes.size <= Size.max_items() { :long_string(bytes) } else { none }
     }
     :tag => :tag(try tag_of(try word.bare()))
@@ -100,8 +100,12 @@ spec fn number_of(word: Word, largest: Int) -> Int? {
   if 0 <= number <= largest { number } else { none }
 }
 
+spec fn string_of(word: Word) -> [u8]? {
+  if word.prefix.size == 0 { strings.bytes_of(word.text) } else { none }
+}
+
 spec fn short_string_of(word: Word) -> ShortString? {
-  bytes = try strings.bytes_of(word.text)
+  bytes = try string_of(word)
   if bytes.size <= 255 { bytes } else { none }
 }
 
