@@ -48,7 +48,7 @@ fn decode(fields: [Field], bytes: [u8]) -> List<Value>? {
 fn decode_field(field: Field, bytes: [u8]) -> Value? {
   claim result == decoded_value(field, bytes)
 
-  if bytes.is_empty() and field != :long_string { return none }
+  if bytes.is_empty() and field is not :long_string | :parameters { return none }
   match field {
     :number8 => :number8(bytes[0])
     :number16 => :number16(try bytes.be16(0))
@@ -62,5 +62,6 @@ fn decode_field(field: Field, bytes: [u8]) -> Value? {
     :tag => :tag(try parse_tag(try strings.decode_first(bytes)))
     :hex => :hex(bytes)
     :base64 => :base64(bytes)
+    :parameters => :parameters(try parameters.decode(bytes))
   }
 }

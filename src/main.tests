@@ -394,6 +394,8 @@ const every_type = """
     NAPTR 1 2 u sip "!a!b!" .
     TLSA 3 1 1 00ff
     URI 1 2 "sip:a"
+    HTTPS 1 @ alpn="h2,a\\\\,b" mandatory=port,ech port=1 ech=AQID ipv4hint=192.0.2.1 ipv6hint=::1
+    SVCB \\# 16 0001 016100 0001 0003 026832 0002 0000
   """
 
 test "a record of each type is stable" {

@@ -31,6 +31,19 @@ table Phrase  | sent: Str      | printed: Str | spellings: [Str] {
   spaced      | "2061"         | `" a"`       | [`" a"`, `\032a`]
 }
 
+// In order of their numbers.
+table Parameter | number: Int | key: Str          | sent: Str                          | printed: Str                   | spellings: [Str] {
+  alpn          | 1           | "alpn"            | "02683303205c2c"                   | `alpn="h3, \\\\\\,"`           | [`ALPN=h3\044\ \\\\\092,`, `key1="\002h3\003 \\,"`]
+  flag          | 2           | "no-default-alpn" | ""                                 | "no-default-alpn"              | [`No-Default-Alpn=""`, "key2="]
+  port          | 3           | "port"            | "01bb"                             | `port="443"`                   | ["port=0443", `key3=\001\187`]
+  ipv4          | 4           | "ipv4hint"        | "c000020900000000"                 | `ipv4hint="192.0.2.9,0.0.0.0"` | ["ipv4hint=192.0.2.9,0.0.0.0"]
+  ech           | 5           | "ech"             | "41"                               | `ech="QQ=="`                   | ["ECH=QQ==", "Key5=A"]
+  ipv6          | 6           | "ipv6hint"        | "000a0000000000000000000000000000" | `ipv6hint="a::"`               | ["ipv6hint=A:0::"]
+  path          | 7           | "dohpath"         | "3b2822"                           | `dohpath=";(\""`               | [`dohpath=\;\(\"`, `key7=";(\034"`]
+  empty         | 256         | "key256"          | ""                                 | "key256"                       | ["KEY256=", `key256=""`]
+  last          | 65535       | "key65535"        | "c3a9"                             | `key65535="\195\169"`          | ["key65535=é"]
+}
+
 table Period | seconds: Int | spellings: [Str] {
   zero       | 0            | ["0", "0s"]
   minute     | 60           | ["60", "1M"]
@@ -56,6 +69,7 @@ table Kind  | number: Int | parts: [Part] {
   dnskey    | 48          | [:short, :byte, :byte, :base64]
   ds        | 43          | [:short, :byte, :byte, :hex]
   hinfo     | 13          | [:string, :string]
+  https     | 65          | [:short, :name, :parameters]
   mb        | 7           | [:name]
   mg        | 8           | [:name]
   minfo     | 14          | [:name, :other_name]
@@ -69,6 +83,7 @@ table Kind  | number: Int | parts: [Part] {
   spf       | 99          | [:strings]
   srv       | 33          | [:short, :short, :short, :name]
   sshfp     | 44          | [:byte, :byte, :hex]
+  svcb      | 64          | [:short, :name, :parameters]
   tlsa      | 52          | [:byte, :byte, :byte, :hex]
   txt       | 16          | [:strings]
   uri       | 256         | [:short, :short, :last_string]
@@ -87,6 +102,7 @@ type Part =
   | tag
   | hex
   | base64
+  | parameters
   | name
   | other_name
   | string
@@ -230,6 +246,7 @@ fn Model.add_part(self, edit words: List<Text>, part: Part, data: Data) -> Piece
     :tag => add_one_of(edit words, tags)
     :hex => add_one_of(edit words, hexes)
     :base64 => add_one_of(edit words, keys)
+    :parameters => add_parameters(edit words)
     :minimum => {
       words.push(pick(data.minimum.spellings))
       Piece { printed: "{data.minimum.seconds}", sent: data.minimum.seconds.hex(8) }
@@ -265,6 +282,44 @@ fn add_phrases(edit words: List<Text>, count: Int) -> Piece {
   }
 
   joined(pieces)
+}
+
+// Adds some of the parameters in any order, and makes some of those mandatory.
+fn add_parameters(edit words: List<Text>) -> Piece {
+  var written = List<Text>()
+  var pieces = List<Piece>()
+  var needed = List<Parameter>()
+  var listed = List<Text>()
+  one_in = 1 + Sim.below(9)
+  for parameter in Parameter.all {
+    if Sim.below(one_in) > 0 { continue }
+    insert_anywhere(edit written, pick([parameter.printed, pick(parameter.spellings)]))
+    pieces.push(sent_parameter(parameter.printed, parameter.number, parameter.sent))
+    if Sim.below(3) == 0 {
+      needed.push(parameter)
+      insert_anywhere(edit listed, pick([parameter.key.upper_ascii(), "key{parameter.number}"]))
+    }
+  }
+
+  if not needed.is_empty() {
+    insert_anywhere(edit written, "mandatory={listed.join(",")}")
+    printed = "mandatory=\"{needed.map(parameter => parameter.key).join(",")}\""
+    pieces.insert(
+      0,
+      sent_parameter(printed, 0, needed.map(parameter => parameter.number.hex(4)).join("")),
+    )
+  }
+
+  words.append(written)
+  joined(pieces)
+}
+
+fn insert_anywhere(edit words: List<Text>, word: Str) {
+  words.insert(Sim.below(words.size + 1), word)
+}
+
+fn sent_parameter(printed: Str, number: Int, value: Str) -> Piece {
+  Piece { printed, sent: "{number.hex(4)}{(value.size / 2).hex(4)}{value}" }
 }
 
 fn Model.add_entry(edit self, start: Str, words: [Text]) {

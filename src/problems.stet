@@ -30,6 +30,15 @@ pub table Problem      | message: Str {
   bad_base64           | "expected base64, with its padding and with zeros in its spare bits"
   bad_tag              | "expected a tag of up to 255 letters and digits, such as issue"
   long_string          | "a string can't be longer than 255 bytes, so split it in two"
+  bad_key              | "expected key, key=value or key=\"value\", with a key's name or key0 to key65535"
+  repeated_key         | "the record already has this key"
+  missing_key          | "the record lacks a key that's listed as mandatory"
+  bad_keys             | "expected a list of other keys, each once"
+  bad_protocols        | "expected a list of items of 1 to 255 bytes, with a backslash only in \\, and \\\\"
+  unwanted_value       | "this key takes no value"
+  bad_ipv4_list        | "expected a list of IPv4 addresses, with no leading zeros"
+  bad_ipv6_list        | "expected a list of IPv6 addresses"
+  bad_sent_value       | "keyN gives a value as it's sent, and this key can't have these bytes"
   unknown_directive    | "only the directives $ORIGIN and $TTL are supported"
   bad_directive        | "this directive takes exactly one value"
   no_owner             | "an indented record takes the previous record's name, but this is the first record"

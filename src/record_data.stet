@@ -5,6 +5,7 @@ import addr
 import codec
 import ./lexer { Token, Word, words_of }
 import ./names { Name }
+import ./parameters { Parameter }
 import ./periods
 import ./problems { Mistake }
 import ./record_types { Field, RecordType }
@@ -30,6 +31,7 @@ pub type Value =
   | tag(ShortString)
   | hex(List<u8>)
   | base64(List<u8>)
+  | parameters(List<Parameter>)
 
 // Whether the fields that are names hold what their tokens mean, where `origin` is in force.
 pub spec fn has_completed_names(
@@ -38,9 +40,9 @@ pub spec fn has_completed_names(
   tokens: [Token],
   origin: Name?,
 ) -> Bool {
-  values.size == fields.size <= tokens.size and every i, field in fields {
+  values.size == fields.size and every i, field in fields {
     if field == :name {
-      values[i] is :name(name) and names.means(tokens[i].text, origin, name)
+      i < tokens.size and values[i] is :name(name) and names.means(tokens[i].text, origin, name)
     }
   }
 }
@@ -78,7 +80,8 @@ fn parse_own_form(
   spec expected = own_form_values(fields, words_of(tokens), origin)
   claim if succeeds { expected == result } else { expected is none }
 
-  if tokens.size < fields.size { fail (tokens.last() else type_token).mistake(:missing_data) }
+  fewest = if fields.last() == :parameters { fields.size - 1 } else { fields.size }
+  if tokens.size < fewest { fail (tokens.last() else type_token).mistake(:missing_data) }
   if tokens.get(fields.size) is some(extra) and not fields.any(field => field.takes_rest) {
     fail extra.mistake(:extra_data)
   }
@@ -101,11 +104,11 @@ fn parse_own_form(
 
 // Reads the field that starts at the first of the tokens.
 fn parse_field(field: Field, tokens: [Token], origin: Name?) -> Value {
-  require tokens.size > 0
+  require tokens.size > 0 or field == :parameters
   spec expected = value_of(field, words_of(tokens), origin)
   claim if succeeds { expected == result } else { expected is none }
 
-  token = tokens[0]
+  token = tokens.first() else return :parameters([])
   match field {
     :number8 => :number8(parse_u8(token.word()) else fail token.mistake(:bad_u8))
     :number16 => :number16(parse_u16(token.word()) else fail token.mistake(:bad_u16))
@@ -120,6 +123,7 @@ fn parse_field(field: Field, tokens: [Token], origin: Name?) -> Value {
     :tag => :tag(parse_tag(token.word()) else fail token.mistake(:bad_tag))
     :hex => :hex(parse_hex(tokens))
     :base64 => :base64(parse_base64(tokens))
+    :parameters => :parameters(parameters.parse(tokens))
   }
 }
 
@@ -216,7 +220,14 @@ fn at_fault(tokens: [Token], digits: AsciiSet) -> Token {
 }
 
 // How the values are printed, with a space between them.
-pub spec fn spelling(values: [Value]) -> [u8] { values.map(value_spelling).join(" ") }
+pub spec fn spelling(values: [Value]) -> [u8] { spaced(printed_values(values)) }
+
+spec fn spaced(values: [Value]) -> [u8] { values.map(value_spelling).join(" ") }
+
+// A record with no parameters ends with its target, and not with a space.
+spec fn printed_values(values: [Value]) -> [Value] {
+  if values.last() is some(:parameters([])) { values[..values.size - 1] } else { values }
+}
 
 spec fn value_spelling(value: Value) -> [u8] {
   match value {
@@ -230,6 +241,7 @@ spec fn value_spelling(value: Value) -> [u8] {
     :tag(tag) => tag
     :hex(bytes) => codec.hex_of(bytes)
     :base64(bytes) => codec.standard_base64_of(bytes)
+    :parameters(list) => parameters.spelling(list)
   }
 }
 
@@ -238,8 +250,9 @@ spec fn quoted(bytes: [u8]) -> [u8] { ['"'] + strings.spelling(bytes) + ['"'] }
 pub fn write(edit out: List<u8>, values: [Value]) {
   claim out == old out + spelling(values)
 
-  for i, value in values {
-    invariant out == old out + spelling(values[..i])
+  printed = if values.last() is some(:parameters([])) { values[..values.size - 1] } else { values }
+  for i, value in printed {
+    invariant out == old out + spaced(printed[..i])
 
     if i > 0 { out.push(' ') }
     write_value(edit out, value)
@@ -263,6 +276,7 @@ fn write_value(edit out: List<u8>, value: Value) {
     :tag(tag) => out.extend(tag)
     :hex(bytes) => out.extend(codec.hex(bytes))
     :base64(bytes) => out.extend(codec.base64(bytes))
+    :parameters(list) => parameters.write(edit out, list)
   }
 }
 
@@ -285,6 +299,7 @@ pub fn encode(values: [Value]) -> List<u8> {
       :strings(list) => for string in list { strings.put_counted(edit out, string) }
       :tag(tag) => strings.put_counted(edit out, tag)
       :long_string(bytes) | :hex(bytes) | :base64(bytes) => out.extend(bytes)
+      :parameters(list) => parameters.encode(edit out, list)
     }
   }
 

@@ -177,3 +177,57 @@ test "a name in generic data has the limits of any other" {
   expect is_refused(generic("NS", "{start}{sent_label(62)}00"), :bad_bytes, `\#`)
   expect is_refused(generic("NS", "{sent_label(each(64, 192))}00"), :bad_bytes, `\#`)
 }
+
+test "a service has a priority, a target and any number of parameters, sorted by key" {
+  expect rewritten("{each("HTTPS", "svcb")} 0 WWW") == "0 www.example.com."
+  expect rewritten(`SVCB 1 . key9="" key8= dohpath PORT=\0521 key7000=a=b`)
+    == `1 . port="41" dohpath key8 key9 key7000="a=b"`
+  expect rewritten(`SVCB 1 . key1=\002h2 KEY0="\000\001"`) == `1 . mandatory="alpn" alpn="h2"`
+  expect rewritten("SVCB 1 . dohpath={"a".repeat(300)}") == "1 . dohpath=\"{"a".repeat(300)}\""
+  expect is_refused("HTTPS 1", :missing_data, "1")
+}
+
+test "a bad parameter is refused, and shown whole" {
+  for (parameter, problem) in [
+    ("color=red", Problem.bad_key),
+    ("=a", :bad_key),
+    (`"key9"`, :bad_key),
+    (`key65536="a"`, :bad_key),
+    (`key9="\256"`, :bad_escape),
+    (`key3=\001\187`, :repeated_key),
+    ("mandatory=port,alpn", :missing_key),
+    (`key0=\000\001`, :missing_key),
+    ("mandatory=port,key3", :bad_keys),
+    (`key0=\000\009\000\003`, :bad_sent_value),
+    ("key1=h2", :bad_sent_value),
+    ("key2=a", :bad_sent_value),
+    ("key5", :bad_sent_value),
+    (`alpn="h2, h3,"`, :bad_protocols),
+    ("no-default-alpn=a", :unwanted_value),
+    ("port=x", :bad_u16),
+    ("ipv4hint", :bad_ipv4_list),
+    ("ech=AQI", :bad_base64),
+    ("ipv6hint=192.0.2.1", :bad_ipv6_list),
+  ] {
+    expect is_refused("HTTPS 1 . port=1 {parameter} key9", problem, parameter)
+  }
+}
+
+test "parameters count towards the 65535 bytes of a record's data" {
+  expect encode(parse_text("SVCB 1 . key9={"a".repeat(65_528)}")).size == 65_535
+  expect is_refused("SVCB 1 . key9={"a".repeat(65_529)}", :long_data, "")
+
+  parameter = "{each("key9", "dohpath")}={"a".repeat(65_536)}"
+  expect is_refused("SVCB 1 . {parameter}", :long_data, parameter)
+}
+
+test "parameters in generic data have to be whole, valid and in order" {
+  expect rewritten(generic("SVCB", "000100")) == "1 ."
+  expect rewritten(generic("SVCB", "00010000000002000900090000")) == `1 . mandatory="key9" key9`
+  for sent in [
+    "00", "0009", "0009000261", "0009000000080000", "0009000000090000", "000000020009",
+    "0003000101",
+  ] {
+    expect is_refused(generic("SVCB", "000100{sent}"), :bad_bytes, `\#`)
+  }
+}

@@ -16,6 +16,7 @@ pub table Field | takes_rest: Bool {
   strings       | true
   hex           | true
   base64        | true
+  parameters    | true  // may have no words at all
 }
 
 // The records of one name are printed in this order. The numbers are IANA's.
@@ -32,6 +33,7 @@ pub table NamedType | number: u16 | fields: [Field] {
   dnskey            | 48          | [:number16, :number8, :number8, :base64]
   ds                | 43          | [:number16, :number8, :number8, :hex]
   hinfo             | 13          | [:string, :string]
+  https             | 65          | [:number16, :name, :parameters]
   mb                | 7           | [:name]
   mg                | 8           | [:name]
   minfo             | 14          | [:name, :name]
@@ -43,6 +45,7 @@ pub table NamedType | number: u16 | fields: [Field] {
   spf               | 99          | [:strings]
   srv               | 33          | [:number16, :number16, :number16, :name]
   sshfp             | 44          | [:number8, :number8, :hex]
+  svcb              | 64          | [:number16, :name, :parameters]
   tlsa              | 52          | [:number8, :number8, :number8, :hex]
   txt               | 16          | [:strings]
   uri               | 256         | [:number16, :number16, :long_string]

@@ -25,6 +25,7 @@ spec fn sent_value(value: Value) -> [u8] {
     :strings(list) => list.flat_map(string => strings.counted(string))
     :tag(tag) => strings.counted(tag)
     :long_string(bytes) | :hex(bytes) | :base64(bytes) => bytes
+    :parameters(list) => parameters.sent(list)
   }
 }
 
@@ -58,6 +59,7 @@ spec fn decoded_value(field: Field, bytes: [u8]) -> Value? {
     :tag => :tag(try tag_of(try strings.first_counted(bytes)))
     :hex => if bytes.size > 0 { :hex(bytes) } else { none }
     :base64 => if bytes.size > 0 { :base64(bytes) } else { none }
+    :parameters => :parameters(try parameters.decoded(bytes))
   }
 }
 

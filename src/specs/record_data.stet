@@ -17,7 +17,7 @@ pub spec fn values_of(record_type: RecordType, words: [Word], origin: Name?) -> 
 }
 
 spec fn own_form_values(fields: [Field], words: [Word], origin: Name?) -> [Value]? {
-  if words.size < fields.size { return none }
+  if words.size < fields.size - (if fields.last() == :parameters { 1 } else { 0 }) { return none }
   if words.size > fields.size and not fields.any(field => field.takes_rest) { return none }
   values = try field_values(fields, words, origin)
   if values.sum(sent_size) <= 65_535 { values } else { none }
@@ -25,7 +25,7 @@ spec fn own_form_values(fields: [Field], words: [Word], origin: Name?) -> [Value
 
 // Each field starts at the word that has its position.
 spec fn field_values(fields: [Field], words: [Word], origin: Name?) -> [Value]? {
-  require fields.size <= words.size
+  require fields.size <= words.size + 1
   decreases fields.size
   claim (result is not none)
     == every i, field in fields { value_of(field, words[i..], origin) is not none }
@@ -40,7 +40,7 @@ spec fn field_values(fields: [Field], words: [Word], origin: Name?) -> [Value]? 
 }
 
 spec fn value_of(field: Field, words: [Word], origin: Name?) -> Value? {
-  word = try words.first()
+  word = words.first() else return if field == :parameters { :parameters([]) } else { none }
   match field {
     :number8 => :number8(u8(try number_of(word, 255)))
     :number16 => :number16(u16(try number_of(word, 65_535)))
@@ -69,6 +69,10 @@ spec fn value_of(field: Field, words: [Word], origin: Name?) -> Value? {
     :tag => :tag(try tag_of(try word.bare()))
     :hex => :hex(try hex_of(words))
     :base64 => :base64(try base64_of(words))
+    :parameters => {
+      list = try parameters.parameters_of(words)
+      if list.size <= Size.max_items() { :parameters(list) } else { none }
+    }
   }
 }
 
@@ -131,6 +135,7 @@ pub spec fn sent_size(value: Value) -> Int {
     :strings(list) => list.sum(string => string.size + 1)
     :tag(tag) => tag.size + 1
     :long_string(bytes) | :hex(bytes) | :base64(bytes) => bytes.size
+    :parameters(list) => parameters.sent(list).size
   }
 }
 
@@ -156,5 +161,6 @@ spec fn fits(value: Value, field: Field) -> Bool {
       and every byte in tag { byte is 'a'..='z' | '0'..='9' }
     :hex(bytes) => field == :hex and bytes.size > 0
     :base64(bytes) => field == :base64 and bytes.size > 0
+    :parameters(list) => field == :parameters and parameters.is_valid(list)
   }
 }

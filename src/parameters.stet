@@ -1,0 +1,148 @@
+// The parameters that follow the target of an HTTPS or SVCB record (RFC 9460).
+part specs/parameters
+
+import ./lexer { Token, Word, words_of }
+import ./parameter_keys { Format, format_of }
+import ./parameter_values
+import ./problems { Mistake, Problem }
+import ./strings
+
+// A message gives the size of a value in 16 bits.
+const max_value_size = 65_535
+
+// The value is as it's sent.
+pub type Parameter { pub readonly key: u16, pub readonly value: List<u8> }
+  claim @value.size <= 65_535 and parameter_values.fits(format_of(@key), @value)
+
+table bad_value(format: Format) -> Problem {
+  :keys      => :bad_keys
+  :protocols => :bad_protocols
+  :nothing   => :unwanted_value
+  :port      => :bad_u16
+  :ipv4s     => :bad_ipv4_list
+  :base64    => :bad_base64
+  :ipv6s     => :bad_ipv6_list
+  :anything  => :long_data
+}
+
+// Returns the parameters in order of their keys.
+pub fn parse(tokens: [Token]) -> List<Parameter> {
+  spec expected = parameters_of(words_of(tokens))
+  claim if succeeds { expected == result } else { expected is none }
+
+  var found = List<Parameter>(), keys = Set<u16>()
+  for token in tokens {
+    parameter = parse_one(token) catch problem { fail mistake(token, problem) }
+    if not keys.add(parameter.key) { fail mistake(token, :repeated_key) }
+    found.push(parameter)
+  }
+
+  if find_unmet(found) is some(at) { fail mistake(tokens[at], :missing_key) }
+  found.sort_with(precedes)
+  found
+}
+
+fn precedes(a: Parameter, b: Parameter) -> Bool { a.key < b.key }
+
+fn parse_one(token: Token) -> Parameter {
+  spec expected = parameter_of(token.as_word())
+  claim if succeeds { expected == result } else { expected is none }
+
+  if token.is_quoted and token.prefix.is_empty() { fail Problem.bad_key }
+  (key_text, value_text) = if token.is_quoted {
+    (token.prefix[..token.prefix.size - 1], some(token.text))
+  } else {
+    token.text.cut('=')
+  }
+
+  key = parameter_keys.parse(key_text) else fail Problem.bad_key
+  string = strings.parse(value_text else "")
+
+  // After `keyN`, the string is the value as it's sent.
+  is_named = parameter_keys.find_name(key_text) is not none
+  problem = if is_named { bad_value(format_of(key)) } else { :bad_sent_value }
+  value = if is_named {
+    parameter_values.parse(format_of(key), string) else fail problem
+  } else {
+    string
+  }
+
+  if value.size > max_value_size { fail Problem.long_data }
+  checked(key, value) else fail problem
+}
+
+fn checked(key: u16, take value: List<u8>) -> Parameter? {
+  claim result == parameter_with(key, value)
+
+  if value.size > max_value_size or not parameter_values.is_valid(format_of(key), value) {
+    return none
+  }
+
+  Parameter { key, value }
+}
+
+// The position of a `mandatory` that lists a key which the record lacks.
+fn find_unmet(list: [Parameter]) -> Size? {
+  claim (result is none) == has_mandatory_keys(list)
+  claim if result is some(at) { at < list.size }
+
+  keys = Set.of(list.map(parameter => parameter.key))
+  list.find_where(parameter => {
+    parameter.key == parameter_keys.mandatory
+      and not parameter_values.decode_numbers(parameter.value).all(key => keys.has(key))
+  })
+}
+
+// Shows the whole parameter, with any quotes.
+fn mistake(token: Token, problem: Problem) -> Mistake {
+  quote = if token.is_quoted { "\"" } else { "" }
+  Mistake { problem, line: token.line, word: concat([token.prefix, quote, token.text, quote]) }
+}
+
+pub fn write(edit out: List<u8>, list: [Parameter]) {
+  claim out == old out + spelling(list)
+
+  for i, parameter in list {
+    invariant out == old out + spelling(list[..i])
+
+    if i > 0 { out.push(' ') }
+    write_one(edit out, parameter)
+  }
+}
+
+fn write_one(edit out: List<u8>, parameter: Parameter) {
+  claim out == old out + parameter_spelling(parameter)
+
+  out.extend(parameter_keys.text(parameter.key))
+  if not parameter.value.is_empty() {
+    out.push('=')
+    strings.write(edit out, parameter_values.text(format_of(parameter.key), parameter.value))
+  }
+}
+
+pub fn encode(edit out: List<u8>, list: [Parameter]) {
+  claim out == old out + sent(list)
+
+  for parameter in list {
+    out.put_be16(parameter.key)
+    out.put_be16(u16(parameter.value.size))
+    out.extend(parameter.value)
+  }
+}
+
+// Undoes `encode`. Returns none for bytes that `parse` couldn't give.
+pub fn decode(bytes: [u8]) -> List<Parameter>? {
+  claim result == decoded(bytes)
+
+  var list = List<Parameter>(), rest = bytes
+  while not rest.is_empty() {
+    invariant sent_parameters(bytes) == sent_parameters(rest).map(later => list + later)
+
+    end = 4 + Int(try rest.be16(2))
+    list.push(try checked(try rest.be16(0), try rest.slice(4, end)))
+    rest = rest[end..]
+  }
+
+  is_in_order = parameter_values.is_ascending(list.map(parameter => parameter.key))
+  if is_in_order and find_unmet(list) is none { list } else { none }
+}
