@@ -1,7 +1,9 @@
 // These tests run the real main on a simulated machine.
+import codec
 import server/scenarios { CommandResult, run_command, start_command, write_file }
 import ./model { Steps }
 import ./problems { Problem }
+import ./record_data
 import ./record_types { NamedType }
 
 // The example in RFC 1035, section 5.3, without its $INCLUDE.
@@ -254,15 +256,20 @@ test "--generic prints a generated zone's records in the same order" (steps: Ste
 }
 
 // Entries that are wrong wherever they stand, and how many lines into each the fault is.
-table BadEntry | text: Str                         | problem: Problem      | lines_in: Int {
-  address      | "a. 1 A 192.0.2"                  | :bad_ipv4             | 0
-  continued    | "a. 1 MX ( 1 ; note\r\n\n a..b )" | :empty_label          | 2
-  after_string | "a. 1 HINFO (\"a\"\n\n\"b\" c)"   | :extra_data           | 2
-  cut_short    | "a. 1 SRV (1\n2\n)"               | :missing_data         | 1
-  unknown_type | "a. (\n1 IN\nRRSIG )"             | :unknown_type         | 2
-  directive    | "$TTL (\n1x )"                    | :bad_ttl              | 1
-  stray_close  | "a. 1 NS (\n. ))"                 | :unopened_parenthesis | 1
-  never_closed | "a. 1 NS (\n) ("                  | :unclosed_parenthesis | 1
+table BadEntry | text: Str                               | problem: Problem      | lines_in: Int {
+  address      | "a. 1 A 192.0.2"                        | :bad_ipv4             | 0
+  continued    | "a. 1 MX ( 1 ; note\r\n\n a..b )"       | :empty_label          | 2
+  after_string | "a. 1 HINFO (\"a\"\n\n\"b\" c)"         | :extra_data           | 2
+  cut_short    | "a. 1 SRV (1\n2\n)"                     | :missing_data         | 1
+  unknown_type | "a. (\n1 IN\nRRSIG )"                   | :unknown_type         | 2
+  directive    | "$TTL (\n1x )"                          | :bad_ttl              | 1
+  repeated_key | "a. 1 SVCB 1 . (key9\nkey9\nkey9)"      | :repeated_key         | 1
+  missing_key  | "a. 1 SVCB 1 . (\nmandatory=ech\nkey9)" | :missing_key          | 1
+  bad_digit    | "a. 1 DNSKEY 1 1 1 (\nAA*A\nAAAA)"      | :bad_base64           | 1
+  wrong_length | "a. 1 TYPE9 \\# (\n2\n00)"              | :wrong_length         | 1
+  inner_quote  | "a. 1 TXT (a\nb=\"c\"\nd)"              | :misplaced_quote      | 1
+  stray_close  | "a. 1 NS (\n. ))"                       | :unopened_parenthesis | 1
+  never_closed | "a. 1 NS (\n) ("                        | :unclosed_parenthesis | 1
 }
 
 test "a bad entry between generated zones is refused at its own line" (
@@ -296,6 +303,7 @@ table OpenString | text: Str                    | lines_in: Int {
   bare_return    | "a. 1 TXT \"a\rb\""          | 0
   escaped_return | "a. 1 TXT \"a\\\rb\""        | 0
   continued      | "a. 1 TXT ( \"a\"\n \"b\n )" | 1
+  parameter      | `a. 1 HTTPS 1 . alpn="h2`    | 0
   closed_below   | "a. 1 TXT ( \"a\nb\" )"      | 0
 }
 
@@ -319,6 +327,7 @@ table NamePlace | before: Str                 | after: Str      | lines_in: Int 
   origin        | "$ORIGIN "                  | ""              | 0
   only_field    | "a. 1 CNAME "               | ""              | 0
   middle_field  | "a. 1 SOA ( .\r\n"          | "\n1 1 1 1 1 )" | 1
+  target        | "a. 1 HTTPS 1 "             | " alpn=é"       | 0
   after_strings | "a. 1 NAPTR 1 1 é é (\né\n" | ")"             | 2
 }
 
@@ -433,6 +442,7 @@ test "--generic prints every type and its data by number, in the same order" wit
     @ TYPE731 \\# 0
       TXT "Hi" ""
       MX 10 Mail
+      HTTPS 1 Svc port=443 alpn=h2
       CAA 0 ISSUE "Ca"
       A 192.0.2.1
       NS .\n
@@ -442,6 +452,7 @@ test "--generic prints every type and its data by number, in the same order" wit
     ex.\t60\tIN\tTYPE2\t\\# 1 00
     ex.\t60\tIN\tTYPE1\t\\# 4 c0000201
     ex.\t60\tIN\tTYPE257\t\\# 9 000569737375654361
+    ex.\t60\tIN\tTYPE65\t\\# 23 00010373766302657800000100030268320003000201bb
     ex.\t60\tIN\tTYPE15\t\\# 11 000a046d61696c02657800
     ex.\t60\tIN\tTYPE16\t\\# 4 02486900
     ex.\t60\tIN\tTYPE731\t\\# 0\n
@@ -450,4 +461,138 @@ test "--generic prints every type and its data by number, in the same order" wit
   with_tool(() => {
     expect run_command("--generic", input: input) == CommandResult { stdout }
   })
+}
+
+test "keys and HTTPS records are sorted among the others, and keep their owners" with scenarios {
+  input = """
+    $ORIGIN example.com.
+    $TTL 1h
+    @    SOA ns1 hostmaster ( 2027010601 2h 15m 2w 300 )
+         HTTPS 0 WWW
+         DNSKEY 257 3 15 ( l02Woi0iS8Aa25FQkUd9RM
+                           zZHJpBoRQwAQEX1SxZJA4= ) ; the key signing key
+         CDS 0 0 0 00
+         cdnskey 0 3 0 AA==
+    www  HTTPS 1 . alpn="h2,h3"
+         A   192.0.2.80
+    lab  DS  60485 13 2 ( D4B7D520E7BB5F0F67674A0CCEB1E3E0
+                          614B93C4F9E99B8383F6A1E4469DA50A )
+         NS  ns1\n
+    """
+
+  stdout = """
+    example.com.\t3600\tIN\tSOA\tns1.example.com. hostmaster.example.com. 2027010601 7200 900 1209600 300
+    example.com.\t3600\tIN\tCDNSKEY\t0 3 0 AA==
+    example.com.\t3600\tIN\tCDS\t0 0 0 00
+    example.com.\t3600\tIN\tDNSKEY\t257 3 15 l02Woi0iS8Aa25FQkUd9RMzZHJpBoRQwAQEX1SxZJA4=
+    example.com.\t3600\tIN\tHTTPS\t0 www.example.com.
+    lab.example.com.\t3600\tIN\tNS\tns1.example.com.
+    lab.example.com.\t3600\tIN\tDS\t60485 13 2 d4b7d520e7bb5f0f67674a0cceb1e3e0614b93c4f9e99b8383f6a1e4469da50a
+    www.example.com.\t3600\tIN\tA\t192.0.2.80
+    www.example.com.\t3600\tIN\tHTTPS\t1 . alpn="h2,h3"\n
+    """
+
+  with_tool(() => {
+    write_file("zone.db", input)
+    expect run_command("zone.db") == CommandResult { stdout }
+  })
+}
+
+test "parameters are sorted, and give one record however they're spelled" with scenarios {
+  input = """
+    $ORIGIN example.com.
+    $TTL 300
+    svc HTTPS 2 pool ( ipv6hint=2001:DB8:0::2,2001:db8::1 PORT=08443 ech=AQID
+            mandatory=port,key1 no-default-alpn="" alpn=h3,h2 ipv4hint="192.0.2.9,192.0.2.1" )
+    $ORIGIN example.net.
+        HTTPS 1 Pool key3=\\001\\187
+        HTTPS 1 pool.example.net. port="443"\n
+    """
+
+  stdout = """
+    svc.example.com.\t300\tIN\tHTTPS\t1 pool.example.net. port="443"
+    svc.example.com.\t300\tIN\tHTTPS\t2 pool.example.com. mandatory="alpn,port" alpn="h3,h2" no-default-alpn port="8443" ipv4hint="192.0.2.9,192.0.2.1" ech="AQID" ipv6hint="2001:db8::2,2001:db8::1"\n
+    """
+
+  with_tool(() => {
+    expect run_command("", input: input) == CommandResult { stdout }
+  })
+}
+
+test "a parameter's escapes are read once as a string, and again in a list" with scenarios {
+  input = """
+    a 60 SVCB 16 f\\.oo alpn="f\\\\\\\\oo\\\\,bar,h2"
+    a 60 SVCB 16 f\\046oo alpn=f\\\\\\092oo\\092,bar,h2
+    _dns 60 SVCB 1 @ key667="Hi; (\\"x\\")\\210" key9= dohpath=/q\{?dns}&a=b alpn=h2\n
+    """
+
+  stdout = """
+    _dns.example.org.\t60\tIN\tSVCB\t1 example.org. alpn="h2" dohpath="/q\{?dns}&a=b" key9 key667="Hi; (\\"x\\")\\210"
+    a.example.org.\t60\tIN\tSVCB\t16 f\\.oo.example.org. alpn="f\\\\\\\\oo\\\\,bar,h2"\n
+    """
+
+  with_tool(() => {
+    expect run_command("--origin example.org", input: input) == CommandResult { stdout }
+  })
+}
+
+test "a record is the same record in its own form and in the generic one" with scenarios {
+  input = """
+    $ORIGIN ex.
+    $TTL 60
+    @ TYPE65280 \\# 0
+      type731 \\# 2 ( 0A
+                     0B )
+      CLASS1 TYPE1 \\# 4 C0000201
+      A 192.0.2.1
+      TYPE1 192.0.2.2
+      MX \\# 7 000A 03412E42 00
+      TYPE65 \\# 10 0001 00 0001 0003 026832
+      TXT "\\#" 0
+      URI 1 2 "x"
+      CLASS3 TYPE16 \\# 1 00\n
+    """
+
+  stdout = """
+    ex.\t60\tIN\tA\t192.0.2.1
+    ex.\t60\tIN\tA\t192.0.2.2
+    ex.\t60\tIN\tHTTPS\t1 . alpn="h2"
+    ex.\t60\tIN\tMX\t10 a\\.b.
+    ex.\t60\tIN\tTXT\t"#" "0"
+    ex.\t60\tIN\tURI\t1 2 "x"
+    ex.\t60\tIN\tTYPE731\t\\# 2 0a0b
+    ex.\t60\tIN\tTYPE65280\t\\# 0
+    ex.\t60\tCH\tTXT\t""\n
+    """
+
+  with_tool(() => {
+    expect run_command("", input: input) == CommandResult { stdout }
+  })
+}
+
+test "a key is repeated even if it's spelled another way" with scenarios {
+  records = "a HTTPS 1 . port=443\nb HTTPS 1 . port=443 alpn=h2 key3=\\001\\187\n"
+  with_tool(() => {
+    expect run_command("", input: "$ORIGIN example.com.\n$TTL 300\n{records}")
+      == refusal(1, `<stdin>:4: 'key3=\001\187': the record already has this key`)
+  })
+}
+
+test "damaged generic data is either refused, or stable and the same but for case" (
+  position: u16,
+  new_byte: u8?,
+) {
+  for record in zone.read(every_type, none) {
+    var bytes = record_data.encode(record.values)
+    at = Int(position) % bytes.size
+    if new_byte is some(byte) { bytes[at] = byte } else { _ = bytes.remove(at) }
+    input = ". 1 TYPE{record.record_type.number()} \\# {bytes.size} {codec.hex(bytes)}"
+    found = zone.read(input, none) catch mistake {
+      expect mistake.problem == :bad_bytes
+      continue
+    }
+
+    expect record_data.encode(found[0].values).lower_ascii() == bytes.lower_ascii()
+    _ = stable_output(input)
+  }
 }

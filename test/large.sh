@@ -19,6 +19,30 @@ cmp expected once
 cat once | "$PROGRAM" > twice
 cmp expected twice
 
+# Expects both forms of a file to read back as the same records.
+expect_both_forms() {
+  "$PROGRAM" "$1" > own
+  "$PROGRAM" --generic "$1" > generic
+  "$PROGRAM" own | cmp own -
+  "$PROGRAM" generic | cmp own -
+  "$PROGRAM" --generic generic | cmp generic -
+}
+
+expect_both_forms zone
+
+# Records with as much data as there can be, in as many parts.
+awk 'BEGIN {
+  printf "a. 1 SVCB 1 ."; for (i = 16390; i >= 8; i--) printf " key%d", i; print ""
+  printf "b. SVCB 1 . mandatory=key8"; for (i = 10928; i > 8; i--) printf ",key%d", i
+  for (i = 8; i <= 10928; i++) printf " key%d", i; print ""
+  printf "c. HTTPS 1 . alpn=a"; for (i = 1; i < 32764; i++) printf ",a"; print ""
+  printf "d. HTTPS 1 . ipv4hint=0.0.0.0"; for (i = 1; i < 16382; i++) printf ",192.0.2.1"; print ""
+  printf "e. DNSKEY 1 1 1"; for (i = 0; i < 21843; i++) printf " AQID"; print " AQI="
+  printf "f. TYPE731 \\# 65535"; for (i = 0; i < 65535; i++) printf " 0 a"; print ""
+}' > full
+expect_both_forms full
+[ "$(wc -l < own)" -eq 6 ]
+
 # Expects the file `bad` to be refused with this message, and with no output.
 expect_refusal() {
   code=0
@@ -48,6 +72,12 @@ write_run '' '\240'
 expect_refusal "\\160\\160...': a name can't have an unescaped byte"
 write_run '. 1 SSHFP 1 1 ' 'a'
 expect_refusal "can't be longer than 65535 bytes"
+write_run '. 1 SVCB 1 . key9=' 'a'
+expect_refusal "can't be longer than 65535 bytes"
+write_run '. 1 SVCB 1 . alpn=' ','
+expect_refusal "can't be longer than 65535 bytes"
+write_run '. 1 TYPE731 \# 65535 ' 'a'
+expect_refusal 'exactly this many bytes'
 
 # Output that can't be written isn't reported as a success.
 if [ -w /dev/full ]; then
