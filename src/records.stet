@@ -79,12 +79,11 @@ pub fn Record.line(self, form: Form) -> List<u8> {
 
   var out = List<u8>()
   @owner.write(edit out)
-  out.extend("\t{@ttl}\t{@class.mnemonic}\t")
   if form == :own and @record_type is :named(named) {
-    out.extend("{named.name.upper_ascii()}\t")
+    out.extend("\t{@ttl}\t{@class.mnemonic}\t{named.name.upper_ascii()}\t")
     record_data.write(edit out, @values)
   } else {
-    out.extend("TYPE{@record_type.number()}\t")
+    out.extend("\t{@ttl}\t{@class.mnemonic}\tTYPE{@record_type.number()}\t")
     record_data.write_generic(edit out, @values)
   }
 
