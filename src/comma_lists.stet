@@ -14,12 +14,14 @@ spec fn items_after(start: [u8], text: [u8]) -> [[u8]]? {
   if text.get(1) is some(',' | '\\') { items_after(start + [text[1]], text[2..]) } else { none }
 }
 
+spec fn preceded(items: [[u8]], later: [[u8]]?) -> [[u8]]? { items + (try later) }
+
 pub fn parse(text: [u8]) -> List<List<u8>>? {
   claim result == items_of(text)
 
   var items = List<List<u8>>(), item = List<u8>(), rest = text
   while rest.first() is some(byte) {
-    invariant items_of(text) == items_after(item, rest).map(later => items + later)
+    invariant items_of(text) == preceded(items, items_after(item, rest))
 
     if byte == ',' {
       items.push(replace(edit item, []))
@@ -60,4 +62,38 @@ fn item_text(item: [u8]) -> List<u8> {
   }
 
   out
+}
+
+// A list that has been written reads back as the same items, whatever bytes they hold.
+pub proof fn reads_back(items: [[u8]]) {
+  require items.size > 0
+  claim items_of(spelling(items)) == items
+
+  reads_back_before(items, [])
+}
+
+proof fn reads_back_before(items: [[u8]], rest: [u8]) {
+  require items.size > 0
+  decreases items.size
+
+  spec last = items.size - 1
+  claim items_of(spelling(items) + rest) == preceded(items[..last], items_after(items[last], rest))
+
+  item_reads_back([], items[last], rest)
+  if last > 0 {
+    spec after = [','] + item_spelling(items[last]) + rest
+    prove spelling(items) + rest == spelling(items[..last]) + after
+    reads_back_before(items[..last], after)
+  }
+}
+
+proof fn item_reads_back(start: [u8], item: [u8], rest: [u8]) {
+  decreases item.size
+  claim items_after(start, item_spelling(item) + rest) == items_after(start + item, rest)
+
+  if item.size > 0 {
+    prove item == [item[0]] + item[1..]
+    prove item_spelling(item) == item_spelling([item[0]]) + item_spelling(item[1..])
+    item_reads_back(start + [item[0]], item[1..], rest)
+  }
 }

@@ -65,3 +65,18 @@ fn decode_field(field: Field, bytes: [u8]) -> Value? {
     :parameters => :parameters(try parameters.decode(bytes))
   }
 }
+
+// Data that has been written in the generic form is accepted, and gives the same values.
+pub proof fn generic_reads_back(record_type: RecordType, values: [Value], origin: Name?) {
+  require is_valid(record_type, values)
+
+  spec words = generic_words(sent(values))
+  claim lexer.spells(generic_spelling(values), words)
+  claim values_of(record_type, words, origin) == values
+
+  only_the_last_field_takes_the_rest(record_type)
+  sent_values_read_back(record_type.fields(), values)
+  generic_bytes_read_back(sent(values))
+  generic_is_spelled(values)
+  unfold values_of(record_type, words, origin)
+}

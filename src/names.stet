@@ -135,6 +135,13 @@ fn from_labels(take labels: List<List<u8>>) -> Name {
   Name { labels }
 }
 
+// How a name is sent: each label after its length, and then a zero.
+pub spec fn sent(labels: [[u8]]) -> [u8] {
+  claim result.size == labels.sum(label => label.size + 1) + 1 by { sent_size(labels) }
+
+  labels.flat_map(label => strings.counted(label)) + [0]
+}
+
 // The name that some bytes of a message start with.
 pub spec fn decoded(bytes: [u8]) -> Name? {
   labels = try decoded_labels(bytes)
@@ -143,6 +150,7 @@ pub spec fn decoded(bytes: [u8]) -> Name? {
 
 spec fn decoded_labels(bytes: [u8]) -> [[u8]]? {
   decreases bytes.size
+  claim if result is some(labels) { labels.sum(label => label.size + 1) < bytes.size }
 
   label = try strings.first_counted(bytes)
   if label.size == 0 { return some([]) }
@@ -215,4 +223,10 @@ pub proof fn is_one_word(name: Name) {
     lexer.escaped_text_is_whole(name.labels.flat_map(label_characters), false)
     starts_with_first_byte(name.labels)
   }
+}
+
+pub proof fn sent_reads_back(name: Name, rest: [u8]) {
+  claim decoded(sent(name.labels) + rest) == name
+
+  sent_labels_read_back(name.labels, rest)
 }

@@ -14,3 +14,10 @@ pub fn parse(word: [u8], prefix: [u8]) -> u16? {
   if not word.starts_with_no_case_ascii(prefix) { return none }
   u16.of(try word[prefix.size..].parse_digits(10))
 }
+
+pub proof fn reads_back(prefix: [u8], number: u16) {
+  claim number_of(prefix + signed_decimal(number), prefix.lower_ascii()) == number
+
+  number_reads_back(number, 0)
+  prove (prefix + signed_decimal(number))[prefix.size..] == signed_decimal(number)
+}

@@ -1,4 +1,5 @@
 // The keys of the parameters of HTTPS and SVCB records (RFC 9460).
+import ./lexer
 import ./numbered
 
 // What a key's value holds.
@@ -48,4 +49,14 @@ pub fn text(key: u16) -> List<u8> {
   claim result == spelling(key)
 
   if NamedKey.all.get(key) is some(named) { named.text.bytes } else { "key{key}".into_bytes() }
+}
+
+// A key reads back as it's printed, which is by its name unless its value can be anything.
+pub proof fn reads_back(key: u16) {
+  claim key_of(spelling(key)) == key
+  claim named_by(spelling(key)) is not none or format_of(key) == :anything
+  claim spelling(key).size > 0 and every byte in spelling(key) { lexer.is_key_byte(byte) }
+
+  numbered.reads_back("key", key)
+  number_reads_back(key, 0)
 }

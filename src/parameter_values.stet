@@ -1,6 +1,6 @@
 // The value of a service parameter. It's kept as it's sent, since `keyN` can give any value that
 // way. Its text here is what's left once the string's escapes have been read.
-part specs/parameter_values
+part specs/parameter_values, proofs/parameter_values
 
 import addr
 import codec
@@ -25,8 +25,19 @@ fn parse_keys(items: [List<u8>]) -> List<u8>? {
   claim result == sent_keys(items)
 
   var keys = List<u16>()
-  for item in items { keys.push(try parameter_keys.parse(item)) }
+  for i, item in items {
+    invariant keys == items[..i].map(each => parameter_keys.key_of(each) else 0)
+
+    keys.push(try parameter_keys.parse(item))
+  }
+
+  spec written = keys
   keys.sort()
+  prove written == items.map(item => parameter_keys.key_of(item) else 0)
+  prove keys == in_order(written, key => key) by {
+    permutation_sorted(keys, in_order(written, key => key), (a, b) => a < b)
+  }
+
   encode_numbers(keys)
 }
 
@@ -131,4 +142,30 @@ fn address_texts(format: Format, bytes: [u8]) -> List<List<u8>> {
   }
 
   texts
+}
+
+// The text of a value gives the same bytes back.
+pub proof fn reads_back(format: Format, bytes: [u8]) {
+  require fits(format, bytes)
+  claim bytes_of(format, text_of(format, bytes)) == bytes
+  claim bytes.size > 0 or bytes_of(format, []) == bytes
+
+  match format {
+    :keys => keys_read_back(bytes)
+    :protocols => if strings.all_counted(bytes) is some(items) {
+      comma_lists.reads_back(items)
+      protocols_read_back(items)
+      strings.all_counted_is_exact(bytes)
+    }
+    :port => {
+      number_reads_back(big_endian(bytes), 0)
+      numbers_read_back(bytes)
+    }
+    :ipv4s | :ipv6s => {
+      addresses_read_back(format, bytes)
+      comma_lists.reads_back(addresses_in(format, bytes))
+    }
+    :base64 => codec.base64_round_trip(bytes, codec.base64_standard)
+    :nothing | :anything => {}
+  }
 }

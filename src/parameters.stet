@@ -1,5 +1,5 @@
 // The parameters that follow the target of an HTTPS or SVCB record (RFC 9460).
-part specs/parameters
+part specs/parameters, proofs/parameters
 
 import ./lexer { Token, Word, words_of }
 import ./parameter_keys { Format, format_of }
@@ -31,14 +31,23 @@ pub fn parse(tokens: [Token]) -> List<Parameter> {
   claim if succeeds { expected == result } else { expected is none }
 
   var found = List<Parameter>(), keys = Set<u16>()
-  for token in tokens {
+  for i, token in tokens {
+    invariant written_parameters(words_of(tokens)[..i]) == found
+    invariant found.all_distinct(key_of)
+    invariant every key: u16 {
+      keys.has(key) == found.any(parameter => parameter.key == key)
+    }
+
     parameter = parse_one(token) catch problem { fail mistake(token, problem) }
     if not keys.add(parameter.key) { fail mistake(token, :repeated_key) }
     found.push(parameter)
   }
 
   if find_unmet(found) is some(at) { fail mistake(tokens[at], :missing_key) }
+  spec written = found
+  prove written_parameters(words_of(tokens)) == written
   found.sort_with(precedes)
+  proof only_one_order(written, found)
   found
 }
 
@@ -145,4 +154,34 @@ pub fn decode(bytes: [u8]) -> List<Parameter>? {
 
   is_in_order = parameter_values.is_ascending(list.map(parameter => parameter.key))
   if is_in_order and find_unmet(list) is none { list } else { none }
+}
+
+// In an accepted record no key is repeated or out of order, and none that's mandatory is missing.
+pub proof fn accepted_parameters_are_valid(words: [Word]) {
+  claim if parameters_of(words) is some(list) { is_valid(list) }
+
+  if written_parameters(words) is some(list) {
+    permutation_distinct(list, parameter_values.in_order(list, key_of), key_of)
+  }
+}
+
+// Parameters that have been written are accepted, and are the same.
+pub proof fn reads_back(list: [Parameter]) {
+  require is_valid(list)
+  claim parameters_of(printed_words(list)) == list
+
+  prove every parameter in list { parameter_of(printed_word(parameter)) == parameter } by {
+    parameter_reads_back(parameter)
+  }
+
+  prove written_parameters(printed_words(list)) == list
+
+  parameter_values.order_is_kept(list, key_of)
+}
+
+pub proof fn sent_reads_back(list: [Parameter]) {
+  require is_valid(list)
+  claim decoded(sent(list)) == list
+
+  sent_parameters_read_back(list)
 }

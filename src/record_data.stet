@@ -1,5 +1,5 @@
 // The data of a record, which is all that follows its type.
-part generic_data, specs/generic_data, specs/record_data, proofs/record_data
+part generic_data, specs/generic_data, specs/record_data, proofs/generic_data, proofs/record_data
 
 import addr
 import codec
@@ -286,30 +286,41 @@ pub fn encode(values: [Value]) -> List<u8> {
   claim result.size == values.sum(sent_size)
 
   var out = List<u8>()
-  for value in values {
-    match value {
-      :number8(number) => out.push(number)
-      :number16(number) => out.put_be16(number)
-      :number32(number) => out.put_be32(number)
-      :address(address) => out.extend(address.bytes())
-      :name(name) => {
-        for label in name.labels { strings.put_counted(edit out, label) }
-        out.push(0)
-      }
-      :strings(list) => for string in list { strings.put_counted(edit out, string) }
-      :tag(tag) => strings.put_counted(edit out, tag)
-      :long_string(bytes) | :hex(bytes) | :base64(bytes) => out.extend(bytes)
-      :parameters(list) => parameters.encode(edit out, list)
-    }
+  for i, value in values {
+    invariant out == sent(values[..i])
+
+    encode_value(edit out, value)
   }
 
   out
 }
 
+fn encode_value(edit out: List<u8>, value: Value) {
+  claim out == old out + sent_value(value)
+
+  match value {
+    :number8(number) => out.push(number)
+    :number16(number) => out.put_be16(number)
+    :number32(number) => out.put_be32(number)
+    :address(address) => out.extend(address.bytes())
+    :name(name) => {
+      for label in name.labels { strings.put_counted(edit out, label) }
+      out.push(0)
+    }
+    :strings(list) => for string in list { strings.put_counted(edit out, string) }
+    :tag(tag) => strings.put_counted(edit out, tag)
+    :long_string(bytes) | :hex(bytes) | :base64(bytes) => out.extend(bytes)
+    :parameters(list) => parameters.encode(edit out, list)
+  }
+}
+
 pub proof fn accepted_values_are_valid(record_type: RecordType, words: [Word], origin: Name?) {
   claim if values_of(record_type, words, origin) is some(values) { is_valid(record_type, values) }
 
-  if values_of(record_type, words, origin) is some(values) {
+  unfold values_of(record_type, words, origin)
+  if is_generic(words) {
+    if generic_bytes(words) is some(bytes) { decoded_values_fit(record_type.fields(), bytes) }
+  } else if own_form_values(record_type.fields(), words, origin) is some(values) {
     prove every i, value in values { fits(value, record_type.fields()[i]) } by {
       accepted_value_fits(record_type.fields()[i], words[i..], origin)
     }
@@ -328,7 +339,7 @@ pub proof fn no_name_hides_a_byte(record_type: RecordType, words: [Word], origin
 
 // Data that has been written is accepted, and gives the same values, whatever origin is in force.
 pub proof fn reads_back(record_type: RecordType, values: [Value], origin: Name?) {
-  require is_valid(record_type, values)
+  require record_type is :named(_) and is_valid(record_type, values)
   claim lexer.spells(spelling(values), printed_words(values))
   claim values_of(record_type, printed_words(values), origin) == values
 
@@ -336,7 +347,7 @@ pub proof fn reads_back(record_type: RecordType, values: [Value], origin: Name?)
   spec words = printed_words(values)
   spec last = values.size - 1
   only_the_last_field_takes_the_rest(record_type)
-  values_are_spelled(values, fields)
+  data_is_spelled(record_type, values)
   value_is_spelled(values[0], fields[0])
   value_is_spelled(values[last], fields[last])
   field_reads_back(record_type, values, 0, origin)
@@ -346,5 +357,7 @@ pub proof fn reads_back(record_type: RecordType, values: [Value], origin: Name?)
   }
 
   prove field_values(fields, words, origin) == values
+  prove not is_generic(words)
+  prove own_form_values(fields, words, origin) == values
   unfold values_of(record_type, words, origin)
 }

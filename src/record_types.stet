@@ -105,3 +105,16 @@ fn from_number(number: u16) -> RecordType? {
 fn with_number(number: u16) -> NamedType? {
   NamedType.all.first_where(named => named.number == number)
 }
+
+pub proof fn name_reads_back(named: NamedType) {
+  claim type_of(named.spelling()) == :named(named)
+  claim named.spelling().size > 0 and every byte in named.spelling() { byte is 'A'..='Z' }
+}
+
+// No two types have the same number, so `TYPEn` reads back as the type that it was printed for.
+pub proof fn number_reads_back_as(record_type: RecordType) {
+  claim type_of("TYPE" + signed_decimal(record_type.number())) == record_type
+
+  numbered.reads_back("TYPE", record_type.number())
+  prove from_number(record_type.number()) == record_type
+}

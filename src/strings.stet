@@ -62,7 +62,9 @@ pub fn decode_first(bytes: [u8]) -> ShortString? {
 // The strings that make up all of the bytes.
 pub spec fn all_counted(bytes: [u8]) -> [ShortString]? {
   decreases bytes.size
-  claim if result is some(list) { list.size <= bytes.size }
+  claim if result is some(list) {
+    list.size <= list.sum(string => string.size + 1) == bytes.size
+  }
 
   if bytes.size == 0 { return some([]) }
   first = try first_counted(bytes)
@@ -97,4 +99,35 @@ pub proof fn is_one_word(bytes: [u8]) {
   claim lexer.spells(['"'] + text + ['"'], [Word { text, is_quoted: true }])
 
   lexer.escaped_text_is_whole(bytes.map(string_character), true)
+}
+
+pub proof fn counted_reads_back(bytes: [u8], rest: [u8]) {
+  require bytes.size <= 255
+  claim first_counted(counted(bytes) + rest) == bytes
+}
+
+pub proof fn all_counted_read_back(list: [ShortString]) {
+  decreases list.size
+  claim all_counted(list.flat_map(string => counted(string))) == list
+
+  if list.size > 0 {
+    all_counted_read_back(list[1..])
+    prove list == [list[0]] + list[1..]
+    counted_reads_back(list[0], list[1..].flat_map(string => counted(string)))
+  }
+}
+
+// No byte is lost or invented in splitting a message into strings.
+pub proof fn all_counted_is_exact(bytes: [u8]) {
+  decreases bytes.size
+  claim if all_counted(bytes) is some(list) { list.flat_map(string => counted(string)) == bytes }
+
+  if first_counted(bytes) is some(first) { all_counted_is_exact(bytes[1 + first.size..]) }
+}
+
+pub proof fn counted_size(list: [ShortString]) {
+  decreases list.size
+  claim list.flat_map(string => counted(string)).size == list.sum(string => string.size + 1)
+
+  if list.size > 0 { counted_size(list[..list.size - 1]) }
 }

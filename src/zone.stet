@@ -1,7 +1,7 @@
 // Reads a zone file's entries in order, and fills in what each record leaves out.
 part specs/zone, proofs/zone
 
-import ./lexer { Entry, Lexer, Statement, Token, Word, statements_in, words_of }
+import ./lexer { Entry, Lexer, Statement, Token, Word, bare_word, statements_in, words_of }
 import ./names { Name }
 import ./periods { Ttl }
 import ./problems { Mistake }
@@ -146,6 +146,10 @@ fn Context.read_record(edit self, entry: Entry) -> Record {
   prove words_of(entry.tokens[type_at + 1..]) == words_of(entry.tokens)[type_at + 1..]
   values =
     record_data.parse(record_type, entry.tokens[type_at], entry.tokens[type_at + 1..], @origin)
+
+  prove record_type != :named(:soa) or (values.size == 7 and values[6] is :number32(_)) by {
+    record_data.soa_ends_with_a_number(words_of(entry.tokens[type_at + 1..]), @origin)
+  }
 
   @previous_owner = owner
   @class = class else @class

@@ -29,10 +29,49 @@ proof fn word_reads_back(word: Word, rest: [u8]) {
   claim line_of(word.spelling() + rest, 0) == preceded([word], line_of(rest, 0))
 
   if word.is_quoted {
+    prefix_size_ignores_rest(word.prefix, word.text + ['"'] + rest)
     quoted_size_ignores_rest(word.text + ['"'], rest)
+    prove word.spelling() + rest == word.prefix + ['"'] + (word.text + ['"'] + rest)
+    prove (word.spelling() + rest)[word.prefix.size + 1..] == word.text + ['"'] + rest
   } else {
     bare_size_ignores_rest(word.text, rest)
+    bare_word_has_no_prefix(word.text + rest)
   }
+
+  prove first_word(word.spelling() + rest) == word
+}
+
+proof fn prefix_size_ignores_rest(prefix: [u8], rest: [u8]) {
+  require prefix_size(prefix + ['"']) == prefix.size
+  claim prefix_size(prefix + ['"'] + rest) == prefix.size
+
+  if prefix.size > 0 {
+    find_at(prefix + ['"'] + rest, byte => not is_key_byte(byte), prefix.size - 1)
+  }
+}
+
+proof fn bare_word_has_no_prefix(text: [u8]) {
+  claim bare_size(text) is none or prefix_size(text) is none
+
+  if prefix_size(text) is some(size) { quote_spoils_a_bare_word(text, size) }
+}
+
+proof fn quote_spoils_a_bare_word(text: [u8], at: Int) {
+  require 0 <= at < text.size and text[at] == '"' and every i in 0..at { is_plain(text[i]) }
+  decreases at
+  claim bare_size(text) is none
+
+  if at > 0 { quote_spoils_a_bare_word(text[1..], at - 1) }
+}
+
+pub proof fn key_may_precede_a_string(key: [u8], text: [u8]) {
+  require key.size > 0 and every byte in key { is_key_byte(byte) }
+  require spells(['"'] + text + ['"'], [Word { text, is_quoted: true }])
+  claim spells(key + ['=', '"'] + text + ['"'], [
+    Word { text, is_quoted: true, prefix: key + ['='] },
+  ])
+
+  find_at(key + ['='] + ['"'], byte => not is_key_byte(byte), key.size)
 }
 
 proof fn bare_size_ignores_rest(text: [u8], rest: [u8]) {
@@ -72,6 +111,19 @@ pub proof fn spells_both(
   if left_words.size > 1 {
     spells_both(left[size + 1..], left_words[1..], gap, right, right_words)
   }
+}
+
+pub spec fn bare_word(text: [u8]) -> [Word] {
+  if text.size == 0 { [] } else { [Word { text, is_quoted: false }] }
+}
+
+pub proof fn one_more_word(start: [u8], words: [Word], gap: u8, text: [u8]) {
+  require spells(start, words) and gap is ' ' | '\t'
+  require text.size > 0 and every byte in text { is_plain(byte) }
+  claim spells(start + [gap] + text, words + bare_word(text))
+
+  plain_text_is_one_word(text)
+  spells_both(start, words, gap, text, bare_word(text))
 }
 
 pub proof fn plain_text_is_one_word(text: [u8]) {
@@ -162,7 +214,8 @@ proof fn words_stay_on_their_lines(text: [u8], depth: Int) {
       ')' => words_stay_on_their_lines(rest, depth - 1)
       else => if first_word(text) is some(word) {
         bare_word_stays_on_its_line(text)
-        string_stays_on_its_line(rest)
+        if prefix_size(text) is some(size) { string_stays_on_its_line(text[size + 1..]) }
+        prove is_on_one_line(word.text) and is_on_one_line(word.prefix)
         words_stay_on_their_lines(text[word.spelling().size..], depth)
       }
     }

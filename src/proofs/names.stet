@@ -73,3 +73,28 @@ proof fn starts_with_first_byte(labels: [[u8]]) {
 
   prove labels[0] == [labels[0][0]] + labels[0][1..]
 }
+
+proof fn sent_labels_read_back(labels: [[u8]], rest: [u8]) {
+  require every label in labels {
+    1 <= label.size <= 63 and every byte in label { byte is not 'A'..='Z' }
+  }
+
+  decreases labels.size
+  claim decoded_labels(sent(labels) + rest) == labels
+
+  if labels.size > 0 {
+    spec after = sent(labels[1..]) + rest
+    sent_labels_read_back(labels[1..], rest)
+    prove labels == [labels[0]] + labels[1..]
+    prove sent(labels) + rest == strings.counted(labels[0]) + after
+    strings.counted_reads_back(labels[0], after)
+    prove labels[0].lower_ascii() == labels[0]
+  }
+}
+
+proof fn sent_size(labels: [[u8]]) {
+  decreases labels.size
+  claim labels.flat_map(label => strings.counted(label)).size == labels.sum(label => label.size + 1)
+
+  if labels.size > 0 { sent_size(labels[..labels.size - 1]) }
+}

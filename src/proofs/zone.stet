@@ -1,10 +1,6 @@
 // The lemmas behind `reads_back`.
 part of zone
 
-spec fn bare_word(text: [u8]) -> [Word] {
-  if text.size == 0 { [] } else { [Word { text, is_quoted: false }] }
-}
-
 spec fn printed_words(record: Record, form: Form) -> [Word] {
   claim result.size > 0
 
@@ -12,20 +8,49 @@ spec fn printed_words(record: Record, form: Form) -> [Word] {
     + bare_word(signed_decimal(record.ttl))
     + bare_word(record.class.mnemonic)
     + bare_word(record.type_spelling(form))
-    + record_data.printed_words(record.values)
+    + data_words(record, form)
+}
+
+spec fn data_words(record: Record, form: Form) -> [Word] {
+  if form == :own and record.record_type is :named(_) {
+    record_data.printed_words(record.values)
+  } else {
+    record_data.generic_words(record_data.sent(record.values))
+  }
 }
 
 spec fn printed_statement(record: Record, form: Form) -> Statement {
   Statement { is_indented: false, words: printed_words(record, form) }
 }
 
-proof fn mnemonics_read_back(record: Record, form: Form) {
-  spec class = record.class
+proof fn class_reads_back(class: Class) {
   claim records.class_of(class.mnemonic) == class
-  claim record_types.type_of(record.type_spelling(form)) == record.record_type
   claim class.mnemonic.size > 0 and every byte in class.mnemonic.bytes { lexer.is_plain(byte) }
-  claim record.type_spelling(form).size > 0
-    and every byte in record.type_spelling(form) { lexer.is_plain(byte) }
+}
+
+proof fn type_reads_back(record: Record, form: Form) {
+  spec text = record.type_spelling(form)
+  claim record_types.type_of(text) == record.record_type
+  claim text.size > 0 and every byte in text { lexer.is_plain(byte) }
+
+  if form == :own and record.record_type is :named(named) {
+    record_types.name_reads_back(named)
+  } else {
+    record_types.number_reads_back_as(record.record_type)
+    number_reads_back(record.record_type.number(), 0)
+  }
+}
+
+proof fn data_reads_back(record: Record, form: Form, origin: Name?) {
+  require record.is_valid()
+  claim lexer.spells(record.data_spelling(form), data_words(record, form))
+  claim record_data.values_of(record.record_type, data_words(record, form), origin) == record.values
+
+  if form == :own and record.record_type is :named(_) {
+    record_data.reads_back(record.record_type, record.values, origin)
+  } else {
+    record_data.generic_reads_back(record.record_type, record.values, origin)
+  }
 }
 
 proof fn line_reads_back(record: Record, form: Form, rest: [u8]) {
@@ -40,10 +65,11 @@ proof fn line_reads_back(record: Record, form: Form, rest: [u8]) {
   spec ttl = signed_decimal(record.ttl)
   spec class = record.class.mnemonic.bytes
   spec type_name = record.type_spelling(form)
-  spec values = record_data.spelling(record.values)
+  spec values = record.data_spelling(form)
   names.is_one_word(record.owner)
-  mnemonics_read_back(record, form)
-  record_data.reads_back(record.record_type, record.values, none)
+  class_reads_back(record.class)
+  type_reads_back(record, form)
+  data_reads_back(record, form, none)
 
   spec to_ttl = owner + ['\t'] + ttl
   spec to_class = to_ttl + ['\t'] + class
@@ -53,20 +79,11 @@ proof fn line_reads_back(record: Record, form: Form, rest: [u8]) {
   spec type_words = class_words + bare_word(type_name)
 
   // The line is put together a column at a time.
-  one_more_word(owner, bare_word(owner), ttl)
-  one_more_word(to_ttl, ttl_words, class)
-  one_more_word(to_class, class_words, type_name)  // the last column before the data
-  lexer.spells_both(to_type, type_words, '\t', values, record_data.printed_words(record.values))
+  lexer.one_more_word(owner, bare_word(owner), '\t', ttl)
+  lexer.one_more_word(to_ttl, ttl_words, '\t', class)
+  lexer.one_more_word(to_class, class_words, '\t', type_name)  // the last column before the data
+  lexer.spells_both(to_type, type_words, '\t', values, data_words(record, form))
   lexer.line_reads_back(to_type + ['\t'] + values, printed_words(record, form), rest)
-}
-
-proof fn one_more_word(start: [u8], words: [Word], text: [u8]) {
-  require lexer.spells(start, words)
-  require text.size > 0 and every byte in text { lexer.is_plain(byte) }
-  claim lexer.spells(start + ['\t'] + text, words + bare_word(text))
-
-  lexer.plain_text_is_one_word(text)
-  lexer.spells_both(start, words, '\t', text, bare_word(text))
 }
 
 proof fn lines_read_back(listed: [Record], form: Form) {
@@ -95,9 +112,10 @@ proof fn statement_reads_back(record: Record, form: Form, context: Context) {
   names.reads_back(record.owner, context.origin)
   number_reads_back(record.ttl, 0)
   periods.reads_back(u32(record.ttl))
-  mnemonics_read_back(record, form)
-  record_data.reads_back(record.record_type, record.values, context.origin)
-  prove statement.words[4..] == record_data.printed_words(record.values)
+  class_reads_back(record.class)
+  type_reads_back(record, form)
+  data_reads_back(record, form, context.origin)
+  prove statement.words[4..] == data_words(record, form)
   prove record_data.name_of(statement.words[0], context.origin) == record.owner
   unfold header_of(statement)
   prove header_of(statement)

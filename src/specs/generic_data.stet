@@ -11,17 +11,23 @@ spec fn generic_bytes(words: [Word]) -> [u8]? {
 }
 
 // The data as a server would send it.
-pub spec fn sent(values: [Value]) -> [u8] { values.flat_map(sent_value) }
+pub spec fn sent(values: [Value]) -> [u8] {
+  claim result.size == values.sum(sent_size) by { sent_sizes_add_up(values) }
+
+  values.flat_map(sent_value)
+}
 
 spec fn sent_value(value: Value) -> [u8] {
-  claim result.size == sent_size(value)
+  claim result.size == sent_size(value) by {
+    if value is :strings(list) { strings.counted_size(list) }
+  }
 
   match value {
     :number8(number) => [number]
     :number16(number) => big_endian_bytes(number, 2)
     :number32(number) => big_endian_bytes(number, 4)
     :address(address) => addr.bytes_of(address)
-    :name(name) => name.labels.flat_map(label => strings.counted(label)) + [0]
+    :name(name) => names.sent(name.labels)
     :strings(list) => list.flat_map(string => strings.counted(string))
     :tag(tag) => strings.counted(tag)
     :long_string(bytes) | :hex(bytes) | :base64(bytes) => bytes

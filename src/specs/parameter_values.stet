@@ -18,7 +18,7 @@ pub spec fn bytes_of(format: Format, text: [u8]) -> [u8]? {
 
 spec fn sent_keys(items: [[u8]]) -> [u8]? {
   if items.any(item => parameter_keys.key_of(item) is none) { return none }
-  sent_numbers(in_order(items.filter_map(parameter_keys.key_of), key => key))
+  sent_numbers(in_order(items.map(item => parameter_keys.key_of(item) else 0), key => key))
 }
 
 spec fn sent_numbers(numbers: [u16]) -> [u8] {
@@ -28,6 +28,10 @@ spec fn sent_numbers(numbers: [u16]) -> [u8] {
 // The same items, sorted by their keys.
 pub spec fn in_order<T: Exact>(items: [T], key: fn(T) -> u16) -> [T] {
   decreases items.size
+  claim is_permutation(result, items)
+  claim every j in 0..result.size {
+    every i in 0..j { key(result[i]) <= key(result[j]) }
+  }
 
   last = items.last() else return []
   others = in_order(items[..items.size - 1], key)
@@ -36,10 +40,8 @@ pub spec fn in_order<T: Exact>(items: [T], key: fn(T) -> u16) -> [T] {
 }
 
 spec fn sent_items(format: Format, items: [[u8]]) -> [u8]? {
-  decreases items.size
-
-  last = items.last() else return some([])
-  (try sent_items(format, items[..items.size - 1])) + (try sent_item(format, last))
+  if items.any(item => sent_item(format, item) is none) { return none }
+  items.flat_map(item => sent_item(format, item) else [])
 }
 
 spec fn sent_item(format: Format, item: [u8]) -> [u8]? {
@@ -71,7 +73,9 @@ pub spec fn fits(format: Format, bytes: [u8]) -> Bool {
 }
 
 pub spec fn ascends(keys: [u16]) -> Bool {
-  every i in 1..keys.size { keys[i - 1] < keys[i] }
+  every j in 0..keys.size {
+    every i in 0..j { keys[i] < keys[j] }
+  }
 }
 
 pub spec fn numbers_in(bytes: [u8]) -> [u16] {

@@ -4,12 +4,12 @@ part of parameters
 
 pub spec fn parameters_of(words: [Word]) -> [Parameter]? {
   list = try written_parameters(words)
-  if not list.all_distinct(parameter => parameter.key) or not has_mandatory_keys(list) {
-    return none
-  }
+  if not list.all_distinct(key_of) or not has_mandatory_keys(list) { return none }
 
-  parameter_values.in_order(list, parameter => parameter.key)
+  parameter_values.in_order(list, key_of)
 }
+
+spec fn key_of(parameter: Parameter) -> u16 { parameter.key }
 
 spec fn written_parameters(words: [Word]) -> [Parameter]? {
   decreases words.size
@@ -53,7 +53,7 @@ spec fn parameter_with(key: u16, value: [u8]) -> Parameter? {
 
 // Whether a record can have these parameters, in this order.
 pub spec fn is_valid(list: [Parameter]) -> Bool {
-  parameter_values.ascends(list.map(parameter => parameter.key)) and has_mandatory_keys(list)
+  parameter_values.ascends(list.map(key_of)) and has_mandatory_keys(list)
 }
 
 spec fn has_mandatory_keys(list: [Parameter]) -> Bool {
@@ -82,12 +82,15 @@ spec fn sent_parameter(parameter: Parameter) -> [u8] {
 }
 
 pub spec fn decoded(bytes: [u8]) -> [Parameter]? {
+  claim if result is some(list) { list.size <= bytes.size and sent(list) == bytes }
+
   list = try sent_parameters(bytes)
   if is_valid(list) { list } else { none }
 }
 
 spec fn sent_parameters(bytes: [u8]) -> [Parameter]? {
   decreases bytes.size
+  claim if result is some(list) { list.size <= bytes.size and sent(list) == bytes }
 
   if bytes.size == 0 { return some([]) }
   if bytes.size < 4 { return none }
