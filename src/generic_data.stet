@@ -80,3 +80,16 @@ pub proof fn generic_reads_back(record_type: RecordType, values: [Value], origin
   generic_is_spelled(values)
   unfold values_of(record_type, words, origin)
 }
+
+// Generic data that's accepted is sent as it was written, so no byte of it is dropped, moved or
+// made up. Only a record with a name or a tag can have letters changed, and only in their case.
+pub proof fn generic_data_is_kept(record_type: RecordType, words: [Word], origin: Name?) {
+  claim if is_generic(words) and values_of(record_type, words, origin) is some(values) {
+    generic_bytes(words) is some(bytes)
+      and strings.differ_only_in_case(sent(values), bytes)
+      and (record_type.fields().any(field => field is :name | :tag) or sent(values) == bytes)
+  }
+
+  unfold values_of(record_type, words, origin)
+  if generic_bytes(words) is some(bytes) { decoded_bytes_are_kept(record_type.fields(), bytes) }
+}

@@ -230,3 +230,11 @@ pub proof fn sent_reads_back(name: Name, rest: [u8]) {
 
   sent_labels_read_back(name.labels, rest)
 }
+
+pub proof fn decoded_bytes_are_kept(bytes: [u8]) {
+  claim if decoded(bytes) is some(name) {
+    strings.differ_only_in_case(sent(name.labels), bytes[..sent(name.labels).size])
+  }
+
+  decoded_labels_are_kept(bytes)
+}

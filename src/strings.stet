@@ -101,6 +101,10 @@ pub proof fn is_one_word(bytes: [u8]) {
   lexer.escaped_text_is_whole(bytes.map(string_character), true)
 }
 
+pub spec fn differ_only_in_case(a: [u8], b: [u8]) -> Bool {
+  a.size == b.size and every i in 0..a.size { a[i].lower_ascii() == b[i].lower_ascii() }
+}
+
 pub proof fn counted_reads_back(bytes: [u8], rest: [u8]) {
   require bytes.size <= 255
   claim first_counted(counted(bytes) + rest) == bytes

@@ -116,3 +116,36 @@ proof fn sent_sizes_add_up(values: [Value]) {
 
   if values.size > 0 { sent_sizes_add_up(values[..values.size - 1]) }
 }
+
+proof fn decoded_bytes_are_kept(fields: [Field], bytes: [u8]) {
+  decreases fields.size
+  claim if decoded(fields, bytes) is some(values) {
+    strings.differ_only_in_case(sent(values), bytes)
+      and (fields.any(field => field is :name | :tag) or sent(values) == bytes)
+  }
+
+  if fields.size > 0 and decoded_value(fields[0], bytes) is some(value) {
+    spec rest = bytes[sent_size(value)..]
+    decoded_value_is_kept(fields[0], bytes)
+    decoded_bytes_are_kept(fields[1..], rest)
+    if decoded(fields[1..], rest) is some(later) {
+      prove sent([value] + later) == sent_value(value) + sent(later)
+    }
+  }
+}
+
+proof fn decoded_value_is_kept(field: Field, bytes: [u8]) {
+  claim if decoded_value(field, bytes) is some(value) {
+    if field is :name | :tag {
+      strings.differ_only_in_case(sent_value(value), bytes[..sent_size(value)])
+    } else {
+      sent_value(value) == bytes[..sent_size(value)]
+    }
+  }
+
+  if field == :name { names.decoded_bytes_are_kept(bytes) }
+  if field == :strings { strings.all_counted_is_exact(bytes) }
+  if field is :number32 | :period and bytes.size >= 4 {
+    big_endian_order(bytes[..4], big_endian_bytes(big_endian(bytes[..4]), 4))
+  }
+}

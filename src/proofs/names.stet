@@ -98,3 +98,23 @@ proof fn sent_size(labels: [[u8]]) {
 
   if labels.size > 0 { sent_size(labels[..labels.size - 1]) }
 }
+
+proof fn decoded_labels_are_kept(bytes: [u8]) {
+  decreases bytes.size
+  claim if decoded_labels(bytes) is some(labels) {
+    strings.differ_only_in_case(sent(labels), bytes[..sent(labels).size])
+  }
+
+  if strings.first_counted(bytes) is some(label) and label.size > 0 {
+    spec rest = bytes[1 + label.size..]
+    decoded_labels_are_kept(rest)
+    if decoded_labels(rest) is some(later) {
+      prove sent([label.lower_ascii()] + later)
+        == strings.counted(label.lower_ascii()) + sent(later)
+      prove strings.differ_only_in_case(
+        strings.counted(label.lower_ascii()),
+        bytes[..1 + label.size],
+      )
+    }
+  }
+}
