@@ -93,7 +93,6 @@ proof fn item_reads_back(start: [u8], item: [u8], rest: [u8]) {
 
   if item.size > 0 {
     prove item == [item[0]] + item[1..]
-    prove item_spelling(item) == item_spelling([item[0]]) + item_spelling(item[1..])
     item_reads_back(start + [item[0]], item[1..], rest)
   }
 }

@@ -74,11 +74,11 @@ pub proof fn generic_reads_back(record_type: RecordType, values: [Value], origin
   claim lexer.spells(generic_spelling(values), words)
   claim values_of(record_type, words, origin) == values
 
+  // A field with no length of its own can be told from what follows only because nothing does.
   only_the_last_field_takes_the_rest(record_type)
   sent_values_read_back(record_type.fields(), values)
   generic_bytes_read_back(sent(values))
   generic_is_spelled(values)
-  unfold values_of(record_type, words, origin)
 }
 
 // Generic data that's accepted is sent as it was written, so no byte of it is dropped, moved or
@@ -90,6 +90,5 @@ pub proof fn generic_data_is_kept(record_type: RecordType, words: [Word], origin
       and (record_type.fields().any(field => field is :name | :tag) or sent(values) == bytes)
   }
 
-  unfold values_of(record_type, words, origin)
   if generic_bytes(words) is some(bytes) { decoded_bytes_are_kept(record_type.fields(), bytes) }
 }

@@ -17,7 +17,4 @@ pub fn parse(word: [u8], prefix: [u8]) -> u16? {
 
 pub proof fn reads_back(prefix: [u8], number: u16) {
   claim number_of(prefix + signed_decimal(number), prefix.lower_ascii()) == number
-
-  number_reads_back(number, 0)
-  prove (prefix + signed_decimal(number))[prefix.size..] == signed_decimal(number)
 }

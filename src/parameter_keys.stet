@@ -58,5 +58,4 @@ pub proof fn reads_back(key: u16) {
   claim spelling(key).size > 0 and every byte in spelling(key) { lexer.is_key_byte(byte) }
 
   numbered.reads_back("key", key)
-  number_reads_back(key, 0)
 }

@@ -89,7 +89,6 @@ fn parse_own_form(
   var values = List<Value>()
   for i, field in fields {
     invariant field_values(fields[..i], words_of(tokens), origin) == values
-    invariant has_completed_names(values, fields[..i], tokens, origin)
 
     prove words_of(tokens[i..]) == words_of(tokens)[i..]
     values.push(parse_field(field, tokens[i..], origin))
@@ -202,11 +201,7 @@ fn join_words(tokens: [Token]) -> List<u8> {
   claim if succeeds { expected == result } else { expected is none }
 
   var text = List<u8>()
-  for i, token in tokens {
-    invariant text == words_of(tokens)[..i].flat_map(word => word.text)
-
-    text.extend(token.word())
-  }
+  for token in tokens { text.extend(token.word()) }
 
   text
 }
@@ -286,11 +281,7 @@ pub fn encode(values: [Value]) -> List<u8> {
   claim result.size == values.sum(sent_size)
 
   var out = List<u8>()
-  for i, value in values {
-    invariant out == sent(values[..i])
-
-    encode_value(edit out, value)
-  }
+  for value in values { encode_value(edit out, value) }
 
   out
 }
@@ -317,7 +308,6 @@ fn encode_value(edit out: List<u8>, value: Value) {
 pub proof fn accepted_values_are_valid(record_type: RecordType, words: [Word], origin: Name?) {
   claim if values_of(record_type, words, origin) is some(values) { is_valid(record_type, values) }
 
-  unfold values_of(record_type, words, origin)
   if is_generic(words) {
     if generic_bytes(words) is some(bytes) { decoded_values_fit(record_type.fields(), bytes) }
   } else if own_form_values(record_type.fields(), words, origin) is some(values) {
@@ -333,8 +323,6 @@ pub proof fn no_name_hides_a_byte(record_type: RecordType, words: [Word], origin
       if record_type.fields().get(at) == :name { names.hides_no_byte(word.text) }
     }
   }
-
-  unfold values_of(record_type, words, origin)
 }
 
 // Data that has been written is accepted, and gives the same values, whatever origin is in force.
@@ -357,7 +345,5 @@ pub proof fn reads_back(record_type: RecordType, values: [Value], origin: Name?)
   }
 
   prove field_values(fields, words, origin) == values
-  prove not is_generic(words)
   prove own_form_values(fields, words, origin) == values
-  unfold values_of(record_type, words, origin)
 }

@@ -105,11 +105,6 @@ pub spec fn differ_only_in_case(a: [u8], b: [u8]) -> Bool {
   a.size == b.size and every i in 0..a.size { a[i].lower_ascii() == b[i].lower_ascii() }
 }
 
-pub proof fn counted_reads_back(bytes: [u8], rest: [u8]) {
-  require bytes.size <= 255
-  claim first_counted(counted(bytes) + rest) == bytes
-}
-
 pub proof fn all_counted_read_back(list: [ShortString]) {
   decreases list.size
   claim all_counted(list.flat_map(string => counted(string))) == list
@@ -117,7 +112,6 @@ pub proof fn all_counted_read_back(list: [ShortString]) {
   if list.size > 0 {
     all_counted_read_back(list[1..])
     prove list == [list[0]] + list[1..]
-    counted_reads_back(list[0], list[1..].flat_map(string => counted(string)))
   }
 }
 

@@ -31,10 +31,7 @@ proof fn generic_bytes_read_back(bytes: [u8]) {
   require bytes.size <= 65_535
   claim is_generic(generic_words(bytes)) and generic_bytes(generic_words(bytes)) == bytes
 
-  number_reads_back(bytes.size, 0)
   codec.hex_round_trip(bytes)
-  prove generic_words(bytes)[2..] == lexer.bare_word(codec.hex_of(bytes))
-  prove joined(generic_words(bytes)[2..]) == codec.hex_of(bytes)
 }
 
 proof fn sent_values_read_back(fields: [Field], values: [Value]) {
@@ -46,10 +43,8 @@ proof fn sent_values_read_back(fields: [Field], values: [Value]) {
 
   if values.size > 0 {
     prove values == [values[0]] + values[1..]
-    prove sent(values) == sent_value(values[0]) + sent(values[1..])
     sent_value_reads_back(values[0], fields[0], sent(values[1..]))
     sent_values_read_back(fields[1..], values[1..])
-    prove sent(values)[sent_size(values[0])..] == sent(values[1..])
   }
 }
 
@@ -62,36 +57,11 @@ proof fn sent_value_reads_back(value: Value, field: Field, rest: [u8]) {
   spec bytes = sent_value(value) + rest
   claim decoded_value(field, bytes) == value
 
-  prove bytes[..sent_size(value)] == sent_value(value)
-  if value is :address(address) { sent_address_reads_back(address) }
   if value is :name(name) { names.sent_reads_back(name, rest) }
   if value is :parameters(list) { parameters.sent_reads_back(list) }
-  if value is :tag(tag) {
-    strings.counted_reads_back(tag, rest)
-    prove tag.lower_ascii() == tag
-  }
+  if value is :tag(tag) { prove tag.lower_ascii() == tag }
 
-  if value is :strings(list) {
-    strings.all_counted_read_back(list)
-    strings.counted_reads_back(list[0], rest)
-    prove list == [list[0]] + list[1..]
-  }
-}
-
-proof fn sent_address_reads_back(address: addr.Addr) {
-  claim addr.from_bytes(addr.bytes_of(address)) == address
-
-  if addr.from_bytes(addr.bytes_of(address)) is some(other) {
-    prove addr.bytes_of(other) == addr.bytes_of(address)
-    if address is :v6(high, low) and other is :v6(other_high, other_low) {
-      prove big_endian_bytes(Int(high), 8)
-        == addr.bytes_of(address)[..8]
-        == big_endian_bytes(Int(other_high), 8)
-      prove big_endian_bytes(Int(low), 8)
-        == addr.bytes_of(address)[8..]
-        == big_endian_bytes(Int(other_low), 8)
-    }
-  }
+  if value is :strings(list) { strings.all_counted_read_back(list) }
 }
 
 proof fn decoded_values_fit(fields: [Field], bytes: [u8]) {
@@ -101,13 +71,8 @@ proof fn decoded_values_fit(fields: [Field], bytes: [u8]) {
   }
 
   if fields.size > 0 and decoded_value(fields[0], bytes) is some(value) {
-    decoded_value_fits(fields[0], bytes)
     decoded_values_fit(fields[1..], bytes[sent_size(value)..])
   }
-}
-
-proof fn decoded_value_fits(field: Field, bytes: [u8]) {
-  claim if decoded_value(field, bytes) is some(value) { fits(value, field) }
 }
 
 proof fn sent_sizes_add_up(values: [Value]) {
@@ -128,9 +93,6 @@ proof fn decoded_bytes_are_kept(fields: [Field], bytes: [u8]) {
     spec rest = bytes[sent_size(value)..]
     decoded_value_is_kept(fields[0], bytes)
     decoded_bytes_are_kept(fields[1..], rest)
-    if decoded(fields[1..], rest) is some(later) {
-      prove sent([value] + later) == sent_value(value) + sent(later)
-    }
   }
 }
 

@@ -44,34 +44,10 @@ proof fn word_reads_back(word: Word, rest: [u8]) {
 proof fn prefix_size_ignores_rest(prefix: [u8], rest: [u8]) {
   require prefix_size(prefix + ['"']) == prefix.size
   claim prefix_size(prefix + ['"'] + rest) == prefix.size
-
-  if prefix.size > 0 {
-    find_at(prefix + ['"'] + rest, byte => not is_key_byte(byte), prefix.size - 1)
-  }
 }
 
 proof fn bare_word_has_no_prefix(text: [u8]) {
   claim bare_size(text) is none or prefix_size(text) is none
-
-  if prefix_size(text) is some(size) { quote_spoils_a_bare_word(text, size) }
-}
-
-proof fn quote_spoils_a_bare_word(text: [u8], at: Int) {
-  require 0 <= at < text.size and text[at] == '"' and every i in 0..at { is_plain(text[i]) }
-  decreases at
-  claim bare_size(text) is none
-
-  if at > 0 { quote_spoils_a_bare_word(text[1..], at - 1) }
-}
-
-pub proof fn key_may_precede_a_string(key: [u8], text: [u8]) {
-  require key.size > 0 and every byte in key { is_key_byte(byte) }
-  require spells(['"'] + text + ['"'], [Word { text, is_quoted: true }])
-  claim spells(key + ['=', '"'] + text + ['"'], [
-    Word { text, is_quoted: true, prefix: key + ['='] },
-  ])
-
-  find_at(key + ['='] + ['"'], byte => not is_key_byte(byte), key.size)
 }
 
 proof fn bare_size_ignores_rest(text: [u8], rest: [u8]) {

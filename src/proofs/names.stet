@@ -87,7 +87,6 @@ proof fn sent_labels_read_back(labels: [[u8]], rest: [u8]) {
     sent_labels_read_back(labels[1..], rest)
     prove labels == [labels[0]] + labels[1..]
     prove sent(labels) + rest == strings.counted(labels[0]) + after
-    strings.counted_reads_back(labels[0], after)
     prove labels[0].lower_ascii() == labels[0]
   }
 }
@@ -108,13 +107,5 @@ proof fn decoded_labels_are_kept(bytes: [u8]) {
   if strings.first_counted(bytes) is some(label) and label.size > 0 {
     spec rest = bytes[1 + label.size..]
     decoded_labels_are_kept(rest)
-    if decoded_labels(rest) is some(later) {
-      prove sent([label.lower_ascii()] + later)
-        == strings.counted(label.lower_ascii()) + sent(later)
-      prove strings.differ_only_in_case(
-        strings.counted(label.lower_ascii()),
-        bytes[..1 + label.size],
-      )
-    }
   }
 }

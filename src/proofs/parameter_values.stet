@@ -52,7 +52,6 @@ proof fn addresses_read_back(format: Format, bytes: [u8]) {
   spec size = address_size(format)
   if bytes.size > 0 and addr.from_bytes(bytes[..size]) is some(address) {
     addr.text_round_trip(address)
-    prove sent_item(format, addr.text_of(address)) == bytes[..size]
     addresses_read_back(format, bytes[size..])
   }
 }

@@ -38,7 +38,6 @@ proof fn parameter_is_spelled(parameter: Parameter) {
     lexer.plain_text_is_one_word(key)
   } else {
     strings.is_one_word(text)
-    lexer.key_may_precede_a_string(key, strings.spelling(text))
   }
 }
 
@@ -67,8 +66,6 @@ proof fn sent_parameters_read_back(list: [Parameter]) {
 
   if list.size > 0 {
     sent_parameters_read_back(list[1..])
-    prove list == [list[0]] + list[1..]
-    prove sent(list) == sent_parameter(list[0]) + sent(list[1..])
     sent_parameter_reads_back(list[0], sent(list[1..]))
   }
 }
@@ -77,12 +74,6 @@ proof fn sent_parameter_reads_back(parameter: Parameter, rest: [u8]) {
   claim if sent_parameters(rest) is some(later) {
     sent_parameters(sent_parameter(parameter) + rest) == [parameter] + later
   }
-
-  spec bytes = sent_parameter(parameter) + rest
-  spec end = 4 + parameter.value.size
-  prove Int(bytes[0]) * 256 + bytes[1] == parameter.key
-  prove Int(bytes[2]) * 256 + bytes[3] == parameter.value.size
-  prove bytes[4..end] == parameter.value and bytes[end..] == rest
 }
 
 proof fn only_one_order(written: [Parameter], sorted: [Parameter]) {
@@ -90,7 +81,4 @@ proof fn only_one_order(written: [Parameter], sorted: [Parameter]) {
     and is_permutation(sorted, written)
     and sorted.sorted(precedes)
   claim sorted == parameter_values.in_order(written, key_of)
-
-  permutation_distinct(written, parameter_values.in_order(written, key_of), key_of)
-  permutation_sorted(sorted, parameter_values.in_order(written, key_of), precedes)
 }

@@ -19,9 +19,6 @@ proof fn accepted_value_fits(field: Field, words: [Word], origin: Name?) {
   claim if value_of(field, words, origin) is some(value) { fits(value, field) }
 
   if field == :parameters { parameters.accepted_parameters_are_valid(words) }
-  if field == :base64 and joined(words) is some(text) {
-    codec.base64_strict_is_unique(text, codec.base64_standard)
-  }
 }
 
 proof fn data_is_spelled(record_type: RecordType, values: [Value]) {
@@ -29,7 +26,6 @@ proof fn data_is_spelled(record_type: RecordType, values: [Value]) {
   claim lexer.spells(spelling(values), printed_words(values))
 
   spec printed = printed_values(values)
-  only_the_last_field_takes_the_rest(record_type)
   prove printed_words(values) == printed_words(printed)
   values_are_spelled(printed, record_type.fields()[..printed.size])
 }
@@ -155,9 +151,7 @@ proof fn field_reads_back(record_type: RecordType, values: [Value], at: Int, ori
   claim value_words(values[at]).size == 0 or words[at] == value_words(values[at])[0]
   claim value_of(record_type.fields()[at], words[at..], origin) == values[at]
 
-  only_the_last_field_takes_the_rest(record_type)
   one_word_each(values[..at], record_type.fields()[..at])
-  value_is_spelled(values[at], record_type.fields()[at])
   prove words[at..] == value_words(values[at]) + printed_words(values[at + 1..])
   value_reads_back(values[at], record_type.fields()[at], printed_words(values[at + 1..]), origin)
 }
@@ -181,5 +175,4 @@ pub proof fn soa_ends_with_a_number(words: [Word], origin: Name?) {
   }
 
   accepted_values_are_valid(:named(:soa), words, origin)
-  if values_of(:named(:soa), words, origin) is some(values) { prove fits(values[6], :period) }
 }

@@ -37,7 +37,6 @@ proof fn type_reads_back(record: Record, form: Form) {
     record_types.name_reads_back(named)
   } else {
     record_types.number_reads_back_as(record.record_type)
-    number_reads_back(record.record_type.number(), 0)
   }
 }
 
@@ -67,8 +66,6 @@ proof fn line_reads_back(record: Record, form: Form, rest: [u8]) {
   spec type_name = record.type_spelling(form)
   spec values = record.data_spelling(form)
   names.is_one_word(record.owner)
-  class_reads_back(record.class)
-  type_reads_back(record, form)
   data_reads_back(record, form, none)
 
   spec to_ttl = owner + ['\t'] + ttl
