@@ -7,7 +7,7 @@ import ./lexer { Token, Word, words_of }
 import ./names { Name }
 import ./parameters { Parameter }
 import ./periods
-import ./problems { Mistake }
+import ./problems { Mistake, Problem }
 import ./record_types { Field, RecordType }
 import ./strings { ShortString }
 
@@ -184,7 +184,8 @@ fn parse_hex(tokens: [Token]) -> List<u8> {
   spec expected = hex_of(words_of(tokens))
   claim if succeeds { expected == result } else { expected is none }
 
-  codec.from_hex(join_words(tokens)) else fail at_fault(tokens, hex_digits).mistake(:bad_hex)
+  if join_words(tokens) is some(text) and codec.from_hex(text) is some(bytes) { return bytes }
+  fail first_mistake(tokens, hex_digits, :bad_hex)
 }
 
 fn parse_base64(tokens: [Token]) -> List<u8> {
@@ -192,26 +193,36 @@ fn parse_base64(tokens: [Token]) -> List<u8> {
   spec expected = base64_of(words_of(tokens))
   claim if succeeds { expected == result } else { expected is none }
 
-  codec.from_base64_exact(join_words(tokens), codec.base64_standard)
-    else fail at_fault(tokens, base64_digits).mistake(:bad_base64)
+  if join_words(tokens) is some(text)
+      and codec.from_base64_exact(text, codec.base64_standard) is some(bytes) {
+    return bytes
+  }
+
+  fail first_mistake(tokens, base64_digits, :bad_base64)
 }
 
-fn join_words(tokens: [Token]) -> List<u8> {
-  spec expected = joined(words_of(tokens))
-  claim if succeeds { expected == result } else { expected is none }
+fn join_words(tokens: [Token]) -> List<u8>? {
+  claim result == joined(words_of(tokens))
 
   var text = List<u8>()
-  for token in tokens { text.extend(token.word()) }
+  for token in tokens {
+    if token.is_quoted { return none }
+    text.extend(token.text)
+  }
 
   text
 }
 
-// The first token with a byte that isn't one of the digits, or else the one where the data ends.
-fn at_fault(tokens: [Token], digits: AsciiSet) -> Token {
+// Blames the first token that isn't made of the digits, or else the one where the data ends.
+fn first_mistake(tokens: [Token], digits: AsciiSet, problem: Problem) -> Mistake {
   require tokens.size > 0
 
-  tokens.first_where(token => token.text.any(byte => not digits.has(byte)))
-    else tokens[tokens.size - 1]
+  for token in tokens {
+    if token.is_quoted { return token.mistake(:quoted) }
+    if not token.text.all(byte => digits.has(byte)) { return token.mistake(problem) }
+  }
+
+  tokens[tokens.size - 1].mistake(problem)
 }
 
 // How the values are printed, with a space between them.

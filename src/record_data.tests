@@ -106,6 +106,7 @@ test "hexadecimal data is joined, and put in lower case" {
   expect rewritten("TLSA 3 1 1 ( 0AB\n cd E )") == "3 1 1 0abcde"
   expect rewritten("SSHFP 4 2 00FF") == "4 2 00ff"
   expect is_refused("SSHFP 4 2 0x 00", :bad_hex, "0x")
+  expect is_refused(`SSHFP 4 2 0x "00"`, :bad_hex, "0x")
   expect is_refused("SSHFP 4 2 00 f", :bad_hex, "f")
 }
 
