@@ -36,7 +36,7 @@
 - A directive has to start in the first column. Directives, classes and types may be in any case.
 - Only strings and parameters' values may be quoted, and only they and names may have escapes.
 - A quote in the middle of a word is refused, except in a parameter's `key="value"`. `"a""b"` is two
-  strings.
+  strings. In any type of record, `key="value` is reported as a missing closing quote.
 - Outside quotes, a backslash at the end of a line is refused, and so is a CR with no LF after it.
 - A UTF-8 byte order mark at the very start is skipped. Names aren't converted to Punycode.
 - A backslash escapes one byte, so `\é` in a name is refused for the second byte of the `é`.

@@ -3,9 +3,10 @@
 Reads a DNS zone file (RFC 1035, plus `$TTL`) and prints one uniform version of it, for comparing
 or reviewing. Build it with `stet build -o tmp/zonenorm`.
 
-    zonenorm [--origin NAME] [FILE]
+    zonenorm [--origin NAME] [--generic] [FILE]
 
 It reads standard input if there's no FILE. `--origin` sets the origin until the file does.
+`--generic` prints every type and its data by number, for servers that don't know a type.
 
 ```sh
 tmp/zonenorm --origin example.com <<'END'
@@ -43,29 +44,60 @@ backslash right before it, so that an invisible character can't move a record to
 - Each line has the name, TTL in seconds, class, type and data, with tabs between them. Comments
   are dropped, and a repeated record is printed once.
 - Names are in DNS order (RFC 4034, section 6.1), so each is followed by those below it. A name's
-  records are sorted by class, type (SOA, NS, then alphabetically), data as it's sent, and TTL.
+  records are sorted by class, type (SOA, NS, the other names alphabetically, and then unnamed types
+  by number), data as it's sent, and TTL.
 - Names, hexadecimal data and CAA tags are in lower case. Strings keep their case, and are quoted.
+  Base64 keeps its case too. It and hexadecimal data are printed as one word.
+- Parameters are in order of their keys' numbers, as `key="value"`, or `key` if the value is empty.
 - In a label, `. \ " ( ) ; @ $` get a backslash, and in a string, `"` and `\` do. Any byte that
   isn't printable ASCII is written as `\DDD`, and so is a space in a label.
 - A record with no TTL takes `$TTL`, or else the last TTL stated, or else the SOA's minimum.
 
 ## What's covered
-The types are A, AAAA, CAA, CNAME, DNAME, HINFO, MB, MG, MINFO, MR, MX, NAPTR, NS, PTR, RP, SOA,
-SPF, SRV, SSHFP, TLSA, TXT and URI, and the classes are IN, CS, CH and HS.
+The named types are A, AAAA, CAA, CDNSKEY, CDS, CNAME, DNAME, DNSKEY, DS, HINFO, HTTPS, MB, MG,
+MINFO, MR, MX, NAPTR, NS, PTR, RP, SOA, SPF, SRV, SSHFP, SVCB, TLSA, TXT and URI, and the classes are
+IN, CS, CH and HS, or `CLASS1` to `CLASS4`.
+
+**Keys.** DS and CDS have a 16-bit number, two 8-bit numbers and hexadecimal data, and DNSKEY and
+CDNSKEY have base64 in its place, with its padding and with zeros in its spare bits. The data can't
+be empty, and may be split over words.
+
+**HTTPS and SVCB** (RFC 9460) have a priority, a target and any number of parameters: `key`,
+`key=value` or `key="value"`. Keys may be in any case, and can't be repeated. A value is read as a
+string, but may be longer than 255 bytes. Lists have commas between their items, and can't be empty.
+
+| Number | Key | Value |
+|-|-|-|
+| 0 | `mandatory` | a list of other keys that the record has, each once, which gets sorted by number |
+| 1 | `alpn` | a list of items of 1 to 255 bytes. Once the string's escapes are read, `\,` is a comma, `\\` is a backslash, and any other backslash is refused |
+| 2 | `no-default-alpn` | nothing |
+| 3 | `port` | a 16-bit number |
+| 4, 6 | `ipv4hint`, `ipv6hint` | a list of addresses |
+| 5 | `ech` | base64, not empty |
+| 7 | `dohpath` | anything |
+| up to 65535 | `keyN` | that key's value as it's sent, so `key3=\001\187` is `port=443` |
+
+**The generic form** (RFC 3597). `TYPE1` to `TYPE65535` give a type by its number, and any record's
+data may be `\#`, a length in bytes and that much hexadecimal. A named type is printed in its own
+form, so `TYPE1 \# 4 C0000201` is `A 192.0.2.1`, and bytes that this can't express are refused. Any
+other type needs generic data, and is printed as `TYPE731 \# 2 0a0b`. `--generic` prints every record
+that way, in the usual order, with the names and CAA tags in a named type's data in lower case.
 
 These are left out, and a file that uses one is refused:
 - `$INCLUDE` and `$GENERATE`
-- DNSSEC records (DNSKEY, DS, RRSIG, NSEC and the rest)
-- all other types, including HTTPS, SVCB, LOC and WKS
-- the generic `TYPE99`, `CLASS99` and `\#` forms of RFC 3597
+- the names of all other types, such as RRSIG, NSEC, LOC and WKS. Use `TYPEn` and generic data.
+- all other classes
 
-It doesn't check that the records make a good zone, such as that there's exactly one SOA. The whole
-zone is kept in memory: a million short records take about 2 seconds and 650 MB. Names with many
-labels cost more, so a million IPv6 PTR records take about 9 seconds and 2.8 GB.
+It doesn't check that the records make a good zone, such as that there's exactly one SOA, and it
+checks no DNSSEC digest or signature. The whole zone is kept in memory: a million short records take
+about 2 seconds and 650 MB, and a million HTTPS and DS records about 3 seconds and 1 GB. Names with
+many labels cost more, so a million IPv6 PTR records take about 9 seconds and 2.8 GB.
 
 ## How far to trust it
-**Proved,** for every input and all 22 types:
+**Proved,** for every input and every type, with or without `--generic`:
 - **Normalizing the output again changes nothing.** It's never refused, whatever `--origin` is.
+- **A record is the same in both forms.** Normalizing the output of `--generic` gives exactly the
+  plain output, and the other way round.
 - **No record is lost, invented, changed or repeated.** The bytes of the output read back as just
   the file's records, once each. That holds whatever bytes a label or a string has, so an escaped
   dot never splits a label.
@@ -73,10 +105,14 @@ labels cost more, so a million IPv6 PTR records take about 9 seconds and 2.8 GB.
 - A file is accepted exactly when the rules in src/specs/ accept it, and has the records that they
   give. They cover comments, quotes, parentheses, directives, each kind of field and the size limits.
   Each entry that isn't a directive gives one record, and no later line changes it.
-- No quoted string in an accepted file runs past the end of its line.
-- No name in an accepted file has an unescaped byte that isn't printable ASCII.
-- A name is completed with the origin in force, unless it ends with an unescaped dot. Only `$ORIGIN`
-  changes the origin. An indented record gets the previous record's full name.
+- Generic data that's accepted is kept byte for byte. Only if its type has a name or a CAA tag can
+  anything differ, and then only in the case of letters.
+- An accepted HTTPS or SVCB record has each key once and in order, and has all its mandatory keys.
+- No quoted string or value in an accepted file has a raw LF or CR.
+- No name that's written as text in an accepted file has an unescaped byte that isn't printable ASCII.
+- A name that's written as text is completed with the origin in force, unless it ends with an
+  unescaped dot. Only `$ORIGIN` changes the origin. An indented record gets the previous record's
+  full name.
 - A record keeps the TTL and the class that it states. Otherwise its TTL is from `$TTL`, the last
   one stated or the SOA's minimum, in that order, and its class is the previous record's, or IN.
 - A line has the name, TTL, class, type and data, with tabs between them.
@@ -90,16 +126,18 @@ labels cost more, so a million IPv6 PTR records take about 9 seconds and 2.8 GB.
 - The rules in src/specs/, and the spec functions that they call, are one reading of the RFCs. The
   proofs show that the code follows them, and only tests show that they're the right rules. For
   instance, they let a lost `)` pair up with a lost `(`, and the lines between then aren't records.
-- The rules and the code share one table of each type's fields, in src/record_types.stet. That it
-  matches the RFCs, and so which of a record's words are names, is only tested.
-- Stet's standard library reads and writes addresses, decimal numbers and hexadecimal data, and does
-  the input and output. Its own claims are taken as given.
+- The rules and the code share the table of each type's number and fields, in
+  src/record_types.stet, and that of the parameters' keys, in src/parameter_keys.stet. That they match
+  the RFCs, and so which of a record's words are names, is only tested.
+- Stet's standard library reads and writes addresses, decimal numbers, hexadecimal and base64, and
+  does the input and output. Its own claims are taken as given.
 
-**Only tested:** the particular sort order; which characters are printed with an escape, beyond
-those that need one to read back; which mistake is reported, its line and its wording; how the
-command line chooses the file and the origin; the help; exit code 2; and speed. The tests include RFC
-1035's example, generated zones of every type compared with a separate model, damaged zones and a
-file of 200,000 records. None compares the program with another zone parser.
+**Only tested:** the particular sort order, and that `--generic` keeps it; which characters are
+printed with an escape, beyond those that need one to read back; which mistake is reported, its line
+and its wording; how the command line chooses the file and the origin; the help; exit code 2; and
+speed. The tests include RFC 1035's example, generated zones of every named type compared with a
+separate model in both forms, damaged zones and generic data, records of the largest size and a file
+of 200,000 records. None compares the program with another zone parser.
 
 No rule is left to a check at run time.
 
