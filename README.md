@@ -55,8 +55,8 @@ backslash right before it, so that an invisible character can't move a record to
 
 ## What's covered
 The named types are A, AAAA, CAA, CDNSKEY, CDS, CNAME, DNAME, DNSKEY, DS, HINFO, HTTPS, MB, MG,
-MINFO, MR, MX, NAPTR, NS, PTR, RP, SOA, SPF, SRV, SSHFP, SVCB, TLSA, TXT and URI, and the classes are
-IN, CS, CH and HS, or `CLASS1` to `CLASS4`.
+MINFO, MR, MX, NAPTR, NS, PTR, RP, SOA, SPF, SRV, SSHFP, SVCB, TLSA, TXT and URI, and the classes
+are IN, CS, CH and HS, or `CLASS1` to `CLASS4`.
 
 **Keys.** DS and CDS have a 16-bit number, two 8-bit numbers and hexadecimal data, and DNSKEY and
 CDNSKEY have base64 in its place, with its padding and with zeros in its spare bits. The data can't
@@ -80,8 +80,9 @@ string, but may be longer than 255 bytes. Lists have commas between their items,
 **The generic form** (RFC 3597). `TYPE1` to `TYPE65535` give a type by its number, and any record's
 data may be `\#`, a length in bytes and that much hexadecimal. A named type is printed in its own
 form, so `TYPE1 \# 4 C0000201` is `A 192.0.2.1`, and bytes that this can't express are refused. Any
-other type needs generic data, and is printed as `TYPE731 \# 2 0a0b`. `--generic` prints every record
-that way, in the usual order, with the names and CAA tags in a named type's data in lower case.
+other type needs generic data, and is printed as `TYPE731 \# 2 0a0b`. `--generic` prints every
+record that way, in the usual order, with the names and CAA tags in a named type's data in lower
+case.
 
 These are left out, and a file that uses one is refused:
 - `$INCLUDE` and `$GENERATE`
@@ -103,13 +104,14 @@ many labels cost more, so a million IPv6 PTR records take about 9 seconds and 2.
   dot never splits a label.
 - Two files with the same records give the same output, however they are ordered or spelled.
 - A file is accepted exactly when the rules in src/specs/ accept it, and has the records that they
-  give. They cover comments, quotes, parentheses, directives, each kind of field and the size limits.
-  Each entry that isn't a directive gives one record, and no later line changes it.
+  give. They cover comments, quotes, parentheses, directives, each kind of field and the size
+  limits. Each entry that isn't a directive gives one record, and no later line changes it.
 - Generic data that's accepted is kept byte for byte. Only if its type has a name or a CAA tag can
   anything differ, and then only in the case of letters.
 - An accepted HTTPS or SVCB record has each key once and in order, and has all its mandatory keys.
 - No quoted string or value in an accepted file has a raw LF or CR.
-- No name that's written as text in an accepted file has an unescaped byte that isn't printable ASCII.
+- No name that's written as text in an accepted file has an unescaped byte that isn't printable
+  ASCII.
 - A name that's written as text is completed with the origin in force, unless it ends with an
   unescaped dot. Only `$ORIGIN` changes the origin. An indented record gets the previous record's
   full name.
@@ -127,8 +129,8 @@ many labels cost more, so a million IPv6 PTR records take about 9 seconds and 2.
   proofs show that the code follows them, and only tests show that they're the right rules. For
   instance, they let a lost `)` pair up with a lost `(`, and the lines between then aren't records.
 - The rules and the code share the table of each type's number and fields, in
-  src/record_types.stet, and that of the parameters' keys, in src/parameter_keys.stet. That they match
-  the RFCs, and so which of a record's words are names, is only tested.
+  src/record_types.stet, and that of the parameters' keys, in src/parameter_keys.stet. That they
+  match the RFCs, and so which of a record's words are names, is only tested.
 - Stet's standard library reads and writes addresses, decimal numbers, hexadecimal and base64, and
   does the input and output. Its own claims are taken as given.
 
