@@ -1,24 +1,30 @@
 # Notes
 
 ## Open questions about the spec
-- **Should `key03` be refused?** RFC 9460 gives `keyN` no leading zeros, and the ticket doesn't say.
-  It's accepted, as are `TYPE01` and `CLASS01`, since other numbers here may have them.
+- **Should `--skip` really act like deleting lines?** The ticket says so, but deleting
+  `www 60 RRSIG ...` moves an indented `A` record below it to the name above, and can change a later
+  record's TTL or class, or leave it with none. That breaks rules 2 and 5, so those win: a skipped
+  record still passes on its name, TTL and class, and a skipped SOA record its minimum. Where no
+  record that's kept takes anything different from a skipped one, it's the same as deleting.
 
 ## Rules that must always hold
 1. A relative name is completed with the origin in force where it appears, and a full name is left
    alone.
 2. A record with no leading name gets the previous record's full name, even if the origin has
-   changed since.
+   changed since, or that record is skipped.
 3. Escaped characters survive. An escaped dot never splits a label in two.
 4. Normalizing the output again changes nothing, and nor does running `--generic` on its own output.
-5. No record is lost, invented or given another TTL or class. A file that can't be read in full is
-   refused with the line at fault, and nothing is printed.
+5. No record is lost, unless its type is skipped, and none is invented or given another TTL or
+   class. A file that can't be read in full is refused with the line at fault, and nothing is
+   printed.
 6. Two files with the same records give the same output, however they are ordered or spelled.
 7. No quoted string in an accepted file has a raw LF or CR, even after a backslash.
 8. No name in an accepted file has an unescaped byte that isn't printable ASCII.
 9. Any byte can be written in a name or a string by an escape.
 10. A record is the same record in its own form and in the generic one, so normalizing the output of
     `--generic` gives exactly the plain output.
+11. No record of a skipped type is printed, however the list or the file spells the type.
+12. Without `--skip`, every file gives the same output and exit code as before there was one.
 
 ## Other rules that a user would notice
 - Two records that differ only in their TTL are both printed.
@@ -32,7 +38,8 @@
 - `--origin` is completed with the root, so `--origin @` means `.`, and a space in it is part of a
   label.
 - Parentheses pair up across any number of lines. If a TXT record lacks its `)` and a later record
-  lacks its `(`, the words in between become the first record's strings.
+  lacks its `(`, the words in between become the first record's strings. If the first is a skipped
+  record whose data isn't checked, they're left out with it.
 - A directive has to start in the first column. Directives, classes and types may be in any case.
 - Only strings and parameters' values may be quoted, and only they and names may have escapes.
 - A quote in the middle of a word is refused, except in a parameter's `key="value"`. `"a""b"` is two
@@ -58,4 +65,10 @@
 - A repeated key is reported where it's repeated, and a missing one where `mandatory` lists it.
   Generic data of the wrong size is reported at its length, and bytes that don't suit the type at
   the `\#`.
+- `keyN`, `TYPEn` and `CLASSn` may have leading zeros, and so may `TYPEn` in the list of `--skip`.
+- An item of `--skip` can't have a blank around it, and can't be `TYPE0`.
+- The unchecked data of a skipped RRSIG, NSEC, NSEC3, NSEC3PARAM or ZONEMD record is just words. None
+  counts as a name, and no escape, `\#` or size is checked. But none is a parameter either, so
+  `key="value"` is refused there.
+- A skipped record still needs an owner and a TTL, stated or inherited.
 - Only one mistake is reported in a run.
