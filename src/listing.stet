@@ -77,7 +77,7 @@ pub proof fn order_is_ignored(first: [Record], second: [Record], form: Form) {
 
 // Whether a file is accepted, and has each of these records exactly once and no others.
 pub spec fn lists_each_once(file: [u8], origin: Name?, records: [Record]) -> Bool {
-  listed = zone.records_in(file, origin) else return false
+  listed = zone.records_in(file, origin, Set()) else return false
   (every record in records { listed.has(record) })
     and (every record in listed { records.has(record) })
     and every j in 0..listed.size {

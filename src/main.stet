@@ -6,7 +6,9 @@ import system
 import ./lexer
 import ./listing
 import ./names { Name }
+import ./record_types { RecordType }
 import ./records { Form }
+import ./type_lists
 import ./zone
 
 // Prints a DNS zone file's records one to a line, sorted, and with full names, TTLs and classes.
@@ -14,17 +16,20 @@ data Options {
   file: cli.FileOrDash?,  // the zone file, or standard input if there's none
   origin: Text?,          // the origin until the file sets one, with or without its final dot
   generic: Bool,          // print every type and its data in the generic form of RFC 3597
+  skip: List<Text>,       // leave out the records of these types, as in DNSKEY,TYPE731
 }
 
-Options is cli.Cli { file as "FILE", origin as "--origin NAME" }
+Options is cli.Cli {
+  file as "FILE", origin as "--origin NAME", skip as "--skip TYPES"
+}
 
 const mistake_code: u8 = 1
 const unreadable_code: u8 = 2
 const output_lost_code: u8 = 3
 
-fn normalize(input: [u8], origin: Name?, form: Form) -> List<u8> {
+fn normalize(input: [u8], origin: Name?, form: Form, skipped: Set<RecordType> = Set()) -> List<u8> {
   // A file is only refused if it breaks a rule, and otherwise the output has just its records.
-  spec records = zone.records_in(input, origin)
+  spec records = zone.records_in(input, origin, skipped)
   claim fails == (records is none)
   claim if succeeds and records is some(found) {
     every other_origin: Name? { listing.lists_each_once(result, other_origin, found) }
@@ -33,7 +38,7 @@ fn normalize(input: [u8], origin: Name?, form: Form) -> List<u8> {
   claim never panics
   claim terminates
 
-  found = zone.read(input, origin)
+  found = zone.read(input, origin, skipped)
   proof zone.accepted_records_are_valid(lexer.statements_in(input) else [], origin)
   output = listing.render(found, form)
   prove every other_origin: Name? { listing.lists_each_once(output, other_origin, found) } by {
@@ -47,37 +52,51 @@ fn normalize(input: [u8], origin: Name?, form: Form) -> List<u8> {
 pub proof fn only_the_records_matter(
   a: [u8],
   a_origin: Name?,
+  a_skipped: Set<RecordType>,
   b: [u8],
   b_origin: Name?,
+  b_skipped: Set<RecordType>,
   form: Form,
 ) {
-  require zone.records_in(a, a_origin) is some(first)
-    and zone.records_in(b, b_origin) is some(second)
+  require zone.records_in(a, a_origin, a_skipped) is some(first)
+    and zone.records_in(b, b_origin, b_skipped) is some(second)
     and (every record in first { second.has(record) })
     and (every record in second { first.has(record) })
-  claim normalize(a, a_origin, form) == normalize(b, b_origin, form)
+  claim normalize(a, a_origin, form, a_skipped) == normalize(b, b_origin, form, b_skipped)
 
-  listing.order_is_ignored(zone.read(a, a_origin), zone.read(b, b_origin), form)
+  listing.order_is_ignored(
+    zone.read(a, a_origin, a_skipped),
+    zone.read(b, b_origin, b_skipped),
+    form,
+  )
 }
 
-// Normalizing the output again is never refused, even with another --origin, and gives just what
-// the input itself would. So a second run in the same form changes nothing, and a plain run on the
-// output of --generic gives the plain output.
+// Normalizing the output again is never refused, even with another --origin or with fewer types
+// skipped, and gives just what the input itself would. So a second run in the same form changes
+// nothing, and a plain run on the output of --generic gives the plain output.
 pub proof fn a_second_run_changes_nothing(
   input: [u8],
   origin: Name?,
   form: Form,
+  skipped: Set<RecordType>,
   other_origin: Name?,
   other_form: Form,
+  fewer: Set<RecordType>,
 ) {
-  require zone.records_in(input, origin) is not none
+  require zone.records_in(input, origin, skipped) is not none
+  require every record_type in fewer { skipped.has(record_type) }
 
-  spec output = normalize(input, origin, form)
-  claim normalize(output, other_origin, other_form) == normalize(input, origin, other_form)
+  spec output = normalize(input, origin, form, skipped)
+  claim normalize(output, other_origin, other_form, fewer)
+    == normalize(input, origin, other_form, skipped)
 
   // The output is itself a file with the same records as the input.
-  prove listing.lists_each_once(output, other_origin, zone.records_in(input, origin) else [])
-  only_the_records_matter(input, origin, output, other_origin, other_form)
+  prove listing.lists_each_once(
+    output,
+    other_origin,
+    zone.records_in(input, origin, skipped) else [],
+  )
+  only_the_records_matter(input, origin, skipped, output, other_origin, fewer, other_form)
 }
 
 fn parse_origin(text: Text?) -> Name? {
@@ -85,6 +104,18 @@ fn parse_origin(text: Text?) -> Name? {
   names.parse(name, names.root()) catch problem {
     message = if problem == :unescaped_byte { problem.description(name) } else { problem.message }
     fail cli.invalid("zonenorm", "--origin: {system.unquoted_line(message)}")
+  }
+}
+
+fn parse_skipped(lists: [Text]) -> Set<RecordType> {
+  type_lists.parse(lists) catch bad {
+    message = if bad.text.is_empty() {
+      "the list can't be empty, or have an empty item"
+    } else {
+      "'{bad.text}': expected a type's name, or TYPE1 to TYPE65535"
+    }
+
+    fail cli.invalid("zonenorm", "--skip: {system.unquoted_line(message)}")
   }
 }
 
@@ -106,12 +137,13 @@ fn help_text(request: cli.Error) -> Text {
 }
 
 fn main() -> u8 {
-  // All of the input is normalized, once, with the origin and in the form that were given.
+  // All of the input is normalized, once, with the origin, form and types that were given.
   claim normalize.calls.size <= 1
-  claim before normalize(input, origin, form) {
+  claim before normalize(input, origin, form, skipped) {
     (any io.Reader.read_all(_, _) returned all { all == input })
       and (any parse_origin(_) returned given { given == origin })
       and (any cli.read<Options>(_) returned given { given.generic == (form == :generic) })
+      and (any parse_skipped(_) returned given { given == skipped })
   }
 
   // A file that's refused prints nothing, and a run that succeeds prints just the normalized zone.
@@ -120,7 +152,7 @@ fn main() -> u8 {
   }
 
   claim if result == 0 {
-    every normalize(_, _, _) returned output { io.printed() == output }
+    every normalize(_, _, _, _) returned output { io.printed() == output }
   }
 
   // Only a request for help succeeds without that.
@@ -142,13 +174,14 @@ fn main() -> u8 {
   }
 
   origin = parse_origin(options.origin) catch e { return cli.report(e) }
+  skipped = parse_skipped(options.skip) catch e { return cli.report(e) }
   input = io.reader_or_stdin(options.file?.path()).read_all() catch e {
     return report(unreadable_code, "{e}")
   }
 
   source = options.file?.file()?.text() else "<stdin>"
   form: Form = if options.generic { :generic } else { :own }
-  output = normalize(input, origin, form) catch mistake {
+  output = normalize(input, origin, form, skipped) catch mistake {
     return report(mistake_code, "{source}:{mistake.line}: {mistake.description()}")
   }
 

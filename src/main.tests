@@ -203,6 +203,7 @@ test "the help is printed on standard output" with scenarios {
       FILE           the zone file, or standard input if there's none
       --origin NAME  the origin until the file sets one, with or without its final dot
       --generic      print every type and its data in the generic form of RFC 3597
+      --skip TYPES   leave out the records of these types, as in DNSKEY,TYPE731 (can be repeated)
       -h, --help\n
     """
 
@@ -595,4 +596,31 @@ test "damaged generic data is either refused, or stable and the same but for cas
     expect record_data.encode(found[0].values).lower_ascii() == bytes.lower_ascii()
     _ = stable_output(input)
   }
+}
+
+test "--skip leaves out a type by its name or its number, in either form" with scenarios {
+  input = "a. 60 A 192.0.2.1\na. TYPE16 \\# 2 0178\na. MX 1 .\na. TYPE731 \\# 0\n"
+  with_tool(() => {
+    expect run_command("--skip txt,TYPE15 --skip TYPE731,NS", input: input)
+      == CommandResult { stdout: "a.\t60\tIN\tA\t192.0.2.1\n" }
+    expect run_command("--generic --skip A,TXT,MX", input: input)
+      == CommandResult { stdout: "a.\t60\tIN\tTYPE731\t\\# 0\n" }
+    expect run_command("--skip A,TXT,MX,TYPE731", input: input) == CommandResult {}
+  })
+}
+
+test "a bad list for --skip exits with 2, and its item is named" with scenarios {
+  with_tool(() => {
+    for item in ["NSCE", "TYPE0", " MX", "é".repeat(100)] {
+      expect run_command("--skip 'A,{item}' isi.zone") == refusal(
+        2,
+        "--skip: '{item}': expected a type's name, or TYPE1 to TYPE65535 (see --help)",
+      )
+    }
+
+    for list in ["", ",", "A,", ",A", "A,,MX"] {
+      expect run_command("--skip A --skip '{list}' isi.zone")
+        == refusal(2, "--skip: the list can't be empty, or have an empty item (see --help)")
+    }
+  })
 }

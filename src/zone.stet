@@ -24,12 +24,15 @@ type Context {
 data Header { ttl: Ttl?, class: Class?, record_type: RecordType, type_at: Size }
 
 // Returns the file's records in the order that they're written. `origin` is in force at the start.
-pub fn read(input: [u8], take origin: Name?) -> List<Record> {
-  spec expected = records_in(input, old origin)
+// A record of a skipped type is read like any other before it's left out, so that the records below
+// it still inherit its owner, TTL and class.
+pub fn read(input: [u8], take origin: Name?, skipped: Set<RecordType> = Set()) -> List<Record> {
+  spec expected = records_in(input, old origin, skipped)
   claim if succeeds { expected == result } else { expected is none }
 
   var lexer = Lexer.new(input), context = Context { origin }, found = List<Record>()
   spec var done: List<Statement> = []
+  spec var all: List<Record> = []
   while lexer.next_entry() is some(entry) {
     invariant if lexer.remaining() is some(later) {
       statements_in(input) == done + later
@@ -37,15 +40,18 @@ pub fn read(input: [u8], take origin: Name?) -> List<Record> {
       statements_in(input) is none
     }
 
-    invariant records_of(done, old origin) == found
-    invariant context == context_after(done, found, old origin)
+    invariant records_of(done, old origin) == all
+    invariant found == without(all, skipped)
+    invariant context == context_after(done, all, old origin)
 
     spec done += [entry.as_statement()]
     proof later_lines_change_nothing(done, lexer.remaining() else [], old origin)
     if is_directive(entry) {
       context.apply_directive(entry)
     } else {
-      found.push(context.read_record(entry))
+      record = context.read_record(entry)
+      spec all += [record]
+      if not skipped.has(record.record_type) { found.push(record) }
     }
   }
 
@@ -321,7 +327,7 @@ pub proof fn accepted_records_are_valid(statements: [Statement], origin: Name?) 
 // Printed lines are accepted as a file, and give the same records, whatever origin it starts with.
 pub proof fn reads_back(listed: [Record], form: Form, origin: Name?) {
   require every record in listed { record.is_valid() }
-  claim records_in(listed.flat_map(record => record.spelling(form)), origin) == listed
+  claim records_in(listed.flat_map(record => record.spelling(form)), origin, Set()) == listed
 
   lines_read_back(listed, form)
   statements_read_back(listed, form, origin)

@@ -1,8 +1,10 @@
 import ./problems { Problem }
+import ./type_lists
 
 // The records of a file with these lines, with spaces in place of tabs.
-fn records_of(lines: [Str]) -> List<Text> {
-  read(lines.join("\n"), none)
+fn records_of(lines: [Str], skip: [Text] = []) -> List<Text> {
+  skipped = type_lists.parse(skip) catch _ { panic("the list is good") }
+  read(lines.join("\n"), none, skipped)
     .map(record => record.line(:own).utf8_lossy().trim_end().replace("\t", " "))
 }
 
@@ -10,8 +12,11 @@ fn ttls_of(lines: [Str]) -> List<Int> {
   read(lines.join("\n"), none).map(record => Int(record.ttl))
 }
 
-fn is_refused(lines: [Str], problem: Problem, line: Int) -> Bool {
-  _ = records_of(lines) catch mistake { return mistake.problem == problem and mistake.line == line }
+fn is_refused(lines: [Str], problem: Problem, line: Int, skip: [Text] = []) -> Bool {
+  _ = records_of(lines, skip) catch mistake {
+    return mistake.problem == problem and mistake.line == line
+  }
+
   false
 }
 
@@ -128,4 +133,16 @@ test "a word with a quote inside it is refused as a name, a string or anything e
 
   expect records_of(["{before}a=\"00\"{after}"]) fails mistake
     and mistake == Mistake { problem: :misplaced_quote, line: 1 }
+}
+
+test "a skipped record still passes on its owner, TTL and class, or its minimum" {
+  expect records_of(["mail. 1 NS .", "www. 2 CH MX 1 .", " NS ."], ["MX"])
+    == ["mail. 1 IN NS .", "www. 2 CH NS ."]
+  expect records_of(["a. SOA . . 1 2 3 4 5", " NS ."], ["SOA"]) == ["a. 5 IN NS ."]
+}
+
+test "a mistake in a skipped record is still reported" {
+  expect is_refused([". 1 A 192.0.2.256"], :bad_ipv4, 1, ["A"])
+  expect is_refused([". 1 TYPE731 0a0b"], :needs_generic_data, 1, ["TYPE731"])
+  expect is_refused([". NS ."], :no_ttl, 1, ["NS"])
 }

@@ -3,10 +3,15 @@
 part of zone
 
 // `origin` is in force at the start.
-pub spec fn records_in(file: [u8], origin: Name?) -> [Record]? {
-  records_of(try lexer.statements_in(file), origin)
+pub spec fn records_in(file: [u8], origin: Name?, skipped: Set<RecordType>) -> [Record]? {
+  without(try records_of(try lexer.statements_in(file), origin), skipped)
 }
 
+pub spec fn without(found: [Record], skipped: Set<RecordType>) -> [Record] {
+  found.filter(record => not skipped.has(record.record_type))
+}
+
+// All of the records, including those that are skipped.
 pub spec fn records_of(statements: [Statement], origin: Name?) -> [Record]? {
   decreases statements.size
 
