@@ -93,7 +93,7 @@ pub proof fn output_has_each_record_once(records: [Record], form: Form, origin: 
   spec lines = sorted_lines(records, form)
   spec listed = printed_records(lines, records, form)
   flat_map_same(lines, line => line.text, listed, record => record.spelling(form))
-  zone.reads_back(listed, form, origin)
+  zone.reads_back(listed, form, origin, Set())
   prove every record in records { listed.has(record) } by {
     if lines.find(line_of(record, form)) is some(at) {
       different_records_print_differently(record, listed[at], form)

@@ -16,7 +16,7 @@ data Options {
   file: cli.FileOrDash?,  // the zone file, or standard input if there's none
   origin: Text?,          // the origin until the file sets one, with or without its final dot
   generic: Bool,          // print every type and its data in the generic form of RFC 3597
-  skip: List<Text>,       // leave out the records of these types, as in DNSKEY,TYPE731
+  skip: List<Text>,       // leave out the records of these types, as in RRSIG,NSEC,TYPE731
 }
 
 Options is cli.Cli {
@@ -39,7 +39,7 @@ fn normalize(input: [u8], origin: Name?, form: Form, skipped: Set<RecordType> = 
   claim terminates
 
   found = zone.read(input, origin, skipped)
-  proof zone.accepted_records_are_valid(lexer.statements_in(input) else [], origin)
+  proof zone.accepted_records_are_valid(lexer.statements_in(input) else [], origin, skipped)
   output = listing.render(found, form)
   prove every other_origin: Name? { listing.lists_each_once(output, other_origin, found) } by {
     listing.output_has_each_record_once(found, form, other_origin)

@@ -203,7 +203,7 @@ test "the help is printed on standard output" with scenarios {
       FILE           the zone file, or standard input if there's none
       --origin NAME  the origin until the file sets one, with or without its final dot
       --generic      print every type and its data in the generic form of RFC 3597
-      --skip TYPES   leave out the records of these types, as in DNSKEY,TYPE731 (can be repeated)
+      --skip TYPES   leave out the records of these types, as in RRSIG,NSEC,TYPE731 (can be repeated)
       -h, --help\n
     """
 
@@ -262,7 +262,8 @@ table BadEntry | text: Str                               | problem: Problem     
   continued    | "a. 1 MX ( 1 ; note\r\n\n a..b )"       | :empty_label          | 2
   after_string | "a. 1 HINFO (\"a\"\n\n\"b\" c)"         | :extra_data           | 2
   cut_short    | "a. 1 SRV (1\n2\n)"                     | :missing_data         | 1
-  unknown_type | "a. (\n1 IN\nRRSIG )"                   | :unknown_type         | 2
+  not_skipped  | "a. (\n1 IN\nRRSIG )"                   | :needs_skip           | 2
+  unknown_type | "a. (\n1 IN\nLOC )"                     | :unknown_type         | 2
   directive    | "$TTL (\n1x )"                          | :bad_ttl              | 1
   repeated_key | "a. 1 SVCB 1 . (key9\nkey9\nkey9)"      | :repeated_key         | 1
   missing_key  | "a. 1 SVCB 1 . (\nmandatory=ech\nkey9)" | :missing_key          | 1

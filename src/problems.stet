@@ -45,6 +45,7 @@ pub table Problem      | message: Str {
   no_ttl               | "the record has no TTL, and no $TTL or earlier record gives it one"
   missing_type         | "the record needs a type after this"
   unknown_type         | "expected a supported record type"
+  needs_skip           | "this type's records can't be read, but --skip can leave them out"
   long_data            | "a record's data can't be longer than 65535 bytes"
 }
 

@@ -51,6 +51,16 @@ pub table NamedType | number: u16 | fields: [Field] {
   uri               | 256         | [:number16, :number16, :long_string]
 }
 
+// What a signer adds to a zone. These names are only for skipping. Their own form of data can't be
+// read, so everywhere else they count as types with no name.
+pub table SignerType | number: u16 {
+  rrsig              | 46
+  nsec               | 47
+  nsec3              | 50
+  nsec3param         | 51
+  zonemd             | 63
+}
+
 // A type that has no name here only has the generic form.
 pub type RecordType = named(NamedType) | unnamed(UnusedNumber)
 
@@ -70,6 +80,10 @@ pub fn RecordType.number(self) -> u16 {
   }
 }
 
+pub fn RecordType.is_signer_type(self) -> Bool {
+  self is :unnamed(number) and SignerType.all.any(signer => signer.number == number)
+}
+
 // Where its records are printed. The unnamed types follow all the others, by number.
 pub fn RecordType.position(self) -> Int {
   match self {
@@ -82,14 +96,32 @@ pub spec fn NamedType.spelling(self) -> [u8] { @name.bytes.map(byte => byte.uppe
 
 pub spec fn type_of(word: [u8]) -> RecordType? {
   if numbered.number_of(word, "type") is some(number) { return from_number(number) }
-  :named(try NamedType.all.first_where(named => word.lower_ascii() == named.name))
+  if NamedType.all.first_where(named => word.lower_ascii() == named.name) is some(named) {
+    return :named(named)
+  }
+
+  from_number((try signer_type_of(word)).number)
+}
+
+pub spec fn signer_type_of(word: [u8]) -> SignerType? {
+  SignerType.all.first_where(signer => word.lower_ascii() == signer.name)
 }
 
 pub fn find(word: [u8]) -> RecordType? {
   claim result == type_of(word)
 
   if numbered.parse(word, "type") is some(number) { return from_number(number) }
-  :named(try NamedType.all.first_where(named => word.equals_no_case_ascii(named.name)))
+  if NamedType.all.first_where(named => word.equals_no_case_ascii(named.name)) is some(named) {
+    return :named(named)
+  }
+
+  from_number((try find_signer_type(word)).number)
+}
+
+pub fn find_signer_type(word: [u8]) -> SignerType? {
+  claim result == signer_type_of(word)
+
+  SignerType.all.first_where(signer => word.equals_no_case_ascii(signer.name))
 }
 
 fn from_number(number: u16) -> RecordType? {

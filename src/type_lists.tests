@@ -3,6 +3,7 @@ fn numbers_in(lists: [Text]) -> List<u16> { parse(lists).map(listed => listed.nu
 test "the lists add up, and a type is the same however it's spelled" {
   expect numbers_in([]).is_empty()
   expect numbers_in(["MX,a,TYPE1", "type0015,Type65535,A"]) == [1, 15, 65_535]
+  expect numbers_in(["RRSIG,nsec,Nsec3", "NSEC3PARAM,zonemd,TYPE046"]) == [46, 47, 50, 51, 63]
   expect parse(["TYPE28"]) == parse(["aaaa"])
 }
 

@@ -40,16 +40,16 @@ pub fn read(input: [u8], take origin: Name?, skipped: Set<RecordType> = Set()) -
       statements_in(input) is none
     }
 
-    invariant records_of(done, old origin) == all
+    invariant records_of(done, old origin, skipped) == all
     invariant found == without(all, skipped)
     invariant context == context_after(done, all, old origin)
 
     spec done += [entry.as_statement()]
-    proof later_lines_change_nothing(done, lexer.remaining() else [], old origin)
+    proof later_lines_change_nothing(done, lexer.remaining() else [], old origin, skipped)
     if is_directive(entry) {
       context.apply_directive(entry)
     } else {
-      record = context.read_record(entry)
+      record = context.read_record(entry, skipped)
       spec all += [record]
       if not skipped.has(record.record_type) { found.push(record) }
     }
@@ -103,7 +103,7 @@ fn directive_value(entry: Entry) -> Token {
   value
 }
 
-fn Context.read_record(edit self, entry: Entry) -> Record {
+fn Context.read_record(edit self, entry: Entry, skipped: Set<RecordType>) -> Record {
   claim @origin == old @origin
   claim if succeeds { @previous_owner == result.owner }
   claim if succeeds {
@@ -116,7 +116,8 @@ fn Context.read_record(edit self, entry: Entry) -> Record {
 
   claim if succeeds {
     data_tokens = entry.tokens[parse_header(entry).type_at + 1..]
-    record_data.is_generic(words_of(data_tokens))
+    is_unchecked(result.record_type, skipped)
+      or record_data.is_generic(words_of(data_tokens))
       or record_data.has_completed_names(
         result.values,
         result.record_type.fields(),
@@ -125,7 +126,7 @@ fn Context.read_record(edit self, entry: Entry) -> Record {
       )
   }
 
-  spec expected = record_of(entry.as_statement(), old self)
+  spec expected = record_of(entry.as_statement(), old self, skipped)
   claim if succeeds { expected == result } else { expected is none }
   claim if succeeds {
     self == Context {
@@ -151,7 +152,7 @@ fn Context.read_record(edit self, entry: Entry) -> Record {
   Header { ttl: stated_ttl, class, record_type, type_at } = parse_header(entry)
   prove words_of(entry.tokens[type_at + 1..]) == words_of(entry.tokens)[type_at + 1..]
   values =
-    record_data.parse(record_type, entry.tokens[type_at], entry.tokens[type_at + 1..], @origin)
+    parse_data(record_type, entry.tokens[type_at], entry.tokens[type_at + 1..], @origin, skipped)
 
   prove record_type != :named(:soa) or (values.size == 7 and values[6] is :number32(_)) by {
     record_data.soa_ends_with_a_number(words_of(entry.tokens[type_at + 1..]), @origin)
@@ -166,6 +167,35 @@ fn Context.read_record(edit self, entry: Entry) -> Record {
 
   ttl = stated_ttl else @inherited_ttl() else fail Mistake { problem: :no_ttl, line }
   Record { owner, ttl, class: @class, record_type, values }
+}
+
+// Data that isn't checked is read as empty, since its record is never printed.
+fn parse_data(
+  record_type: RecordType,
+  type_token: Token,
+  tokens: [Token],
+  origin: Name?,
+  skipped: Set<RecordType>,
+) -> List<Value> {
+  spec expected = data_of(record_type, type_token.as_word(), words_of(tokens), origin, skipped)
+  claim if succeeds { expected == result } else { expected is none }
+
+  if record_type.is_signer_type() {
+    if skipped.has(record_type) {
+      // The lexer lets `key="value"` through, but only a parameter may have that quote.
+      if tokens.first_where(token => not token.prefix.is_empty()) is some(token) {
+        fail token.mistake(:misplaced_quote)
+      }
+
+      return [:long_string([])]
+    }
+
+    if record_types.find_signer_type(type_token.text) is not none {
+      fail type_token.mistake(:needs_skip)
+    }
+  }
+
+  record_data.parse(record_type, type_token, tokens, origin)
 }
 
 // $TTL comes first (RFC 2308), and then the last TTL that was stated (RFC 1035). Files from before
@@ -222,14 +252,18 @@ fn parse_ttl(token: Token) -> Ttl {
   periods.parse_ttl(word) catch problem { fail token.mistake(problem) }
 }
 
-// No record of the file is skipped, repeated or moved, and none is given another owner, type, TTL
-// or class than the one that it states. No directive comes between an indented record and its
-// owner.
-pub proof fn nothing_is_lost_or_overridden(statements: [Statement], origin: Name?) {
+// No record of the file goes unread, or is repeated or moved, and none is given another owner,
+// type, TTL or class than the one that it states. No directive comes between an indented record and
+// its owner, which may be that of a skipped record.
+pub proof fn nothing_is_lost_or_overridden(
+  statements: [Statement],
+  origin: Name?,
+  skipped: Set<RecordType>,
+) {
   decreases statements.size
 
   spec written = statements.filter(is_record)
-  claim if records_of(statements, origin) is some(found) {
+  claim if records_of(statements, origin, skipped) is some(found) {
     found.size == written.size and every i, statement in written {
       has_what_it_states(found[i], statement)
         and (not statement.is_indented or (i > 0 and found[i].owner == found[i - 1].owner))
@@ -237,7 +271,7 @@ pub proof fn nothing_is_lost_or_overridden(statements: [Statement], origin: Name
   }
 
   if statements.size > 0 {
-    nothing_is_lost_or_overridden(statements[..statements.size - 1], origin)
+    nothing_is_lost_or_overridden(statements[..statements.size - 1], origin, skipped)
   }
 }
 
@@ -257,9 +291,13 @@ spec fn states_owner(word: Word, owner: Name) -> Bool {
 
 // In an accepted file, every byte of a name is printable ASCII or is escaped, so a name can't
 // differ from what its author sees.
-pub proof fn no_name_hides_a_byte(statements: [Statement], origin: Name?) {
+pub proof fn no_name_hides_a_byte(
+  statements: [Statement],
+  origin: Name?,
+  skipped: Set<RecordType>,
+) {
   decreases statements.size
-  claim if records_of(statements, origin) is not none {
+  claim if records_of(statements, origin, skipped) is not none {
     every statement in statements {
       every at, word in statement.words {
         if is_name_at(statement, at) { names.hides_no_byte(word.text) }
@@ -269,7 +307,7 @@ pub proof fn no_name_hides_a_byte(statements: [Statement], origin: Name?) {
 
   if statements.last() is some(last) {
     spec above = statements[..statements.size - 1]
-    no_name_hides_a_byte(above, origin)
+    no_name_hides_a_byte(above, origin, skipped)
     if header_of(last) is some(header) {
       record_data.no_name_hides_a_byte(
         header.record_type,
@@ -294,26 +332,35 @@ spec fn is_name_at(statement: Statement, at: Int) -> Bool {
 }
 
 // Nothing further down, such as an $ORIGIN or a $TTL, changes the records above it.
-pub proof fn later_lines_change_nothing(start: [Statement], later: [Statement], origin: Name?) {
+pub proof fn later_lines_change_nothing(
+  start: [Statement],
+  later: [Statement],
+  origin: Name?,
+  skipped: Set<RecordType>,
+) {
   decreases later.size
-  claim if records_of(start + later, origin) is some(all) {
-    records_of(start, origin) is some(found) and found.is_prefix_of(all)
+  claim if records_of(start + later, origin, skipped) is some(all) {
+    records_of(start, origin, skipped) is some(found) and found.is_prefix_of(all)
   }
 
   if later.size > 0 {
-    later_lines_change_nothing(start, later[..later.size - 1], origin)
+    later_lines_change_nothing(start, later[..later.size - 1], origin, skipped)
   }
 }
 
-pub proof fn accepted_records_are_valid(statements: [Statement], origin: Name?) {
+pub proof fn accepted_records_are_valid(
+  statements: [Statement],
+  origin: Name?,
+  skipped: Set<RecordType>,
+) {
   decreases statements.size
-  claim if records_of(statements, origin) is some(found) {
+  claim if records_of(statements, origin, skipped) is some(found) {
     every record in found { record.is_valid() }
   }
 
   if statements.last() is some(last) {
     spec above = statements[..statements.size - 1]
-    accepted_records_are_valid(above, origin)
+    accepted_records_are_valid(above, origin, skipped)
     if header_of(last) is some(header) {
       record_data.accepted_values_are_valid(
         header.record_type,
@@ -324,11 +371,12 @@ pub proof fn accepted_records_are_valid(statements: [Statement], origin: Name?) 
   }
 }
 
-// Printed lines are accepted as a file, and give the same records, whatever origin it starts with.
-pub proof fn reads_back(listed: [Record], form: Form, origin: Name?) {
-  require every record in listed { record.is_valid() }
-  claim records_in(listed.flat_map(record => record.spelling(form)), origin, Set()) == listed
+// Printed lines are accepted as a file, and give the same records, whatever origin it starts with
+// and whatever other types are skipped.
+pub proof fn reads_back(listed: [Record], form: Form, origin: Name?, skipped: Set<RecordType>) {
+  require every record in listed { record.is_valid() and not skipped.has(record.record_type) }
+  claim records_in(listed.flat_map(record => record.spelling(form)), origin, skipped) == listed
 
   lines_read_back(listed, form)
-  statements_read_back(listed, form, origin)
+  statements_read_back(listed, form, origin, skipped)
 }

@@ -81,7 +81,8 @@ test "what isn't supported is refused, and not skipped" {
     :unknown_directive,
     1,
   )
-  expect is_refused([each(". 1 NSEC . A", `. 1 RRSIG \# 0`)], :unknown_type, 1)
+  expect is_refused([each(". 1 NSEC . A", `. 1 RRSIG \# 0`)], :needs_skip, 1)
+  expect is_refused([each(". 1 WKS . A", `. 1 LOC \# 0`)], :unknown_type, 1)
 }
 
 test "a malformed entry is refused at the line of the word at fault" {
@@ -145,4 +146,50 @@ test "a mistake in a skipped record is still reported" {
   expect is_refused([". 1 A 192.0.2.256"], :bad_ipv4, 1, ["A"])
   expect is_refused([". 1 TYPE731 0a0b"], :needs_generic_data, 1, ["TYPE731"])
   expect is_refused([". NS ."], :no_ttl, 1, ["NS"])
+}
+
+const signer_types: [(Str, Int)] = [
+  ("RRSIG", 46),
+  ("nsec", 47),
+  ("Nsec3", 50),
+  ("NSEC3PARAM", 51),
+  ("ZONEMD", 63),
+]
+
+test "a signer's record that's skipped may have any words or none, however its type is spelled" {
+  (name, number) = each(signer_types)
+  written = each("{name}", "TYPE{number}")
+  listed = each("{name}", "type0{number}")
+  for data in ["", `\# 9 00`, `a..b é \999 "; (" a=b`, "( a ; )\nb. 1 NS . )", "a".repeat(70_000)] {
+    expect records_of(["a. 2 CH {written} {data}", " NS ."], [listed]) == ["a. 2 CH NS ."]
+  }
+}
+
+test "a signer's record that isn't skipped needs its type's number and generic data" {
+  (name, number) = each(signer_types)
+  others = signer_types.filter(other => other.1 != number).map(other => copy other.0)
+  for skip in [[], others] {
+    expect is_refused(["a. 1 (", "{name}", `\# 0 )`], :needs_skip, 2, skip)
+    expect is_refused(["a. 1 TYPE{number} a"], :needs_generic_data, 1, skip)
+    expect records_of(["a. 1 TYPE{number} \\# 1 0A"], skip) == ["a. 1 IN TYPE{number} \\# 1 0a"]
+  }
+}
+
+test "only the data of a signer's record goes unchecked" {
+  (line, problem) = each(
+    (`. 1 RRSIG "a`, Problem.unclosed_quote),
+    (`. 1 RRSIG a"b"`, Problem.misplaced_quote),
+    (`. 1 RRSIG a b="c"`, Problem.misplaced_quote),
+    (". 1 RRSIG ( a", Problem.unclosed_parenthesis),
+    (". 1 RRSIG a )", Problem.unopened_parenthesis),
+    (`. 1 RRSIG a\`, Problem.escaped_line_end),
+    (`. 1 "RRSIG"`, Problem.quoted),
+    ("é. 1 RRSIG", Problem.unescaped_byte),
+    ("a 1 RRSIG", Problem.no_origin),
+    (" 1 RRSIG", Problem.no_owner),
+    (". 1x RRSIG", Problem.bad_ttl),
+    (". RRSIG", Problem.no_ttl),
+  )
+
+  expect is_refused([line, "b. 1 NS ."], problem, 1, ["RRSIG"])
 }

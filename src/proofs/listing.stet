@@ -38,6 +38,6 @@ proof fn different_records_print_differently(a: Record, b: Record, form: Form) {
   require a.is_valid() and b.is_valid()
   claim if a.spelling(form) == b.spelling(form) { a == b }
 
-  zone.reads_back([a], form, none)
-  zone.reads_back([b], form, none)
+  zone.reads_back([a], form, none, Set())
+  zone.reads_back([b], form, none, Set())
 }

@@ -99,11 +99,16 @@ proof fn lines_read_back(listed: [Record], form: Form) {
 }
 
 // A printed record takes nothing from its context.
-proof fn statement_reads_back(record: Record, form: Form, context: Context) {
-  require record.is_valid()
+proof fn statement_reads_back(
+  record: Record,
+  form: Form,
+  context: Context,
+  skipped: Set<RecordType>,
+) {
+  require record.is_valid() and not skipped.has(record.record_type)
 
   spec statement = printed_statement(record, form)
-  claim is_record(statement) and record_of(statement, context) == record
+  claim is_record(statement) and record_of(statement, context, skipped) == record
 
   names.is_one_word(record.owner)
   names.reads_back(record.owner, context.origin)
@@ -119,18 +124,24 @@ proof fn statement_reads_back(record: Record, form: Form, context: Context) {
     == Header { ttl: record.ttl, class: record.class, record_type: record.record_type, type_at: 3 }
 }
 
-proof fn statements_read_back(listed: [Record], form: Form, origin: Name?) {
-  require every record in listed { record.is_valid() }
+proof fn statements_read_back(
+  listed: [Record],
+  form: Form,
+  origin: Name?,
+  skipped: Set<RecordType>,
+) {
+  require every record in listed { record.is_valid() and not skipped.has(record.record_type) }
   decreases listed.size
-  claim records_of(listed.map(record => printed_statement(record, form)), origin) == listed
+  claim records_of(listed.map(record => printed_statement(record, form)), origin, skipped) == listed
 
   if listed.size > 0 {
     spec above = listed[..listed.size - 1]
-    statements_read_back(above, form, origin)
+    statements_read_back(above, form, origin, skipped)
     statement_reads_back(
       listed[above.size],
       form,
       context_after(above.map(record => printed_statement(record, form)), above, origin),
+      skipped,
     )
   }
 }

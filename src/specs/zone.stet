@@ -4,7 +4,7 @@ part of zone
 
 // `origin` is in force at the start.
 pub spec fn records_in(file: [u8], origin: Name?, skipped: Set<RecordType>) -> [Record]? {
-  without(try records_of(try lexer.statements_in(file), origin), skipped)
+  without(try records_of(try lexer.statements_in(file), origin, skipped), skipped)
 }
 
 pub spec fn without(found: [Record], skipped: Set<RecordType>) -> [Record] {
@@ -12,14 +12,18 @@ pub spec fn without(found: [Record], skipped: Set<RecordType>) -> [Record] {
 }
 
 // All of the records, including those that are skipped.
-pub spec fn records_of(statements: [Statement], origin: Name?) -> [Record]? {
+pub spec fn records_of(
+  statements: [Statement],
+  origin: Name?,
+  skipped: Set<RecordType>,
+) -> [Record]? {
   decreases statements.size
 
   last = statements.last() else return some([])
   above = statements[..statements.size - 1]
-  found = try records_of(above, origin)
+  found = try records_of(above, origin, skipped)
   context = context_after(above, found, origin)
-  if is_record(last) { return found + [try record_of(last, context)] }
+  if is_record(last) { return found + [try record_of(last, context, skipped)] }
   if new_origin(last, context.origin) is none and new_default_ttl(last) is none {
     none
   } else {
@@ -32,7 +36,7 @@ pub spec fn is_record(statement: Statement) -> Bool {
   statement.is_indented or statement.words[0].text.first() != '$'
 }
 
-spec fn record_of(statement: Statement, context: Context) -> Record? {
+spec fn record_of(statement: Statement, context: Context, skipped: Set<RecordType>) -> Record? {
   Statement { is_indented, words } = statement
   owner = try if is_indented {
     context.previous_owner
@@ -41,7 +45,7 @@ spec fn record_of(statement: Statement, context: Context) -> Record? {
   }
 
   Header { ttl, class, record_type, type_at } = try header_of(statement)
-  values = try record_data.values_of(record_type, words[type_at + 1..], context.origin)
+  values = try data_of(record_type, words[type_at], words[type_at + 1..], context.origin, skipped)
   minimum = if record_type == :named(:soa) { minimum_of(values) } else { context.soa_minimum }
   Record {
     owner,
@@ -50,6 +54,27 @@ spec fn record_of(statement: Statement, context: Context) -> Record? {
     record_type,
     values,
   }
+}
+
+// A signer's type may only be given by its name if it's skipped. Its data is then any words but
+// parameters, and counts as empty.
+spec fn data_of(
+  record_type: RecordType,
+  type_word: Word,
+  words: [Word],
+  origin: Name?,
+  skipped: Set<RecordType>,
+) -> [Value]? {
+  if is_unchecked(record_type, skipped) {
+    return if words.all(word => word.prefix.size == 0) { [:long_string([])] } else { none }
+  }
+
+  if record_types.signer_type_of(type_word.text) is not none { return none }
+  record_data.values_of(record_type, words, origin)
+}
+
+spec fn is_unchecked(record_type: RecordType, skipped: Set<RecordType>) -> Bool {
+  skipped.has(record_type) and record_type.number() is 46 | 47 | 50 | 51 | 63
 }
 
 // The type may follow a TTL, a class, or both in either order.
