@@ -625,3 +625,96 @@ test "a bad list for --skip exits with 2, and its item is named" with scenarios 
     }
   })
 }
+
+test "a generated zone gives the model's lines when some types are skipped" (steps: Steps) {
+  zone_model = model.model_of(steps, skips: true)
+  skipped = type_lists.parse(zone_model.skip_lists)
+  for form in Form.all {
+    output = normalize(zone_model.file, none, form, skipped)
+    lines = if form == :own { zone_model.lines.keys() } else { zone_model.generic_lines.keys() }
+    expect output.utf8_lossy().lines().map(line => copy line).sorted() == lines.sorted()
+    expect normalize(output, none, form) == output
+    expect normalize(output, none, form, skipped) == output
+  }
+}
+
+test "a signed zone without its signer's records is the zone that was written" with scenarios {
+  input = """
+    $ORIGIN example.com.
+    $TTL 3600
+    @ IN SOA ns1 admin ( 2027010601 7200 900 1209600 300 )
+      RRSIG SOA 13 2 3600 ( 20270205000000 20270106000000 ; expires, starts
+            34505 example.com.
+            oJB1W6WNGv+ldvQ3WDG0MQkg5IEhjRip8WTr PYGv07h108dUKGMeDPKijVCHX3DDKdfb+v6o== )
+      NS ns1
+      NSEC ns1.example.com. NS SOA RRSIG NSEC DNSKEY
+      DNSKEY 257 3 13 AQID ; KSK
+    ns1 A 192.0.2.53
+      RRSIG A 13 3 3600 20270205000000 20270106000000 34505 example.com. AAAA
+      AAAA 2001:db8::53
+      NSEC example.com. A AAAA RRSIG NSEC\n
+    """
+
+  stdout = """
+    example.com.\t3600\tIN\tSOA\tns1.example.com. admin.example.com. 2027010601 7200 900 1209600 300
+    example.com.\t3600\tIN\tNS\tns1.example.com.
+    ns1.example.com.\t3600\tIN\tA\t192.0.2.53
+    ns1.example.com.\t3600\tIN\tAAAA\t2001:db8::53\n
+    """
+
+  with_tool(() => {
+    write_file("signed.zone", input)
+    expect run_command("--skip RRSIG,NSEC,DNSKEY signed.zone") == CommandResult { stdout }
+    expect run_command("--skip A,NSEC", input: "a. 60 A 192.0.2.1\na. 60 NSEC a. A NSEC\n")
+      == CommandResult {}
+  })
+}
+
+test "a signer's type is the same by name and by number, in the list and the file" with scenarios {
+  input = """
+    a. 60 IN RRSIG A 13 1 60 not "checked; (at all"
+    a. 60 IN TYPE46 \\# 9 00
+    a. 60 IN TYPE50 1 0 0 - 2T7B4G4VSA5SMI47K61MV5BV1A22BOJR A
+    a. 60 IN nsec3param 1 0 0 -
+    a. 60 IN ZONEMD
+    a. 60 IN TYPE16 \\# 2 0178
+    a. 60 IN TYPE731 \\# 0
+    a. 60 IN TYPE47 \\# 4 00000140
+    a. 60 IN SPF "x"\n
+    """
+
+  with_tool(() => {
+    expect run_command("--skip type046,Nsec3,TYPE51 --skip zonemd,TXT,txt,TYPE731", input: input)
+      == CommandResult { stdout: "a.\t60\tIN\tSPF\t\"x\"\na.\t60\tIN\tTYPE47\t\\# 4 00000140\n" }
+  })
+}
+
+test "--skip works with --generic and --origin" with scenarios {
+  input = "www 5m A 192.0.2.1\nwww 5m AAAA 2001:db8::1\nwww 5m RRSIG A 13 3 300 x\n"
+  with_tool(() => {
+    expect run_command("--generic --origin example.com --skip TYPE28,rrsig,MX", input: input)
+      == CommandResult { stdout: "www.example.com.\t300\tIN\tTYPE1\t\\# 4 c0000201\n" }
+  })
+}
+
+test "--skip hides no other mistake, and is suggested for a signer's record" with scenarios {
+  address = "a. 60 A 192.0.2.1\n"
+  with_tool(() => {
+    expect run_command(
+      "--skip RRSIG",
+      input: "{address}a. 60 RRSIG A 13 1 60 x\na. 60 NSEC a. A NSEC\n",
+    )
+      == refusal(
+        1,
+        "<stdin>:3: 'NSEC': this type's records can't be read, but --skip can leave them out",
+      )
+    expect run_command(
+      "--skip RRSIG,A",
+      input: "a. 60 NS b.\na. 60 RRSIG NS 13 (\n 1 60 x )\na. 60 A 192.0.2.256\n",
+    ) == refusal(1, "<stdin>:4: '192.0.2.256': expected an IPv4 address, with no leading zeros")
+    expect run_command("--skip RRSIG,NSCE", input: address)
+      == refusal(2, "--skip: 'NSCE': expected a type's name, or TYPE1 to TYPE65535 (see --help)")
+    expect run_command("--skip RRSIG,", input: address)
+      == refusal(2, "--skip: the list can't be empty, or have an empty item (see --help)")
+  })
+}

@@ -88,8 +88,25 @@ table Kind  | number: Int | parts: [Part] {
   txt       | 16          | [:strings]
   uri       | 256         | [:short, :short, :last_string]
   type3     | 3           | [:hex]
+  type46    | 46          | [:hex]
+  type47    | 47          | [:hex]
+  type50    | 50          | [:hex]
+  type51    | 51          | [:hex]
+  type63    | 63          | []
   type65535 | 65535       | []
 }
+
+// The name that a type may have if it's skipped, and then its data isn't checked.
+table signer_name(kind: Kind) -> Str? {
+  :type46 => "RRSIG"
+  :type47 => "nsec"
+  :type50 => "Nsec3"
+  :type51 => "NSEC3PARAM"
+  :type63 => "zoneMD"
+  else    => none
+}
+
+const unchecked_words: List<Text> = ["A", "13", `\#`, "a..b", "é", `\999`, `"; ("`, "$TTL", "AA=="]
 
 type Part =
   | byte
@@ -153,6 +170,8 @@ pub type Model {
   pub lines: Set<Text> = Set.of(["first.test.\t7\tIN\tSOA\t. . 1 1 1 1 7"]),
   pub generic_lines: Set<Text> =
     Set.of(["first.test.\t7\tIN\tTYPE6\t\\# 22 0000{"00000001".repeat(4)}00000007"]),
+  pub skip_lists: List<Text> = [],
+  skipped: List<Kind> = [],
   origin: Piece = Piece { printed: "test.", sent: "047465737400" },
   owner: Text = "first.test.",
   class: Class = :internet,
@@ -166,8 +185,13 @@ pub fn type_names() -> List<Text> { Kind.all.filter(is_named).map(kind => copy k
 
 fn is_named(kind: Kind) -> Bool { not kind.name.starts_with("type") }
 
-pub fn model_of(steps: Steps) -> Model {
+// With `skips`, about half of the types are skipped.
+pub fn model_of(steps: Steps, skips: Bool = false) -> Model {
   var model = Model {}
+  for kind in Kind.all {
+    if skips and Sim.below(2) == 0 { model.skip(kind) }
+  }
+
   for step in steps {
     match step {
       :origin(name) => {
@@ -185,6 +209,29 @@ pub fn model_of(steps: Steps) -> Model {
   model
 }
 
+fn Model.skip(edit self, kind: Kind) {
+  @skipped.push(kind)
+  for _ in 0..=Sim.below(2) {
+    item = @spell_type(kind)
+    if Sim.below(4) > 0 and @skip_lists.pop() is some(list) {
+      @skip_lists.push("{list},{item}")
+    } else {
+      @skip_lists.push(item)
+    }
+  }
+
+  // The file starts with an SOA record.
+  if kind == :soa {
+    @lines = Set()
+    @generic_lines = Set()
+  }
+}
+
+fn Model.spell_type(self, kind: Kind) -> Text {
+  if @skipped.has(kind) and signer_name(kind) is some(name) and Sim.below(2) == 0 { return name }
+  pick([kind.name, kind.name.upper_ascii(), "TYPE{kind.number}", "type0{kind.number}"])
+}
+
 fn Model.add_record(edit self, record: WrittenRecord) {
   var words = List<Text>()
   if record.owner is some(name) { @owner = @full_name(name).printed }
@@ -199,11 +246,16 @@ fn Model.add_record(edit self, record: WrittenRecord) {
   }
 
   kind = record.data.kind
-  words.push(pick([kind.name, kind.name.upper_ascii(), "TYPE{kind.number}", "type0{kind.number}"]))
+  words.push(@spell_type(kind))
   var data_words = List<Text>(), pieces = List<Piece>()
   for part in kind.parts { pieces.push(@add_part(edit data_words, part, record.data)) }
   Piece { printed, sent } = joined(pieces)
-  words.append(if is_named(kind) and Sim.below(3) > 0 { data_words } else { generic_words(sent) })
+  if @skipped.has(kind) and signer_name(kind) is not none {
+    for _ in 0..Sim.below(4) { words.push(sim.one_of(unchecked_words)) }
+  } else {
+    words.append(if is_named(kind) and Sim.below(3) > 0 { data_words } else { generic_words(sent) })
+  }
+
   if kind == :soa { @minimum = record.data.minimum.seconds }
 
   ttl = record.ttl?.seconds else @default_ttl else @stated_ttl else @minimum
@@ -215,8 +267,11 @@ fn Model.add_record(edit self, record: WrittenRecord) {
     generic_line
   }
 
-  @lines.add(own_line.trim_end())
-  @generic_lines.add(generic_line.trim_end())
+  if not @skipped.has(kind) {
+    @lines.add(own_line.trim_end())
+    @generic_lines.add(generic_line.trim_end())
+  }
+
   @add_entry(record.owner.map(spell) else pick([" ", "\t"]), words)
 }
 

@@ -30,6 +30,19 @@ expect_both_forms() {
 
 expect_both_forms zone
 
+# The same zone, signed. Each owner is only written on a record that's skipped.
+awk '/^h/ {
+  print $1 " NSEC a A MX RRSIG\n RRSIG MX 13 3 3600 ( 2 1 1 @ ; note\n AAAA )\n DNSKEY 1 1 1 AQID"
+  $1 = ""
+} { print }' zone > signed
+"$PROGRAM" --skip RRSIG,NSEC --skip TYPE48 signed > skipped
+cmp expected skipped
+
+# Every type can be skipped at once, which leaves nothing.
+every_type=$(awk 'BEGIN { for (i = 1; i < 65536; i++) printf "%sTYPE%d", i % 5000 == 1 ? " --skip " : ",", i }')
+"$PROGRAM" $every_type signed > skipped
+[ ! -s skipped ]
+
 # Records with as much data as there can be, in as many parts.
 awk 'BEGIN {
   printf "a. 1 SVCB 1 ."; for (i = 16390; i >= 8; i--) printf " key%d", i; print ""
