@@ -35,6 +35,12 @@ fn normalize(input: [u8], origin: Name?, form: Form, skipped: Set<RecordType> = 
     every other_origin: Name? { listing.lists_each_once(result, other_origin, found) }
   }
 
+  // No record of a skipped type is printed.
+  claim if succeeds {
+    zone.records_in(result, none, Set()) is some(printed)
+      and every record in printed { not skipped.has(record.record_type) }
+  }
+
   claim never panics
   claim terminates
 
@@ -96,6 +102,7 @@ pub proof fn a_second_run_changes_nothing(
     other_origin,
     zone.records_in(input, origin, skipped) else [],
   )
+  zone.skipping_changes_no_other_record(output, other_origin, Set(), fewer)
   only_the_records_matter(input, origin, skipped, output, other_origin, fewer, other_form)
 }
 
@@ -143,7 +150,9 @@ fn main() -> u8 {
     (any io.Reader.read_all(_, _) returned all { all == input })
       and (any parse_origin(_) returned given { given == origin })
       and (any cli.read<Options>(_) returned given { given.generic == (form == :generic) })
-      and (any parse_skipped(_) returned given { given == skipped })
+      and (any type_lists.parse(lists) returned given {
+        given == skipped and any cli.read<Options>(_) returned options { options.skip == lists }
+      })
   }
 
   // A file that's refused prints nothing, and a run that succeeds prints just the normalized zone.

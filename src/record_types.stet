@@ -143,6 +143,14 @@ pub proof fn name_reads_back(named: NamedType) {
   claim named.spelling().size > 0 and every byte in named.spelling() { byte is 'A'..='Z' }
 }
 
+pub proof fn only_a_signer_type_has_its_name(word: [u8]) {
+  claim if signer_type_of(word) is some(signer) {
+    type_of(word) is some(record_type)
+      and record_type.is_signer_type()
+      and record_type.number() == signer.number
+  }
+}
+
 // No two types have the same number, so `TYPEn` reads back as the type that it was printed for.
 pub proof fn number_reads_back_as(record_type: RecordType) {
   claim type_of("TYPE" + signed_decimal(record_type.number())) == record_type

@@ -4,14 +4,37 @@ import ./record_types { RecordType }
 // An item that names no type. It may be empty.
 pub data BadItem { text: Text }
 
+// What each item names, or none for a bad one.
+spec fn items_of(list: Text) -> [RecordType?] {
+  list.bytes.parts(',').map(item => record_types.type_of(item))
+}
+
 // Returns the types that any of the lists has.
 pub fn parse(lists: [Text]) -> Set<RecordType> {
-  var types = Set<RecordType>()
-  for list in lists {
-    for item in list.split(',') {
-      types.add(record_types.find(item) else fail BadItem { text: item })
+  claim fails == lists.any(list => items_of(list).has(none))
+  claim if succeeds {
+    every wanted: RecordType {
+      result.has(wanted) == lists.any(list => items_of(list).has(wanted))
     }
   }
 
+  var types = Set<RecordType>()
+  for at, list in lists {
+    invariant every wanted: RecordType {
+      types.has(wanted) == lists[..at].any(done => items_of(done).has(wanted))
+    }
+
+    types.extend(parse_list(list))
+  }
+
   types
+}
+
+fn parse_list(list: Text) -> List<RecordType> {
+  claim fails == items_of(list).has(none)
+  claim if succeeds {
+    every wanted: RecordType { result.has(wanted) == items_of(list).has(wanted) }
+  }
+
+  list.split(',').map(item => record_types.find(item) else fail BadItem { text: item })
 }

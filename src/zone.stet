@@ -177,9 +177,11 @@ fn parse_data(
   origin: Name?,
   skipped: Set<RecordType>,
 ) -> List<Value> {
+  proved require record_types.type_of(type_token.text) == record_type
   spec expected = data_of(record_type, type_token.as_word(), words_of(tokens), origin, skipped)
   claim if succeeds { expected == result } else { expected is none }
 
+  proof record_types.only_a_signer_type_has_its_name(type_token.text)
   if record_type.is_signer_type() {
     if skipped.has(record_type) {
       // The lexer lets `key="value"` through, but only a parameter may have that quote.
@@ -346,6 +348,22 @@ pub proof fn later_lines_change_nothing(
   if later.size > 0 {
     later_lines_change_nothing(start, later[..later.size - 1], origin, skipped)
   }
+}
+
+// Skipping more types never has a file refused, and takes away just the records of those types. The
+// rest keep their owners, TTLs, classes and data, even where they inherit from one that's skipped.
+pub proof fn skipping_changes_no_other_record(
+  file: [u8],
+  origin: Name?,
+  fewer: Set<RecordType>,
+  more: Set<RecordType>,
+) {
+  require every record_type in fewer { more.has(record_type) }
+  claim if records_in(file, origin, fewer) is some(found) {
+    records_in(file, origin, more) == without(found, more)
+  }
+
+  only_unchecked_data_differs(statements_in(file) else [], origin, fewer, more)
 }
 
 pub proof fn accepted_records_are_valid(

@@ -1,4 +1,4 @@
-// The lemmas behind `reads_back`.
+// The lemmas behind `reads_back` and `skipping_changes_no_other_record`.
 part of zone
 
 spec fn printed_words(record: Record, form: Form) -> [Word] {
@@ -143,5 +143,45 @@ proof fn statements_read_back(
       context_after(above.map(record => printed_statement(record, form)), above, origin),
       skipped,
     )
+  }
+}
+
+proof fn only_unchecked_data_differs(
+  statements: [Statement],
+  origin: Name?,
+  fewer: Set<RecordType>,
+  more: Set<RecordType>,
+) {
+  require every record_type in fewer { more.has(record_type) }
+  decreases statements.size
+  claim if records_of(statements, origin, fewer) is some(first) {
+    records_of(statements, origin, more) is some(second)
+      and context_after(statements, second, origin) == context_after(statements, first, origin)
+      and without(second, more) == without(without(first, fewer), more)
+  }
+
+  if statements.last() is some(last) {
+    spec above = statements[..statements.size - 1]
+    only_unchecked_data_differs(above, origin, fewer, more)
+    if records_of(above, origin, fewer) is some(found) {
+      record_differs_only_if_unchecked(last, context_after(above, found, origin), fewer, more)
+    }
+  }
+}
+
+proof fn record_differs_only_if_unchecked(
+  statement: Statement,
+  context: Context,
+  fewer: Set<RecordType>,
+  more: Set<RecordType>,
+) {
+  require every record_type in fewer { more.has(record_type) }
+  claim if record_of(statement, context, fewer) is some(record) {
+    record_of(statement, context, more)
+      == if is_unchecked(record.record_type, more) {
+        Record { ..record, values: [:long_string([])] }
+      } else {
+        record
+      }
   }
 }
