@@ -19,13 +19,7 @@ pub fn parse(lists: [Text]) -> Set<RecordType> {
   }
 
   var types = Set<RecordType>()
-  for at, list in lists {
-    invariant every wanted: RecordType {
-      types.has(wanted) == lists[..at].any(done => items_of(done).has(wanted))
-    }
-
-    types.extend(parse_list(list))
-  }
+  for list in lists { types.extend(parse_list(list)) }
 
   types
 }

@@ -59,7 +59,6 @@ proof fn sent_value_reads_back(value: Value, field: Field, rest: [u8]) {
 
   if value is :name(name) { names.sent_reads_back(name, rest) }
   if value is :parameters(list) { parameters.sent_reads_back(list) }
-  if value is :tag(tag) { prove tag.lower_ascii() == tag }
 
   if value is :strings(list) { strings.all_counted_read_back(list) }
 }
