@@ -3,10 +3,11 @@
 Reads a DNS zone file (RFC 1035, plus `$TTL`) and prints one uniform version of it, for comparing
 or reviewing. Build it with `stet build -o tmp/zonenorm`.
 
-    zonenorm [--origin NAME] [--generic] [FILE]
+    zonenorm [--origin NAME] [--generic] [--skip TYPES] [FILE]
 
 It reads standard input if there's no FILE. `--origin` sets the origin until the file does.
 `--generic` prints every type and its data by number, for servers that don't know a type.
+`--skip` leaves out the records of some types, such as those that a signer adds.
 
 ```sh
 tmp/zonenorm --origin example.com <<'END'
@@ -53,6 +54,23 @@ backslash right before it, so that an invisible character can't move a record to
   isn't printable ASCII is written as `\DDD`, and so is a space in a label.
 - A record with no TTL takes `$TTL`, or else the last TTL stated, or else the SOA's minimum.
 
+## Skipping types
+To compare a zone with its signed copy, leave out the signer's records:
+
+    zonenorm --skip RRSIG,NSEC,NSEC3,NSEC3PARAM,DNSKEY signed.zone
+
+- The list has commas between its items. Each is a named type (see below), `TYPEn`, or one of RRSIG
+  (46), NSEC (47), NSEC3 (50), NSEC3PARAM (51) and ZONEMD (63), in any case. An empty list, an empty
+  item or any other item is a bad command line.
+- A type is the same by name and by number, in the list and in the file. Items may be repeated, and
+  if `--skip` is given more than once, the lists add up. A listed type needn't be in the file.
+- When one of those five types is skipped, its data isn't checked. It may be any words or none, with
+  the usual rules for quotes, parentheses and comments. Any other mistake is reported, even in a
+  skipped record. A record that uses one of the five names and isn't skipped is refused.
+- It's like deleting those records' lines, except that **the other records never change.** One that
+  inherits its name, TTL or class from a skipped record still does. So an indented `A` record below
+  `www 60 RRSIG ...` stays at `www`, where deleting that line would move it to the name above.
+
 ## What's covered
 The named types are A, AAAA, CAA, CDNSKEY, CDS, CNAME, DNAME, DNSKEY, DS, HINFO, HTTPS, MB, MG,
 MINFO, MR, MX, NAPTR, NS, PTR, RP, SOA, SPF, SRV, SSHFP, SVCB, TLSA, TXT and URI, and the classes
@@ -86,7 +104,8 @@ case.
 
 These are left out, and a file that uses one is refused:
 - `$INCLUDE` and `$GENERATE`
-- the names of all other types, such as RRSIG, NSEC, LOC and WKS. Use `TYPEn` and generic data.
+- the names of all other types, such as LOC and WKS. Use `TYPEn` and generic data. That goes for
+  RRSIG, NSEC, NSEC3, NSEC3PARAM and ZONEMD too, unless they're skipped.
 - all other classes
 
 It doesn't check that the records make a good zone, such as that there's exactly one SOA, and it
@@ -95,23 +114,29 @@ about 2 seconds and 650 MB, and a million HTTPS and DS records about 3 seconds a
 many labels cost more, so a million IPv6 PTR records take about 9 seconds and 2.8 GB.
 
 ## How far to trust it
-**Proved,** for every input and every type, with or without `--generic`:
-- **Normalizing the output again changes nothing.** It's never refused, whatever `--origin` is.
+**Proved,** for every input and every type, with or without `--generic` and `--skip`:
+- **Normalizing the output again changes nothing.** It's never refused, whatever `--origin` is,
+  with the same `--skip` or with none.
 - **A record is the same in both forms.** Normalizing the output of `--generic` gives exactly the
   plain output, and the other way round.
 - **No record is lost, invented, changed or repeated.** The bytes of the output read back as just
-  the file's records, once each. That holds whatever bytes a label or a string has, so an escaped
-  dot never splits a label.
+  the file's records that aren't skipped, once each. That holds whatever bytes a label or a string
+  has, so an escaped dot never splits a label.
+- **No record of a skipped type is printed.** The skipped types are exactly those that the lists'
+  items name.
+- **Skipping changes no other record.** If a file is accepted, it still is with more types skipped,
+  and only the records of those types go. The rest keep their names, TTLs, classes and data.
 - Two files with the same records give the same output, however they are ordered or spelled.
 - A file is accepted exactly when the rules in src/specs/ accept it, and has the records that they
   give. They cover comments, quotes, parentheses, directives, each kind of field and the size
-  limits. Each entry that isn't a directive gives one record, and no later line changes it.
-- Generic data that's accepted is kept byte for byte. Only if its type has a name or a CAA tag can
-  anything differ, and then only in the case of letters.
+  limits. Each entry that isn't a directive gives one record, which may be skipped, and no later
+  line changes it.
+- Generic data that's accepted is kept byte for byte, unless it's skipped. Only if its type has a
+  name or a CAA tag can anything differ, and then only in the case of letters.
 - An accepted HTTPS or SVCB record has each key once and in order, and has all its mandatory keys.
 - No quoted string or value in an accepted file has a raw LF or CR.
 - No name that's written as text in an accepted file has an unescaped byte that isn't printable
-  ASCII.
+  ASCII. The unchecked data of a skipped record isn't read as names, here or in the next rule.
 - A name that's written as text is completed with the origin in force, unless it ends with an
   unescaped dot. Only `$ORIGIN` changes the origin. An indented record gets the previous record's
   full name.
@@ -128,9 +153,10 @@ many labels cost more, so a million IPv6 PTR records take about 9 seconds and 2.
 - The rules in src/specs/, and the spec functions that they call, are one reading of the RFCs. The
   proofs show that the code follows them, and only tests show that they're the right rules. For
   instance, they let a lost `)` pair up with a lost `(`, and the lines between then aren't records.
-- The rules and the code share the table of each type's number and fields, in
+- The rules and the code share the tables of each type's name, number and fields, in
   src/record_types.stet, and that of the parameters' keys, in src/parameter_keys.stet. That they
-  match the RFCs, and so which of a record's words are names, is only tested.
+  match the RFCs, and so which of a record's words are names and that RRSIG is `TYPE46`, is only
+  tested.
 - Stet's standard library reads and writes addresses, decimal numbers, hexadecimal and base64, and
   does the input and output. Its own claims are taken as given.
 
@@ -138,8 +164,9 @@ many labels cost more, so a million IPv6 PTR records take about 9 seconds and 2.
 printed with an escape, beyond those that need one to read back; which mistake is reported, its line
 and its wording; how the command line chooses the file and the origin; the help; exit code 2; and
 speed. The tests include RFC 1035's example, generated zones of every named type compared with a
-separate model in both forms, damaged zones and generic data, records of the largest size and a file
-of 200,000 records. None compares the program with another zone parser.
+separate model in both forms and with types skipped, damaged zones and generic data, records of the
+largest size and a file of 200,000 records, signed and unsigned. None compares the program with
+another zone parser.
 
 No rule is left to a check at run time.
 
