@@ -67,8 +67,8 @@
   the `\#`.
 - `keyN`, `TYPEn` and `CLASSn` may have leading zeros, and so may `TYPEn` in the list of `--skip`.
 - An item of `--skip` can't have a blank around it, and can't be `TYPE0`.
-- The unchecked data of a skipped RRSIG, NSEC, NSEC3, NSEC3PARAM or ZONEMD record is just words. None
-  counts as a name, and no escape, `\#` or size is checked. But none is a parameter either, so
+- The unchecked data of a skipped RRSIG, NSEC, NSEC3, NSEC3PARAM or ZONEMD record is just words.
+  None counts as a name, and no escape, `\#` or size is checked. But none is a parameter either, so
   `key="value"` is refused there.
 - A skipped record still needs an owner and a TTL, stated or inherited.
 - Only one mistake is reported in a run.
