@@ -29,7 +29,8 @@ www.example.com.	3600	IN	TXT	"still www" "caf\195\169"
 ```
 
 A mistake is reported as `zonenorm: FILE:LINE: what's wrong`, with exit code 1 and no output. The
-code is 2 for a bad command line or an unreadable file, and 3 if the output can't be written.
+code is 2 for a bad command line or an unreadable file, and 3 if the output can't be written. A
+closed pipe, as after `| head`, ends a run with 141.
 
 A quoted string has to close on the line where it opens, even inside parentheses or after a
 backslash. That's stricter than RFC 1035, so that a forgotten quote can't hide the records below it.
@@ -115,8 +116,9 @@ many labels cost more, so a million IPv6 PTR records take about 9 seconds and 2.
 
 ## How far to trust it
 **Proved,** for every input and every type, with or without `--generic` and `--skip`:
-- **Normalizing the output again changes nothing.** It's never refused, whatever `--origin` is,
-  with the same `--skip` or with none.
+- **Normalizing the output again changes nothing.** A second run accepts it and prints the same
+  bytes, with any valid `--origin`, and with the same `--skip` or none. Use `--generic` in both runs
+  or in neither.
 - **A record is the same in both forms.** Normalizing the output of `--generic` gives exactly the
   plain output, and the other way round.
 - **No record is lost, invented, changed or repeated.** The bytes of the output read back as just
@@ -131,8 +133,9 @@ many labels cost more, so a million IPv6 PTR records take about 9 seconds and 2.
   give. They cover comments, quotes, parentheses, directives, each kind of field and the size
   limits. Each entry that isn't a directive gives one record, which may be skipped, and no later
   line changes it.
-- Generic data that's accepted is kept byte for byte, unless it's skipped. Only if its type has a
-  name or a CAA tag can anything differ, and then only in the case of letters.
+- Generic data that's accepted and not skipped is kept byte for byte. The exception is a named type
+  whose data holds a domain name or a CAA tag, where letters may change between upper and lower
+  case.
 - An accepted HTTPS or SVCB record has each key once and in order, and has all its mandatory keys.
 - No quoted string or value in an accepted file has a raw LF or CR.
 - No name that's written as text in an accepted file has an unescaped byte that isn't printable
@@ -145,14 +148,19 @@ many labels cost more, so a million IPv6 PTR records take about 9 seconds and 2.
 - A line has the name, TTL, class, type and data, with tabs between them.
 - A run that normalizes a file and exits with 0 has printed just that output. If the file is
   refused, it prints no record and exits with 1, and no other run exits with 1.
-- A run exits with 3 exactly when writing the records or the help fails. A closed pipe, as
-  after `| head`, ends it with 141 before that.
+- A run exits with 3 exactly when writing the records or the help fails, unless a closed pipe ends
+  it first.
 - The program doesn't panic, and normalizing always ends, though it can run out of memory.
 
 **Where the proofs stop:**
 - The rules in src/specs/, and the spec functions that they call, are one reading of the RFCs. The
-  proofs show that the code follows them, and only tests show that they're the right rules. For
-  instance, they let a lost `)` pair up with a lost `(`, and the lines between then aren't records.
+  proofs show that the code follows them, and only tests show that they're the right rules.
+- "The file's records" are those that these rules find, which in a damaged file may be fewer than
+  its author wrote. If one record has lost its `)` and a later one its `(`, or a line break is lost,
+  several records can be read as one. **If that one is skipped, they all go, with no message,**
+  whatever their types.
+- An unnamed type's data is compared as bytes, so two records that differ only in the case of a name
+  in that data count as different.
 - The rules and the code share the tables of each type's name, number and fields, in
   src/record_types.stet, and that of the parameters' keys, in src/parameter_keys.stet. That they
   match the RFCs, and so which of a record's words are names and that RRSIG is `TYPE46`, is only
@@ -162,11 +170,11 @@ many labels cost more, so a million IPv6 PTR records take about 9 seconds and 2.
 
 **Only tested:** the particular sort order, and that `--generic` keeps it; which characters are
 printed with an escape, beyond those that need one to read back; which mistake is reported, its line
-and its wording; how the command line chooses the file and the origin; the help; exit code 2; and
-speed. The tests include RFC 1035's example, generated zones of every named type compared with a
-separate model in both forms and with types skipped, damaged zones and generic data, records of the
-largest size and a file of 200,000 records, signed and unsigned. None compares the program with
-another zone parser.
+and its wording; how the command line chooses the file and the origin; the help; exit codes 2 and
+141; and speed. The tests include RFC 1035's example, generated zones of every named type compared
+with a separate model in both forms and with types skipped, damaged zones and generic data, records
+of the largest size and a file of 200,000 records, signed and unsigned. None compares the program
+with another zone parser.
 
 No rule is left to a check at run time.
 
