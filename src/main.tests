@@ -718,3 +718,21 @@ test "--skip hides no other mistake, and is suggested for a signer's record" wit
       == refusal(2, "--skip: the list can't be empty, or have an empty item (see --help)")
   })
 }
+
+fn zero_byte(line: Int) -> CommandResult {
+  refusal(
+    1,
+    "<stdin>:{line}: the file may be damaged, since a zero byte has to be written as \\000",
+  )
+}
+
+test "zero bytes are refused, and don't hide the records that they overwrote" with scenarios {
+  damaged = "b. 60 A 192.0.2.2 ; ra{"\u{0}".repeat(16)}0.2.3 ; rack 3"
+  with_tool(() => {
+    expect run_command("", input: "a. 60 A 192.0.2.1\n{damaged}\nd. 60 A 192.0.2.4\n")
+      == zero_byte(2)
+    expect run_command("", input: "a. 60 TXT \"x\\\u{0}y\"\n") == zero_byte(1)
+    expect run_command("", input: "\\000. 60 TXT \"x\\000y\"\n")
+      == CommandResult { stdout: "\\000.\t60\tIN\tTXT\t\"x\\000y\"\n" }
+  })
+}
