@@ -41,6 +41,9 @@ fn normalize(input: [u8], origin: Name?, form: Form, skipped: Set<RecordType> = 
       and every record in printed { not skipped.has(record.record_type) }
   }
 
+  // A file in which a crash has left zero bytes never passes as sound, wherever they are.
+  claim if input.has(0) { fails }
+
   claim never panics
   claim terminates
 

@@ -1,5 +1,6 @@
 // These tests run the real main on a simulated machine.
 import codec
+import sim
 import server/scenarios { CommandResult, run_command, start_command, write_file }
 import ./model { Steps }
 import ./problems { Problem }
@@ -735,4 +736,17 @@ test "zero bytes are refused, and don't hide the records that they overwrote" wi
     expect run_command("", input: "\\000. 60 TXT \"x\\000y\"\n")
       == CommandResult { stdout: "\\000.\t60\tIN\tTXT\t\"x\\000y\"\n" }
   })
+}
+
+test "a generated zone is refused at the line where a zeroed block starts, wherever that is" (
+  steps: Steps,
+  size: u8,
+) {
+  var file = model.model_of(steps).file.into_bytes()
+  start = Sim.below(file.size)
+  line = file[..start].count(byte => byte == '\n') + 1
+  for at in start..min(start + 1 + size, file.size) { file[at] = 0 }
+  expect normalize(file, none, :own) fails mistake
+    and mistake.line == line
+    and mistake.description().contains("zero byte")
 }
