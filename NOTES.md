@@ -24,7 +24,9 @@
 10. A record is the same record in its own form and in the generic one, so normalizing the output of
     `--generic` gives exactly the plain output.
 11. No record of a skipped type is printed, however the list or the file spells the type.
-12. Without `--skip`, every file gives the same output and exit code as before there was one.
+12. Without `--skip`, every file gives the same output and exit code as before there was one,
+    unless it breaks rule 13.
+13. No accepted file has a raw zero byte.
 
 ## Other rules that a user would notice
 - Two records that differ only in their TTL are both printed.
@@ -71,4 +73,4 @@
   None counts as a name, and no escape, `\#` or size is checked. But none is a parameter either, so
   `key="value"` is refused there.
 - A skipped record still needs an owner and a TTL, stated or inherited.
-- Only one mistake is reported in a run.
+- Only one mistake is reported in a run. A file's first zero byte comes before any other mistake.

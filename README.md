@@ -40,7 +40,10 @@ several strings over lines in parentheses.
 In a name, any byte that isn't printable ASCII (32 to 126) has to be escaped, as `\DDD` or by a
 backslash right before it, so that an invisible character can't move a record to another name. So
 `café` is refused, and `caf\195\169` is accepted. That goes for owners, names in a record's data,
-`$ORIGIN` and `--origin`. Strings and comments may hold such bytes as they are.
+`$ORIGIN` and `--origin`. Strings and comments may hold such bytes as they are, except zero.
+
+A raw zero byte is refused anywhere, even in a comment or after a backslash, since a crash can leave
+a block of them in place of some records. Write `\000` for one.
 
 ## The output
 - Each line has the name, TTL in seconds, class, type and data, with tabs between them. Comments

@@ -35,10 +35,24 @@ pub fn Token.word(self) -> [u8] {
   @text
 }
 
+// A crash can leave a block of zero bytes in a file. They're looked for first, since they could
+// otherwise pass as part of a comment, or be reported as some other mistake.
 pub fn Lexer.new(input: [u8]) -> Lexer {
-  claim result.remaining() == statements_in(input)
+  spec expected = statements_in(input)
+  claim if succeeds { expected == result.remaining() } else { expected is none }
+
+  if input.find(0) is some(at) {
+    fail Mistake { problem: :zero_byte, line: line_at(input, at) }
+  }
 
   Lexer { rest: input.strip_prefix(byte_order_mark) else input, line: 1 }
+}
+
+// The number of the line that has the byte at this position.
+fn line_at(input: [u8], at: Int) -> Int {
+  require 0 <= at < input.size
+
+  input[..at].count(byte => byte == '\n') + 1
 }
 
 // Returns none at the end of the file.

@@ -334,8 +334,8 @@ table NamePlace | before: Str                 | after: Str      | lines_in: Int 
   after_strings | "a. 1 NAPTR 1 1 é é (\né\n" | ")"             | 2
 }
 
-// The other bytes that aren't printable ASCII end a word.
-type HiddenByte = u8 where it is not '\t' | '\n' | '\r' | ' '..='~'
+// A zero byte has its own message, and the other bytes that aren't printable ASCII end a word.
+type HiddenByte = u8 where it is not 0 | '\t' | '\n' | '\r' | ' '..='~'
 
 test "an unescaped byte in any name between generated zones is refused, and shown at its line" (
   before: Steps,

@@ -1,6 +1,7 @@
 // The ways in which a zone file can be wrong.
 
 pub table Problem      | message: Str {
+  zero_byte            | "the file may be damaged, since a zero byte has to be written as \\000"
   bad_escape           | "a backslash needs a character after it, or three digits from 000 to 255"
   no_origin            | "a relative name needs an origin, from $ORIGIN or --origin"
   unescaped_byte       | "a name can't have an unescaped byte that isn't printable ASCII, shown here as \\DDD"

@@ -73,6 +73,8 @@ write_run() {
 
 { cat zone; echo 'last A 192.0.2.256'; } > bad
 expect_refusal "bad:200003: '192.0.2.256': expected an IPv4 address"
+{ cat zone; printf '; note'; head -c 4096 /dev/zero; echo; } > bad
+expect_refusal 'bad:200003: the file may be damaged, since a zero byte'
 write_run '' '('
 expect_refusal 'bad:1: this parenthesis is never closed'
 write_run '. 1 TXT "' '\n'

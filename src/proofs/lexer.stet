@@ -11,6 +11,16 @@ pub proof fn line_reads_back(text: [u8], words: [Word], rest: [u8]) {
   words_read_back(text, words, rest)
 }
 
+pub proof fn spells_no_zero_byte(text: [u8], words: [Word]) {
+  require spells(text, words)
+  decreases words.size
+  claim not text.has(0)
+
+  if words.size > 1 {
+    spells_no_zero_byte(text[words[0].spelling().size + 1..], words[1..])
+  }
+}
+
 proof fn words_read_back(text: [u8], words: [Word], rest: [u8]) {
   require spells(text, words)
   decreases words.size
@@ -121,7 +131,7 @@ pub proof fn escaped_text_is_whole(characters: [Character], is_quoted: Bool) {
   require every character in characters {
     character.is_escaped
       or if is_quoted {
-        character.byte is not '"' | '\\' | '\r' | '\n'
+        character.byte is not 0 | '"' | '\\' | '\r' | '\n'
       } else {
         is_plain(character.byte)
       }
@@ -130,6 +140,7 @@ pub proof fn escaped_text_is_whole(characters: [Character], is_quoted: Bool) {
   decreases characters.size
 
   spec text = characters.flat_map(escapes.spelling)
+  claim not text.has(0)
   claim if is_quoted {
     quoted_size(text + ['"']) == text.size
   } else {

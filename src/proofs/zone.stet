@@ -59,6 +59,7 @@ proof fn line_reads_back(record: Record, form: Form, rest: [u8]) {
   }
 
   claim record.spelling(form).size > 0 and record.spelling(form)[0] < 128
+  claim not record.spelling(form).has(0)
 
   spec owner = names.spelling(record.owner.labels)
   spec ttl = signed_decimal(record.ttl)
@@ -81,6 +82,7 @@ proof fn line_reads_back(record: Record, form: Form, rest: [u8]) {
   lexer.one_more_word(to_class, class_words, '\t', type_name)  // the last column before the data
   lexer.spells_both(to_type, type_words, '\t', values, data_words(record, form))
   lexer.line_reads_back(to_type + ['\t'] + values, printed_words(record, form), rest)
+  lexer.spells_no_zero_byte(to_type + ['\t'] + values, printed_words(record, form))
 }
 
 proof fn lines_read_back(listed: [Record], form: Form) {
@@ -90,6 +92,7 @@ proof fn lines_read_back(listed: [Record], form: Form) {
   spec text = listed.flat_map(record => record.spelling(form))
   claim lexer.statements_of(text) == listed.map(record => printed_statement(record, form))
   claim text.size == 0 or text[0] < 128
+  claim not text.has(0)
 
   if listed.size > 0 {
     lines_read_back(listed[1..], form)

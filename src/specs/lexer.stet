@@ -29,6 +29,7 @@ pub spec fn Entry.as_statement(self) -> Statement {
 
 // The statements of a whole file, which may start with a byte order mark.
 pub spec fn statements_in(file: [u8]) -> [Statement]? {
+  if file.has(0) { return none }
   statements_of(if file.starts_with([0xef, 0xbb, 0xbf]) { file[3..] } else { file })
 }
 
@@ -143,11 +144,12 @@ pub spec fn spells(text: [u8], words: [Word]) -> Bool {
   text.get(size) is some(' ' | '\t') and spells(text[size + 1..], words[1..])
 }
 
-// Whether nothing in a word's text ends it early, or escapes what follows it.
+// Whether nothing in a word's text ends it early, escapes what follows it or is a zero byte.
 pub spec fn Word.is_whole(self) -> Bool {
+  if @text.has(0) { return false }
   if not @is_quoted { return bare_size(@text) == @text.size }
   prefix_size(@prefix + ['"']) == @prefix.size and quoted_size(@text + ['"']) == @text.size
 }
 
 // Whether a byte needs no escape outside quotes.
-pub spec fn is_plain(byte: u8) -> Bool { not ends_word(byte) and byte is not '"' | '\\' }
+pub spec fn is_plain(byte: u8) -> Bool { not ends_word(byte) and byte is not 0 | '"' | '\\' }
