@@ -750,3 +750,19 @@ test "a generated zone is refused at the line where a zeroed block starts, where
     and mistake.line == line
     and mistake.description().contains("zero byte")
 }
+
+fn mixed_classes(line: Int, word: Str, class: Str, first: Str) -> CommandResult {
+  detail = "but this record is in {class} and the first is in {first}"
+  refusal(1, "<stdin>:{line}: '{word}': a zone has only one class, {detail}")
+}
+
+test "a stray blank doesn't change the class of the records below it" with scenarios {
+  with_tool(() => {
+    expect run_command("", input: "w. 60 A 192.0.2.1\n hs A 192.0.2.2\nm. A 192.0.2.3\n")
+      == mixed_classes(2, "hs", "HS", "IN")
+    expect run_command(
+      "--skip TXT",
+      input: "a. 60 CH TXT \"x\"\nb. CLASS3 NS a.\nc. NS a.\nd. IN NS a.\n",
+    ) == mixed_classes(4, "IN", "IN", "CH")
+  })
+}
