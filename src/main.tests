@@ -240,8 +240,9 @@ fn stable_output(input: [u8]) -> List<u8> {
 
 test "a generated zone gives the model's lines, and so do those lines in another order" (
   steps: Steps,
+  class: model.Class,
 ) {
-  zone_model = model.model_of(steps)
+  zone_model = model.model_of(steps, class)
   _ = stable_output(zone_model.file)
   for form in Form.all {
     output = normalize(zone_model.file, none, form)
@@ -627,8 +628,11 @@ test "a bad list for --skip exits with 2, and its item is named" with scenarios 
   })
 }
 
-test "a generated zone gives the model's lines when some types are skipped" (steps: Steps) {
-  zone_model = model.model_of(steps, skips: true)
+test "a generated zone gives the model's lines when some types are skipped" (
+  steps: Steps,
+  class: model.Class,
+) {
+  zone_model = model.model_of(steps, class, skips: true)
   skipped = type_lists.parse(zone_model.skip_lists)
   for form in Form.all {
     output = normalize(zone_model.file, none, form, skipped)
@@ -764,5 +768,22 @@ test "a stray blank doesn't change the class of the records below it" with scena
       "--skip TXT",
       input: "a. 60 CH TXT \"x\"\nb. CLASS3 NS a.\nc. NS a.\nd. IN NS a.\n",
     ) == mixed_classes(4, "IN", "IN", "CH")
+  })
+}
+
+test "a record of another class than a generated zone's is refused, even if either is skipped" (
+  steps: Steps,
+  class: model.Class,
+) with scenarios {
+  start = model.model_of(steps, class, skips: true)
+  arguments = start.skip_lists.map(list => "--skip {list}").join(" ")
+  with_tool(() => {
+    for other in model.Class.all.filter(choice => choice != class) {
+      word = other.spellings[Sim.below(other.spellings.size)]
+      entry =
+        sim.one_of(["a. 1 (\n{word}\nNS . )", " (\n{word}\n1 TXT a )", "in (\n{word} MX 1 . )"])
+      expect run_command(arguments, input: "{start.file}{entry}\n")
+        == mixed_classes(start.last_line() + 1, word, other.printed, class.printed)
+    }
   })
 }

@@ -50,11 +50,11 @@ table Period | seconds: Int | spellings: [Str] {
   lecture    | 5400         | ["05400", "1h30m"]
 }
 
-table Class | printed: Str | spellings: [Str] {
-  internet  | "IN"         | ["IN", "in", "CLASS1"]
-  csnet     | "CS"         | ["CS", "cS", "class2"]
-  chaos     | "CH"         | ["CH", "ch", "Class3"]
-  hesiod    | "HS"         | ["HS", "Hs", "CLASS04"]
+pub table Class | printed: Str | spellings: [Str] {
+  internet      | "IN"         | ["IN", "in", "CLASS1"]
+  csnet         | "CS"         | ["CS", "cS", "class2"]
+  chaos         | "CH"         | ["CH", "ch", "Class3"]
+  hesiod        | "HS"         | ["HS", "Hs", "CLASS04"]
 }
 
 // What each type's data is made of, from its RFC.
@@ -159,22 +159,21 @@ data Piece { printed: Text, sent: Text }
 type Labels = List<Label> where it.size <= 2
 data WrittenName { labels: Labels, is_full: Bool }
 data Data { kind: Kind, name: WrittenName, other_name: WrittenName, minimum: Period }
-data WrittenRecord { owner: WrittenName?, ttl: Period?, class: Class?, data: Data }
+data WrittenRecord { owner: WrittenName?, ttl: Period?, states_class: Bool, data: Data }
 type Step = origin(WrittenName) | default_ttl(Period) | record(WrittenRecord)
 
 // With so few steps, no name reaches the limit of 255 bytes.
 pub type Steps = List<Step> where it.size <= 16
 
 pub type Model {
-  pub file: Text = "$ORIGIN test.\nfirst SOA . . 1 1 1 1 7\n",
-  pub lines: Set<Text> = Set.of(["first.test.\t7\tIN\tSOA\t. . 1 1 1 1 7"]),
-  pub generic_lines: Set<Text> =
-    Set.of(["first.test.\t7\tIN\tTYPE6\t\\# 22 0000{"00000001".repeat(4)}00000007"]),
+  pub file: Text,
+  pub lines: Set<Text>,
+  pub generic_lines: Set<Text>,
   pub skip_lists: List<Text> = [],
   skipped: List<Kind> = [],
   origin: Piece = Piece { printed: "test.", sent: "047465737400" },
   owner: Text = "first.test.",
-  class: Class = :internet,
+  class: Class,
   default_ttl: Int? = none,
   stated_ttl: Int? = none,
   minimum: Int = 7,
@@ -186,8 +185,16 @@ pub fn type_names() -> List<Text> { Kind.all.filter(is_named).map(kind => copy k
 fn is_named(kind: Kind) -> Bool { not kind.name.starts_with("type") }
 
 // With `skips`, about half of the types are skipped.
-pub fn model_of(steps: Steps, skips: Bool = false) -> Model {
-  var model = Model {}
+pub fn model_of(steps: Steps, class: Class = :internet, skips: Bool = false) -> Model {
+  stated = if class == :internet and Sim.below(2) == 0 { "" } else { pick(class.spellings) }
+  start = "first.test.\t7\t{class.printed}"
+  var model = Model {
+    file: "$ORIGIN test.\nfirst {stated} SOA . . 1 1 1 1 7\n",
+    lines: Set.of(["{start}\tSOA\t. . 1 1 1 1 7"]),
+    generic_lines: Set.of(["{start}\tTYPE6\t\\# 22 0000{"00000001".repeat(4)}00000007"]),
+    class,
+  }
+
   for kind in Kind.all {
     if skips and Sim.below(2) == 0 { model.skip(kind) }
   }
@@ -240,9 +247,8 @@ fn Model.add_record(edit self, record: WrittenRecord) {
     @stated_ttl = period.seconds
   }
 
-  if record.class is some(class) {
-    words.insert(Sim.below(words.size + 1), pick(class.spellings))
-    @class = class
+  if record.states_class {
+    words.insert(Sim.below(words.size + 1), pick(@class.spellings))
   }
 
   kind = record.data.kind

@@ -26,6 +26,12 @@ pub data Record {
 // Whether the data is what the type calls for.
 pub spec fn Record.is_valid(self) -> Bool { record_data.is_valid(@record_type, @values) }
 
+pub spec fn have_one_class(found: [Record]) -> Bool {
+  every a in found {
+    every b in found { a.class == b.class }
+  }
+}
+
 pub spec fn class_of(word: [u8]) -> Class? {
   name = word.lower_ascii()
   number = numbered.number_of(word, "class")

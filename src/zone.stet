@@ -291,6 +291,20 @@ spec fn states_owner(word: Word, owner: Name) -> Bool {
   full_name is none or full_name == owner
 }
 
+// All of an accepted file's records have one class, including those that are skipped.
+pub proof fn classes_are_never_mixed(
+  statements: [Statement],
+  origin: Name?,
+  skipped: Set<RecordType>,
+) {
+  decreases statements.size
+  claim if records_of(statements, origin, skipped) is some(found) { records.have_one_class(found) }
+
+  if statements.size > 0 {
+    classes_are_never_mixed(statements[..statements.size - 1], origin, skipped)
+  }
+}
+
 // In an accepted file, every byte of a name is printable ASCII or is escaped, so a name can't
 // differ from what its author sees.
 pub proof fn no_name_hides_a_byte(
