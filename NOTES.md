@@ -25,14 +25,16 @@
     `--generic` gives exactly the plain output.
 11. No record of a skipped type is printed, however the list or the file spells the type.
 12. Without `--skip`, every file gives the same output and exit code as before there was one,
-    unless it breaks rule 13.
+    unless it breaks rule 13 or 14.
 13. No accepted file has a raw zero byte.
+14. All of an accepted file's records have one class, including those that are skipped.
 
 ## Other rules that a user would notice
 - Two records that differ only in their TTL are both printed.
 - With no `$TTL`, the last stated TTL wins over the SOA's minimum, even after an earlier record fell
   back on that minimum. BIND differs there.
-- The class carries on from the previous record, and is IN until a record states one.
+- A zone's class is that of its first record, or IN if that states none. Another class is reported
+  at the word that states it.
 - An SOA record that has to fall back on a minimum takes its own. A minimum that's too large for a
   TTL gives none, and an earlier SOA record's doesn't stand in for it.
 - Data is read the same way in every class, so Chaosnet's own form of an A record is refused.

@@ -45,11 +45,14 @@ backslash right before it, so that an invisible character can't move a record to
 A raw zero byte is refused anywhere, even in a comment or after a backslash, since a crash can leave
 a block of them in place of some records. Write `\000` for one.
 
+A zone has one class (RFC 1035, section 5.2). A record whose class differs from the first record's
+is refused, even if either is skipped.
+
 ## The output
 - Each line has the name, TTL in seconds, class, type and data, with tabs between them. Comments
   are dropped, and a repeated record is printed once.
 - Names are in DNS order (RFC 4034, section 6.1), so each is followed by those below it. A name's
-  records are sorted by class, type (SOA, NS, the other names alphabetically, and then unnamed types
+  records are sorted by type (SOA, NS, the other names alphabetically, and then unnamed types
   by number), data as it's sent, and TTL.
 - Names, hexadecimal data and CAA tags are in lower case. Strings keep their case, and are quoted.
   Base64 keeps its case too. It and hexadecimal data are printed as one word.

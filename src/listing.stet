@@ -3,14 +3,13 @@ part proofs/listing
 
 import ./names { Name }
 import ./record_data
-import ./records { Form, Record }
+import ./records { Form, Record, have_one_class }
 import ./zone
 
 // A line of the output, after the fields that it's sorted by. Names and data are in the canonical
 // order of RFC 4034, section 6, which keeps each name next to those below it.
 data Line {
   owner_key: List<i16>,
-  class_position: Int,
   type_position: Int,
   encoded_data: List<u8>,
   ttl: Int,
@@ -47,7 +46,6 @@ fn line_of(record: Record, form: Form) -> Line {
 
   Line {
     owner_key: name_key(record.owner),
-    class_position: Int(record.class),
     type_position: record.record_type.position(),
     encoded_data: record_data.encode(record.values),
     ttl: record.ttl,
@@ -88,6 +86,7 @@ pub spec fn lists_each_once(file: [u8], origin: Name?, records: [Record]) -> Boo
 // No record is lost, invented, changed or repeated in the bytes of the output.
 pub proof fn output_has_each_record_once(records: [Record], form: Form, origin: Name?) {
   require every record in records { record.is_valid() }
+  require have_one_class(records)
   claim lists_each_once(render(records, form), origin, records)
 
   spec lines = sorted_lines(records, form)

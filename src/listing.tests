@@ -28,7 +28,7 @@ test "the names below a name come before one that merely starts like it" {
   expect is_output_order(["a. 1 NS .", "z.a. NS .", `a\000. NS .`, "a-b. NS ."])
 }
 
-test "a name's records are sorted by class, type, data and then TTL" {
+test "a name's records are sorted by type, data and then TTL" {
   expect is_output_order([
     ". 5 SOA . . 1 1 1 1 1",
     ". 4 NS .",
@@ -37,7 +37,6 @@ test "a name's records are sorted by class, type, data and then TTL" {
     ". 9 MX 5 z.",
     ". 10 MX 5 z.",
     ". 1 MX 10 a.",
-    ". 1 CH NS .",
   ])
 }
 
@@ -55,7 +54,6 @@ test "unnamed types follow the others, by number" {
     `. 1 TYPE46 \# 1 01`,
     `. 1 TYPE100 \# 0`,
     `. 1 TYPE65535 \# 0`,
-    ". 1 CH NS .",
   ])
 }
 

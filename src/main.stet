@@ -49,6 +49,7 @@ fn normalize(input: [u8], origin: Name?, form: Form, skipped: Set<RecordType> = 
 
   found = zone.read(input, origin, skipped)
   proof zone.accepted_records_are_valid(lexer.statements_in(input) else [], origin, skipped)
+  proof zone.classes_are_never_mixed(lexer.statements_in(input) else [], origin, skipped)
   output = listing.render(found, form)
   prove every other_origin: Name? { listing.lists_each_once(output, other_origin, found) } by {
     listing.output_has_each_record_once(found, form, other_origin)

@@ -398,7 +398,7 @@ const every_type = """
   $ORIGIN sub
   * CNAME @
   old DNAME new.
-  list CH MB a
+  list CLASS1 MB a
     MG a
     MINFO a b
     MR a
@@ -554,7 +554,7 @@ test "a record is the same record in its own form and in the generic one" with s
       TYPE65 \\# 10 0001 00 0001 0003 026832
       TXT "\\#" 0
       URI 1 2 "x"
-      CLASS3 TYPE16 \\# 1 00\n
+      TYPE16 \\# 1 00\n
     """
 
   stdout = """
@@ -562,15 +562,17 @@ test "a record is the same record in its own form and in the generic one" with s
     ex.\t60\tIN\tA\t192.0.2.2
     ex.\t60\tIN\tHTTPS\t1 . alpn="h2"
     ex.\t60\tIN\tMX\t10 a\\.b.
+    ex.\t60\tIN\tTXT\t""
     ex.\t60\tIN\tTXT\t"#" "0"
     ex.\t60\tIN\tURI\t1 2 "x"
     ex.\t60\tIN\tTYPE731\t\\# 2 0a0b
-    ex.\t60\tIN\tTYPE65280\t\\# 0
-    ex.\t60\tCH\tTXT\t""\n
+    ex.\t60\tIN\tTYPE65280\t\\# 0\n
     """
 
   with_tool(() => {
     expect run_command("", input: input) == CommandResult { stdout }
+    expect run_command("", input: input.replace("TYPE16", "CLASS3 TYPE16"))
+      == mixed_classes(13, "CLASS3", "CH", "IN")
   })
 }
 

@@ -44,6 +44,7 @@ pub table Problem      | message: Str {
   bad_directive        | "this directive takes exactly one value"
   no_owner             | "an indented record takes the previous record's name, but this is the first record"
   no_ttl               | "the record has no TTL, and no $TTL or earlier record gives it one"
+  mixed_classes        | "a zone has only one class"
   missing_type         | "the record needs a type after this"
   unknown_type         | "expected a supported record type"
   needs_skip           | "this type's records can't be read, but --skip can leave them out"
@@ -51,14 +52,15 @@ pub table Problem      | message: Str {
 }
 
 // A problem, and where it is. `word` is the text at fault, or is empty if no one word is.
-pub data Mistake { problem: Problem, line: Int, word: List<u8> = [] }
+// `detail` follows the problem's message.
+pub data Mistake { problem: Problem, line: Int, word: List<u8> = [], detail: Text = "" }
 
 const max_shown_size = 60
 
 // The byte at fault may be anywhere in a name, so this has room for the longest, all in escapes.
 const max_shown_name_size = 255 * 4
 
-pub fn Mistake.description(self) -> Text { @problem.description(@word) }
+pub fn Mistake.description(self) -> Text { @problem.description(@word) + @detail }
 
 pub fn Problem.description(self, word: [u8]) -> Text {
   if word.is_empty() { return @message }

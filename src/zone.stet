@@ -14,7 +14,7 @@ import ./records { Class, Form, Record }
 type Context {
   origin: Name?,
   previous_owner: Name? = none,
-  class: Class = :internet,
+  class: Class? = none,      // the first record's
   default_ttl: Ttl? = none,  // from $TTL
   stated_ttl: Ttl? = none,   // the last one that was written in a record
   soa_minimum: Ttl? = none,
@@ -115,7 +115,7 @@ fn Context.read_record(edit self, entry: Entry, skipped: Set<RecordType>) -> Rec
   }
 
   claim if succeeds {
-    data_tokens = entry.tokens[parse_header(entry).type_at + 1..]
+    data_tokens = entry.tokens[parse_header(entry, old @class).type_at + 1..]
     is_unchecked(result.record_type, skipped)
       or record_data.is_generic(words_of(data_tokens))
       or record_data.has_completed_names(
@@ -149,7 +149,8 @@ fn Context.read_record(edit self, entry: Entry, skipped: Set<RecordType>) -> Rec
     record_data.parse_name(entry.tokens[0], @origin)
   }
 
-  Header { ttl: stated_ttl, class, record_type, type_at } = parse_header(entry)
+  Header { ttl: stated_ttl, class: stated_class, record_type, type_at } =
+    parse_header(entry, @class)
   prove words_of(entry.tokens[type_at + 1..]) == words_of(entry.tokens)[type_at + 1..]
   values =
     parse_data(record_type, entry.tokens[type_at], entry.tokens[type_at + 1..], @origin, skipped)
@@ -158,15 +159,16 @@ fn Context.read_record(edit self, entry: Entry, skipped: Set<RecordType>) -> Rec
     record_data.soa_ends_with_a_number(words_of(entry.tokens[type_at + 1..]), @origin)
   }
 
+  class = stated_class else @class else :internet
   @previous_owner = owner
-  @class = class else @class
+  @class = class
   @stated_ttl = stated_ttl else @stated_ttl
   if record_type == :named(:soa) and values.last() is some(:number32(minimum)) {
     @soa_minimum = Ttl.of(minimum)
   }
 
   ttl = stated_ttl else @inherited_ttl() else fail Mistake { problem: :no_ttl, line }
-  Record { owner, ttl, class: @class, record_type, values }
+  Record { owner, ttl, class, record_type, values }
 }
 
 // Data that isn't checked is read as empty, since its record is never printed.
@@ -204,14 +206,14 @@ fn parse_data(
 // $TTL often state none at all, and rely on the SOA's minimum.
 fn Context.inherited_ttl(self) -> Ttl? { @default_ttl else @stated_ttl else @soa_minimum }
 
-// The TTL and the class are optional, and may come in either order.
-fn parse_header(entry: Entry) -> Header {
+// The TTL and the class are optional, and may come in either order. A zone has one class (RFC 1035,
+// section 5.2), which is `zone_class` once it has a record.
+fn parse_header(entry: Entry, zone_class: Class?) -> Header {
   claim if succeeds { result.type_at < entry.tokens.size }
-  claim if succeeds {
-    header_of(entry.as_statement()) == result
-  } else {
-    header_of(entry.as_statement()) is none
-  }
+
+  spec expected = header_of(entry.as_statement())
+  claim succeeds == (expected is some(header) and suits_class(header, zone_class))
+  claim if succeeds { expected == result }
 
   var ttl: Ttl? = none, class: Class? = none
   spec words = words_of(entry.tokens)
@@ -231,11 +233,18 @@ fn parse_header(entry: Entry) -> Header {
           or (starts_with_digit(words, start + 1) and ttl == ttl_at(words, start + 1)))
     }
 
+    invariant class is none or zone_class is none or class == zone_class
+
     token = entry.tokens[at]
     word = token.word()
     if ttl is none and word.first() is some('0'..='9') {
       ttl = parse_ttl(token)
     } else if class is none and records.find_class(word) is some(stated) {
+      if zone_class is some(first) and stated != first {
+        detail = ", but this record is in {stated.mnemonic} and the first is in {first.mnemonic}"
+        fail Mistake { ..token.mistake(:mixed_classes), detail }
+      }
+
       class = stated
     } else {
       record_type = record_types.find(word) else fail token.mistake(:unknown_type)
@@ -407,6 +416,7 @@ pub proof fn accepted_records_are_valid(
 // and whatever other types are skipped.
 pub proof fn reads_back(listed: [Record], form: Form, origin: Name?, skipped: Set<RecordType>) {
   require every record in listed { record.is_valid() and not skipped.has(record.record_type) }
+  require records.have_one_class(listed)
   claim records_in(listed.flat_map(record => record.spelling(form)), origin, skipped) == listed
 
   lines_read_back(listed, form)

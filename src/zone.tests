@@ -43,8 +43,13 @@ test "an owner may look like a TTL, a class, a type or a directive" {
 }
 
 test "the TTL and the class come in either order, and the class carries on" {
-  expect records_of(["a. 1 TXT x", "b. ch 2 TXT x", "c. TXT x", "d. 3 IN TXT x"])
-    == [`a. 1 IN TXT "x"`, `b. 2 CH TXT "x"`, `c. 2 CH TXT "x"`, `d. 3 IN TXT "x"`]
+  expect records_of(["a. 1 CH TXT x", "b. ch 2 TXT x", "c. TXT x", "d. 3 TXT x"])
+    == [`a. 1 CH TXT "x"`, `b. 2 CH TXT "x"`, `c. 2 CH TXT "x"`, `d. 3 CH TXT "x"`]
+}
+
+test "a first record that states no class puts the zone in IN" {
+  expect records_of(["a. 1 NS .", "b. CLASS1 NS ."]) == ["a. 1 IN NS .", "b. 1 IN NS ."]
+  expect is_refused(["a. 1 NS .", "$ORIGIN b.", "@ CH NS ."], :mixed_classes, 3)
 }
 
 test "a missing TTL comes from $TTL, or else the last one stated, or else the SOA's minimum" {
@@ -95,8 +100,8 @@ test "a malformed entry is refused at the line of the word at fault" {
 }
 
 test "a type or a class may be given by its number" {
-  expect records_of([". 1 CLASS3 TYPE1 192.0.2.1", ". class1 2 type257 0 a b"])
-    == [". 1 CH A 192.0.2.1", `. 2 IN CAA 0 a "b"`]
+  expect records_of([". 1 CLASS3 TYPE1 192.0.2.1", ". class03 2 type257 0 a b"])
+    == [". 1 CH A 192.0.2.1", `. 2 CH CAA 0 a "b"`]
   expect is_refused(
     [". 1 {each("CLASS0", "CLASS5", "CLASS65537", "CLASS")} NS ."],
     :unknown_type,
@@ -137,8 +142,9 @@ test "a word with a quote inside it is refused as a name, a string or anything e
 }
 
 test "a skipped record still passes on its owner, TTL and class, or its minimum" {
-  expect records_of(["mail. 1 NS .", "www. 2 CH MX 1 .", " NS ."], ["MX"])
-    == ["mail. 1 IN NS .", "www. 2 CH NS ."]
+  expect records_of(["mail. 1 NS .", "www. 2 MX 1 .", " NS ."], ["MX"])
+    == ["mail. 1 IN NS .", "www. 2 IN NS ."]
+  expect records_of(["www. 2 CH MX 1 .", " NS ."], ["MX"]) == ["www. 2 CH NS ."]
   expect records_of(["a. SOA . . 1 2 3 4 5", " NS ."], ["SOA"]) == ["a. 5 IN NS ."]
 }
 

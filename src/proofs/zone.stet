@@ -109,6 +109,7 @@ proof fn statement_reads_back(
   skipped: Set<RecordType>,
 ) {
   require record.is_valid() and not skipped.has(record.record_type)
+  require context.class is none or context.class == record.class
 
   spec statement = printed_statement(record, form)
   claim is_record(statement) and record_of(statement, context, skipped) == record
@@ -134,6 +135,7 @@ proof fn statements_read_back(
   skipped: Set<RecordType>,
 ) {
   require every record in listed { record.is_valid() and not skipped.has(record.record_type) }
+  require records.have_one_class(listed)
   decreases listed.size
   claim records_of(listed.map(record => printed_statement(record, form)), origin, skipped) == listed
 

@@ -44,16 +44,23 @@ spec fn record_of(statement: Statement, context: Context, skipped: Set<RecordTyp
     record_data.name_of(words[0], context.origin)
   }
 
-  Header { ttl, class, record_type, type_at } = try header_of(statement)
+  header = try header_of(statement)
+  if not suits_class(header, context.class) { return none }
+  Header { ttl, class, record_type, type_at } = header
   values = try data_of(record_type, words[type_at], words[type_at + 1..], context.origin, skipped)
   minimum = if record_type == :named(:soa) { minimum_of(values) } else { context.soa_minimum }
   Record {
     owner,
     ttl: try (ttl else context.default_ttl else context.stated_ttl else minimum),
-    class: class else context.class,
+    class: class else context.class else :internet,
     record_type,
     values,
   }
+}
+
+// Only the first record may state whichever class it likes.
+spec fn suits_class(header: Header, zone_class: Class?) -> Bool {
+  zone_class is none or header.class is none or header.class == zone_class
 }
 
 // A signer's type may only be given by its name if it's skipped. Its data is then any words but
@@ -113,7 +120,7 @@ spec fn context_after(statements: [Statement], found: [Record], origin: Name?) -
   Context {
     origin: origin_after(statements, origin),
     previous_owner: found.last()?.owner,
-    class: found.last()?.class else :internet,
+    class: found.first()?.class,
     default_ttl: last_default_ttl(statements),
     stated_ttl: last_stated_ttl(statements),
     soa_minimum: last_soa_minimum(found),
