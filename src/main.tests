@@ -789,3 +789,24 @@ test "a record of another class than a generated zone's is refused, even if eith
     }
   })
 }
+
+test "a skipped record that has lost its end doesn't swallow its neighbors" with scenarios {
+  mnemonic = "expected a letter and then letters, digits or hyphens, such as NS or TYPE731"
+  unclosed = """
+    a. 60 A 192.0.2.1
+      60 RRSIG A 13 1 60 ( 20270205000000 20270106000000 34505 a. AQID
+      60 AAAA 2001:db8::1
+      60 RRSIG AAAA 13 1 60 20270205000000 20270106000000 34505 a. AQID )\n
+    """
+
+  with_tool(() => {
+    expect run_command("--skip NSEC", input: "a. 60 NSEC a. A b. 60 A 192.0.2.1\n")
+      == refusal(1, "<stdin>:1: 'b.': {mnemonic}")
+    expect run_command(
+      "--skip NSEC",
+      input: "$ORIGIN a.\nx 60 NSEC a. A $ORIGIN b.\ny A 192.0.2.1\n",
+    ) == refusal(1, "<stdin>:2: '$ORIGIN': {mnemonic}")
+    expect run_command("--skip RRSIG", input: unclosed)
+      == refusal(1, "<stdin>:3: '2001:db8::1': {Problem.bad_base64.message}")
+  })
+}
