@@ -810,3 +810,24 @@ test "a skipped record that has lost its end doesn't swallow its neighbors" with
       == refusal(1, "<stdin>:3: '2001:db8::1': {Problem.bad_base64.message}")
   })
 }
+
+test "a signer's record is refused if it takes in a directive or any printed record" (
+  steps: Steps,
+) {
+  start = model.model_of(steps)
+  for (type_name, data) in model.signer_records() {
+    skipped = type_lists.parse([type_name])
+    for neighbor in start.lines.keys() + ["$ORIGIN b", "$TTL 1", " A 192.0.2.1", "@ NS a"] {
+      record = "$ORIGIN a.\n@ 1 {type_name}"
+      expect normalize("{record} {data}\n{neighbor}\n", none, :own, skipped) succeeds
+      expect normalize("{record} {data} {neighbor}\n", none, :own, skipped) fails joined
+        and joined.line == 2
+      expect normalize(
+        "{record} ( {data}\n{neighbor}\n TXT a )\n",
+        none,
+        :own,
+        skipped,
+      ) fails unclosed and unclosed.line == 3
+    }
+  }
+}

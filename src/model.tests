@@ -96,7 +96,7 @@ table Kind  | number: Int | parts: [Part] {
   type65535 | 65535       | []
 }
 
-// The name that a type may have if it's skipped, and then its data isn't checked.
+// The name that a type may have if it's skipped.
 table signer_name(kind: Kind) -> Str? {
   :type46 => "RRSIG"
   :type47 => "nsec"
@@ -106,7 +106,8 @@ table signer_name(kind: Kind) -> Str? {
   else    => none
 }
 
-const unchecked_words: List<Text> = ["A", "13", `\#`, "a..b", "é", `\999`, `"; ("`, "$TTL", "AA=="]
+const mnemonics: [Str] = ["A", "nsap-ptr", "TYPE731", "IN", "z-9-"]
+const times: [Str] = ["0", "1799193600", "99999999999999"]
 
 type Part =
   | byte
@@ -257,7 +258,7 @@ fn Model.add_record(edit self, record: WrittenRecord) {
   for part in kind.parts { pieces.push(@add_part(edit data_words, part, record.data)) }
   Piece { printed, sent } = joined(pieces)
   if @skipped.has(kind) and signer_name(kind) is not none {
-    for _ in 0..Sim.below(4) { words.push(sim.one_of(unchecked_words)) }
+    words.append(if Sim.below(4) > 0 { @signer_words(record.data) } else { generic_words(sent) })
   } else {
     words.append(if is_named(kind) and Sim.below(3) > 0 { data_words } else { generic_words(sent) })
   }
@@ -279,6 +280,46 @@ fn Model.add_record(edit self, record: WrittenRecord) {
   }
 
   @add_entry(record.owner.map(spell) else pick([" ", "\t"]), words)
+}
+
+// The data of a signer's record in its own form, which is only allowed if it's skipped.
+fn Model.signer_words(self, data: Data) -> List<Text> {
+  var words = List<Text>()
+  match data.kind {
+    :type46 => {
+      words.append([pick(mnemonics), pick(["0", "0255", pick(mnemonics)])])
+      @add_parts(edit words, [:byte, :serial], data)
+      words.append([pick(times), pick(times)])
+      @add_parts(edit words, [:short, :name, :base64], data)
+    }
+    :type47 => @add_parts(edit words, [:name], data)
+    :type50 | :type51 => {
+      @add_parts(edit words, [:byte, :byte, :short], data)
+      words.push(pick(["-", "00", "AABBccdd"]))
+    }
+    else => @add_parts(edit words, [:serial, :byte, :byte, :hex], data)
+  }
+
+  if data.kind == :type50 { words.push(pick(["z", "2T7B4G4VSA5SMI47K61MV5BV1A22BOJR"])) }
+  if data.kind is :type47 | :type50 {
+    for _ in 0..Sim.below(4) { words.push(pick(mnemonics)) }
+  }
+
+  words
+}
+
+fn Model.add_parts(self, edit words: List<Text>, parts: [Part], data: Data) {
+  for part in parts { _ = @add_part(edit words, part, data) }
+}
+
+// Each of a signer's types, and sound data for it.
+pub fn signer_records() -> List<(Text, Text)> {
+  name = WrittenName { labels: [sim.one_of(Label.all)], is_full: Sim.below(2) == 0 }
+  Kind.all.filter_map(kind => {
+    type_name = try signer_name(kind)
+    data = Data { kind, name, other_name: name, minimum: :zero }
+    (copy type_name, model_of([]).signer_words(data).join(" "))
+  })
 }
 
 fn generic_words(sent: Str) -> List<Text> {

@@ -389,6 +389,24 @@ pub proof fn skipping_changes_no_other_record(
   only_unchecked_data_differs(statements_in(file) else [], origin, fewer, more)
 }
 
+// If a signer's record is sound, and more words are joined to it by damage, it's refused unless
+// they could all be base64 or mnemonics. So it can't take in a directive, an address, a quoted
+// string or a name that has a dot.
+pub proof fn a_signer_record_takes_in_only_data(
+  record_type: RecordType,
+  type_word: Word,
+  words: [Word],
+  joined: [Word],
+  origin: Name?,
+  skipped: Set<RecordType>,
+) {
+  require is_unchecked(record_type, skipped)
+  require data_of(record_type, type_word, words, origin, skipped) is not none
+  claim if data_of(record_type, type_word, words + joined, origin, skipped) is not none {
+    every word in joined { record_data.could_be_signer_data(word) }
+  }
+}
+
 pub proof fn accepted_records_are_valid(
   statements: [Statement],
   origin: Name?,
