@@ -42,8 +42,8 @@
 - `--origin` is completed with the root, so `--origin @` means `.`, and a space in it is part of a
   label.
 - Parentheses pair up across any number of lines. If a TXT record lacks its `)` and a later record
-  lacks its `(`, the words in between become the first record's strings. If the first is a skipped
-  record whose data isn't checked, they're left out with it.
+  lacks its `(`, the words in between become the first record's strings. If TXT is skipped,
+  they're left out with it.
 - A directive has to start in the first column. Directives, classes and types may be in any case.
 - Only strings and parameters' values may be quoted, and only they and names may have escapes.
 - A quote in the middle of a word is refused, except in a parameter's `key="value"`. `"a""b"` is two
@@ -71,8 +71,7 @@
   the `\#`.
 - `keyN`, `TYPEn` and `CLASSn` may have leading zeros, and so may `TYPEn` in the list of `--skip`.
 - An item of `--skip` can't have a blank around it, and can't be `TYPE0`.
-- The unchecked data of a skipped RRSIG, NSEC, NSEC3, NSEC3PARAM or ZONEMD record is just words.
-  None counts as a name, and no escape, `\#` or size is checked. But none is a parameter either, so
-  `key="value"` is refused there.
+- In a skipped RRSIG, NSEC, NSEC3, NSEC3PARAM or ZONEMD record, a relative name needs an origin. A
+  time needn't be a real date, nor a mnemonic a real type, and a salt or a hash may have any length.
 - A skipped record still needs an owner and a TTL, stated or inherited.
 - Only one mistake is reported in a run. A file's first zero byte comes before any other mistake.

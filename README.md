@@ -71,12 +71,25 @@ To compare a zone with its signed copy, leave out the signer's records:
   item or any other item is a bad command line.
 - A type is the same by name and by number, in the list and in the file. Items may be repeated, and
   if `--skip` is given more than once, the lists add up. A listed type needn't be in the file.
-- When one of those five types is skipped, its data isn't checked. It may be any words or none, with
-  the usual rules for quotes, parentheses and comments. Any other mistake is reported, even in a
-  skipped record. A record that uses one of the five names and isn't skipped is refused.
+- A mistake is reported even in a skipped record. A record that uses one of those five names and
+  isn't skipped is refused.
 - It's like deleting those records' lines, except that **the other records never change.** One that
   inherits its name, TTL or class from a skipped record still does. So an indented `A` record below
   `www 60 RRSIG ...` stays at `www`, where deleting that line would move it to the name above.
+
+A skipped record of one of the five types needs this data, or generic data as for an unnamed type:
+
+| Type | Data |
+|-|-|
+| RRSIG | a mnemonic, an 8-bit number or a mnemonic, an 8-bit number, a 32-bit number, two times of 1 to 14 digits, a 16-bit number, a name and base64 |
+| NSEC | a name and zero or more mnemonics |
+| NSEC3PARAM | two 8-bit numbers, a 16-bit number, and `-` or one word of hexadecimal data |
+| NSEC3 | those four, one word of letters and digits, and zero or more mnemonics |
+| ZONEMD | a 32-bit number, two 8-bit numbers and hexadecimal data |
+
+A mnemonic is any unquoted word of ASCII letters, digits and hyphens that starts with a letter.
+Numbers, names, base64 and hexadecimal data are read as in other types. The total size of these
+fields isn't checked.
 
 ## What's covered
 The named types are A, AAAA, CAA, CDNSKEY, CDS, CNAME, DNAME, DNSKEY, DS, HINFO, HTTPS, MB, MG,

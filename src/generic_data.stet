@@ -1,6 +1,12 @@
 // The generic form of RFC 3597, which has a record's data as a server would send it.
 part of record_data
 
+// The `\#` that starts the data, if it's in this form.
+fn generic_marker(tokens: [Token]) -> Token? {
+  first = try tokens.first()
+  if first.text == `\#` and not first.is_quoted { first } else { none }
+}
+
 // The first token is the `\#`.
 fn parse_generic(tokens: [Token]) -> List<u8> {
   require tokens.size > 0

@@ -652,7 +652,7 @@ test "a signed zone without its signer's records is the zone that was written" w
     @ IN SOA ns1 admin ( 2027010601 7200 900 1209600 300 )
       RRSIG SOA 13 2 3600 ( 20270205000000 20270106000000 ; expires, starts
             34505 example.com.
-            oJB1W6WNGv+ldvQ3WDG0MQkg5IEhjRip8WTr PYGv07h108dUKGMeDPKijVCHX3DDKdfb+v6o== )
+            oJB1W6WNGv+ldvQ3WDG0MQkg5IEhjRip8WTr PYGv07h108dUKGMeDPKijVCHX3DDKdfb+v6oAA== )
       NS ns1
       NSEC ns1.example.com. NS SOA RRSIG NSEC DNSKEY
       DNSKEY 257 3 13 AQID ; KSK
@@ -672,6 +672,11 @@ test "a signed zone without its signer's records is the zone that was written" w
   with_tool(() => {
     write_file("signed.zone", input)
     expect run_command("--skip RRSIG,NSEC,DNSKEY signed.zone") == CommandResult { stdout }
+    write_file("signed.zone", input.replace("AA==", "=="))
+    expect run_command("--skip RRSIG,NSEC,DNSKEY signed.zone") == refusal(
+      1,
+      "signed.zone:6: 'PYGv07h108dUKGMeDPKijVCHX3DDKdfb+v6o==': {Problem.bad_base64.message}",
+    )
     expect run_command("--skip A,NSEC", input: "a. 60 A 192.0.2.1\na. 60 NSEC a. A NSEC\n")
       == CommandResult {}
   })
@@ -679,11 +684,11 @@ test "a signed zone without its signer's records is the zone that was written" w
 
 test "a signer's type is the same by name and by number, in the list and the file" with scenarios {
   input = """
-    a. 60 IN RRSIG A 13 1 60 not "checked; (at all"
-    a. 60 IN TYPE46 \\# 9 00
+    a. 60 IN RRSIG A 13 1 60 2 1 1 a. AQID
+    a. 60 IN TYPE46 \\# 1 00
     a. 60 IN TYPE50 1 0 0 - 2T7B4G4VSA5SMI47K61MV5BV1A22BOJR A
     a. 60 IN nsec3param 1 0 0 -
-    a. 60 IN ZONEMD
+    a. 60 IN ZONEMD 1 1 1 00
     a. 60 IN TYPE16 \\# 2 0178
     a. 60 IN TYPE731 \\# 0
     a. 60 IN TYPE47 \\# 4 00000140
@@ -697,7 +702,7 @@ test "a signer's type is the same by name and by number, in the list and the fil
 }
 
 test "--skip works with --generic and --origin" with scenarios {
-  input = "www 5m A 192.0.2.1\nwww 5m AAAA 2001:db8::1\nwww 5m RRSIG A 13 3 300 x\n"
+  input = "www 5m A 192.0.2.1\nwww 5m AAAA 2001:db8::1\nwww 5m RRSIG A 13 3 300 2 1 1 @ AQID\n"
   with_tool(() => {
     expect run_command("--generic --origin example.com --skip TYPE28,rrsig,MX", input: input)
       == CommandResult { stdout: "www.example.com.\t300\tIN\tTYPE1\t\\# 4 c0000201\n" }
@@ -709,7 +714,7 @@ test "--skip hides no other mistake, and is suggested for a signer's record" wit
   with_tool(() => {
     expect run_command(
       "--skip RRSIG",
-      input: "{address}a. 60 RRSIG A 13 1 60 x\na. 60 NSEC a. A NSEC\n",
+      input: "{address}a. 60 RRSIG A 13 1 60 2 1 1 a. AQID\na. 60 NSEC a. A NSEC\n",
     )
       == refusal(
         1,
@@ -717,7 +722,7 @@ test "--skip hides no other mistake, and is suggested for a signer's record" wit
       )
     expect run_command(
       "--skip RRSIG,A",
-      input: "a. 60 NS b.\na. 60 RRSIG NS 13 (\n 1 60 x )\na. 60 A 192.0.2.256\n",
+      input: "a. 60 NS b.\na. 60 RRSIG NS 13 (\n 1 60 2 1 1 a. AQID )\na. 60 A 192.0.2.256\n",
     ) == refusal(1, "<stdin>:4: '192.0.2.256': expected an IPv4 address, with no leading zeros")
     expect run_command("--skip RRSIG,NSCE", input: address)
       == refusal(2, "--skip: 'NSCE': expected a type's name, or TYPE1 to TYPE65535 (see --help)")
@@ -830,4 +835,40 @@ test "a signer's record is refused if it takes in a directive or any printed rec
       ) fails unclosed and unclosed.line == 3
     }
   }
+}
+
+test "made-up data in a signer's record is refused at its line" with scenarios {
+  missing = Problem.missing_data.message
+  with_tool(() => {
+    expect run_command(
+      "--skip type046",
+      input: "a. 60 IN RRSIG A 13 1 60 not \"checked; (at all\"\n",
+    ) == refusal(1, "<stdin>:1: 'checked; (at all': {missing}")
+    expect run_command(
+      "--skip RRSIG,A",
+      input: "a. 60 NS b.\na. 60 RRSIG NS 13 (\n 1 60 x )\na. 60 A 192.0.2.256\n",
+    ) == refusal(1, "<stdin>:3: 'x': {missing}")
+  })
+}
+
+test "sound data of each of a signer's types is skipped" with scenarios {
+  input = """
+    $ORIGIN ex.
+    @ 60 NS ns
+      RRSIG NS ECDSAP256SHA256 1 60 ( 20270205000000 1799193600 ; expires, starts
+        34505 @ AQ IDBA== )
+      NSEC \\000.ex. NS LOC nsap-ptr TYPE731
+      NSEC3PARAM 1 0 0 -
+      ZONEMD 2027010601 1 1 ( 0a0 B )
+      TYPE46 \\# 1 00
+      RRSIG \\# 0
+    h NSEC3 1 1 12 AABBccdd 2T7B4G4VSA5SMI47K61MV5BV1A22BOJR
+    www 300 TYPE47 ex. TXT
+      TXT "a\\000b"\n
+    """
+
+  with_tool(() => {
+    expect run_command("--skip type046,nsec,Nsec3,TYPE51 --skip ZONEMD", input: input)
+      == CommandResult { stdout: "ex.\t60\tIN\tNS\tns.ex.\nwww.ex.\t300\tIN\tTXT\t\"a\\000b\"\n" }
+  })
 }

@@ -30,6 +30,11 @@ pub table Problem      | message: Str {
   bad_hex              | "expected hexadecimal digits, two for each byte"
   bad_base64           | "expected base64, with its padding and with zeros in its spare bits"
   bad_tag              | "expected a tag of up to 255 letters and digits, such as issue"
+  bad_mnemonic         | "expected a letter and then letters, digits or hyphens, such as NS or TYPE731"
+  bad_algorithm        | "expected a number from 0 to 255, or an algorithm's name, such as ED25519"
+  bad_time             | "expected a time of 1 to 14 digits, such as 20270106000000"
+  bad_salt             | "expected a salt, which is - or hexadecimal digits, two for each byte"
+  bad_hash             | "expected a hash of letters and digits"
   long_string          | "a string can't be longer than 255 bytes, so split it in two"
   bad_key              | "expected key, key=value or key=\"value\", with a key's name or key0 to key65535"
   repeated_key         | "the record already has this key"

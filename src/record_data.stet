@@ -1,5 +1,7 @@
 // The data of a record, which is all that follows its type.
-part generic_data, specs/generic_data, specs/record_data, proofs/generic_data, proofs/record_data
+part generic_data, signer_data
+part specs/generic_data, specs/record_data, specs/signer_data
+part proofs/generic_data, proofs/record_data, proofs/signer_data
 
 import addr
 import codec
@@ -8,7 +10,7 @@ import ./names { Name }
 import ./parameters { Parameter }
 import ./periods
 import ./problems { Mistake, Problem }
-import ./record_types { Field, RecordType }
+import ./record_types { Field, RecordType, SignerField, SignerType }
 import ./strings { ShortString }
 
 // A message gives the size of a record's data in 16 bits.
@@ -61,8 +63,8 @@ pub fn parse(
   spec expected = values_of(record_type, words_of(tokens), origin)
   claim if succeeds { expected == result } else { expected is none }
 
-  if tokens.first() is some(first) and first.text == `\#` and not first.is_quoted {
-    return decode(record_type.fields(), parse_generic(tokens)) else fail first.mistake(:bad_bytes)
+  if generic_marker(tokens) is some(marker) {
+    return decode(record_type.fields(), parse_generic(tokens)) else fail marker.mistake(:bad_bytes)
   }
 
   :named(named) = record_type else fail type_token.mistake(:needs_generic_data)
@@ -329,11 +331,15 @@ pub proof fn accepted_values_are_valid(record_type: RecordType, words: [Word], o
 }
 
 pub proof fn no_name_hides_a_byte(record_type: RecordType, words: [Word], origin: Name?) {
-  claim if values_of(record_type, words, origin) is not none and not is_generic(words) {
+  spec is_accepted = values_of(record_type, words, origin) is not none
+    or (record_type.signer_type() is some(signer) and is_signer_data(signer, words, origin))
+  claim if is_accepted and not is_generic(words) {
     every at, word in words {
-      if record_type.fields().get(at) == :name { names.hides_no_byte(word.text) }
+      if record_type.has_name_at(at) { names.hides_no_byte(word.text) }
     }
   }
+
+  if record_type.signer_type() is some(signer) { unfold is_signer_data(signer, words, origin) }
 }
 
 // Data that has been written is accepted, and gives the same values, whatever origin is in force.

@@ -51,14 +51,27 @@ pub table NamedType | number: u16 | fields: [Field] {
   uri               | 256         | [:number16, :number16, :long_string]
 }
 
-// What a signer adds to a zone. These names are only for skipping. Their own form of data can't be
-// read, so everywhere else they count as types with no name.
-pub table SignerType | number: u16 {
-  rrsig              | 46
-  nsec               | 47
-  nsec3              | 50
-  nsec3param         | 51
-  zonemd             | 63
+pub type SignerField =
+  | common(Field)  // as in a named type
+  | mnemonic
+  | mnemonics  // may have no words at all
+  | algorithm  // an 8-bit number or a mnemonic
+  | time
+  | salt
+  | hash
+
+pub fn SignerField.takes_rest(self) -> Bool {
+  if self is :common(field) { field.takes_rest } else { self == :mnemonics }
+}
+
+// What a signer adds to a zone. These names are only for skipping. Their own form of data is
+// checked but not kept, so everywhere else they count as types with no name.
+pub table SignerType | number: u16 | fields: [SignerField] {
+  rrsig              | 46          | [:mnemonic, :algorithm, :common(:number8), :common(:number32), :time, :time, :common(:number16), :common(:name), :common(:base64)]
+  nsec               | 47          | [:common(:name), :mnemonics]
+  nsec3              | 50          | [:common(:number8), :common(:number8), :common(:number16), :salt, :hash, :mnemonics]
+  nsec3param         | 51          | [:common(:number8), :common(:number8), :common(:number16), :salt]
+  zonemd             | 63          | [:common(:number32), :common(:number8), :common(:number8), :common(:hex)]
 }
 
 // A type that has no name here only has the generic form.
@@ -80,8 +93,17 @@ pub fn RecordType.number(self) -> u16 {
   }
 }
 
-pub fn RecordType.is_signer_type(self) -> Bool {
-  self is :unnamed(number) and SignerType.all.any(signer => signer.number == number)
+pub fn RecordType.signer_type(self) -> SignerType? {
+  claim (result is not none) == (@number() is 46 | 47 | 50 | 51 | 63)
+
+  :unnamed(number) = self else return none
+  SignerType.all.first_where(signer => signer.number == number)
+}
+
+// Whether the word at this position in the type's own form of data is a name.
+pub spec fn RecordType.has_name_at(self, at: Int) -> Bool {
+  @fields().get(at) == :name
+    or (@signer_type() is some(signer) and signer.fields.get(at) == :common(:name))
 }
 
 // Where its records are printed. The unnamed types follow all the others, by number.
@@ -146,7 +168,7 @@ pub proof fn name_reads_back(named: NamedType) {
 pub proof fn only_a_signer_type_has_its_name(word: [u8]) {
   claim if signer_type_of(word) is some(signer) {
     type_of(word) is some(record_type)
-      and record_type.is_signer_type()
+      and record_type.signer_type() == signer
       and record_type.number() == signer.number
   }
 }

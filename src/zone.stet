@@ -116,7 +116,7 @@ fn Context.read_record(edit self, entry: Entry, skipped: Set<RecordType>) -> Rec
 
   claim if succeeds {
     data_tokens = entry.tokens[parse_header(entry, old @class).type_at + 1..]
-    is_unchecked(result.record_type, skipped)
+    is_skipped_signer_type(result.record_type, skipped)
       or record_data.is_generic(words_of(data_tokens))
       or record_data.has_completed_names(
         result.values,
@@ -171,7 +171,7 @@ fn Context.read_record(edit self, entry: Entry, skipped: Set<RecordType>) -> Rec
   Record { owner, ttl, class, record_type, values }
 }
 
-// Data that isn't checked is read as empty, since its record is never printed.
+// The data of a signer's record that's skipped is read as empty, since it's never printed.
 fn parse_data(
   record_type: RecordType,
   type_token: Token,
@@ -184,13 +184,9 @@ fn parse_data(
   claim if succeeds { expected == result } else { expected is none }
 
   proof record_types.only_a_signer_type_has_its_name(type_token.text)
-  if record_type.is_signer_type() {
+  if record_type.signer_type() is some(signer) {
     if skipped.has(record_type) {
-      // The lexer lets `key="value"` through, but only a parameter may have that quote.
-      if tokens.first_where(token => not token.prefix.is_empty()) is some(token) {
-        fail token.mistake(:misplaced_quote)
-      }
-
+      record_data.check_signer_data(signer, type_token, tokens, origin)
       return [:long_string([])]
     }
 
@@ -353,7 +349,7 @@ spec fn is_name_at(statement: Statement, at: Int) -> Bool {
   if at == 0 and not statement.is_indented { return true }
   header_of(statement) is some(header)
     and not record_data.is_generic(statement.words[header.type_at + 1..])
-    and header.record_type.fields().get(at - header.type_at - 1) == :name
+    and header.record_type.has_name_at(at - header.type_at - 1)
 }
 
 // Nothing further down, such as an $ORIGIN or a $TTL, changes the records above it.
@@ -386,7 +382,7 @@ pub proof fn skipping_changes_no_other_record(
     records_in(file, origin, more) == without(found, more)
   }
 
-  only_unchecked_data_differs(statements_in(file) else [], origin, fewer, more)
+  only_signer_data_differs(statements_in(file) else [], origin, fewer, more)
 }
 
 // If a signer's record is sound, and more words are joined to it by damage, it's refused unless
@@ -400,10 +396,14 @@ pub proof fn a_signer_record_takes_in_only_data(
   origin: Name?,
   skipped: Set<RecordType>,
 ) {
-  require is_unchecked(record_type, skipped)
+  require is_skipped_signer_type(record_type, skipped)
   require data_of(record_type, type_word, words, origin, skipped) is not none
   claim if data_of(record_type, type_word, words + joined, origin, skipped) is not none {
     every word in joined { record_data.could_be_signer_data(word) }
+  }
+
+  if record_type.signer_type() is some(signer) {
+    record_data.only_signer_data_can_follow(signer, words, joined, origin)
   }
 }
 

@@ -154,25 +154,81 @@ test "a mistake in a skipped record is still reported" {
   expect is_refused([". NS ."], :no_ttl, 1, ["NS"])
 }
 
-const signer_types: [(Str, Int)] = [
-  ("RRSIG", 46),
-  ("nsec", 47),
-  ("Nsec3", 50),
-  ("NSEC3PARAM", 51),
-  ("ZONEMD", 63),
+// Each type's name and number, and the least data that it can have.
+const signer_types: [(Str, Int, Str)] = [
+  ("RRSIG", 46, "A 0 0 0 0 0 0 . AA=="),
+  ("nsec", 47, "."),
+  ("Nsec3", 50, "0 0 0 - a"),
+  ("NSEC3PARAM", 51, "0 0 0 -"),
+  ("ZONEMD", 63, "0 0 0 00"),
 ]
 
-test "a signer's record that's skipped may have any words or none, however its type is spelled" {
-  (name, number) = each(signer_types)
+test "a signer's record that's skipped needs its own or generic data, however its type is spelled" {
+  (name, number, least) = each(signer_types)
   written = each("{name}", "TYPE{number}")
   listed = each("{name}", "type0{number}")
-  for data in ["", `\# 9 00`, `a..b é \999 "; (" a=b`, "( a ; )\nb. 1 NS . )", "a".repeat(70_000)] {
+  for data in ["{least}", "( ; )\n{least} )", `\# 0`, `\# 2 0 a0B`] {
     expect records_of(["a. 2 CH {written} {data}", " NS ."], [listed]) == ["a. 2 CH NS ."]
+  }
+
+  words = least.words().list()
+  for size in 0..words.size {
+    expect is_refused(["a. 2 {written} {words[..size].join(" ")}"], :missing_data, 1, [listed])
+  }
+
+  expect is_refused(["a. 2 {written} \\# 9 00"], :wrong_length, 1, [listed])
+}
+
+// What comes before and after a field, the texts that it may and may not be, and the latter's
+// problem.
+table SignerCase | before: Str             | after: Str           | problem: Problem | good: [Str]                      | bad: [Str] {
+  covered        | "RRSIG"                 | "0 0 0 0 0 0 . AA==" | :bad_mnemonic    | ["a", "nsap-ptr", "TYPE0", "Z-"] | ["1", "-a", "a.", "a_b", "aé", `\a`]
+  algorithm      | "RRSIG A"               | "0 0 0 0 0 . AA=="   | :bad_algorithm   | ["0255", "ECC-GOST"]             | ["256", "1a", "-1"]
+  labels         | "RRSIG A 0"             | "0 0 0 0 . AA=="     | :bad_u8          | ["255"]                          | ["256", "a"]
+  ttl            | "RRSIG A 0 0"           | "0 0 0 . AA=="       | :bad_u32         | ["4294967295"]                   | ["4294967296", "1h"]
+  expiration     | "RRSIG A 0 0 0"         | "0 0 . AA=="         | :bad_time        | ["99999999999999"]               | ["000000000000000", "+1", "1h"]
+  inception      | "RRSIG A 0 0 0 0"       | "0 . AA=="           | :bad_time        | ["99999999999999"]               | ["000000000000000", "+1", "1h"]
+  key_tag        | "RRSIG A 0 0 0 0 0"     | ". AA=="             | :bad_u16         | ["65535"]                        | ["65536"]
+  signer         | "RRSIG A 0 0 0 0 0 0"   | "AA=="               | :unescaped_byte  | [`\195\169.`]                    | ["é."]
+  signature      | "RRSIG A 0 0 0 0 0 0 ." | ""                   | :bad_base64      | ["A Q+/ AA= ="]                  | ["AA", "AB==", "AA== AAAA"]
+  next_name      | "NSEC"                  | "A"                  | :no_origin       | [`\000.a.`]                      | ["a", "@"]
+  types          | "NSEC ."                | ""                   | :bad_mnemonic    | ["A A LOC x-1"]                  | ["A 60 NS", "A $TTL"]
+  hash_kind      | "NSEC3"                 | "0 - a"              | :bad_u8          | ["255 255"]                      | ["256 0", "0 256"]
+  iterations     | "NSEC3 0 0"             | "- a"                | :bad_u16         | ["65535"]                        | ["65536"]
+  salt           | "NSEC3 0 0 0"           | "a"                  | :bad_salt        | ["-", "aaBB"]                    | ["a", "--", "0g", "a a"]
+  hash           | "NSEC3 0 0 0 -"         | "A"                  | :bad_hash        | ["0", "Zz9"]                     | ["-", "a=", "a.", "é"]
+  hash_types     | "NSEC3 0 0 0 - a"       | ""                   | :bad_mnemonic    | ["A TYPE731"]                    | ["A b."]
+  param_kind     | "NSEC3PARAM"            | "0 -"                | :bad_u8          | ["255 255"]                      | ["256 0", "0 256"]
+  param_count    | "NSEC3PARAM 0 0"        | "-"                  | :bad_u16         | ["65535"]                        | ["65536"]
+  param_salt     | "NSEC3PARAM 0 0 0"      | ""                   | :bad_salt        | ["-", "aaBB"]                    | ["a", "--", "0g"]
+  param_end      | "NSEC3PARAM 0 0 0"      | ""                   | :extra_data      | ["00"]                           | ["aa bb", "- A"]
+  serial         | "ZONEMD"                | "0 0 00"             | :bad_u32         | ["4294967295"]                   | ["4294967296", "1h"]
+  scheme         | "ZONEMD 0"              | "00"                 | :bad_u8          | ["255 255"]                      | ["256 0", "0 256"]
+  digest         | "ZONEMD 0 0 0"          | ""                   | :bad_hex         | ["0a0 B"]                        | ["0", "00 NS", "-"]
+}
+
+test "each field of a signer's record is checked, and none may be quoted" {
+  field = each(SignerCase.all)
+  skip = signer_types.map(signer => copy signer.0)
+  for text in field.good {
+    expect records_of([". 1 {field.before} {text} {field.after}"], skip).is_empty()
+    quoted = text.words().map(word => "\"{word}\"").join(" ")
+    expect is_refused([". 1 {field.before} {quoted} {field.after}"], :quoted, 1, skip)
+  }
+
+  for text in field.bad {
+    expect is_refused([". 1 {field.before} (", text, "{field.after} )"], field.problem, 2, skip)
   }
 }
 
+test "the size of a signer's data isn't checked" {
+  start =
+    each("RRSIG A 0 0 0 0 0 0 .", "NSEC .", "NSEC3 0 0 0 -", "NSEC3PARAM 0 0 0", "ZONEMD 0 0 0")
+  expect records_of([". 1 {start} {"a".repeat(140_000)}"], [start.cut(' ').0]).is_empty()
+}
+
 test "a signer's record that isn't skipped needs its type's number and generic data" {
-  (name, number) = each(signer_types)
+  (name, number, _) = each(signer_types)
   others = signer_types.filter(other => other.1 != number).map(other => copy other.0)
   for skip in [[], others] {
     expect is_refused(["a. 1 (", "{name}", `\# 0 )`], :needs_skip, 2, skip)
@@ -181,7 +237,7 @@ test "a signer's record that isn't skipped needs its type's number and generic d
   }
 }
 
-test "only the data of a signer's record goes unchecked" {
+test "a signer's record that's skipped follows the rules for any entry" {
   (line, problem) = each(
     (`. 1 RRSIG "a`, Problem.unclosed_quote),
     (`. 1 RRSIG a"b"`, Problem.misplaced_quote),
@@ -190,11 +246,11 @@ test "only the data of a signer's record goes unchecked" {
     (". 1 RRSIG a )", Problem.unopened_parenthesis),
     (`. 1 RRSIG a\`, Problem.escaped_line_end),
     (`. 1 "RRSIG"`, Problem.quoted),
-    ("é. 1 RRSIG", Problem.unescaped_byte),
-    ("a 1 RRSIG", Problem.no_origin),
-    (" 1 RRSIG", Problem.no_owner),
-    (". 1x RRSIG", Problem.bad_ttl),
-    (". RRSIG", Problem.no_ttl),
+    (`é. 1 RRSIG \# 0`, Problem.unescaped_byte),
+    (`a 1 RRSIG \# 0`, Problem.no_origin),
+    (` 1 RRSIG \# 0`, Problem.no_owner),
+    (`. 1x RRSIG \# 0`, Problem.bad_ttl),
+    (`. RRSIG \# 0`, Problem.no_ttl),
   )
 
   expect is_refused([line, "b. 1 NS ."], problem, 1, ["RRSIG"])

@@ -151,7 +151,7 @@ proof fn statements_read_back(
   }
 }
 
-proof fn only_unchecked_data_differs(
+proof fn only_signer_data_differs(
   statements: [Statement],
   origin: Name?,
   fewer: Set<RecordType>,
@@ -167,14 +167,14 @@ proof fn only_unchecked_data_differs(
 
   if statements.last() is some(last) {
     spec above = statements[..statements.size - 1]
-    only_unchecked_data_differs(above, origin, fewer, more)
+    only_signer_data_differs(above, origin, fewer, more)
     if records_of(above, origin, fewer) is some(found) {
-      record_differs_only_if_unchecked(last, context_after(above, found, origin), fewer, more)
+      record_differs_only_in_signer_data(last, context_after(above, found, origin), fewer, more)
     }
   }
 }
 
-proof fn record_differs_only_if_unchecked(
+proof fn record_differs_only_in_signer_data(
   statement: Statement,
   context: Context,
   fewer: Set<RecordType>,
@@ -183,7 +183,7 @@ proof fn record_differs_only_if_unchecked(
   require every record_type in fewer { more.has(record_type) }
   claim if record_of(statement, context, fewer) is some(record) {
     record_of(statement, context, more)
-      == if is_unchecked(record.record_type, more) {
+      == if is_skipped_signer_type(record.record_type, more) {
         Record { ..record, values: [:long_string([])] }
       } else {
         record

@@ -164,10 +164,3 @@ spec fn fits(value: Value, field: Field) -> Bool {
     :parameters(list) => field == :parameters and parameters.is_valid(list)
   }
 }
-
-// Whether a word has only the characters of base64 and of mnemonics.
-pub spec fn could_be_signer_data(word: Word) -> Bool {
-  not word.is_quoted and every byte in word.text {
-    byte is 'a'..='z' | 'A'..='Z' | '0'..='9' | '-' | '+' | '/' | '='
-  }
-}

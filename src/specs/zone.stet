@@ -63,8 +63,8 @@ spec fn suits_class(header: Header, zone_class: Class?) -> Bool {
   zone_class is none or header.class is none or header.class == zone_class
 }
 
-// A signer's type may only be given by its name if it's skipped. Its data is then any words but
-// parameters, and counts as empty.
+// A signer's type may only be given by its name if it's skipped. Its data then has to be sound,
+// but counts as empty.
 spec fn data_of(
   record_type: RecordType,
   type_word: Word,
@@ -72,15 +72,15 @@ spec fn data_of(
   origin: Name?,
   skipped: Set<RecordType>,
 ) -> [Value]? {
-  if is_unchecked(record_type, skipped) {
-    return if words.all(word => word.prefix.size == 0) { [:long_string([])] } else { none }
+  if skipped.has(record_type) and record_type.signer_type() is some(signer) {
+    return if record_data.is_signer_data(signer, words, origin) { [:long_string([])] } else { none }
   }
 
   if record_types.signer_type_of(type_word.text) is not none { return none }
   record_data.values_of(record_type, words, origin)
 }
 
-spec fn is_unchecked(record_type: RecordType, skipped: Set<RecordType>) -> Bool {
+spec fn is_skipped_signer_type(record_type: RecordType, skipped: Set<RecordType>) -> Bool {
   skipped.has(record_type) and record_type.number() is 46 | 47 | 50 | 51 | 63
 }
 
