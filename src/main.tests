@@ -872,3 +872,25 @@ test "sound data of each of a signer's types is skipped" with scenarios {
       == CommandResult { stdout: "ex.\t60\tIN\tNS\tns.ex.\nwww.ex.\t300\tIN\tTXT\t\"a\\000b\"\n" }
   })
 }
+
+fn cut_off_warning(place: Str) -> Text {
+  "zonenorm: {place}: warning: no final line ending, so the file may be cut off\n"
+}
+
+test "a file with no final line ending is printed, with a warning" with scenarios {
+  input = "$ORIGIN a.\nw 60 CH CNAME cdn.exam"
+  stdout = "w.a.\t60\tCH\tCNAME\tcdn.exam.a.\n"
+  with_tool(() => {
+    write_file("cut.zone", input)
+    expect run_command("", input: input)
+      == CommandResult { stdout, stderr: cut_off_warning("<stdin>:2") }
+    expect run_command("cut.zone")
+      == CommandResult { stdout, stderr: cut_off_warning("cut.zone:2") }
+    for end in ["\u{feff}", " ", "; note", "$TTL 1", "a. 1 NSEC a."] {
+      expect run_command("--skip NSEC", input: end)
+        == CommandResult { stderr: cut_off_warning("<stdin>:1") }
+    }
+
+    expect run_command("", input: "") == CommandResult {}
+  })
+}
