@@ -894,3 +894,24 @@ test "a file with no final line ending is printed, with a warning" with scenario
     expect run_command("", input: "") == CommandResult {}
   })
 }
+
+test "a generated zone that's cut anywhere gives a message, or only records that it had" (
+  steps: Steps,
+) with scenarios {
+  whole = model.model_of(steps)
+  with_tool(() => {
+    for _ in 0..8 {
+      input = whole.file.bytes[..Sim.below(whole.file.size + 1)]
+      lines = input.split('\n').list()
+      run = run_command("", input: input)
+      if run.exit_code != 0 {
+        expect run.exit_code == 1 and run.stdout == "" and not run.stderr.contains("warning")
+      } else if lines[lines.size - 1].is_empty() {
+        expect run.stderr == "" and run.stdout.lines().all(line => whole.lines.has(line))
+      } else {
+        expect run.stderr == cut_off_warning("<stdin>:{lines.size}")
+        expect run.stdout == run_command("", input: concat([input, "\n"])).stdout
+      }
+    }
+  })
+}
