@@ -75,3 +75,5 @@
   time needn't be a real date, nor a mnemonic a real type, and a salt or a hash may have any length.
 - A skipped record still needs an owner and a TTL, stated or inherited.
 - Only one mistake is reported in a run. A file's first zero byte comes before any other mistake.
+- The warning about a final line ending comes before the output, even if that's empty. A file that's
+  refused doesn't get it.

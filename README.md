@@ -32,6 +32,12 @@ A mistake is reported as `zonenorm: FILE:LINE: what's wrong`, with exit code 1 a
 code is 2 for a bad command line or an unreadable file, and 3 if the output can't be written. A
 closed pipe, as after `| head`, ends a run with 141.
 
+If an accepted file isn't empty and its last byte isn't LF, it may have been cut off. The output and
+the exit code are as usual, but this goes to standard error, with the number of the last line. **A
+cut between lines goes unnoticed.**
+
+    zonenorm: FILE:LINE: warning: no final line ending, so the file may be cut off
+
 A quoted string has to close on the line where it opens, even inside parentheses or after a
 backslash. That's stricter than RFC 1035, so that a forgotten quote can't hide the records below it.
 A CR by itself counts as a line ending there. Write `\010` and `\013` for LF and CR, or spread

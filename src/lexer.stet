@@ -49,7 +49,7 @@ pub fn Lexer.new(input: [u8]) -> Lexer {
 }
 
 // The number of the line that has the byte at this position.
-fn line_at(input: [u8], at: Int) -> Int {
+pub fn line_at(input: [u8], at: Int) -> Int {
   require 0 <= at < input.size
 
   input[..at].count(byte => byte == '\n') + 1

@@ -134,6 +134,13 @@ fn report(code: u8, message: Str) -> u8 {
   io.report(code, "zonenorm: {system.unquoted_line(message)}")
 }
 
+// Whole files can end this way too, so it isn't a mistake.
+fn warn_if_cut_off(source: Str, input: [u8]) {
+  if input.is_empty() or input.last() == '\n' { return }
+  place = system.unquoted_line("{source}:{lexer.line_at(input, input.size - 1)}")
+  Log.line("zonenorm: {place}: warning: no final line ending, so the file may be cut off")
+}
+
 // Returns the exit code.
 fn print(output: [u8]) -> u8 {
   io.with_stdout(add => add(output)) catch e {
@@ -198,5 +205,6 @@ fn main() -> u8 {
     return report(mistake_code, "{source}:{mistake.line}: {mistake.description()}")
   }
 
+  warn_if_cut_off(source, input)
   print(output)
 }

@@ -55,10 +55,12 @@ fn refusal(exit_code: u8, message: Str) -> CommandResult {
 
 test "the example in RFC 1035 is normalized, from a file or from standard input" with scenarios {
   with_tool(() => {
-    expected = CommandResult { stdout: example_output }
-    expect run_command("--origin ISI.EDU isi.zone") == expected
-    expect run_command("--origin isi.edu.", input: example_lines.join("\r\n")) == expected
-    expect run_command("-", input: example_output) == expected
+    stdout = example_output
+    expect run_command("--origin ISI.EDU isi.zone")
+      == CommandResult { stdout, stderr: cut_off_warning("isi.zone:20") }
+    expect run_command("--origin isi.edu.", input: example_lines.join("\r\n"))
+      == CommandResult { stdout, stderr: cut_off_warning("<stdin>:20") }
+    expect run_command("-", input: example_output) == CommandResult { stdout }
   })
 }
 

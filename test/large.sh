@@ -19,6 +19,12 @@ cmp expected once
 cat once | "$PROGRAM" > twice
 cmp expected twice
 
+# Without its final line ending, the file gives the same output, and a warning.
+printf '%s' "$(cat zone)" > unfinished
+"$PROGRAM" unfinished > once 2> err
+cmp expected once
+echo 'zonenorm: unfinished:200002: warning: no final line ending, so the file may be cut off' | cmp err -
+
 # Expects both forms of a file to read back as the same records.
 expect_both_forms() {
   "$PROGRAM" "$1" > own
@@ -102,4 +108,8 @@ if [ -w /dev/full ]; then
   code=0
   "$PROGRAM" --help > /dev/full 2> err || code=$?
   [ "$code" = 3 ] || { echo "--help exited with $code"; exit 1; }
+
+  # But a warning that can't be written changes nothing.
+  "$PROGRAM" unfinished > once 2> /dev/full
+  cmp expected once
 fi
