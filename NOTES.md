@@ -1,11 +1,7 @@
 # Notes
 
 ## Open questions about the spec
-- **Should `--skip` really act like deleting lines?** The ticket says so, but deleting
-  `www 60 RRSIG ...` moves an indented `A` record below it to the name above, and can change a later
-  record's TTL or class, or leave it with none. That breaks rules 2 and 5, so those win: a skipped
-  record still passes on its name, TTL and class, and a skipped SOA record its minimum. Where no
-  record that's kept takes anything different from a skipped one, it's the same as deleting.
+None.
 
 ## Rules that must always hold
 1. A relative name is completed with the origin in force where it appears, and a full name is left
@@ -44,7 +40,8 @@
 - Parentheses pair up across any number of lines. If a TXT record lacks its `)` and a later record
   lacks its `(`, the words in between become the first record's strings. If TXT is skipped,
   they're left out with it.
-- A directive has to start in the first column. Directives, classes and types may be in any case.
+- An entry is a directive if its first word starts with `$` and its first line isn't indented, so
+  `( $TTL 5 )` is one. Directives, classes and types may be in any case.
 - Only strings and parameters' values may be quoted, and only they and names may have escapes.
 - A quote in the middle of a word is refused, except in a parameter's `key="value"`. `"a""b"` is two
   strings. In any type of record, `key="value` is reported as a missing closing quote.
@@ -73,7 +70,8 @@
 - An item of `--skip` can't have a blank around it, and can't be `TYPE0`.
 - In a skipped RRSIG, NSEC, NSEC3, NSEC3PARAM or ZONEMD record, a relative name needs an origin. A
   time needn't be a real date, nor a mnemonic a real type, and a salt or a hash may have any length.
-- A skipped record still needs an owner and a TTL, stated or inherited.
+- A skipped record still needs an owner and a TTL, stated or inherited. A skipped SOA record still
+  passes on its minimum.
 - Only one mistake is reported in a run. A file's first zero byte comes before any other mistake.
 - The warning about a final line ending comes before the output, even if that's empty. A file that's
   refused doesn't get it.

@@ -30,7 +30,7 @@ www.example.com.	3600	IN	TXT	"still www" "caf\195\169"
 
 A mistake is reported as `zonenorm: FILE:LINE: what's wrong`, with exit code 1 and no output. The
 code is 2 for a bad command line or an unreadable file, and 3 if the output can't be written. A
-closed pipe, as after `| head`, ends a run with 141.
+closed pipe, as after `| head`, ends a run with 141, and running out of memory with 102.
 
 If an accepted file isn't empty and its last byte isn't LF, it may have been cut off. The output and
 the exit code are as usual, but this goes to standard error, with the number of the last line. **A

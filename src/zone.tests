@@ -42,6 +42,11 @@ test "an owner may look like a TTL, a class, a type or a directive" {
     == ["300. 1 IN NS a.", "in. 1 IN NS a.", "ns. 1 IN NS ns.", `\$ttl. 1 IN NS a.`]
 }
 
+test "a directive may be in parentheses, but can't be indented" {
+  expect ttls_of([each("( $TTL 5 )", "(\n $TTL 5 )"), ". NS ."]) == [5]
+  expect is_refused([". 1 NS .", each(" $TTL 5", " ( $TTL 5 )")], :unknown_type, 2)
+}
+
 test "the TTL and the class come in either order, and the class carries on" {
   expect records_of(["a. 1 CH TXT x", "b. ch 2 TXT x", "c. TXT x", "d. 3 TXT x"])
     == [`a. 1 CH TXT "x"`, `b. 2 CH TXT "x"`, `c. 2 CH TXT "x"`, `d. 3 CH TXT "x"`]
