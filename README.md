@@ -162,14 +162,18 @@ many labels cost more, so a million IPv6 PTR records take about 9 seconds and 2.
   whose data holds a domain name or a CAA tag, where letters may change between upper and lower
   case.
 - An accepted HTTPS or SVCB record has each key once and in order, and has all its mandatory keys.
+- **No accepted file has a raw zero byte.**
+- **All of an accepted file's records have one class,** including those that are skipped.
+- If more words follow the sound data of a skipped RRSIG, NSEC, NSEC3, NSEC3PARAM or ZONEMD record,
+  it's refused unless they're all unquoted and have only letters, digits and `- + / =`.
 - No quoted string or value in an accepted file has a raw LF or CR.
 - No name that's written as text in an accepted file has an unescaped byte that isn't printable
-  ASCII. The unchecked data of a skipped record isn't read as names, here or in the next rule.
+  ASCII.
 - A name that's written as text is completed with the origin in force, unless it ends with an
   unescaped dot. Only `$ORIGIN` changes the origin. An indented record gets the previous record's
   full name.
 - A record keeps the TTL and the class that it states. Otherwise its TTL is from `$TTL`, the last
-  one stated or the SOA's minimum, in that order, and its class is the previous record's, or IN.
+  one stated or the SOA's minimum, in that order, and its class is the first record's, or IN.
 - A line has the name, TTL, class, type and data, with tabs between them.
 - A run that normalizes a file and exits with 0 has printed just that output. If the file is
   refused, it prints no record and exits with 1, and no other run exits with 1.
@@ -182,8 +186,10 @@ many labels cost more, so a million IPv6 PTR records take about 9 seconds and 2.
   proofs show that the code follows them, and only tests show that they're the right rules.
 - "The file's records" are those that these rules find, which in a damaged file may be fewer than
   its author wrote. If one record has lost its `)` and a later one its `(`, or a line break is lost,
-  several records can be read as one. **If that one is skipped, they all go, with no message,**
-  whatever their types.
+  a record can swallow the entries below it. Words that happen to fit, as most do in a TXT record,
+  can't be told from its data. **If that record is skipped, they all go, with no message. That
+  covers directives too,** so a swallowed `$ORIGIN` or `$TTL` leaves later records with the wrong
+  names or TTLs. A comment that has lost its line break hides the next line in the same way.
 - An unnamed type's data is compared as bytes, so two records that differ only in the case of a name
   in that data count as different.
 - The rules and the code share the tables of each type's name, number and fields, in
@@ -195,11 +201,12 @@ many labels cost more, so a million IPv6 PTR records take about 9 seconds and 2.
 
 **Only tested:** the particular sort order, and that `--generic` keeps it; which characters are
 printed with an escape, beyond those that need one to read back; which mistake is reported, its line
-and its wording; how the command line chooses the file and the origin; the help; exit codes 2 and
-141; and speed. The tests include RFC 1035's example, generated zones of every named type compared
-with a separate model in both forms and with types skipped, damaged zones and generic data, records
-of the largest size and a file of 200,000 records, signed and unsigned. None compares the program
-with another zone parser.
+and its wording; the warning about a final line ending; how the command line chooses the file and
+the origin; the help; exit codes 2 and 141; and speed. The tests include RFC 1035's example,
+generated zones of every named type compared with a separate model in both forms and with types
+skipped, damaged zones and generic data, records of the largest size and a file of 200,000 records,
+signed and unsigned. None compares the program with another zone parser. Exit code 102 comes from
+Stet, and was only tried by hand.
 
 No rule is left to a check at run time.
 

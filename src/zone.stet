@@ -385,7 +385,7 @@ pub proof fn skipping_changes_no_other_record(
   only_signer_data_differs(statements_in(file) else [], origin, fewer, more)
 }
 
-// If a signer's record is sound, and more words are joined to it by damage, it's refused unless
+// If a signer's record is sound, and whole words are joined to it by damage, it's refused unless
 // they could all be base64 or mnemonics. So it can't take in a directive, an address, a quoted
 // string or a name that has a dot.
 pub proof fn a_signer_record_takes_in_only_data(
