@@ -338,8 +338,6 @@ pub proof fn no_name_hides_a_byte(record_type: RecordType, words: [Word], origin
       if record_type.has_name_at(at) { names.hides_no_byte(word.text) }
     }
   }
-
-  if record_type.signer_type() is some(signer) { unfold is_signer_data(signer, words, origin) }
 }
 
 // Data that has been written is accepted, and gives the same values, whatever origin is in force.

@@ -14,24 +14,10 @@ pub proof fn only_signer_data_can_follow(
 
   spec all = words + later
   spec last = signer.fields.size - 1
-  unfold is_signer_data(signer, words, origin)
-  unfold is_signer_data(signer, all, origin)
   if is_generic(words) {
     rest_is_signer_data(:common(:hex), all[2..], origin)
-  } else {
-    only_the_last_signer_field_takes_the_rest(signer)
-    if signer.fields[last].takes_rest() {
-      rest_is_signer_data(signer.fields[last], all[last..], origin)
-    }
-  }
-}
-
-proof fn only_the_last_signer_field_takes_the_rest(signer: SignerType) {
-  claim signer.fields.size > 0
-  claim every i, field in signer.fields {
-    if field.takes_rest() {
-      i == signer.fields.size - 1 and field is :mnemonics | :common(:hex | :base64)
-    }
+  } else if signer.fields[last].takes_rest() {
+    rest_is_signer_data(signer.fields[last], all[last..], origin)
   }
 }
 
@@ -40,6 +26,4 @@ proof fn rest_is_signer_data(field: SignerField, words: [Word], origin: Name?) {
   claim if is_signer_field(field, words, origin) {
     every word in words { could_be_signer_data(word) }
   }
-
-  if joined(words) is some(text) { codec.base64_strict_is_unique(text, codec.base64_standard) }
 }
