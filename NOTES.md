@@ -1,45 +1,34 @@
 # Notes
 
-## Open questions about the spec
-None.
-
 ## Rules that must always hold
 1. A relative name is completed with the origin in force where it appears, and a full name is left
    alone.
 2. A record with no leading name gets the previous record's full name, even if the origin has
    changed since, or that record is skipped.
-3. Escaped characters survive. An escaped dot never splits a label in two.
-4. Normalizing the output again changes nothing, and nor does running `--generic` on its own output.
-5. No record is lost, unless its type is skipped, and none is invented or given another TTL or
-   class. A file that can't be read in full is refused with the line at fault, and nothing is
-   printed.
-6. Two files with the same records give the same output, however they are ordered or spelled.
-7. No quoted string in an accepted file has a raw LF or CR, even after a backslash.
-8. No name in an accepted file has an unescaped byte that isn't printable ASCII.
-9. Any byte can be written in a name or a string by an escape.
-10. A record is the same record in its own form and in the generic one, so normalizing the output of
-    `--generic` gives exactly the plain output.
-11. No record of a skipped type is printed, however the list or the file spells the type.
-12. Without `--skip`, every file gives the same output and exit code as before there was one,
-    unless it breaks rule 13 or 14.
-13. No accepted file has a raw zero byte.
-14. All of an accepted file's records have one class, including those that are skipped.
+3. Any byte can be written in a name or a string by an escape, and survives. An escaped dot never
+   splits a label in two.
+4. Normalizing the output gives just what the input would, whichever form each run prints. So a
+   second run changes nothing, and a plain run on the output of `--generic` gives the plain output.
+5. A record is printed unless its type is skipped, and never if it is, however the list or the file
+   spells the type. None is invented, or given another TTL or class.
+6. A file that can't be read in full is refused with the line at fault, and nothing is printed.
+7. Two files with the same records give the same output, however they are ordered or spelled.
+8. An accepted file has no raw zero byte, no raw LF or CR in a quoted string, even after a
+   backslash, and no unescaped byte in a name that isn't printable ASCII.
+9. All of an accepted file's records have one class, including those that are skipped.
 
 ## Other rules that a user would notice
 - Two records that differ only in their TTL are both printed.
 - With no `$TTL`, the last stated TTL wins over the SOA's minimum, even after an earlier record fell
   back on that minimum. BIND differs there.
-- A zone's class is that of its first record, or IN if that states none. Another class is reported
-  at the word that states it.
+- A class that differs from the zone's is reported at the word that states it.
 - An SOA record that has to fall back on a minimum takes its own. A minimum that's too large for a
   TTL gives none, and an earlier SOA record's doesn't stand in for it.
 - Data is read the same way in every class, so Chaosnet's own form of an A record is refused.
 - A relative `$ORIGIN` is completed with the origin before it.
 - `--origin` is completed with the root, so `--origin @` means `.`, and a space in it is part of a
   label.
-- Parentheses pair up across any number of lines. If a TXT record lacks its `)` and a later record
-  lacks its `(`, the words in between become the first record's strings. If TXT is skipped,
-  they're left out with it.
+- Parentheses pair up across any number of lines.
 - An entry is a directive if its first word starts with `$` and its first line isn't indented, so
   `( $TTL 5 )` is one. Directives, classes and types may be in any case.
 - Only strings and parameters' values may be quoted, and only they and names may have escapes.
@@ -61,8 +50,7 @@ None.
 - RFC 9460's other rules aren't checked, so a record of priority 0 may have parameters, and
   `no-default-alpn` doesn't need `alpn`. An `alpn` item or an address may be repeated.
 - Only the first word of a record's data can start the generic form, so `TXT a \#` is two strings.
-- The data of a type with no name here is kept byte for byte, even if it holds a name. Any number
-  will do, including RRSIG's and those that are meant for queries.
+- `TYPEn` with generic data is accepted even for a number that's only meant for queries.
 - A repeated key is reported where it's repeated, and a missing one where `mandatory` lists it.
   Generic data of the wrong size is reported at its length, and bytes that don't suit the type at
   the `\#`.
