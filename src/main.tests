@@ -8,30 +8,30 @@ import ./record_data
 import ./record_types { NamedType }
 
 // The example in RFC 1035, section 5.3, without its $INCLUDE.
-const example_lines: List<Text> = [
-  `@   IN  SOA     VENERA      Action\.domains (`,
-  "                                 20     ; SERIAL",
-  "                                 7200   ; REFRESH",
-  "                                 600    ; RETRY",
-  "                                 3600000; EXPIRE",
-  "                                 60)    ; MINIMUM",
-  "",
-  "        NS      A.ISI.EDU.",
-  "        NS      VENERA",
-  "        NS      VAXA",
-  "        MX      10      VENERA",
-  "        MX      20      VAXA",
-  "",
-  "A       A       26.3.0.103",
-  "",
-  "VENERA  A       10.1.0.52",
-  "        A       128.9.0.32",
-  "",
-  "VAXA    A       10.2.0.27",
-  "        A       128.9.0.33",
-]
+const rfc_example = """
+  @   IN  SOA     VENERA      Action\\.domains (
+                                   20     ; SERIAL
+                                   7200   ; REFRESH
+                                   600    ; RETRY
+                                   3600000; EXPIRE
+                                   60)    ; MINIMUM
 
-const example_output = """
+          NS      A.ISI.EDU.
+          NS      VENERA
+          NS      VAXA
+          MX      10      VENERA
+          MX      20      VAXA
+
+  A       A       26.3.0.103
+
+  VENERA  A       10.1.0.52
+          A       128.9.0.32
+
+  VAXA    A       10.2.0.27
+          A       128.9.0.33\n
+  """
+
+const rfc_output = """
   isi.edu.\t60\tIN\tSOA\tvenera.isi.edu. action\\.domains.isi.edu. 20 7200 600 3600000 60
   isi.edu.\t60\tIN\tNS\ta.isi.edu.
   isi.edu.\t60\tIN\tNS\tvaxa.isi.edu.
@@ -45,22 +45,20 @@ const example_output = """
   venera.isi.edu.\t60\tIN\tA\t128.9.0.32\n
   """
 
-fn with_tool(scene: fn()) {
-  scenarios.run(main, autostart: false, files: [("isi.zone", example_lines.join("\n"))], scene)
-}
+fn with_tool(scene: fn()) { scenarios.run(main, autostart: false, scene) }
 
 fn refusal(exit_code: u8, message: Str) -> CommandResult {
   CommandResult { exit_code, stderr: "zonenorm: {message}\n" }
 }
 
 test "the example in RFC 1035 is normalized, from a file or from standard input" with scenarios {
+  stdout = rfc_output
   with_tool(() => {
-    stdout = example_output
-    expect run_command("--origin ISI.EDU isi.zone")
-      == CommandResult { stdout, stderr: cut_off_warning("isi.zone:20") }
-    expect run_command("--origin isi.edu.", input: example_lines.join("\r\n"))
-      == CommandResult { stdout, stderr: cut_off_warning("<stdin>:20") }
-    expect run_command("-", input: example_output) == CommandResult { stdout }
+    write_file("isi.zone", rfc_example)
+    expect run_command("--origin ISI.EDU isi.zone") == CommandResult { stdout }
+    expect run_command("--origin isi.edu.", input: rfc_example.replace("\n", "\r\n"))
+      == CommandResult { stdout }
+    expect run_command("-", input: stdout) == CommandResult { stdout }
   })
 }
 
@@ -79,8 +77,9 @@ test "a file with no records gives no output" with scenarios {
 
 test "a mistake is reported with its place, and no record is printed" with scenarios {
   with_tool(() => {
-    expect run_command("isi.zone")
-      == refusal(1, "isi.zone:1: '@': a relative name needs an origin, from $ORIGIN or --origin")
+    write_file("zone.db", "@ 1 NS .\n")
+    expect run_command("zone.db")
+      == refusal(1, "zone.db:1: '@': a relative name needs an origin, from $ORIGIN or --origin")
     expect run_command("", input: "a. 1 NS b.\n\nb. TXT (\n")
       == refusal(1, "<stdin>:3: this parenthesis is never closed")
   })
@@ -194,8 +193,8 @@ test "a bad command line or a missing file exits with 2" with scenarios {
     expect run_command("other.zone") == refusal(2, "\"other.zone\": no such file or folder")
     expect run_command("--origin a..b")
       == refusal(2, "--origin: a name can't have an empty label (see --help)")
-    expect run_command("isi.zone isi.zone").exit_code == 2
-    expect run_command("--help").stdout.contains("--origin NAME")
+    write_file("zone.db", "a. 1 NS .\n")
+    expect run_command("zone.db zone.db").exit_code == 2
   })
 }
 
@@ -211,7 +210,7 @@ test "the help is printed on standard output" with scenarios {
     """
 
   with_tool(() => {
-    for arguments in ["--help", "-h", "isi.zone --help"] {
+    for arguments in ["--help", "-h", "zone.db --help"] {
       expect run_command(arguments) == CommandResult { stdout }
     }
   })
@@ -219,7 +218,8 @@ test "the help is printed on standard output" with scenarios {
 
 test "a reader that goes away, as head does, ends the run as it would any tool" with scenarios {
   with_tool(() => {
-    process = start_command("--origin isi.edu isi.zone")
+    write_file("zone.db", "a. 1 NS .\n")
+    process = start_command("zone.db")
     process.close_output()
     expect process.wait_for_exit(1m) == 141
   })
@@ -240,18 +240,24 @@ fn stable_output(input: [u8]) -> List<u8> {
   normalize(input, none, :own)
 }
 
-test "a generated zone gives the model's lines, and so do those lines in another order" (
-  steps: Steps,
-  class: model.Class,
-) {
-  zone_model = model.model_of(steps, class)
-  _ = stable_output(zone_model.file)
+// Expects a generated zone to give just the model's lines, in each form. Those lines have to give
+// the same output again, in that order or another, and with or without the types skipped.
+fn expect_model_lines(zone_model: model.Model) {
+  skipped = type_lists.parse(zone_model.skip_lists)
   for form in Form.all {
-    output = normalize(zone_model.file, none, form)
+    output = normalize(zone_model.file, none, form, skipped)
     lines = if form == :own { zone_model.lines.keys() } else { zone_model.generic_lines.keys() }
     expect output.utf8_lossy().lines().map(line => copy line).sorted() == lines.sorted()
     expect normalize(lines.reversed().join("\n"), none, form) == output
+    expect normalize(output, none, form) == output
+    expect normalize(output, none, form, skipped) == output
   }
+}
+
+test "a generated zone gives the model's lines, and is stable" (steps: Steps, class: model.Class) {
+  zone_model = model.model_of(steps, class)
+  expect_model_lines(zone_model)
+  _ = stable_output(zone_model.file)
 }
 
 test "--generic prints a generated zone's records in the same order" (steps: Steps) {
@@ -573,8 +579,6 @@ test "a record is the same record in its own form and in the generic one" with s
 
   with_tool(() => {
     expect run_command("", input: input) == CommandResult { stdout }
-    expect run_command("", input: input.replace("TYPE16", "CLASS3 TYPE16"))
-      == mixed_classes(13, "CLASS3", "CH", "IN")
   })
 }
 
@@ -619,14 +623,14 @@ test "--skip leaves out a type by its name or its number, in either form" with s
 test "a bad list for --skip exits with 2, and its item is named" with scenarios {
   with_tool(() => {
     for item in ["NSCE", "TYPE0", " MX", "é".repeat(100)] {
-      expect run_command("--skip 'A,{item}' isi.zone") == refusal(
+      expect run_command("--skip 'A,{item}'") == refusal(
         2,
         "--skip: '{item}': expected a type's name, or TYPE1 to TYPE65535 (see --help)",
       )
     }
 
     for list in ["", ",", "A,", ",A", "A,,MX"] {
-      expect run_command("--skip A --skip '{list}' isi.zone")
+      expect run_command("--skip A --skip '{list}'")
         == refusal(2, "--skip: the list can't be empty, or have an empty item (see --help)")
     }
   })
@@ -636,15 +640,7 @@ test "a generated zone gives the model's lines when some types are skipped" (
   steps: Steps,
   class: model.Class,
 ) {
-  zone_model = model.model_of(steps, class, skips: true)
-  skipped = type_lists.parse(zone_model.skip_lists)
-  for form in Form.all {
-    output = normalize(zone_model.file, none, form, skipped)
-    lines = if form == :own { zone_model.lines.keys() } else { zone_model.generic_lines.keys() }
-    expect output.utf8_lossy().lines().map(line => copy line).sorted() == lines.sorted()
-    expect normalize(output, none, form) == output
-    expect normalize(output, none, form, skipped) == output
-  }
+  expect_model_lines(model.model_of(steps, class, skips: true))
 }
 
 test "a signed zone without its signer's records is the zone that was written" with scenarios {
@@ -674,11 +670,6 @@ test "a signed zone without its signer's records is the zone that was written" w
   with_tool(() => {
     write_file("signed.zone", input)
     expect run_command("--skip RRSIG,NSEC,DNSKEY signed.zone") == CommandResult { stdout }
-    write_file("signed.zone", input.replace("AA==", "=="))
-    expect run_command("--skip RRSIG,NSEC,DNSKEY signed.zone") == refusal(
-      1,
-      "signed.zone:6: 'PYGv07h108dUKGMeDPKijVCHX3DDKdfb+v6o==': {Problem.bad_base64.message}",
-    )
     expect run_command("--skip A,NSEC", input: "a. 60 A 192.0.2.1\na. 60 NSEC a. A NSEC\n")
       == CommandResult {}
   })
@@ -726,10 +717,6 @@ test "--skip hides no other mistake, and is suggested for a signer's record" wit
       "--skip RRSIG,A",
       input: "a. 60 NS b.\na. 60 RRSIG NS 13 (\n 1 60 2 1 1 a. AQID )\na. 60 A 192.0.2.256\n",
     ) == refusal(1, "<stdin>:4: '192.0.2.256': expected an IPv4 address, with no leading zeros")
-    expect run_command("--skip RRSIG,NSCE", input: address)
-      == refusal(2, "--skip: 'NSCE': expected a type's name, or TYPE1 to TYPE65535 (see --help)")
-    expect run_command("--skip RRSIG,", input: address)
-      == refusal(2, "--skip: the list can't be empty, or have an empty item (see --help)")
   })
 }
 
@@ -777,6 +764,13 @@ test "a stray blank doesn't change the class of the records below it" with scena
       "--skip TXT",
       input: "a. 60 CH TXT \"x\"\nb. CLASS3 NS a.\nc. NS a.\nd. IN NS a.\n",
     ) == mixed_classes(4, "IN", "IN", "CH")
+  })
+}
+
+test "a class that's given by its number is reported by its name" with scenarios {
+  with_tool(() => {
+    expect run_command("", input: "a. 60 CLASS1 A 192.0.2.1\n CLASS3 TYPE16 \\# 1 00\n")
+      == mixed_classes(2, "CLASS3", "CH", "IN")
   })
 }
 
@@ -839,7 +833,23 @@ test "a signer's record is refused if it takes in a directive or any printed rec
   }
 }
 
-test "made-up data in a signer's record is refused at its line" with scenarios {
+test "a skipped signature that has lost some characters is refused at its line" with scenarios {
+  input = """
+    a. 60 RRSIG SOA 13 2 3600 ( 20270205000000 20270106000000 ; expires, starts
+          34505 a.
+          oJB1W6WNGv+ldvQ3WDG0MQkg5IEhjRip8WTr PYGv07h108dUKGMeDPKijVCHX3DDKdfb+v6o== )\n
+    """
+
+  with_tool(() => {
+    write_file("signed.zone", input)
+    expect run_command("--skip RRSIG signed.zone") == refusal(
+      1,
+      "signed.zone:3: 'PYGv07h108dUKGMeDPKijVCHX3DDKdfb+v6o==': {Problem.bad_base64.message}",
+    )
+  })
+}
+
+test "a signer's record with too few words is refused at the last of them" with scenarios {
   missing = Problem.missing_data.message
   with_tool(() => {
     expect run_command(
@@ -888,6 +898,8 @@ test "a file with no final line ending is printed, with a warning" with scenario
       == CommandResult { stdout, stderr: cut_off_warning("<stdin>:2") }
     expect run_command("cut.zone")
       == CommandResult { stdout, stderr: cut_off_warning("cut.zone:2") }
+    expect run_command("", input: "$ORIGIN a.\r\n\r\nw 60 CH CNAME cdn.exam")
+      == CommandResult { stdout, stderr: cut_off_warning("<stdin>:3") }
     for end in ["\u{feff}", " ", "; note", "$TTL 1", "a. 1 NSEC a."] {
       expect run_command("--skip NSEC", input: end)
         == CommandResult { stderr: cut_off_warning("<stdin>:1") }
