@@ -27,7 +27,12 @@ const mistake_code: u8 = 1
 const unreadable_code: u8 = 2
 const output_lost_code: u8 = 3
 
-fn normalize(input: [u8], origin: Name?, form: Form, skipped: Set<RecordType> = Set()) -> List<u8> {
+pub fn normalize(
+  input: [u8],
+  origin: Name?,
+  form: Form,
+  skipped: Set<RecordType> = Set(),
+) -> List<u8> {
   // A file is only refused if it breaks a rule, and otherwise the output has just its records.
   spec records = zone.records_in(input, origin, skipped)
   claim fails == (records is none)

@@ -3,6 +3,7 @@ import codec
 import sim
 import server/scenarios { CommandResult, run_command, start_command, write_file }
 import ./model { Steps }
+import ./tests/helpers { expect_model_lines, stable_output }
 import ./problems { Problem }
 import ./record_data
 import ./record_types { NamedType }
@@ -45,9 +46,10 @@ const rfc_output = """
   venera.isi.edu.\t60\tIN\tA\t128.9.0.32\n
   """
 
-fn with_tool(scene: fn()) { scenarios.run(main, autostart: false, scene) }
+// Gives a scene a simulated machine, on which `run_command` runs the real main.
+pub fn with_tool(scene: fn()) { scenarios.run(main, autostart: false, scene) }
 
-fn refusal(exit_code: u8, message: Str) -> CommandResult {
+pub fn refusal(exit_code: u8, message: Str) -> CommandResult {
   CommandResult { exit_code, stderr: "zonenorm: {message}\n" }
 }
 
@@ -223,35 +225,6 @@ test "a reader that goes away, as head does, ends the run as it would any tool" 
     process.close_output()
     expect process.wait_for_exit(1m) == 141
   })
-}
-
-// Normalizes the input. Either form of the output has to give the same again, and the other form,
-// even with another origin.
-fn stable_output(input: [u8]) -> List<u8> {
-  for form in Form.all {
-    output = normalize(input, none, form)
-    for other_form in Form.all {
-      expected = normalize(input, none, other_form)
-      expect normalize(output, none, other_form) == expected
-      expect normalize(output, names.parse("other.", none), other_form) == expected
-    }
-  }
-
-  normalize(input, none, :own)
-}
-
-// Expects a generated zone to give just the model's lines, in each form. Those lines have to give
-// the same output again, in that order or another, and with or without the types skipped.
-fn expect_model_lines(zone_model: model.Model) {
-  skipped = type_lists.parse(zone_model.skip_lists)
-  for form in Form.all {
-    output = normalize(zone_model.file, none, form, skipped)
-    lines = if form == :own { zone_model.lines.keys() } else { zone_model.generic_lines.keys() }
-    expect output.utf8_lossy().lines().map(line => copy line).sorted() == lines.sorted()
-    expect normalize(lines.reversed().join("\n"), none, form) == output
-    expect normalize(output, none, form) == output
-    expect normalize(output, none, form, skipped) == output
-  }
 }
 
 test "a generated zone gives the model's lines, and is stable" (steps: Steps, class: model.Class) {
@@ -609,117 +582,6 @@ test "damaged generic data is either refused, or stable and the same but for cas
   }
 }
 
-test "--skip leaves out a type by its name or its number, in either form" with scenarios {
-  input = "a. 60 A 192.0.2.1\na. TYPE16 \\# 2 0178\na. MX 1 .\na. TYPE731 \\# 0\n"
-  with_tool(() => {
-    expect run_command("--skip txt,TYPE15 --skip TYPE731,NS", input: input)
-      == CommandResult { stdout: "a.\t60\tIN\tA\t192.0.2.1\n" }
-    expect run_command("--generic --skip A,TXT,MX", input: input)
-      == CommandResult { stdout: "a.\t60\tIN\tTYPE731\t\\# 0\n" }
-    expect run_command("--skip A,TXT,MX,TYPE731", input: input) == CommandResult {}
-  })
-}
-
-test "a bad list for --skip exits with 2, and its item is named" with scenarios {
-  with_tool(() => {
-    for item in ["NSCE", "TYPE0", " MX", "é".repeat(100)] {
-      expect run_command("--skip 'A,{item}'") == refusal(
-        2,
-        "--skip: '{item}': expected a type's name, or TYPE1 to TYPE65535 (see --help)",
-      )
-    }
-
-    for list in ["", ",", "A,", ",A", "A,,MX"] {
-      expect run_command("--skip A --skip '{list}'")
-        == refusal(2, "--skip: the list can't be empty, or have an empty item (see --help)")
-    }
-  })
-}
-
-test "a generated zone gives the model's lines when some types are skipped" (
-  steps: Steps,
-  class: model.Class,
-) {
-  expect_model_lines(model.model_of(steps, class, skips: true))
-}
-
-test "a signed zone without its signer's records is the zone that was written" with scenarios {
-  input = """
-    $ORIGIN example.com.
-    $TTL 3600
-    @ IN SOA ns1 admin ( 2027010601 7200 900 1209600 300 )
-      RRSIG SOA 13 2 3600 ( 20270205000000 20270106000000 ; expires, starts
-            34505 example.com.
-            oJB1W6WNGv+ldvQ3WDG0MQkg5IEhjRip8WTr PYGv07h108dUKGMeDPKijVCHX3DDKdfb+v6oAA== )
-      NS ns1
-      NSEC ns1.example.com. NS SOA RRSIG NSEC DNSKEY
-      DNSKEY 257 3 13 AQID ; KSK
-    ns1 A 192.0.2.53
-      RRSIG A 13 3 3600 20270205000000 20270106000000 34505 example.com. AAAA
-      AAAA 2001:db8::53
-      NSEC example.com. A AAAA RRSIG NSEC\n
-    """
-
-  stdout = """
-    example.com.\t3600\tIN\tSOA\tns1.example.com. admin.example.com. 2027010601 7200 900 1209600 300
-    example.com.\t3600\tIN\tNS\tns1.example.com.
-    ns1.example.com.\t3600\tIN\tA\t192.0.2.53
-    ns1.example.com.\t3600\tIN\tAAAA\t2001:db8::53\n
-    """
-
-  with_tool(() => {
-    write_file("signed.zone", input)
-    expect run_command("--skip RRSIG,NSEC,DNSKEY signed.zone") == CommandResult { stdout }
-    expect run_command("--skip A,NSEC", input: "a. 60 A 192.0.2.1\na. 60 NSEC a. A NSEC\n")
-      == CommandResult {}
-  })
-}
-
-test "a signer's type is the same by name and by number, in the list and the file" with scenarios {
-  input = """
-    a. 60 IN RRSIG A 13 1 60 2 1 1 a. AQID
-    a. 60 IN TYPE46 \\# 1 00
-    a. 60 IN TYPE50 1 0 0 - 2T7B4G4VSA5SMI47K61MV5BV1A22BOJR A
-    a. 60 IN nsec3param 1 0 0 -
-    a. 60 IN ZONEMD 1 1 1 00
-    a. 60 IN TYPE16 \\# 2 0178
-    a. 60 IN TYPE731 \\# 0
-    a. 60 IN TYPE47 \\# 4 00000140
-    a. 60 IN SPF "x"\n
-    """
-
-  with_tool(() => {
-    expect run_command("--skip type046,Nsec3,TYPE51 --skip zonemd,TXT,txt,TYPE731", input: input)
-      == CommandResult { stdout: "a.\t60\tIN\tSPF\t\"x\"\na.\t60\tIN\tTYPE47\t\\# 4 00000140\n" }
-  })
-}
-
-test "--skip works with --generic and --origin" with scenarios {
-  input = "www 5m A 192.0.2.1\nwww 5m AAAA 2001:db8::1\nwww 5m RRSIG A 13 3 300 2 1 1 @ AQID\n"
-  with_tool(() => {
-    expect run_command("--generic --origin example.com --skip TYPE28,rrsig,MX", input: input)
-      == CommandResult { stdout: "www.example.com.\t300\tIN\tTYPE1\t\\# 4 c0000201\n" }
-  })
-}
-
-test "--skip hides no other mistake, and is suggested for a signer's record" with scenarios {
-  address = "a. 60 A 192.0.2.1\n"
-  with_tool(() => {
-    expect run_command(
-      "--skip RRSIG",
-      input: "{address}a. 60 RRSIG A 13 1 60 2 1 1 a. AQID\na. 60 NSEC a. A NSEC\n",
-    )
-      == refusal(
-        1,
-        "<stdin>:3: 'NSEC': this type's records can't be read, but --skip can leave them out",
-      )
-    expect run_command(
-      "--skip RRSIG,A",
-      input: "a. 60 NS b.\na. 60 RRSIG NS 13 (\n 1 60 2 1 1 a. AQID )\na. 60 A 192.0.2.256\n",
-    ) == refusal(1, "<stdin>:4: '192.0.2.256': expected an IPv4 address, with no leading zeros")
-  })
-}
-
 fn zero_byte(line: Int) -> CommandResult {
   refusal(
     1,
@@ -788,100 +650,6 @@ test "a record of another class than a generated zone's is refused, even if eith
       expect run_command(arguments, input: "{start.file}{entry}\n")
         == mixed_classes(start.last_line() + 1, word, other.printed, class.printed)
     }
-  })
-}
-
-test "a skipped record that has lost its end doesn't swallow its neighbors" with scenarios {
-  mnemonic = "expected a letter and then letters, digits or hyphens, such as NS or TYPE731"
-  unclosed = """
-    a. 60 A 192.0.2.1
-      60 RRSIG A 13 1 60 ( 20270205000000 20270106000000 34505 a. AQID
-      60 AAAA 2001:db8::1
-      60 RRSIG AAAA 13 1 60 20270205000000 20270106000000 34505 a. AQID )\n
-    """
-
-  with_tool(() => {
-    expect run_command("--skip NSEC", input: "a. 60 NSEC a. A b. 60 A 192.0.2.1\n")
-      == refusal(1, "<stdin>:1: 'b.': {mnemonic}")
-    expect run_command(
-      "--skip NSEC",
-      input: "$ORIGIN a.\nx 60 NSEC a. A $ORIGIN b.\ny A 192.0.2.1\n",
-    ) == refusal(1, "<stdin>:2: '$ORIGIN': {mnemonic}")
-    expect run_command("--skip RRSIG", input: unclosed)
-      == refusal(1, "<stdin>:3: '2001:db8::1': {Problem.bad_base64.message}")
-  })
-}
-
-test "a signer's record is refused if it takes in a directive or any printed record" (
-  steps: Steps,
-) {
-  start = model.model_of(steps)
-  for (type_name, data) in model.signer_records() {
-    skipped = type_lists.parse([type_name])
-    for neighbor in start.lines.keys() + ["$ORIGIN b", "$TTL 1", " A 192.0.2.1", "@ NS a"] {
-      record = "$ORIGIN a.\n@ 1 {type_name}"
-      expect normalize("{record} {data}\n{neighbor}\n", none, :own, skipped) succeeds
-      expect normalize("{record} {data} {neighbor}\n", none, :own, skipped) fails joined
-        and joined.line == 2
-      expect normalize(
-        "{record} ( {data}\n{neighbor}\n TXT a )\n",
-        none,
-        :own,
-        skipped,
-      ) fails unclosed and unclosed.line == 3
-    }
-  }
-}
-
-test "a skipped signature that has lost some characters is refused at its line" with scenarios {
-  input = """
-    a. 60 RRSIG SOA 13 2 3600 ( 20270205000000 20270106000000 ; expires, starts
-          34505 a.
-          oJB1W6WNGv+ldvQ3WDG0MQkg5IEhjRip8WTr PYGv07h108dUKGMeDPKijVCHX3DDKdfb+v6o== )\n
-    """
-
-  with_tool(() => {
-    write_file("signed.zone", input)
-    expect run_command("--skip RRSIG signed.zone") == refusal(
-      1,
-      "signed.zone:3: 'PYGv07h108dUKGMeDPKijVCHX3DDKdfb+v6o==': {Problem.bad_base64.message}",
-    )
-  })
-}
-
-test "a signer's record with too few words is refused at the last of them" with scenarios {
-  missing = Problem.missing_data.message
-  with_tool(() => {
-    expect run_command(
-      "--skip type046",
-      input: "a. 60 IN RRSIG A 13 1 60 not \"checked; (at all\"\n",
-    ) == refusal(1, "<stdin>:1: 'checked; (at all': {missing}")
-    expect run_command(
-      "--skip RRSIG,A",
-      input: "a. 60 NS b.\na. 60 RRSIG NS 13 (\n 1 60 x )\na. 60 A 192.0.2.256\n",
-    ) == refusal(1, "<stdin>:3: 'x': {missing}")
-  })
-}
-
-test "sound data of each of a signer's types is skipped" with scenarios {
-  input = """
-    $ORIGIN ex.
-    @ 60 NS ns
-      RRSIG NS ECDSAP256SHA256 1 60 ( 20270205000000 1799193600 ; expires, starts
-        34505 @ AQ IDBA== )
-      NSEC \\000.ex. NS LOC nsap-ptr TYPE731
-      NSEC3PARAM 1 0 0 -
-      ZONEMD 2027010601 1 1 ( 0a0 B )
-      TYPE46 \\# 1 00
-      RRSIG \\# 0
-    h NSEC3 1 1 12 AABBccdd 2T7B4G4VSA5SMI47K61MV5BV1A22BOJR
-    www 300 TYPE47 ex. TXT
-      TXT "a\\000b"\n
-    """
-
-  with_tool(() => {
-    expect run_command("--skip type046,nsec,Nsec3,TYPE51 --skip ZONEMD", input: input)
-      == CommandResult { stdout: "ex.\t60\tIN\tNS\tns.ex.\nwww.ex.\t300\tIN\tTXT\t\"a\\000b\"\n" }
   })
 }
 
