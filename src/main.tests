@@ -1,10 +1,8 @@
 // These tests run the real main on a simulated machine.
 import codec
-import sim
 import server/scenarios { CommandResult, run_command, start_command, write_file }
 import ./model { Steps }
-import ./tests/helpers { expect_model_lines, stable_output }
-import ./problems { Problem }
+import ./tests/helpers { every_type, expect_model_lines, stable_output }
 import ./record_data
 import ./record_types { NamedType }
 
@@ -145,37 +143,6 @@ test "--generic prints a generated zone's records in the same order" (steps: Ste
     == zone.read(normalize(file, none, :own), none)
 }
 
-// Entries that are wrong wherever they stand, and how many lines into each the fault is.
-table BadEntry | text: Str                               | problem: Problem      | lines_in: Int {
-  address      | "a. 1 A 192.0.2"                        | :bad_ipv4             | 0
-  continued    | "a. 1 MX ( 1 ; note\r\n\n a..b )"       | :empty_label          | 2
-  after_string | "a. 1 HINFO (\"a\"\n\n\"b\" c)"         | :extra_data           | 2
-  cut_short    | "a. 1 SRV (1\n2\n)"                     | :missing_data         | 1
-  not_skipped  | "a. (\n1 IN\nRRSIG )"                   | :needs_skip           | 2
-  unknown_type | "a. (\n1 IN\nLOC )"                     | :unknown_type         | 2
-  directive    | "$TTL (\n1x )"                          | :bad_ttl              | 1
-  repeated_key | "a. 1 SVCB 1 . (key9\nkey9\nkey9)"      | :repeated_key         | 1
-  missing_key  | "a. 1 SVCB 1 . (\nmandatory=ech\nkey9)" | :missing_key          | 1
-  bad_digit    | "a. 1 DNSKEY 1 1 1 (\nAA*A\nAAAA)"      | :bad_base64           | 1
-  wrong_length | "a. 1 TYPE9 \\# (\n2\n00)"              | :wrong_length         | 1
-  inner_quote  | "a. 1 TXT (a\nb=\"c\"\nd)"              | :misplaced_quote      | 1
-  stray_close  | "a. 1 NS (\n. ))"                       | :unopened_parenthesis | 1
-  never_closed | "a. 1 NS (\n) ("                        | :unclosed_parenthesis | 1
-}
-
-test "a bad entry between generated zones is refused at its own line" (
-  before: Steps,
-  after: Steps,
-) {
-  start = model.model_of(before).file
-  end = model.model_of(after).file
-  for bad in BadEntry.all {
-    line = start.count("\n") + 1 + bad.lines_in
-    expect normalize("{start}{bad.text}\n{end}", none, :own) fails mistake
-      and (mistake.problem, mistake.line) == (bad.problem, line)
-  }
-}
-
 test "a generated zone is printed with no message" (steps: Steps) with scenarios {
   file = model.model_of(steps).file
   with_tool(() => {
@@ -188,57 +155,10 @@ test "the model has every type" {
   expect model.type_names() == NamedType.all.map(record_type => copy record_type.name).sorted()
 }
 
-const every_type = """
-  $ORIGIN Example.
-  $TTL 1h
-  @ IN SOA ns john\\.doe ( 1 2h 3m ; timers
-     4w 5 )
-    NS ns
-    60 MX 10 mail
-    CAA 0 issue "ca.example; a=b"
-    TXT "a \\"b\\"" c\\032d
-    SPF "v=spf1 -all"
-    DS 1 13 2 ab CD
-    CDS 0 0 0 00
-    DNSKEY 257 3 15 AQID BA==
-    CDNSKEY 0 3 0 AA==
-  ns A 192.0.2.1
-    AAAA 2001:db8::192.0.2.1
-    HINFO a b
-    RP a b
-    SSHFP 4 2 ab CD
-  $ORIGIN sub
-  * CNAME @
-  old DNAME new.
-  list CLASS1 MB a
-    MG a
-    MINFO a b
-    MR a
-  1 IN PTR a\\000
-  _sip._tcp SRV 1 2 3 .
-    NAPTR 1 2 u sip "!a!b!" .
-    TLSA 3 1 1 00ff
-    URI 1 2 "sip:a"
-    HTTPS 1 @ alpn="h2,a\\\\,b" mandatory=port,ech port=1 ech=AQID ipv4hint=192.0.2.1 ipv6hint=::1
-    SVCB \\# 16 0001 016100 0001 0003 026832 0002 0000
-  """
-
 test "a record of each type is stable" {
   records = zone.read(stable_output(every_type), none)
   expect records.size == NamedType.all.size
   expect NamedType.all.all(wanted => records.any(record => record.record_type == :named(wanted)))
-}
-
-test "a damaged zone is either refused or stable" (position: u16, new_byte: u8?) {
-  var input = copy every_type.bytes
-  at = Int(position) % input.size
-  if new_byte is some(byte) { input[at] = byte } else { _ = input.remove(at) }
-  _ = zone.read(input, none) catch mistake {
-    expect 1 <= mistake.line <= input.count(byte => byte == '\n') + 1
-    return
-  }
-
-  _ = stable_output(input)
 }
 
 test "a compression pointer is refused, unless the type's data isn't understood" with scenarios {
@@ -411,120 +331,4 @@ test "damaged generic data is either refused, or stable and the same but for cas
     expect record_data.encode(found[0].values).lower_ascii() == bytes.lower_ascii()
     _ = stable_output(input)
   }
-}
-
-fn zero_byte(line: Int) -> CommandResult {
-  refusal(
-    1,
-    "<stdin>:{line}: the file may be damaged, since a zero byte has to be written as \\000",
-  )
-}
-
-test "zero bytes are refused, and don't hide the records that they overwrote" with scenarios {
-  damaged = "b. 60 A 192.0.2.2 ; ra{"\u{0}".repeat(16)}0.2.3 ; rack 3"
-  with_tool(() => {
-    expect run_command("", input: "a. 60 A 192.0.2.1\n{damaged}\nd. 60 A 192.0.2.4\n")
-      == zero_byte(2)
-    expect run_command("", input: "a. 60 TXT \"x\\\u{0}y\"\n") == zero_byte(1)
-    expect run_command("", input: "\\000. 60 TXT \"x\\000y\"\n")
-      == CommandResult { stdout: "\\000.\t60\tIN\tTXT\t\"x\\000y\"\n" }
-  })
-}
-
-test "a generated zone is refused at the line where a zeroed block starts, wherever that is" (
-  steps: Steps,
-  size: u8,
-) {
-  var file = model.model_of(steps).file.into_bytes()
-  start = Sim.below(file.size)
-  line = file[..start].count(byte => byte == '\n') + 1
-  for at in start..min(start + 1 + size, file.size) { file[at] = 0 }
-  expect normalize(file, none, :own) fails mistake
-    and mistake.line == line
-    and mistake.description().contains("zero byte")
-}
-
-fn mixed_classes(line: Int, word: Str, class: Str, first: Str) -> CommandResult {
-  detail = "but this record is in {class} and the first is in {first}"
-  refusal(1, "<stdin>:{line}: '{word}': a zone has only one class, {detail}")
-}
-
-test "a stray blank doesn't change the class of the records below it" with scenarios {
-  with_tool(() => {
-    expect run_command("", input: "w. 60 A 192.0.2.1\n hs A 192.0.2.2\nm. A 192.0.2.3\n")
-      == mixed_classes(2, "hs", "HS", "IN")
-    expect run_command(
-      "--skip TXT",
-      input: "a. 60 CH TXT \"x\"\nb. CLASS3 NS a.\nc. NS a.\nd. IN NS a.\n",
-    ) == mixed_classes(4, "IN", "IN", "CH")
-  })
-}
-
-test "a class that's given by its number is reported by its name" with scenarios {
-  with_tool(() => {
-    expect run_command("", input: "a. 60 CLASS1 A 192.0.2.1\n CLASS3 TYPE16 \\# 1 00\n")
-      == mixed_classes(2, "CLASS3", "CH", "IN")
-  })
-}
-
-test "a record of another class than a generated zone's is refused, even if either is skipped" (
-  steps: Steps,
-  class: model.Class,
-) with scenarios {
-  start = model.model_of(steps, class, skips: true)
-  arguments = start.skip_lists.map(list => "--skip {list}").join(" ")
-  with_tool(() => {
-    for other in model.Class.all.filter(choice => choice != class) {
-      word = other.spellings[Sim.below(other.spellings.size)]
-      entry =
-        sim.one_of(["a. 1 (\n{word}\nNS . )", " (\n{word}\n1 TXT a )", "in (\n{word} MX 1 . )"])
-      expect run_command(arguments, input: "{start.file}{entry}\n")
-        == mixed_classes(start.last_line() + 1, word, other.printed, class.printed)
-    }
-  })
-}
-
-fn cut_off_warning(place: Str) -> Text {
-  "zonenorm: {place}: warning: no final line ending, so the file may be cut off\n"
-}
-
-test "a file with no final line ending is printed, with a warning" with scenarios {
-  input = "$ORIGIN a.\nw 60 CH CNAME cdn.exam"
-  stdout = "w.a.\t60\tCH\tCNAME\tcdn.exam.a.\n"
-  with_tool(() => {
-    write_file("cut.zone", input)
-    expect run_command("", input: input)
-      == CommandResult { stdout, stderr: cut_off_warning("<stdin>:2") }
-    expect run_command("cut.zone")
-      == CommandResult { stdout, stderr: cut_off_warning("cut.zone:2") }
-    expect run_command("", input: "$ORIGIN a.\r\n\r\nw 60 CH CNAME cdn.exam")
-      == CommandResult { stdout, stderr: cut_off_warning("<stdin>:3") }
-    for end in ["\u{feff}", " ", "; note", "$TTL 1", "a. 1 NSEC a."] {
-      expect run_command("--skip NSEC", input: end)
-        == CommandResult { stderr: cut_off_warning("<stdin>:1") }
-    }
-
-    expect run_command("", input: "") == CommandResult {}
-  })
-}
-
-test "a generated zone that's cut anywhere gives a message, or only records that it had" (
-  steps: Steps,
-) with scenarios {
-  whole = model.model_of(steps)
-  with_tool(() => {
-    for _ in 0..8 {
-      input = whole.file.bytes[..Sim.below(whole.file.size + 1)]
-      lines = input.split('\n').list()
-      run = run_command("", input: input)
-      if run.exit_code != 0 {
-        expect run.exit_code == 1 and run.stdout == "" and not run.stderr.contains("warning")
-      } else if lines[lines.size - 1].is_empty() {
-        expect run.stderr == "" and run.stdout.lines().all(line => whole.lines.has(line))
-      } else {
-        expect run.stderr == cut_off_warning("<stdin>:{lines.size}")
-        expect run.stdout == run_command("", input: concat([input, "\n"])).stdout
-      }
-    }
-  })
 }
