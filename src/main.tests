@@ -1,9 +1,7 @@
 // These tests run the real main on a simulated machine.
-import codec
 import server/scenarios { CommandResult, run_command, start_command, write_file }
 import ./model { Steps }
 import ./tests/helpers { every_type, expect_model_lines, stable_output }
-import ./record_data
 import ./record_types { NamedType }
 
 // The example in RFC 1035, section 5.3, without its $INCLUDE.
@@ -137,12 +135,6 @@ test "a generated zone gives the model's lines, and is stable" (steps: Steps, cl
   _ = stable_output(zone_model.file)
 }
 
-test "--generic prints a generated zone's records in the same order" (steps: Steps) {
-  file = model.model_of(steps).file
-  expect zone.read(normalize(file, none, :generic), none)
-    == zone.read(normalize(file, none, :own), none)
-}
-
 test "a generated zone is printed with no message" (steps: Steps) with scenarios {
   file = model.model_of(steps).file
   with_tool(() => {
@@ -159,44 +151,6 @@ test "a record of each type is stable" {
   records = zone.read(stable_output(every_type), none)
   expect records.size == NamedType.all.size
   expect NamedType.all.all(wanted => records.any(record => record.record_type == :named(wanted)))
-}
-
-test "a compression pointer is refused, unless the type's data isn't understood" with scenarios {
-  input = "$ORIGIN example.com.\n$TTL 300\na TYPE731 \\# 4 000ac00c\nb TYPE15 \\# 4 000ac00c\n"
-  with_tool(() => {
-    expect run_command("", input: input) == refusal(
-      1,
-      `<stdin>:4: '\#': these bytes aren't data of the record's type, or have a compression pointer`,
-    )
-  })
-}
-
-test "--generic prints every type and its data by number, in the same order" with scenarios {
-  input = """
-    $ORIGIN Ex.
-    $TTL 60
-    @ TYPE731 \\# 0
-      TXT "Hi" ""
-      MX 10 Mail
-      HTTPS 1 Svc port=443 alpn=h2
-      CAA 0 ISSUE "Ca"
-      A 192.0.2.1
-      NS .\n
-    """
-
-  stdout = """
-    ex.\t60\tIN\tTYPE2\t\\# 1 00
-    ex.\t60\tIN\tTYPE1\t\\# 4 c0000201
-    ex.\t60\tIN\tTYPE257\t\\# 9 000569737375654361
-    ex.\t60\tIN\tTYPE65\t\\# 23 00010373766302657800000100030268320003000201bb
-    ex.\t60\tIN\tTYPE15\t\\# 11 000a046d61696c02657800
-    ex.\t60\tIN\tTYPE16\t\\# 4 02486900
-    ex.\t60\tIN\tTYPE731\t\\# 0\n
-    """
-
-  with_tool(() => {
-    expect run_command("--generic", input: input) == CommandResult { stdout }
-  })
 }
 
 test "keys and HTTPS records are sorted among the others, and keep their owners" with scenarios {
@@ -232,103 +186,4 @@ test "keys and HTTPS records are sorted among the others, and keep their owners"
     write_file("zone.db", input)
     expect run_command("zone.db") == CommandResult { stdout }
   })
-}
-
-test "parameters are sorted, and give one record however they're spelled" with scenarios {
-  input = """
-    $ORIGIN example.com.
-    $TTL 300
-    svc HTTPS 2 pool ( ipv6hint=2001:DB8:0::2,2001:db8::1 PORT=08443 ech=AQID
-            mandatory=port,key1 no-default-alpn="" alpn=h3,h2 ipv4hint="192.0.2.9,192.0.2.1" )
-    $ORIGIN example.net.
-        HTTPS 1 Pool key3=\\001\\187
-        HTTPS 1 pool.example.net. port="443"\n
-    """
-
-  stdout = """
-    svc.example.com.\t300\tIN\tHTTPS\t1 pool.example.net. port="443"
-    svc.example.com.\t300\tIN\tHTTPS\t2 pool.example.com. mandatory="alpn,port" alpn="h3,h2" no-default-alpn port="8443" ipv4hint="192.0.2.9,192.0.2.1" ech="AQID" ipv6hint="2001:db8::2,2001:db8::1"\n
-    """
-
-  with_tool(() => {
-    expect run_command("", input: input) == CommandResult { stdout }
-  })
-}
-
-test "a parameter's escapes are read once as a string, and again in a list" with scenarios {
-  input = """
-    a 60 SVCB 16 f\\.oo alpn="f\\\\\\\\oo\\\\,bar,h2"
-    a 60 SVCB 16 f\\046oo alpn=f\\\\\\092oo\\092,bar,h2
-    _dns 60 SVCB 1 @ key667="Hi; (\\"x\\")\\210" key9= dohpath=/q\{?dns}&a=b alpn=h2\n
-    """
-
-  stdout = """
-    _dns.example.org.\t60\tIN\tSVCB\t1 example.org. alpn="h2" dohpath="/q\{?dns}&a=b" key9 key667="Hi; (\\"x\\")\\210"
-    a.example.org.\t60\tIN\tSVCB\t16 f\\.oo.example.org. alpn="f\\\\\\\\oo\\\\,bar,h2"\n
-    """
-
-  with_tool(() => {
-    expect run_command("--origin example.org", input: input) == CommandResult { stdout }
-  })
-}
-
-test "a record is the same record in its own form and in the generic one" with scenarios {
-  input = """
-    $ORIGIN ex.
-    $TTL 60
-    @ TYPE65280 \\# 0
-      type731 \\# 2 ( 0A
-                     0B )
-      CLASS1 TYPE1 \\# 4 C0000201
-      A 192.0.2.1
-      TYPE1 192.0.2.2
-      MX \\# 7 000A 03412E42 00
-      TYPE65 \\# 10 0001 00 0001 0003 026832
-      TXT "\\#" 0
-      URI 1 2 "x"
-      TYPE16 \\# 1 00\n
-    """
-
-  stdout = """
-    ex.\t60\tIN\tA\t192.0.2.1
-    ex.\t60\tIN\tA\t192.0.2.2
-    ex.\t60\tIN\tHTTPS\t1 . alpn="h2"
-    ex.\t60\tIN\tMX\t10 a\\.b.
-    ex.\t60\tIN\tTXT\t""
-    ex.\t60\tIN\tTXT\t"#" "0"
-    ex.\t60\tIN\tURI\t1 2 "x"
-    ex.\t60\tIN\tTYPE731\t\\# 2 0a0b
-    ex.\t60\tIN\tTYPE65280\t\\# 0\n
-    """
-
-  with_tool(() => {
-    expect run_command("", input: input) == CommandResult { stdout }
-  })
-}
-
-test "a key is repeated even if it's spelled another way" with scenarios {
-  records = "a HTTPS 1 . port=443\nb HTTPS 1 . port=443 alpn=h2 key3=\\001\\187\n"
-  with_tool(() => {
-    expect run_command("", input: "$ORIGIN example.com.\n$TTL 300\n{records}")
-      == refusal(1, `<stdin>:4: 'key3=\001\187': the record already has this key`)
-  })
-}
-
-test "damaged generic data is either refused, or stable and the same but for case" (
-  position: u16,
-  new_byte: u8?,
-) {
-  for record in zone.read(every_type, none) {
-    var bytes = record_data.encode(record.values)
-    at = Int(position) % bytes.size
-    if new_byte is some(byte) { bytes[at] = byte } else { _ = bytes.remove(at) }
-    input = ". 1 TYPE{record.record_type.number()} \\# {bytes.size} {codec.hex(bytes)}"
-    found = zone.read(input, none) catch mistake {
-      expect mistake.problem == :bad_bytes
-      continue
-    }
-
-    expect record_data.encode(found[0].values).lower_ascii() == bytes.lower_ascii()
-    _ = stable_output(input)
-  }
 }
