@@ -26,6 +26,15 @@ test "a mistake is reported with its place, and no record is printed" with scena
   })
 }
 
+test "$INCLUDE is refused, even if its file is there" with scenarios {
+  with_tool(() => {
+    write_file("zone.db", "$ORIGIN ex.\n@ 60 NS ns\n$INCLUDE hosts.db\n")
+    write_file("hosts.db", "ns 60 A 192.0.2.1\n")
+    expect run_command("zone.db")
+      == refusal(1, "zone.db:3: '$INCLUDE': only the directives $ORIGIN and $TTL are supported")
+  })
+}
+
 test "the word at fault is cut short, and can't control the terminal" with scenarios {
   with_tool(() => {
     expect run_command("", input: "a. 1 {"x".repeat(61)}")

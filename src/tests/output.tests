@@ -55,6 +55,63 @@ test "the example in RFC 1035 is normalized, from a file or from standard input"
   })
 }
 
+test "whatever a record leaves out is filled in from what's in force there" with scenarios {
+  input = """
+    @ SOA ns1 john\\.doe ( 1 2h 15m 2w 77 )
+      NS ns1
+    www 5m A 192.0.2.1
+    $ORIGIN lab
+      MX 10 mail
+    $TTL 1h
+    a\\046b 9 CNAME @
+    c CNAME a\\.\n
+    """
+
+  stdout = """
+    example.com.\t77\tIN\tSOA\tns1.example.com. john\\.doe.example.com. 1 7200 900 1209600 77
+    example.com.\t77\tIN\tNS\tns1.example.com.
+    a\\.b.lab.example.com.\t9\tIN\tCNAME\tlab.example.com.
+    c.lab.example.com.\t3600\tIN\tCNAME\ta\\..lab.example.com.
+    www.example.com.\t300\tIN\tA\t192.0.2.1
+    www.example.com.\t300\tIN\tMX\t10 mail.lab.example.com.\n
+    """
+
+  with_tool(() => {
+    expect run_command("--origin Example.COM", input: input) == CommandResult { stdout }
+  })
+}
+
+test "records are sorted, and only a true repeat is dropped" with scenarios {
+  input = """
+    $ORIGIN ex.
+    $TTL 60
+    a-b A 192.0.2.10
+    A-B.Ex. 1m IN A 192.0.2.10
+    a-b A 192.0.2.9
+    z.a 300 MX 10 a
+    z.a MX 10 A.ex.
+    z.a MX 5 z
+    *.a TXT x
+    *.a TXT X
+    a AAAA 2001:0DB8:0:0:0:0:0:1\n
+    """
+
+  stdout = """
+    a.ex.\t60\tIN\tAAAA\t2001:db8::1
+    *.a.ex.\t60\tIN\tTXT\t"X"
+    *.a.ex.\t60\tIN\tTXT\t"x"
+    z.a.ex.\t60\tIN\tMX\t5 z.ex.
+    z.a.ex.\t60\tIN\tMX\t10 a.ex.
+    z.a.ex.\t300\tIN\tMX\t10 a.ex.
+    a-b.ex.\t60\tIN\tA\t192.0.2.9
+    a-b.ex.\t60\tIN\tA\t192.0.2.10\n
+    """
+
+  with_tool(() => {
+    expect run_command("-", input: input) == CommandResult { stdout }
+  })
+}
+
 test "a file with no records gives no output" with scenarios {
   with_tool(() => {
     expect run_command("", input: "; empty\n$TTL 1\n") == CommandResult {}

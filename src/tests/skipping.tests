@@ -18,10 +18,21 @@ test "--skip leaves out a type by its name or its number, in either form" with s
 }
 
 test "--skip works with --generic and --origin" with scenarios {
-  input = "www 5m A 192.0.2.1\nwww 5m AAAA 2001:db8::1\nwww 5m RRSIG A 13 3 300 2 1 1 @ AQID\n"
+  input = """
+    www 5m A 192.0.2.1
+    www 5m AAAA 2001:db8::1
+    www 5m RRSIG A 13 3 300 2 1 1 @ AQID
+    www 5m TYPE47 \\# 4 00000140\n
+    """
+
+  stdout = """
+    www.example.com.\t300\tIN\tTYPE1\t\\# 4 c0000201
+    www.example.com.\t300\tIN\tTYPE47\t\\# 4 00000140\n
+    """
+
   with_tool(() => {
     expect run_command("--generic --origin example.com --skip TYPE28,rrsig,MX", input: input)
-      == CommandResult { stdout: "www.example.com.\t300\tIN\tTYPE1\t\\# 4 c0000201\n" }
+      == CommandResult { stdout }
   })
 }
 
@@ -73,6 +84,35 @@ test "a signed zone without its signer's records is the zone that was written" w
     expect run_command("--skip RRSIG,NSEC,DNSKEY signed.zone") == CommandResult { stdout }
     expect run_command("--skip A,NSEC", input: "a. 60 A 192.0.2.1\na. 60 NSEC a. A NSEC\n")
       == CommandResult {}
+  })
+}
+
+test "a record inherits its name and TTL from a signer's record that's skipped" with scenarios {
+  input = """
+    $ORIGIN example.com.
+    @ 3600 IN SOA ns1 admin ( 2027010601 7200 900 1209600 300 )
+      3600 RRSIG SOA 13 2 3600 ( 20270205000000 20270106000000 ; expires, starts
+            34505 example.com.
+            oJB1W6WN Gv+ldvQ3AA== )
+      3600 NS ns1
+      300 NSEC ns1.example.com. NS SOA RRSIG NSEC DNSKEY
+      3600 DNSKEY 257 3 13 AQID ; KSK
+    ns1 300 NSEC example.com. A AAAA RRSIG NSEC
+      AAAA 2001:db8::53
+      3600 A 192.0.2.53
+      3600 RRSIG A 13 3 3600 20270205000000 20270106000000 34505 example.com. AAAA\n
+    """
+
+  stdout = """
+    example.com.\t3600\tIN\tSOA\tns1.example.com. admin.example.com. 2027010601 7200 900 1209600 300
+    example.com.\t3600\tIN\tNS\tns1.example.com.
+    ns1.example.com.\t3600\tIN\tA\t192.0.2.53
+    ns1.example.com.\t300\tIN\tAAAA\t2001:db8::53\n
+    """
+
+  with_tool(() => {
+    write_file("signed.zone", input)
+    expect run_command("--skip RRSIG,NSEC,DNSKEY signed.zone") == CommandResult { stdout }
   })
 }
 
