@@ -10,7 +10,7 @@ import ./names { Name }
 import ./parameters { Parameter }
 import ./periods
 import ./problems { Mistake, Problem }
-import ./record_types { Field, RecordType, SignerField, SignerType }
+import ./record_types { Field, NamedType, RecordType, SignerField, SignerType, WordCount }
 import ./strings { ShortString }
 
 // A message gives the size of a record's data in 16 bits.
@@ -68,25 +68,22 @@ pub fn parse(
   }
 
   :named(named) = record_type else fail type_token.mistake(:needs_generic_data)
-  parse_own_form(named.fields, type_token, tokens, origin)
+  parse_own_form(named, type_token, tokens, origin)
 }
 
 fn parse_own_form(
-  fields: [Field],
+  named: NamedType,
   type_token: Token,
   tokens: [Token],
   origin: Name?,
 ) -> List<Value> {
-  claim if succeeds { has_completed_names(result, fields, tokens, origin) }
+  claim if succeeds { has_completed_names(result, named.fields, tokens, origin) }
 
-  spec expected = own_form_values(fields, words_of(tokens), origin)
+  spec expected = own_form_values(named.fields, words_of(tokens), origin)
   claim if succeeds { expected == result } else { expected is none }
 
-  fewest = if fields.last() == :parameters { fields.size - 1 } else { fields.size }
-  if tokens.size < fewest { fail (tokens.last() else type_token).mistake(:missing_data) }
-  if tokens.get(fields.size) is some(extra) and not fields.any(field => field.takes_rest) {
-    fail extra.mistake(:extra_data)
-  }
+  fields = named.fields
+  check_word_count(fields.size, fields[fields.size - 1].word_count, type_token, tokens)
 
   var values = List<Value>()
   for i, field in fields {
@@ -101,6 +98,13 @@ fn parse_own_form(
   }
 
   values
+}
+
+// Every field but the last has one word.
+fn check_word_count(field_count: Size, last: WordCount, type_token: Token, tokens: [Token]) {
+  fewest = if last == :zero_or_more { field_count - 1 } else { field_count }
+  if tokens.size < fewest { fail (tokens.last() else type_token).mistake(:missing_data) }
+  if last == :one and tokens.get(field_count) is some(extra) { fail extra.mistake(:extra_data) }
 }
 
 // Reads the field that starts at the first of the tokens.

@@ -1,22 +1,24 @@
 // The record types, and what the data of each is made of.
 import ./numbered
 
-// A field that `takes_rest` comes last, and has all of the record's remaining tokens.
-pub table Field | takes_rest: Bool {
-  number8       | false
-  number16      | false
-  number32      | false
-  period        | false
-  ipv4          | false
-  ipv6          | false
-  name          | false
-  string        | false
-  long_string   | false  // has no length byte, and so may have more than 255 bytes
-  tag           | false
-  strings       | true
-  hex           | true
-  base64        | true
-  parameters    | true  // may have no words at all
+// How many words a field has. One that may have several comes last, and takes all that are left.
+pub type WordCount = one | one_or_more | zero_or_more
+
+pub table Field | word_count: WordCount {
+  number8       | :one
+  number16      | :one
+  number32      | :one
+  period        | :one
+  ipv4          | :one
+  ipv6          | :one
+  name          | :one
+  string        | :one
+  long_string   | :one  // has no length byte, and so may have more than 255 bytes
+  tag           | :one
+  strings       | :one_or_more
+  hex           | :one_or_more
+  base64        | :one_or_more
+  parameters    | :zero_or_more
 }
 
 // The records of one name are printed in this order. The numbers are IANA's.
@@ -51,27 +53,30 @@ pub table NamedType | number: u16 | fields: [Field] {
   uri               | 256         | [:number16, :number16, :long_string]
 }
 
-pub type SignerField =
-  | common(Field)  // as in a named type
-  | mnemonic
-  | mnemonics  // may have no words at all
-  | algorithm  // an 8-bit number or a mnemonic
-  | time
-  | salt
-  | hash
-
-pub fn SignerField.takes_rest(self) -> Bool {
-  if self is :common(field) { field.takes_rest } else { self == :mnemonics }
+// These aren't Fields, since they're only checked, and have no value to print or to encode.
+pub table SignerField | word_count: WordCount {
+  number8             | :one
+  number16            | :one
+  number32            | :one
+  name                | :one
+  mnemonic            | :one
+  algorithm           | :one  // an 8-bit number or a mnemonic
+  time                | :one
+  salt                | :one
+  hash                | :one
+  hex                 | :one_or_more
+  base64              | :one_or_more
+  mnemonics           | :zero_or_more
 }
 
 // What a signer adds to a zone. These names are only for skipping. Their own form of data is
 // checked but not kept, so everywhere else they count as types with no name.
 pub table SignerType | number: u16 | fields: [SignerField] {
-  rrsig              | 46          | [:mnemonic, :algorithm, :common(:number8), :common(:number32), :time, :time, :common(:number16), :common(:name), :common(:base64)]
-  nsec               | 47          | [:common(:name), :mnemonics]
-  nsec3              | 50          | [:common(:number8), :common(:number8), :common(:number16), :salt, :hash, :mnemonics]
-  nsec3param         | 51          | [:common(:number8), :common(:number8), :common(:number16), :salt]
-  zonemd             | 63          | [:common(:number32), :common(:number8), :common(:number8), :common(:hex)]
+  rrsig              | 46          | [:mnemonic, :algorithm, :number8, :number32, :time, :time, :number16, :name, :base64]
+  nsec               | 47          | [:name, :mnemonics]
+  nsec3              | 50          | [:number8, :number8, :number16, :salt, :hash, :mnemonics]
+  nsec3param         | 51          | [:number8, :number8, :number16, :salt]
+  zonemd             | 63          | [:number32, :number8, :number8, :hex]
 }
 
 // A type that has no name here only has the generic form.
@@ -102,8 +107,7 @@ pub fn RecordType.signer_type(self) -> SignerType? {
 
 // Whether the word at this position in the type's own form of data is a name.
 pub spec fn RecordType.has_name_at(self, at: Int) -> Bool {
-  @fields().get(at) == :name
-    or (@signer_type() is some(signer) and signer.fields.get(at) == :common(:name))
+  @fields().get(at) == :name or (@signer_type() is some(signer) and signer.fields.get(at) == :name)
 }
 
 // Where its records are printed. The unnamed types follow all the others, by number.

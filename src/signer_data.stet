@@ -13,19 +13,15 @@ pub fn check_signer_data(signer: SignerType, type_token: Token, tokens: [Token],
   if generic_marker(tokens) is not none {
     _ = parse_generic(tokens)
   } else {
-    check_signer_fields(signer.fields, type_token, tokens, origin)
+    check_signer_fields(signer, type_token, tokens, origin)
   }
 }
 
-fn check_signer_fields(fields: [SignerField], type_token: Token, tokens: [Token], origin: Name?) {
-  claim succeeds == has_signer_fields(fields, words_of(tokens), origin)
+fn check_signer_fields(signer: SignerType, type_token: Token, tokens: [Token], origin: Name?) {
+  claim succeeds == has_signer_fields(signer.fields, words_of(tokens), origin)
 
-  fewest = if fields.last() == :mnemonics { fields.size - 1 } else { fields.size }
-  if tokens.size < fewest { fail (tokens.last() else type_token).mistake(:missing_data) }
-  if tokens.get(fields.size) is some(extra) and not fields.any(field => field.takes_rest()) {
-    fail extra.mistake(:extra_data)
-  }
-
+  fields = signer.fields
+  check_word_count(fields.size, fields[fields.size - 1].word_count, type_token, tokens)
   for i, field in fields {
     prove words_of(tokens[i..]) == words_of(tokens)[i..]
     check_signer_field(field, tokens[i..], origin)
@@ -39,7 +35,12 @@ fn check_signer_field(field: SignerField, tokens: [Token], origin: Name?) {
 
   token = tokens.first() else return
   match field {
-    :common(kind) => _ = parse_field(kind, tokens, origin)
+    :number8 => _ = parse_field(:number8, tokens, origin)
+    :number16 => _ = parse_field(:number16, tokens, origin)
+    :number32 => _ = parse_field(:number32, tokens, origin)
+    :name => _ = parse_field(:name, tokens, origin)
+    :hex => _ = parse_field(:hex, tokens, origin)
+    :base64 => _ = parse_field(:base64, tokens, origin)
     :mnemonic => check_mnemonic(token)
     :mnemonics => for listed in tokens { check_mnemonic(listed) }
     :algorithm => if not is_algorithm(token.word()) { fail token.mistake(:bad_algorithm) }

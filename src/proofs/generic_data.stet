@@ -48,7 +48,9 @@ proof fn sent_values_read_back(fields: [Field], values: [Value]) {
   }
 }
 
-spec fn takes_remaining_bytes(field: Field) -> Bool { field.takes_rest or field == :long_string }
+spec fn takes_remaining_bytes(field: Field) -> Bool {
+  field.word_count != :one or field == :long_string
+}
 
 proof fn sent_value_reads_back(value: Value, field: Field, rest: [u8]) {
   require fits(value, field) and (rest.size == 0 or not takes_remaining_bytes(field))

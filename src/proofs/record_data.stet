@@ -108,7 +108,7 @@ proof fn strings_are_spelled(list: [ShortString]) {
 }
 
 proof fn value_reads_back(value: Value, field: Field, later: [Word], origin: Name?) {
-  require fits(value, field) and (later.size == 0 or not field.takes_rest)
+  require fits(value, field) and (later.size == 0 or field.word_count == :one)
   claim value_of(field, value_words(value) + later, origin) == value
 
   value_is_spelled(value, field)
@@ -158,7 +158,7 @@ proof fn field_reads_back(record_type: RecordType, values: [Value], at: Int, ori
 
 proof fn one_word_each(values: [Value], fields: [Field]) {
   require values.size == fields.size
-  require every i, value in values { fits(value, fields[i]) and not fields[i].takes_rest }
+  require every i, value in values { fits(value, fields[i]) and fields[i].word_count == :one }
   decreases values.size
   claim printed_words(values).size == values.size
 

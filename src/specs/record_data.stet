@@ -18,7 +18,7 @@ pub spec fn values_of(record_type: RecordType, words: [Word], origin: Name?) -> 
 
 spec fn own_form_values(fields: [Field], words: [Word], origin: Name?) -> [Value]? {
   if words.size < fields.size - (if fields.last() == :parameters { 1 } else { 0 }) { return none }
-  if words.size > fields.size and not fields.any(field => field.takes_rest) { return none }
+  if words.size > fields.size and fields.all(field => field.word_count == :one) { return none }
   values = try field_values(fields, words, origin)
   if values.sum(sent_size) <= 65_535 { values } else { none }
 }

@@ -14,14 +14,19 @@ pub spec fn is_signer_data(signer: SignerType, words: [Word], origin: Name?) -> 
 // Each field starts at the word that has its position.
 spec fn has_signer_fields(fields: [SignerField], words: [Word], origin: Name?) -> Bool {
   if words.size < fields.size - (if fields.last() == :mnemonics { 1 } else { 0 }) { return false }
-  if words.size > fields.size and not fields.any(field => field.takes_rest()) { return false }
+  if words.size > fields.size and fields.all(field => field.word_count == :one) { return false }
   every i, field in fields { is_signer_field(field, words[i..], origin) }
 }
 
 spec fn is_signer_field(field: SignerField, words: [Word], origin: Name?) -> Bool {
   word = words.first() else return field == :mnemonics
   match field {
-    :common(kind) => value_of(kind, words, origin) is not none
+    :number8 => value_of(:number8, words, origin) is not none
+    :number16 => value_of(:number16, words, origin) is not none
+    :number32 => value_of(:number32, words, origin) is not none
+    :name => value_of(:name, words, origin) is not none
+    :hex => value_of(:hex, words, origin) is not none
+    :base64 => value_of(:base64, words, origin) is not none
     :mnemonic => is_mnemonic_word(word)
     :mnemonics => every listed in words { is_mnemonic_word(listed) }
     :algorithm => number_of(word, 255) is not none or is_mnemonic_word(word)
