@@ -120,6 +120,7 @@ pub fn RecordType.position(self) -> Int {
 
 pub spec fn NamedType.spelling(self) -> [u8] { @name.bytes.map(byte => byte.upper_ascii()) }
 
+// The type that a word stands for, which is `TYPEn` or the name of a type in either table.
 pub spec fn type_of(word: [u8]) -> RecordType? {
   if numbered.number_of(word, "type") is some(number) { return from_number(number) }
   if NamedType.all.first_where(named => word.lower_ascii() == named.name) is some(named) {
@@ -133,21 +134,22 @@ pub spec fn signer_type_of(word: [u8]) -> SignerType? {
   SignerType.all.first_where(signer => word.lower_ascii() == signer.name)
 }
 
+// Reads `TYPEn` or a named type's name, which a record may always use.
 pub fn find(word: [u8]) -> RecordType? {
-  claim result == type_of(word)
+  claim result == if signer_type_of(word) is none { type_of(word) } else { none }
 
+  proof only_a_signer_type_has_its_name(word)
   if numbered.parse(word, "type") is some(number) { return from_number(number) }
-  if NamedType.all.first_where(named => word.equals_no_case_ascii(named.name)) is some(named) {
-    return :named(named)
-  }
-
-  from_number((try find_signer_type(word)).number)
+  :named(try NamedType.all.first_where(named => word.equals_no_case_ascii(named.name)))
 }
 
-pub fn find_signer_type(word: [u8]) -> SignerType? {
-  claim result == signer_type_of(word)
+// Reads the name of a signer's type, which is only for skipping it.
+pub fn find_signer_name(word: [u8]) -> RecordType? {
+  claim result == if signer_type_of(word) is none { none } else { type_of(word) }
 
-  SignerType.all.first_where(signer => word.equals_no_case_ascii(signer.name))
+  proof only_a_signer_type_has_its_name(word)
+  signer = try SignerType.all.first_where(each => word.equals_no_case_ascii(each.name))
+  from_number(signer.number)
 }
 
 fn from_number(number: u16) -> RecordType? {
@@ -169,7 +171,7 @@ pub proof fn name_reads_back(named: NamedType) {
   claim named.spelling().size > 0 and every byte in named.spelling() { byte is 'A'..='Z' }
 }
 
-pub proof fn only_a_signer_type_has_its_name(word: [u8]) {
+proof fn only_a_signer_type_has_its_name(word: [u8]) {
   claim if signer_type_of(word) is some(signer) {
     type_of(word) is some(record_type)
       and record_type.signer_type() == signer

@@ -6,6 +6,10 @@ const max_time_digits = 14
 
 const letters_and_digits = ascii_set_where(byte => byte is 'a'..='z' | 'A'..='Z' | '0'..='9')
 
+// What a skipped signer's record holds in place of its data. Its type counts as unnamed, and an
+// unnamed type's data is one long string. So this is what `\# 0` gives, and the record stays valid.
+pub fn empty_data() -> List<Value> { [:long_string([])] }
+
 // `type_token` is only used to say where a mistake is.
 pub fn check_signer_data(signer: SignerType, type_token: Token, tokens: [Token], origin: Name?) {
   claim succeeds == is_signer_data(signer, words_of(tokens), origin)

@@ -30,5 +30,11 @@ fn parse_list(list: Text) -> List<RecordType> {
     every wanted: RecordType { result.has(wanted) == items_of(list).has(wanted) }
   }
 
-  list.split(',').map(item => record_types.find(item) else fail BadItem { text: item })
+  list.split(',').map(item => find_item(item) else fail BadItem { text: item })
+}
+
+fn find_item(item: [u8]) -> RecordType? {
+  claim result == record_types.type_of(item)
+
+  record_types.find(item) else record_types.find_signer_name(item)
 }

@@ -115,7 +115,7 @@ fn Context.read_record(edit self, entry: Entry, skipped: Set<RecordType>) -> Rec
   }
 
   claim if succeeds {
-    data_tokens = entry.tokens[parse_header(entry, old @class).type_at + 1..]
+    data_tokens = entry.tokens[parse_header(entry, old @class, skipped).type_at + 1..]
     is_skipped_signer_type(result.record_type, skipped)
       or record_data.is_generic(words_of(data_tokens))
       or record_data.has_completed_names(
@@ -150,7 +150,7 @@ fn Context.read_record(edit self, entry: Entry, skipped: Set<RecordType>) -> Rec
   }
 
   Header { ttl: stated_ttl, class: stated_class, record_type, type_at } =
-    parse_header(entry, @class)
+    parse_header(entry, @class, skipped)
   prove words_of(entry.tokens[type_at + 1..]) == words_of(entry.tokens)[type_at + 1..]
   values =
     parse_data(record_type, entry.tokens[type_at], entry.tokens[type_at + 1..], @origin, skipped)
@@ -171,7 +171,6 @@ fn Context.read_record(edit self, entry: Entry, skipped: Set<RecordType>) -> Rec
   Record { owner, ttl, class, record_type, values }
 }
 
-// The data of a signer's record that's skipped is read as empty, since it's never printed.
 fn parse_data(
   record_type: RecordType,
   type_token: Token,
@@ -179,23 +178,15 @@ fn parse_data(
   origin: Name?,
   skipped: Set<RecordType>,
 ) -> List<Value> {
-  proved require record_types.type_of(type_token.text) == record_type
-  spec expected = data_of(record_type, type_token.as_word(), words_of(tokens), origin, skipped)
+  spec expected = data_of(record_type, words_of(tokens), origin, skipped)
   claim if succeeds { expected == result } else { expected is none }
 
-  proof record_types.only_a_signer_type_has_its_name(type_token.text)
-  if record_type.signer_type() is some(signer) {
-    if skipped.has(record_type) {
-      record_data.check_signer_data(signer, type_token, tokens, origin)
-      return [:long_string([])]
-    }
-
-    if record_types.find_signer_type(type_token.text) is not none {
-      fail type_token.mistake(:needs_skip)
-    }
+  if record_type.signer_type() is some(signer) and skipped.has(record_type) {
+    record_data.check_signer_data(signer, type_token, tokens, origin)
+    record_data.empty_data()
+  } else {
+    record_data.parse(record_type, type_token, tokens, origin)
   }
-
-  record_data.parse(record_type, type_token, tokens, origin)
 }
 
 // $TTL comes first (RFC 2308), and then the last TTL that was stated (RFC 1035). Files from before
@@ -204,11 +195,14 @@ fn Context.inherited_ttl(self) -> Ttl? { @default_ttl else @stated_ttl else @soa
 
 // The TTL and the class are optional, and may come in either order. A zone has one class (RFC 1035,
 // section 5.2), which is `zone_class` once it has a record.
-fn parse_header(entry: Entry, zone_class: Class?) -> Header {
+fn parse_header(entry: Entry, zone_class: Class?, skipped: Set<RecordType>) -> Header {
   claim if succeeds { result.type_at < entry.tokens.size }
 
   spec expected = header_of(entry.as_statement())
-  claim succeeds == (expected is some(header) and suits_class(header, zone_class))
+  claim succeeds
+    == (expected is some(header)
+      and suits_class(header, zone_class)
+      and may_name_type(entry.as_statement(), header, skipped))
   claim if succeeds { expected == result }
 
   var ttl: Ttl? = none, class: Class? = none
@@ -243,12 +237,19 @@ fn parse_header(entry: Entry, zone_class: Class?) -> Header {
 
       class = stated
     } else {
-      record_type = record_types.find(word) else fail token.mistake(:unknown_type)
-      return Header { ttl, class, record_type, type_at: at }
+      return Header { ttl, class, record_type: parse_type(token, skipped), type_at: at }
     }
   }
 
   fail entry.tokens[entry.tokens.size - 1].mistake(:missing_type)
+}
+
+fn parse_type(token: Token, skipped: Set<RecordType>) -> RecordType {
+  word = token.word()
+  if record_types.find(word) is some(record_type) { return record_type }
+  signer_type = record_types.find_signer_name(word) else fail token.mistake(:unknown_type)
+  if not skipped.has(signer_type) { fail token.mistake(:needs_skip) }
+  signer_type
 }
 
 fn parse_ttl(token: Token) -> Ttl {
@@ -390,15 +391,14 @@ pub proof fn skipping_changes_no_other_record(
 // string or a name that has a dot.
 pub proof fn a_signer_record_takes_in_only_data(
   record_type: RecordType,
-  type_word: Word,
   words: [Word],
   joined: [Word],
   origin: Name?,
   skipped: Set<RecordType>,
 ) {
   require is_skipped_signer_type(record_type, skipped)
-  require data_of(record_type, type_word, words, origin, skipped) is not none
-  claim if data_of(record_type, type_word, words + joined, origin, skipped) is not none {
+  require data_of(record_type, words, origin, skipped) is not none
+  claim if data_of(record_type, words + joined, origin, skipped) is not none {
     every word in joined { record_data.could_be_signer_data(word) }
   }
 

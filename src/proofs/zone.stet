@@ -184,7 +184,7 @@ proof fn record_differs_only_in_signer_data(
   claim if record_of(statement, context, fewer) is some(record) {
     record_of(statement, context, more)
       == if is_skipped_signer_type(record.record_type, more) {
-        Record { ..record, values: [:long_string([])] }
+        Record { ..record, values: record_data.empty_data() }
       } else {
         record
       }

@@ -46,8 +46,9 @@ spec fn record_of(statement: Statement, context: Context, skipped: Set<RecordTyp
 
   header = try header_of(statement)
   if not suits_class(header, context.class) { return none }
+  if not may_name_type(statement, header, skipped) { return none }
   Header { ttl, class, record_type, type_at } = header
-  values = try data_of(record_type, words[type_at], words[type_at + 1..], context.origin, skipped)
+  values = try data_of(record_type, words[type_at + 1..], context.origin, skipped)
   minimum = if record_type == :named(:soa) { minimum_of(values) } else { context.soa_minimum }
   Record {
     owner,
@@ -63,11 +64,16 @@ spec fn suits_class(header: Header, zone_class: Class?) -> Bool {
   zone_class is none or header.class is none or header.class == zone_class
 }
 
-// A signer's type may only be given by its name if it's skipped. Its data then has to be sound,
-// but counts as empty.
+// A signer's type may only be given by its name if it's skipped.
+spec fn may_name_type(statement: Statement, header: Header, skipped: Set<RecordType>) -> Bool {
+  skipped.has(header.record_type)
+    or (statement.words.get(header.type_at) is some(word)
+      and record_types.signer_type_of(word.text) is none)
+}
+
+// A signer's record that's skipped needs sound data, which then counts as `\# 0`.
 spec fn data_of(
   record_type: RecordType,
-  type_word: Word,
   words: [Word],
   origin: Name?,
   skipped: Set<RecordType>,
@@ -76,7 +82,6 @@ spec fn data_of(
     return if record_data.is_signer_data(signer, words, origin) { [:long_string([])] } else { none }
   }
 
-  if record_types.signer_type_of(type_word.text) is not none { return none }
   record_data.values_of(record_type, words, origin)
 }
 
