@@ -118,7 +118,7 @@ pub proof fn a_second_run_changes_nothing(
 fn parse_origin(text: Text?) -> Name? {
   name = system.raw_name_bytes(try text)
   names.parse(name, names.root()) catch problem {
-    message = if problem == :unescaped_byte { problem.description(name) } else { problem.message }
+    message = problem.description_for_option(name)
     fail cli.invalid("zonenorm", "--origin: {system.unquoted_line(message)}")
   }
 }
@@ -135,15 +135,17 @@ fn parse_skipped(lists: [Text]) -> Set<RecordType> {
   }
 }
 
-fn report(code: u8, message: Str) -> u8 {
-  io.report(code, "zonenorm: {system.unquoted_line(message)}")
-}
+fn log_line(message: Str) -> LogLine { "zonenorm: {system.unquoted_line(message)}" }
+
+fn report(code: u8, message: Str) -> u8 { io.report(code, log_line(message)) }
+
+fn at_line(source: Str, line: Int, message: Str) -> Text { "{source}:{line}: {message}" }
 
 // Whole files can end this way too, so it isn't a mistake.
 fn warn_if_cut_off(source: Str, input: [u8]) {
   if input.is_empty() or input.last() == '\n' { return }
-  place = system.unquoted_line("{source}:{lexer.line_at(input, input.size - 1)}")
-  Log.line("zonenorm: {place}: warning: no final line ending, so the file may be cut off")
+  warning = "warning: no final line ending, so the file may be cut off"
+  Log.line(log_line(at_line(source, lexer.line_at(input, input.size - 1), warning)))
 }
 
 // Returns the exit code.
@@ -207,7 +209,7 @@ fn main() -> u8 {
   source = options.file?.file()?.text() else "<stdin>"
   form: Form = if options.generic { :generic } else { :own }
   output = normalize(input, origin, form, skipped) catch mistake {
-    return report(mistake_code, "{source}:{mistake.line}: {mistake.description()}")
+    return report(mistake_code, at_line(source, mistake.line, mistake.description()))
   }
 
   warn_if_cut_off(source, input)

@@ -231,8 +231,7 @@ fn parse_header(entry: Entry, zone_class: Class?, skipped: Set<RecordType>) -> H
       ttl = parse_ttl(token)
     } else if class is none and records.find_class(word) is some(stated) {
       if zone_class is some(first) and stated != first {
-        detail = ", but this record is in {stated.mnemonic} and the first is in {first.mnemonic}"
-        fail Mistake { ..token.mistake(:mixed_classes), detail }
+        fail token.mistake(:mixed_classes(stated, first))
       }
 
       class = stated

@@ -54,7 +54,7 @@ test "the TTL and the class come in either order, and the class carries on" {
 
 test "a first record that states no class puts the zone in IN" {
   expect records_of(["a. 1 NS .", "b. CLASS1 NS ."]) == ["a. 1 IN NS .", "b. 1 IN NS ."]
-  expect is_refused(["a. 1 NS .", "$ORIGIN b.", "@ CH NS ."], :mixed_classes, 3)
+  expect is_refused(["a. 1 NS .", "$ORIGIN b.", "@ CH NS ."], :mixed_classes(:chaos, :internet), 3)
 }
 
 test "a missing TTL comes from $TTL, or else the last one stated, or else the SOA's minimum" {
