@@ -23,16 +23,23 @@ const blank = ascii_set(" \t")
 const delimiter = ascii_set(" \t\r\n;()")
 const key_bytes = ascii_set_where(byte => byte is 'a'..='z' | 'A'..='Z' | '0'..='9' | '-')
 
-// Wherever a parameter doesn't belong, what's wrong with it is the quote inside its word.
+// A string is shown without its quotes, and `key="value"` is shown whole.
 pub fn Token.mistake(self, problem: Problem) -> Mistake {
-  if not @prefix.is_empty() { return Mistake { problem: :misplaced_quote, line: @line } }
-  Mistake { problem, line: @line, word: @text }
+  Mistake { problem, line: @line, word: if @prefix.is_empty() { @text } else { @with_quotes() } }
+}
+
+pub fn Token.with_quotes(self) -> List<u8> { concat([@prefix, "\"", @text, "\""]) }
+
+// Wherever `key="value"` doesn't belong, what's wrong with it is the quote inside its word.
+pub fn Token.check_no_prefix(self) {
+  if not @prefix.is_empty() { fail Mistake { problem: :misplaced_quote, line: @line } }
 }
 
 // Returns the text of a token that isn't a string, and so mustn't be quoted.
 pub fn Token.word(self) -> [u8] {
-  if @is_quoted { fail @mistake(:quoted) }
-  @text
+  if not @is_quoted { return @text }
+  @check_no_prefix()
+  fail @mistake(:quoted)
 }
 
 // A crash can leave a block of zero bytes in a file. They're looked for first, since they could

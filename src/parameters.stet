@@ -38,12 +38,12 @@ pub fn parse(tokens: [Token]) -> List<Parameter> {
       keys.has(key) == found.any(parameter => parameter.key == key)
     }
 
-    parameter = parse_one(token) catch problem { fail mistake(token, problem) }
-    if not keys.add(parameter.key) { fail mistake(token, :repeated_key) }
+    parameter = parse_one(token)
+    if not keys.add(parameter.key) { fail token.mistake(:repeated_key) }
     found.push(parameter)
   }
 
-  if find_unmet(found) is some(at) { fail mistake(tokens[at], :missing_key) }
+  if find_unmet(found) is some(at) { fail tokens[at].mistake(:missing_key) }
   spec written = found
   prove written_parameters(words_of(tokens)) == written
   found.sort_with(precedes)
@@ -57,27 +57,31 @@ fn parse_one(token: Token) -> Parameter {
   spec expected = parameter_of(token.as_word())
   claim if succeeds { expected == result } else { expected is none }
 
-  if token.is_quoted and token.prefix.is_empty() { fail Problem.bad_key }
+  // The quotes are what's wrong with a string here, so they're shown.
+  if token.is_quoted and token.prefix.is_empty() {
+    fail Mistake { problem: :bad_key, line: token.line, word: token.with_quotes() }
+  }
+
   (key_text, value_text) = if token.is_quoted {
     (token.prefix[..token.prefix.size - 1], some(token.text))
   } else {
     token.text.cut('=')
   }
 
-  key = parameter_keys.parse(key_text) else fail Problem.bad_key
-  string = strings.parse(value_text else "")
+  key = parameter_keys.parse(key_text) else fail token.mistake(:bad_key)
+  string = strings.parse(value_text else "") catch problem { fail token.mistake(problem) }
 
   // After `keyN`, the string is the value as it's sent.
   is_named = parameter_keys.find_name(key_text) is not none
   problem = if is_named { bad_value(format_of(key)) } else { :bad_sent_value }
   value = if is_named {
-    parameter_values.parse(format_of(key), string) else fail problem
+    parameter_values.parse(format_of(key), string) else fail token.mistake(problem)
   } else {
     string
   }
 
-  if value.size > max_value_size { fail Problem.long_data }
-  checked(key, value) else fail problem
+  if value.size > max_value_size { fail token.mistake(:long_data) }
+  checked(key, value) else fail token.mistake(problem)
 }
 
 fn checked(key: u16, take value: List<u8>) -> Parameter? {
@@ -100,12 +104,6 @@ fn find_unmet(list: [Parameter]) -> Size? {
     parameter.key == parameter_keys.mandatory
       and not parameter_values.decode_numbers(parameter.value).all(key => keys.has(key))
   })
-}
-
-// Shows the whole parameter, with any quotes.
-fn mistake(token: Token, problem: Problem) -> Mistake {
-  quote = if token.is_quoted { "\"" } else { "" }
-  Mistake { problem, line: token.line, word: concat([token.prefix, quote, token.text, quote]) }
 }
 
 pub fn write(edit out: List<u8>, list: [Parameter]) {

@@ -103,8 +103,16 @@ fn parse_own_form(
 // Every field but the last has one word.
 fn check_word_count(field_count: Size, last: WordCount, type_token: Token, tokens: [Token]) {
   fewest = if last == :zero_or_more { field_count - 1 } else { field_count }
-  if tokens.size < fewest { fail (tokens.last() else type_token).mistake(:missing_data) }
-  if last == :one and tokens.get(field_count) is some(extra) { fail extra.mistake(:extra_data) }
+  if tokens.size < fewest {
+    end = tokens.last() else type_token
+    end.check_no_prefix()
+    fail end.mistake(:missing_data)
+  }
+
+  if last == :one and tokens.get(field_count) is some(extra) {
+    extra.check_no_prefix()
+    fail extra.mistake(:extra_data)
+  }
 }
 
 // Reads the field that starts at the first of the tokens.
@@ -162,7 +170,7 @@ fn parse_string(token: Token) -> List<u8> {
   spec expected = string_of(token.as_word())
   claim if succeeds { expected == result } else { expected is none }
 
-  if not token.prefix.is_empty() { fail token.mistake(:misplaced_quote) }
+  token.check_no_prefix()
   strings.parse(token.text) catch problem { fail token.mistake(problem) }
 }
 
@@ -191,7 +199,7 @@ fn parse_hex(tokens: [Token]) -> List<u8> {
   claim if succeeds { expected == result } else { expected is none }
 
   if join_words(tokens) is some(text) and codec.from_hex(text) is some(bytes) { return bytes }
-  fail first_mistake(tokens, hex_digits, :bad_hex)
+  fail token_at_fault(tokens, hex_digits).mistake(:bad_hex)
 }
 
 fn parse_base64(tokens: [Token]) -> List<u8> {
@@ -204,7 +212,7 @@ fn parse_base64(tokens: [Token]) -> List<u8> {
     return bytes
   }
 
-  fail first_mistake(tokens, base64_digits, :bad_base64)
+  fail token_at_fault(tokens, base64_digits).mistake(:bad_base64)
 }
 
 fn join_words(tokens: [Token]) -> List<u8>? {
@@ -219,16 +227,16 @@ fn join_words(tokens: [Token]) -> List<u8>? {
   text
 }
 
-// Blames the first token that isn't made of the digits, or else the one where the data ends.
-fn first_mistake(tokens: [Token], digits: AsciiSet, problem: Problem) -> Mistake {
+// The first token that isn't made of the digits, or else the one where the data ends. If it comes
+// to a quoted one first, it fails for that.
+fn token_at_fault(tokens: [Token], digits: AsciiSet) -> Token {
   require tokens.size > 0
 
   for token in tokens {
-    if token.is_quoted { return token.mistake(:quoted) }
-    if not token.text.all(byte => digits.has(byte)) { return token.mistake(problem) }
+    if not token.word().all(byte => digits.has(byte)) { return token }
   }
 
-  tokens[tokens.size - 1].mistake(problem)
+  tokens[tokens.size - 1]
 }
 
 // How the values are printed, with a space between them.
