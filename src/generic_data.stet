@@ -34,44 +34,6 @@ pub fn write_generic(edit out: List<u8>, values: [Value]) {
   if not bytes.is_empty() { out.extend(" {codec.hex(bytes)}") }
 }
 
-// Undoes `encode`. Returns none for bytes that the type's own form can't express.
-fn decode(fields: [Field], bytes: [u8]) -> List<Value>? {
-  claim result == decoded(fields, bytes)
-
-  var values = List<Value>(), rest = bytes
-  for i, field in fields {
-    invariant decoded(fields, bytes) == decoded(fields[i..], rest).map(later => values + later)
-
-    value = try decode_field(field, rest)
-    rest = rest[encode([value]).size..]
-    values.push(value)
-  }
-
-  if rest.is_empty() { values } else { none }
-}
-
-// Reads the field that the bytes start with.
-fn decode_field(field: Field, bytes: [u8]) -> Value? {
-  claim result == decoded_value(field, bytes)
-
-  if bytes.is_empty() and field is not :long_string | :parameters { return none }
-  match field {
-    :number8 => :number8(bytes[0])
-    :number16 => :number16(try bytes.be16(0))
-    :number32 | :period => :number32(try bytes.be32(0))
-    :ipv4 => :address(try addr.from_bytes(try bytes.slice(0, 4)))
-    :ipv6 => :address(try addr.from_bytes(try bytes.slice(0, 16)))
-    :name => :name(try names.decode(bytes))
-    :string => :strings([try strings.decode_first(bytes)])
-    :strings => :strings(try strings.decode_all(bytes))
-    :long_string => :long_string(bytes)
-    :tag => :tag(try parse_tag(try strings.decode_first(bytes)))
-    :hex => :hex(bytes)
-    :base64 => :base64(bytes)
-    :parameters => :parameters(try parameters.decode(bytes))
-  }
-}
-
 // Data that has been written in the generic form is accepted, and gives the same values.
 pub proof fn generic_reads_back(record_type: RecordType, values: [Value], origin: Name?) {
   require is_valid(record_type, values)

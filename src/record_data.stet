@@ -1,6 +1,7 @@
-// The data of a record, which is all that follows its type.
-part generic_data, signer_data
-part specs/generic_data, specs/record_data, specs/signer_data
+// The data of a record, which is all that follows its type. This file reads it from its words. The
+// parts print it, encode and decode it, and deal with the generic form and a signer's records.
+part printed_data, sent_data, generic_data, signer_data
+part specs/generic_data, specs/record_data, specs/sent_data, specs/signer_data
 part proofs/generic_data, proofs/record_data, proofs/signer_data
 
 import addr
@@ -237,97 +238,6 @@ fn token_at_fault(tokens: [Token], digits: AsciiSet) -> Token {
   }
 
   tokens[tokens.size - 1]
-}
-
-// How the values are printed, with a space between them.
-pub spec fn spelling(values: [Value]) -> [u8] { spaced(printed_values(values)) }
-
-spec fn spaced(values: [Value]) -> [u8] { values.map(value_spelling).join(" ") }
-
-// A record with no parameters ends with its target, and not with a space.
-spec fn printed_values(values: [Value]) -> [Value] {
-  if values.last() is some(:parameters([])) { values[..values.size - 1] } else { values }
-}
-
-spec fn value_spelling(value: Value) -> [u8] {
-  match value {
-    :number8(number) => signed_decimal(number)
-    :number16(number) => signed_decimal(number)
-    :number32(number) => signed_decimal(number)
-    :address(address) => addr.text_of(address)
-    :name(name) => names.spelling(name.labels)
-    :strings(list) => list.map(string => quoted(string)).join(" ")
-    :long_string(bytes) => quoted(bytes)
-    :tag(tag) => tag
-    :hex(bytes) => codec.hex_of(bytes)
-    :base64(bytes) => codec.standard_base64_of(bytes)
-    :parameters(list) => parameters.spelling(list)
-  }
-}
-
-spec fn quoted(bytes: [u8]) -> [u8] { ['"'] + strings.spelling(bytes) + ['"'] }
-
-pub fn write(edit out: List<u8>, values: [Value]) {
-  claim out == old out + spelling(values)
-
-  printed = if values.last() is some(:parameters([])) { values[..values.size - 1] } else { values }
-  for i, value in printed {
-    invariant out == old out + spaced(printed[..i])
-
-    if i > 0 { out.push(' ') }
-    write_value(edit out, value)
-  }
-}
-
-fn write_value(edit out: List<u8>, value: Value) {
-  claim out == old out + value_spelling(value)
-
-  match value {
-    :number8(number) => out.extend("{number}")
-    :number16(number) => out.extend("{number}")
-    :number32(number) => out.extend("{number}")
-    :address(address) => out.extend("{address}")
-    :name(name) => name.write(edit out)
-    :strings(list) => for at, string in list {
-      if at > 0 { out.push(' ') }
-      strings.write(edit out, string)
-    }
-    :long_string(bytes) => strings.write(edit out, bytes)
-    :tag(tag) => out.extend(tag)
-    :hex(bytes) => out.extend(codec.hex(bytes))
-    :base64(bytes) => out.extend(codec.base64(bytes))
-    :parameters(list) => parameters.write(edit out, list)
-  }
-}
-
-// Returns the data as a server would send it, without name compression.
-pub fn encode(values: [Value]) -> List<u8> {
-  claim result == sent(values)
-  claim result.size == values.sum(sent_size)
-
-  var out = List<u8>()
-  for value in values { encode_value(edit out, value) }
-
-  out
-}
-
-fn encode_value(edit out: List<u8>, value: Value) {
-  claim out == old out + sent_value(value)
-
-  match value {
-    :number8(number) => out.push(number)
-    :number16(number) => out.put_be16(number)
-    :number32(number) => out.put_be32(number)
-    :address(address) => out.extend(address.bytes())
-    :name(name) => {
-      for label in name.labels { strings.put_counted(edit out, label) }
-      out.push(0)
-    }
-    :strings(list) => for string in list { strings.put_counted(edit out, string) }
-    :tag(tag) => strings.put_counted(edit out, tag)
-    :long_string(bytes) | :hex(bytes) | :base64(bytes) => out.extend(bytes)
-    :parameters(list) => parameters.encode(edit out, list)
-  }
 }
 
 pub proof fn accepted_values_are_valid(record_type: RecordType, words: [Word], origin: Name?) {

@@ -124,21 +124,6 @@ spec fn short_strings_of(words: [Word]) -> [ShortString]? {
   (try short_strings_of(words[..words.size - 1])) + [try short_string_of(last)]
 }
 
-// The bytes that a value takes in a message.
-pub spec fn sent_size(value: Value) -> Int {
-  match value {
-    :number8(_) => 1
-    :number16(_) => 2
-    :number32(_) | :address(:v4(_)) => 4
-    :address(:v6(_, _)) => 16
-    :name(name) => name.labels.sum(label => label.size + 1) + 1
-    :strings(list) => list.sum(string => string.size + 1)
-    :tag(tag) => tag.size + 1
-    :long_string(bytes) | :hex(bytes) | :base64(bytes) => bytes.size
-    :parameters(list) => parameters.sent(list).size
-  }
-}
-
 // Whether a record of this type can hold these values.
 pub spec fn is_valid(record_type: RecordType, values: [Value]) -> Bool {
   values.size == record_type.fields().size
