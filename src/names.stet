@@ -3,7 +3,7 @@
 part proofs/names
 
 import ./escapes { Character }
-import ./lexer { Word }
+import ./lexer { Token, Word }
 import ./problems { Problem }
 import ./strings
 
@@ -59,6 +59,20 @@ pub spec fn name_of(text: [u8], origin: Name?) -> Name? {
 
   labels = completed(text, origin) catch _ { return none }
   if is_valid(labels) { Name { labels } } else { none }
+}
+
+// A name can't be quoted.
+pub spec fn name_of_word(word: Word, origin: Name?) -> Name? { name_of(try word.bare(), origin) }
+
+// Reads an owner, the value of an $ORIGIN or a name in a record's data.
+pub fn parse_token(token: Token, origin: Name?) -> Name {
+  claim if succeeds { means(token.text, origin, result) }
+
+  spec expected = name_of_word(token.as_word(), origin)
+  claim if succeeds { expected == result } else { expected is none }
+
+  text = token.word()
+  parse(text, origin) catch problem { fail token.mistake(problem) }
 }
 
 // Reads a name, and completes it with the origin unless it ends with a dot that isn't escaped.

@@ -1,4 +1,5 @@
 // Words such as TYPE65, which name something by its number.
+import ./decimals
 
 // The number after a prefix, which is given in lower case and may be written in any.
 pub spec fn number_of(word: [u8], prefix: [u8]) -> u16? {
@@ -12,7 +13,7 @@ pub fn parse(word: [u8], prefix: [u8]) -> u16? {
   claim result == number_of(word, prefix)
 
   if not word.starts_with_no_case_ascii(prefix) { return none }
-  u16.of(try word[prefix.size..].parse_digits(10))
+  decimals.parse_u16(word[prefix.size..])
 }
 
 pub proof fn reads_back(prefix: [u8], number: u16) {

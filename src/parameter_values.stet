@@ -5,6 +5,7 @@ part specs/parameter_values, proofs/parameter_values
 import addr
 import codec
 import ./comma_lists
+import ./decimals
 import ./parameter_keys { Format }
 import ./strings
 
@@ -15,7 +16,7 @@ pub fn parse(format: Format, text: [u8]) -> List<u8>? {
   match format {
     :keys => parse_keys(try comma_lists.parse(text))
     :protocols | :ipv4s | :ipv6s => parse_items(format, try comma_lists.parse(text))
-    :port => encode_numbers([try u16.of(try text.parse_digits(10))])
+    :port => encode_numbers([try decimals.parse_u16(text)])
     :base64 => codec.from_base64_exact(text, codec.base64_standard)
     :nothing | :anything => copy text
   }

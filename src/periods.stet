@@ -1,4 +1,5 @@
 // Lengths of time, as in a TTL or an SOA record's timers.
+import ./decimals
 import ./problems { Problem }
 
 // RFC 2181, section 8, limits a TTL to 31 bits.
@@ -56,7 +57,7 @@ pub spec fn ttl_of(text: [u8]) -> Ttl? {
 pub fn parse(text: [u8]) -> u32? {
   claim result == period_of(text)
 
-  if text.skip(0, digits) == text.size { return u32.of(try text.parse_digits(10)) }
+  if text.skip(0, digits) == text.size { return decimals.parse_u32(text) }
 
   var rest = text, total: u32 = 0
   while not rest.is_empty() {
@@ -67,7 +68,7 @@ pub fn parse(text: [u8]) -> u32? {
     }
 
     size = rest.skip(0, digits)
-    count = try u32.of(try rest[..size].parse_digits(10))
+    count = try decimals.parse_u32(rest[..size])
     unit = try unit_seconds((try rest.get(size)).lower_ascii())
     total = try total.checked_add(try count.checked_mul(unit))
     rest = rest[size + 1..]

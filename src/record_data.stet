@@ -6,6 +6,7 @@ part proofs/generic_data, proofs/record_data, proofs/signer_data
 
 import addr
 import codec
+import ./decimals { parse_u16, parse_u32, parse_u8 }
 import ./lexer { Token, Word, words_of }
 import ./names { Name }
 import ./parameters { Parameter }
@@ -130,7 +131,7 @@ fn parse_field(field: Field, tokens: [Token], origin: Name?) -> Value {
     :period => :number32(periods.parse(token.word()) else fail token.mistake(:bad_period))
     :ipv4 => :address(parse_ipv4(token.word()) else fail token.mistake(:bad_ipv4))
     :ipv6 => :address(parse_ipv6(token.word()) else fail token.mistake(:bad_ipv6))
-    :name => :name(parse_name(token, origin))
+    :name => :name(names.parse_token(token, origin))
     :string => :strings([parse_short_string(token)])
     :strings => :strings(tokens.map(parse_short_string))
     :long_string => :long_string(parse_string(token))
@@ -141,10 +142,6 @@ fn parse_field(field: Field, tokens: [Token], origin: Name?) -> Value {
   }
 }
 
-fn parse_u8(word: [u8]) -> u8? { u8.of(try word.parse_digits(10)) }
-fn parse_u16(word: [u8]) -> u16? { u16.of(try word.parse_digits(10)) }
-fn parse_u32(word: [u8]) -> u32? { u32.of(try word.parse_digits(10)) }
-
 fn parse_ipv4(word: [u8]) -> addr.Addr? {
   address = try addr.parse(word)
   if address is :v4(_) { address } else { none }
@@ -153,18 +150,6 @@ fn parse_ipv4(word: [u8]) -> addr.Addr? {
 fn parse_ipv6(word: [u8]) -> addr.Addr? {
   address = try addr.parse(word)
   if address is :v6(_, _) { address } else { none }
-}
-
-pub fn parse_name(token: Token, origin: Name?) -> Name {
-  claim if succeeds { names.means(token.text, origin, result) }
-  claim if succeeds {
-    name_of(token.as_word(), origin) == result
-  } else {
-    name_of(token.as_word(), origin) is none
-  }
-
-  word = token.word()
-  names.parse(word, origin) catch problem { fail token.mistake(problem) }
 }
 
 fn parse_string(token: Token) -> List<u8> {

@@ -90,7 +90,7 @@ fn Context.apply_directive(edit self, entry: Entry) {
 
   keyword = entry.tokens[0]
   if keyword.word().equals_no_case_ascii("$ORIGIN") {
-    @origin = record_data.parse_name(directive_value(entry), @origin)
+    @origin = names.parse_token(directive_value(entry), @origin)
   } else if keyword.word().equals_no_case_ascii("$TTL") {
     @default_ttl = parse_ttl(directive_value(entry))
   } else {
@@ -146,7 +146,7 @@ fn Context.read_record(edit self, entry: Entry, skipped: Set<RecordType>) -> Rec
   owner = if entry.is_indented {
     @previous_owner else fail Mistake { problem: :no_owner, line }
   } else {
-    record_data.parse_name(entry.tokens[0], @origin)
+    names.parse_token(entry.tokens[0], @origin)
   }
 
   Header { ttl: stated_ttl, class: stated_class, record_type, type_at } =
@@ -292,7 +292,7 @@ spec fn has_what_it_states(record: Record, statement: Statement) -> Bool {
 
 // An owner that needs no origin is the same under every origin.
 spec fn states_owner(word: Word, owner: Name) -> Bool {
-  full_name = record_data.name_of(word, none)
+  full_name = names.name_of_word(word, none)
   full_name is none or full_name == owner
 }
 

@@ -122,7 +122,7 @@ proof fn statement_reads_back(
   type_reads_back(record, form)
   data_reads_back(record, form, context.origin)
   prove statement.words[4..] == data_words(record, form)
-  prove record_data.name_of(statement.words[0], context.origin) == record.owner
+  prove names.name_of_word(statement.words[0], context.origin) == record.owner
   unfold header_of(statement)
   prove header_of(statement)
     == Header { ttl: record.ttl, class: record.class, record_type: record.record_type, type_at: 3 }

@@ -56,7 +56,7 @@ spec fn value_of(field: Field, words: [Word], origin: Name?) -> Value? {
     } else {
       none
     }
-    :name => :name(try name_of(word, origin))
+    :name => :name(try names.name_of_word(word, origin))
     :string => :strings([try short_string_of(word)])
     :strings => {
       list = try short_strings_of(words)
@@ -96,8 +96,6 @@ spec fn base64_of(words: [Word]) -> [u8]? {
 spec fn joined(words: [Word]) -> [u8]? {
   if words.any(word => word.is_quoted) { none } else { words.flat_map(word => word.text) }
 }
-
-pub spec fn name_of(word: Word, origin: Name?) -> Name? { names.name_of(try word.bare(), origin) }
 
 spec fn number_of(word: Word, largest: Int) -> Int? {
   number = try (try word.bare()).parse_digits(10)

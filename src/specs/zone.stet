@@ -41,7 +41,7 @@ spec fn record_of(statement: Statement, context: Context, skipped: Set<RecordTyp
   owner = try if is_indented {
     context.previous_owner
   } else {
-    record_data.name_of(words[0], context.origin)
+    names.name_of_word(words[0], context.origin)
   }
 
   header = try header_of(statement)
@@ -173,7 +173,7 @@ spec fn minimum_of(values: [Value]) -> Ttl? {
 
 // The origin that a statement sets, if it's a good $ORIGIN.
 spec fn new_origin(statement: Statement, origin: Name?) -> Name? {
-  record_data.name_of(try argument_of(statement, "$ORIGIN"), origin)
+  names.name_of_word(try argument_of(statement, "$ORIGIN"), origin)
 }
 
 // The TTL that a statement sets, if it's a good $TTL.
