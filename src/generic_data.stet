@@ -14,7 +14,7 @@ fn parse_generic(tokens: [Token]) -> List<u8> {
   claim if succeeds { expected == result } else { expected is none }
 
   length = tokens.get(1) else fail tokens[0].mistake(:missing_data)
-  size = parse_u16(length.word()) else fail length.mistake(:bad_u16)
+  size = parse_u16(length.bare_text()) else fail length.mistake(:bad_u16)
   bytes = if tokens.size > 2 { parse_hex(tokens[2..]) } else { [] }
   if bytes.size != size { fail length.mistake(:wrong_length) }
   bytes

@@ -36,7 +36,7 @@ pub fn Token.check_no_prefix(self) {
 }
 
 // Returns the text of a token that isn't a string, and so mustn't be quoted.
-pub fn Token.word(self) -> [u8] {
+pub fn Token.bare_text(self) -> [u8] {
   if not @is_quoted { return @text }
   @check_no_prefix()
   fail @mistake(:quoted)

@@ -71,7 +71,7 @@ pub fn parse_token(token: Token, origin: Name?) -> Name {
   spec expected = name_of_word(token.as_word(), origin)
   claim if succeeds { expected == result } else { expected is none }
 
-  text = token.word()
+  text = token.bare_text()
   parse(text, origin) catch problem { fail token.mistake(problem) }
 }
 
@@ -151,7 +151,7 @@ fn from_labels(take labels: List<List<u8>>) -> Name {
 
 // How a name is sent: each label after its length, and then a zero.
 pub spec fn sent(labels: [[u8]]) -> [u8] {
-  claim result.size == labels.sum(label => label.size + 1) + 1 by { sent_size(labels) }
+  claim result.size == labels.sum(label => label.size + 1) + 1 by { label_sizes_add_up(labels) }
 
   labels.flat_map(label => strings.counted(label)) + [0]
 }

@@ -7,6 +7,7 @@ import codec
 import ./comma_lists
 import ./decimals
 import ./parameter_keys { Format }
+import ./specs/sorting
 import ./strings
 
 // Turns a value's text into the bytes that are sent, which still have to pass `is_valid`.
@@ -34,7 +35,7 @@ fn parse_keys(items: [List<u8>]) -> List<u8>? {
 
   spec written = keys
   keys.sort()
-  prove keys == in_order(written, key => key)
+  prove keys == sorting.in_order(written, key => key)
 
   encode_numbers(keys)
 }

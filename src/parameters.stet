@@ -5,6 +5,7 @@ import ./lexer { Token, Word, words_of }
 import ./parameter_keys { Format, format_of }
 import ./parameter_values
 import ./problems { Mistake, Problem }
+import ./specs/sorting
 import ./strings
 
 // A message gives the size of a value in 16 bits.
@@ -159,7 +160,7 @@ pub proof fn accepted_parameters_are_valid(words: [Word]) {
   claim if parameters_of(words) is some(list) { is_valid(list) }
 
   if written_parameters(words) is some(list) {
-    permutation_distinct(list, parameter_values.in_order(list, key_of), key_of)
+    permutation_distinct(list, sorting.in_order(list, key_of), key_of)
   }
 }
 
@@ -174,7 +175,7 @@ pub proof fn reads_back(list: [Parameter]) {
 
   prove written_parameters(printed_words(list)) == list
 
-  parameter_values.order_is_kept(list, key_of)
+  sorting.order_is_kept(list, key_of)
 }
 
 pub proof fn sent_reads_back(list: [Parameter]) {

@@ -125,17 +125,17 @@ fn parse_field(field: Field, tokens: [Token], origin: Name?) -> Value {
 
   token = tokens.first() else return :parameters([])
   match field {
-    :number8 => :number8(parse_u8(token.word()) else fail token.mistake(:bad_u8))
-    :number16 => :number16(parse_u16(token.word()) else fail token.mistake(:bad_u16))
-    :number32 => :number32(parse_u32(token.word()) else fail token.mistake(:bad_u32))
-    :period => :number32(periods.parse(token.word()) else fail token.mistake(:bad_period))
-    :ipv4 => :address(parse_ipv4(token.word()) else fail token.mistake(:bad_ipv4))
-    :ipv6 => :address(parse_ipv6(token.word()) else fail token.mistake(:bad_ipv6))
+    :number8 => :number8(parse_u8(token.bare_text()) else fail token.mistake(:bad_u8))
+    :number16 => :number16(parse_u16(token.bare_text()) else fail token.mistake(:bad_u16))
+    :number32 => :number32(parse_u32(token.bare_text()) else fail token.mistake(:bad_u32))
+    :period => :number32(periods.parse(token.bare_text()) else fail token.mistake(:bad_period))
+    :ipv4 => :address(parse_ipv4(token.bare_text()) else fail token.mistake(:bad_ipv4))
+    :ipv6 => :address(parse_ipv6(token.bare_text()) else fail token.mistake(:bad_ipv6))
     :name => :name(names.parse_token(token, origin))
     :string => :strings([parse_short_string(token)])
     :strings => :strings(tokens.map(parse_short_string))
     :long_string => :long_string(parse_string(token))
-    :tag => :tag(parse_tag(token.word()) else fail token.mistake(:bad_tag))
+    :tag => :tag(parse_tag(token.bare_text()) else fail token.mistake(:bad_tag))
     :hex => :hex(parse_hex(tokens))
     :base64 => :base64(parse_base64(tokens))
     :parameters => :parameters(parameters.parse(tokens))
@@ -219,7 +219,7 @@ fn token_at_fault(tokens: [Token], digits: AsciiSet) -> Token {
   require tokens.size > 0
 
   for token in tokens {
-    if not token.word().all(byte => digits.has(byte)) { return token }
+    if not token.bare_text().all(byte => digits.has(byte)) { return token }
   }
 
   tokens[tokens.size - 1]

@@ -47,17 +47,17 @@ fn check_signer_field(field: SignerField, tokens: [Token], origin: Name?) {
     :base64 => _ = parse_field(:base64, tokens, origin)
     :mnemonic => check_mnemonic(token)
     :mnemonics => for listed in tokens { check_mnemonic(listed) }
-    :algorithm => if not is_algorithm(token.word()) { fail token.mistake(:bad_algorithm) }
-    :time => if not is_time(token.word()) { fail token.mistake(:bad_time) }
-    :salt => if not is_salt(token.word()) { fail token.mistake(:bad_salt) }
-    :hash => if not is_hash(token.word()) { fail token.mistake(:bad_hash) }
+    :algorithm => if not is_algorithm(token.bare_text()) { fail token.mistake(:bad_algorithm) }
+    :time => if not is_time(token.bare_text()) { fail token.mistake(:bad_time) }
+    :salt => if not is_salt(token.bare_text()) { fail token.mistake(:bad_salt) }
+    :hash => if not is_hash(token.bare_text()) { fail token.mistake(:bad_hash) }
   }
 }
 
 fn check_mnemonic(token: Token) {
   claim succeeds == is_mnemonic_word(token.as_word())
 
-  if not is_mnemonic(token.word()) { fail token.mistake(:bad_mnemonic) }
+  if not is_mnemonic(token.bare_text()) { fail token.mistake(:bad_mnemonic) }
 }
 
 fn is_mnemonic(word: [u8]) -> Bool {

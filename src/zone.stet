@@ -89,9 +89,9 @@ fn Context.apply_directive(edit self, entry: Entry) {
   }
 
   keyword = entry.tokens[0]
-  if keyword.word().equals_no_case_ascii("$ORIGIN") {
+  if keyword.bare_text().equals_no_case_ascii("$ORIGIN") {
     @origin = names.parse_token(directive_value(entry), @origin)
-  } else if keyword.word().equals_no_case_ascii("$TTL") {
+  } else if keyword.bare_text().equals_no_case_ascii("$TTL") {
     @default_ttl = parse_ttl(directive_value(entry))
   } else {
     fail keyword.mistake(:unknown_directive)
@@ -226,7 +226,7 @@ fn parse_header(entry: Entry, zone_class: Class?, skipped: Set<RecordType>) -> H
     invariant class is none or zone_class is none or class == zone_class
 
     token = entry.tokens[at]
-    word = token.word()
+    word = token.bare_text()
     if ttl is none and word.first() is some('0'..='9') {
       ttl = parse_ttl(token)
     } else if class is none and records.find_class(word) is some(stated) {
@@ -244,7 +244,7 @@ fn parse_header(entry: Entry, zone_class: Class?, skipped: Set<RecordType>) -> H
 }
 
 fn parse_type(token: Token, skipped: Set<RecordType>) -> RecordType {
-  word = token.word()
+  word = token.bare_text()
   if record_types.find(word) is some(record_type) { return record_type }
   signer_type = record_types.find_signer_name(word) else fail token.mistake(:unknown_type)
   if not skipped.has(signer_type) { fail token.mistake(:needs_skip) }
@@ -255,7 +255,7 @@ fn parse_ttl(token: Token) -> Ttl {
   spec expected = ttl_at([token.as_word()], 0)
   claim if succeeds { expected == result } else { expected is none }
 
-  word = token.word()
+  word = token.bare_text()
   periods.parse_ttl(word) catch problem { fail token.mistake(problem) }
 }
 

@@ -1,4 +1,5 @@
-// The lemmas behind `reads_back` and `is_one_word`.
+// The lemmas that show that a name reads back, as it's written and as it's sent, and that
+// decoding one changes only the case of its bytes.
 part of names
 
 spec fn label_characters(label: [u8]) -> [Character] {
@@ -91,11 +92,11 @@ proof fn sent_labels_read_back(labels: [[u8]], rest: [u8]) {
   }
 }
 
-proof fn sent_size(labels: [[u8]]) {
+proof fn label_sizes_add_up(labels: [[u8]]) {
   decreases labels.size
   claim labels.flat_map(label => strings.counted(label)).size == labels.sum(label => label.size + 1)
 
-  if labels.size > 0 { sent_size(labels[..labels.size - 1]) }
+  if labels.size > 0 { label_sizes_add_up(labels[..labels.size - 1]) }
 }
 
 proof fn decoded_labels_are_kept(bytes: [u8]) {

@@ -24,20 +24,8 @@ proof fn keys_read_back(bytes: [u8]) {
   }
 
   prove items.map(item => parameter_keys.key_of(item) else 0) == keys
-  order_is_kept(keys, key => key)
+  sorting.order_is_kept(keys, key => key)
   numbers_read_back(bytes)
-}
-
-// Items whose keys ascend are already in order.
-pub proof fn order_is_kept<T: Exact>(items: [T], key: fn(T) -> u16) {
-  require every j in 0..items.size {
-    every i in 0..j { key(items[i]) < key(items[j]) }
-  }
-
-  decreases items.size
-  claim identical(in_order(items, key), items)
-
-  if items.size > 0 { order_is_kept(items[..items.size - 1], key) }
 }
 
 proof fn protocols_read_back(items: [strings.ShortString]) {

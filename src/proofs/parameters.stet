@@ -80,5 +80,5 @@ proof fn only_one_order(written: [Parameter], sorted: [Parameter]) {
   require written.all_distinct(key_of)
     and is_permutation(sorted, written)
     and sorted.sorted(precedes)
-  claim sorted == parameter_values.in_order(written, key_of)
+  claim sorted == sorting.in_order(written, key_of)
 }

@@ -18,25 +18,11 @@ pub spec fn bytes_of(format: Format, text: [u8]) -> [u8]? {
 
 spec fn sent_keys(items: [[u8]]) -> [u8]? {
   if items.any(item => parameter_keys.key_of(item) is none) { return none }
-  sent_numbers(in_order(items.map(item => parameter_keys.key_of(item) else 0), key => key))
+  sent_numbers(sorting.in_order(items.map(item => parameter_keys.key_of(item) else 0), key => key))
 }
 
 spec fn sent_numbers(numbers: [u16]) -> [u8] {
   numbers.flat_map(number => big_endian_bytes(number, 2))
-}
-
-// The same items, sorted by their keys.
-pub spec fn in_order<T: Exact>(items: [T], key: fn(T) -> u16) -> [T] {
-  decreases items.size
-  claim is_permutation(result, items)
-  claim every j in 0..result.size {
-    every i in 0..j { key(result[i]) <= key(result[j]) }
-  }
-
-  last = items.last() else return []
-  others = in_order(items[..items.size - 1], key)
-  at = others.find_where(other => key(other) > key(last)) else others.size
-  others[..at] + [last] + others[at..]
 }
 
 spec fn sent_items(format: Format, items: [[u8]]) -> [u8]? {

@@ -6,7 +6,7 @@ pub spec fn parameters_of(words: [Word]) -> [Parameter]? {
   list = try written_parameters(words)
   if not list.all_distinct(key_of) or not has_mandatory_keys(list) { return none }
 
-  parameter_values.in_order(list, key_of)
+  sorting.in_order(list, key_of)
 }
 
 spec fn key_of(parameter: Parameter) -> u16 { parameter.key }
