@@ -33,30 +33,3 @@ pub fn write_generic(edit out: List<u8>, values: [Value]) {
   out.extend("\\# {bytes.size}")
   if not bytes.is_empty() { out.extend(" {codec.hex(bytes)}") }
 }
-
-// Data that has been written in the generic form is accepted, and gives the same values.
-pub proof fn generic_reads_back(record_type: RecordType, values: [Value], origin: Name?) {
-  require is_valid(record_type, values)
-
-  spec words = generic_words(sent(values))
-  claim lexer.spells(generic_spelling(values), words)
-  claim values_of(record_type, words, origin) == values
-
-  // A field with no length of its own can be told from what follows only because nothing does.
-  only_the_last_field_takes_the_rest(record_type)
-  sent_values_read_back(record_type.fields(), values)
-  generic_bytes_read_back(sent(values))
-  generic_is_spelled(values)
-}
-
-// Generic data that's accepted is sent as it was written, so no byte of it is dropped, moved or
-// made up. Only a record with a name or a tag can have letters changed, and only in their case.
-pub proof fn generic_data_is_kept(record_type: RecordType, words: [Word], origin: Name?) {
-  claim if is_generic(words) and values_of(record_type, words, origin) is some(values) {
-    generic_bytes(words) is some(bytes)
-      and strings.differ_only_in_case(sent(values), bytes)
-      and (record_type.fields().any(field => field is :name | :tag) or sent(values) == bytes)
-  }
-
-  if generic_bytes(words) is some(bytes) { decoded_bytes_are_kept(record_type.fields(), bytes) }
-}

@@ -2,6 +2,7 @@
 // parts print it, encode and decode it, and deal with the generic form and a signer's records.
 part printed_data, sent_data, generic_data, signer_data
 part specs/generic_data, specs/record_data, specs/sent_data, specs/signer_data
+part guarantees/record_data
 part proofs/generic_data, proofs/record_data, proofs/signer_data
 
 import addr
@@ -223,49 +224,4 @@ fn token_at_fault(tokens: [Token], digits: AsciiSet) -> Token {
   }
 
   tokens[tokens.size - 1]
-}
-
-pub proof fn accepted_values_are_valid(record_type: RecordType, words: [Word], origin: Name?) {
-  claim if values_of(record_type, words, origin) is some(values) { is_valid(record_type, values) }
-
-  if is_generic(words) {
-    if generic_bytes(words) is some(bytes) { decoded_values_fit(record_type.fields(), bytes) }
-  } else if own_form_values(record_type.fields(), words, origin) is some(values) {
-    prove every i, value in values { fits(value, record_type.fields()[i]) } by {
-      accepted_value_fits(record_type.fields()[i], words[i..], origin)
-    }
-  }
-}
-
-pub proof fn no_name_hides_a_byte(record_type: RecordType, words: [Word], origin: Name?) {
-  spec is_accepted = values_of(record_type, words, origin) is not none
-    or (record_type.signer_type() is some(signer) and is_signer_data(signer, words, origin))
-  claim if is_accepted and not is_generic(words) {
-    every at, word in words {
-      if record_type.has_name_at(at) { names.hides_no_byte(word.text) }
-    }
-  }
-}
-
-// Data that has been written is accepted, and gives the same values, whatever origin is in force.
-pub proof fn reads_back(record_type: RecordType, values: [Value], origin: Name?) {
-  require record_type is :named(_) and is_valid(record_type, values)
-  claim lexer.spells(spelling(values), printed_words(values))
-  claim values_of(record_type, printed_words(values), origin) == values
-
-  spec fields = record_type.fields()
-  spec words = printed_words(values)
-  spec last = values.size - 1
-  only_the_last_field_takes_the_rest(record_type)
-  data_is_spelled(record_type, values)
-  value_is_spelled(values[0], fields[0])
-  value_is_spelled(values[last], fields[last])
-  field_reads_back(record_type, values, 0, origin)
-  field_reads_back(record_type, values, last, origin)
-  prove every i in 0..values.size { value_of(fields[i], words[i..], origin) == values[i] } by {
-    field_reads_back(record_type, values, i, origin)
-  }
-
-  prove field_values(fields, words, origin) == values
-  prove own_form_values(fields, words, origin) == values
 }
