@@ -66,8 +66,6 @@ pub spec fn name_of_word(word: Word, origin: Name?) -> Name? { name_of(try word.
 
 // Reads an owner, the value of an $ORIGIN or a name in a record's data.
 pub fn parse_token(token: Token, origin: Name?) -> Name {
-  claim if succeeds { means(token.text, origin, result) }
-
   spec expected = name_of_word(token.as_word(), origin)
   claim if succeeds { expected == result } else { expected is none }
 
@@ -77,8 +75,6 @@ pub fn parse_token(token: Token, origin: Name?) -> Name {
 
 // Reads a name, and completes it with the origin unless it ends with a dot that isn't escaped.
 pub fn parse(text: [u8], origin: Name?) -> Name {
-  claim succeeds == (completed(text, origin) succeeds and is_valid(completed(text, origin)))
-  claim if succeeds { means(text, origin, result) }
   claim if succeeds { name_of(text, origin) == result } else { name_of(text, origin) is none }
 
   if text == "." { return root() }

@@ -38,20 +38,6 @@ pub type Value =
   | base64(List<u8>)
   | parameters(List<Parameter>)
 
-// Whether the fields that are names hold what their tokens mean, where `origin` is in force.
-pub spec fn has_completed_names(
-  values: [Value],
-  fields: [Field],
-  tokens: [Token],
-  origin: Name?,
-) -> Bool {
-  values.size == fields.size and every i, field in fields {
-    if field == :name {
-      i < tokens.size and values[i] is :name(name) and names.means(tokens[i].text, origin, name)
-    }
-  }
-}
-
 // `type_token` is only used to say where a mistake is.
 pub fn parse(
   record_type: RecordType,
@@ -59,10 +45,6 @@ pub fn parse(
   tokens: [Token],
   origin: Name?,
 ) -> List<Value> {
-  claim if succeeds and not is_generic(words_of(tokens)) {
-    has_completed_names(result, record_type.fields(), tokens, origin)
-  }
-
   spec expected = values_of(record_type, words_of(tokens), origin)
   claim if succeeds { expected == result } else { expected is none }
 
@@ -80,8 +62,6 @@ fn parse_own_form(
   tokens: [Token],
   origin: Name?,
 ) -> List<Value> {
-  claim if succeeds { has_completed_names(result, named.fields, tokens, origin) }
-
   spec expected = own_form_values(named.fields, words_of(tokens), origin)
   claim if succeeds { expected == result } else { expected is none }
 

@@ -66,16 +66,6 @@ fn is_directive(entry: Entry) -> Bool {
 
 fn Context.apply_directive(edit self, entry: Entry) {
   proved require not is_record(entry.as_statement())
-  claim @previous_owner == old @previous_owner
-  claim if succeeds {
-    if entry.tokens[0].text.equals_no_case_ascii("$ORIGIN") {
-      entry.tokens.size == 2
-        and @origin is some(origin)
-        and names.means(entry.tokens[1].text, old @origin, origin)
-    } else {
-      @origin == old @origin
-    }
-  }
 
   spec stated_origin = new_origin(entry.as_statement(), old @origin)
   spec stated_ttl = new_default_ttl(entry.as_statement())
@@ -104,28 +94,6 @@ fn directive_value(entry: Entry) -> Token {
 }
 
 fn Context.read_record(edit self, entry: Entry, skipped: Set<RecordType>) -> Record {
-  claim @origin == old @origin
-  claim if succeeds { @previous_owner == result.owner }
-  claim if succeeds {
-    if entry.is_indented {
-      old @previous_owner == result.owner
-    } else {
-      names.means(entry.tokens[0].text, @origin, result.owner)
-    }
-  }
-
-  claim if succeeds {
-    data_tokens = entry.tokens[parse_header(entry, old @class, skipped).type_at + 1..]
-    is_skipped_signer_type(result.record_type, skipped)
-      or record_data.is_generic(words_of(data_tokens))
-      or record_data.has_completed_names(
-        result.values,
-        result.record_type.fields(),
-        data_tokens,
-        @origin,
-      )
-  }
-
   spec expected = record_of(entry.as_statement(), old self, skipped)
   claim if succeeds { expected == result } else { expected is none }
   claim if succeeds {

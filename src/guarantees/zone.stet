@@ -2,10 +2,67 @@
 // rules, so it all holds of the program too.
 part of zone
 
-// No record of the file goes unread, or is repeated or moved, and none is given another owner,
-// type, TTL or class than the one that it states. No directive comes between an indented record and
-// its owner, which may be that of a skipped record.
-pub proof fn nothing_is_lost_or_overridden(
+// Only $ORIGIN changes the origin, and its own name is completed with the origin before it.
+pub proof fn only_its_directive_changes_the_origin(
+  above: [Statement],
+  statement: Statement,
+  origin: Name?,
+  skipped: Set<RecordType>,
+) {
+  require records_of(above + [statement], origin, skipped) is not none
+
+  spec words = statement.words
+  spec before = origin_after(above, origin)
+  spec after = origin_after(above + [statement], origin)
+  claim if not statement.is_indented and words[0].text.equals_no_case_ascii("$ORIGIN") {
+    words.size == 2 and after is some(name) and names.means(words[1].text, before, name)
+  } else {
+    after == before
+  }
+}
+
+// A record's owner, and each name that its data has as text, is completed with the origin that's in
+// force where the record stands.
+pub proof fn names_get_the_origin_in_force(
+  above: [Statement],
+  statement: Statement,
+  origin: Name?,
+  skipped: Set<RecordType>,
+) {
+  require is_record(statement)
+
+  spec in_force = origin_after(above, origin)
+  claim if records_of(above + [statement], origin, skipped) is some(found) {
+    found.last() is some(record)
+      and (statement.is_indented or names.means(statement.words[0].text, in_force, record.owner))
+      and header_of(statement) is some(header)
+      and has_completed_names(record, statement.words[header.type_at + 1..], in_force)
+  }
+
+  if header_of(statement) is some(header) {
+    unfold record_data.values_of(
+      header.record_type,
+      statement.words[header.type_at + 1..],
+      in_force,
+    )
+  }
+}
+
+// Whether the fields that are names hold what these words of data mean. Generic data needs no
+// origin.
+spec fn has_completed_names(record: Record, words: [Word], origin: Name?) -> Bool {
+  record_data.is_generic(words) or every i, field in record.record_type.fields() {
+    if field == :name {
+      i < words.size
+        and record.values.get(i) is some(:name(name))
+        and names.means(words[i].text, origin, name)
+    }
+  }
+}
+
+// An indented record has the full name of the record before it, even if that one is skipped, and
+// whatever directives come between them.
+pub proof fn an_indented_record_inherits_its_owner(
   statements: [Statement],
   origin: Name?,
   skipped: Set<RecordType>,
@@ -15,9 +72,28 @@ pub proof fn nothing_is_lost_or_overridden(
   spec written = statements.filter(is_record)
   claim if records_of(statements, origin, skipped) is some(found) {
     found.size == written.size and every i, statement in written {
-      has_what_it_states(found[i], statement)
-        and (not statement.is_indented or (i > 0 and found[i].owner == found[i - 1].owner))
+      if statement.is_indented { i > 0 and found[i].owner == found[i - 1].owner }
     }
+  }
+
+  if statements.size > 0 {
+    an_indented_record_inherits_its_owner(statements[..statements.size - 1], origin, skipped)
+  }
+}
+
+// No record of the file goes unread, or is repeated or moved, and none is given another owner,
+// type, TTL or class than the one that it states.
+pub proof fn nothing_is_lost_or_overridden(
+  statements: [Statement],
+  origin: Name?,
+  skipped: Set<RecordType>,
+) {
+  decreases statements.size
+
+  spec written = statements.filter(is_record)
+  claim if records_of(statements, origin, skipped) is some(found) {
+    found.size == written.size
+      and every i, statement in written { has_what_it_states(found[i], statement) }
   }
 
   if statements.size > 0 {
