@@ -210,4 +210,21 @@ Stet, and was only tried by hand.
 
 No rule is left to a check at run time.
 
-NOTES.md has the open questions and the finer rules.
+## Finding your way in the source
+A file passes through src/lexer.stet, which splits it into entries, src/zone.stet, which makes them
+records, and src/listing.stet, which sorts and prints those. src/main.stet is the command.
+
+| Where | What goes there |
+|-|-|
+| src/*.stet | The code. Each function starts with its claims, which usually say that it gives just what a spec function does. |
+| src/specs/ | The spec functions that say what an input means. They're written apart from the code that they check, and have to stay so even where the two look alike. |
+| src/guarantees/ | The proved results that users or other modules rely on, such as that an indented record inherits its owner. |
+| src/proofs/ | The lemmas that those results need. You can skip them until a proof fails. |
+| src/*.tests | The tests of one module. src/model.tests is the separate model, which also generates zones. |
+| src/tests/ | The tests of the whole program, with a file for each subject. |
+| test/large.sh | The largest inputs, run through the built program. |
+
+Those three folders of specs and proofs only take what would crowd a module. A few short spec
+functions stay beside the code, and a few results or lemmas come at the end of its file.
+
+To check a change, run `stet prove --thorough` and then `stet test --thorough --scripts`.

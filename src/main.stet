@@ -27,6 +27,7 @@ const mistake_code: u8 = 1
 const unreadable_code: u8 = 2
 const output_lost_code: u8 = 3
 
+// Turns a zone file into the whole output. It's public for the sake of the tests in tests/.
 pub fn normalize(
   input: [u8],
   origin: Name?,

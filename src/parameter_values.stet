@@ -7,7 +7,7 @@ import codec
 import ./comma_lists
 import ./decimals
 import ./parameter_keys { Format }
-import ./specs/sorting
+import ./sorting
 import ./strings
 
 // Turns a value's text into the bytes that are sent, which still have to pass `is_valid`.

@@ -5,7 +5,7 @@ import ./lexer { Token, Word, words_of }
 import ./parameter_keys { Format, format_of }
 import ./parameter_values
 import ./problems { Mistake, Problem }
-import ./specs/sorting
+import ./sorting
 import ./strings
 
 // A message gives the size of a value in 16 bits.

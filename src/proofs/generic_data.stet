@@ -1,4 +1,4 @@
-// The lemmas behind `generic_reads_back`, and those that show that generic data gives valid values.
+// The lemmas that show that generic data reads back, gives valid values and keeps its bytes.
 part of record_data
 
 // The words that some bytes are printed as.
