@@ -1,13 +1,78 @@
 # zonenorm
 
-Reads a DNS zone file (RFC 1035, plus `$TTL`) and prints one uniform version of it, for comparing
-or reviewing. Build it with `stet build -o tmp/zonenorm`.
+zonenorm helps you compare and review DNS zone files. The same records can be written in many ways,
+so a plain `diff` of two zones is mostly noise. This command reads a zone file (RFC 1035, plus
+`$TTL`) and prints one uniform version of it, with one record on each line, in a fixed order, and
+with every name, TTL and class written out. Two zones then differ only where their records do.
 
+## Comparing two zones
+Run these commands from the top of the checkout, with Stet installed. They build the program, write
+two versions of a zone, normalize each and compare the results.
+
+```sh
+stet build -o tmp/zonenorm
+
+cat > tmp/old.zone <<'END'
+$ORIGIN example.com.
+$TTL 1h
+@     SOA  ns1 hostmaster ( 1 2h 15m 2w 300 )
+      NS   ns1
+      MX   10 Mail  ; the only mail server
+ns1   A    192.0.2.53
+mail  A    192.0.2.25
+www   A    192.0.2.80
+END
+
+cat > tmp/new.zone <<'END'
+example.com. 3600 IN SOA ns1.example.com. hostmaster.example.com. 1 7200 900 1209600 300
+$ORIGIN example.com.
+WWW   IN A  192.0.2.81
+mail  IN A  192.0.2.25
+ns1   IN A  192.0.2.53
+@     IN MX 10 mail.example.com.
+@     IN NS ns1.example.com.
+END
+
+tmp/zonenorm tmp/old.zone > tmp/old.txt &&
+  tmp/zonenorm tmp/new.zone > tmp/new.txt &&
+  diff tmp/old.txt tmp/new.txt
+```
+
+The two files look quite different, but `diff` shows that only one address has changed:
+
+```
+6c6
+< www.example.com.	3600	IN	A	192.0.2.80
+---
+> www.example.com.	3600	IN	A	192.0.2.81
+```
+
+If a file has a mistake, zonenorm names its line, prints no records and exits with 1. The `&&` keeps
+that empty output from being compared.
+
+The rest of this page is the reference, followed by [what's proved and what's only
+tested](#how-far-to-trust-it). NOTES.md has the rules that must always hold, and some finer ones.
+
+## The command line
     zonenorm [--origin NAME] [--generic] [--skip TYPES] [FILE]
 
-It reads standard input if there's no FILE. `--origin` sets the origin until the file does.
-`--generic` prints every type and its data by number, for servers that don't know a type.
-`--skip` leaves out the records of some types, such as those that a signer adds.
+It reads standard input if there's no FILE, or if FILE is `-`.
+- `--origin` sets the origin, which completes relative names, until the file sets one.
+- `--generic` prints every type and its data by number, for servers that don't know a type.
+- `--skip` leaves out the records of some types, such as those that a signer adds.
+
+| Exit code | Meaning |
+|-|-|
+| 0 | The zone was printed. |
+| 1 | The file has a mistake. It's reported as `zonenorm: FILE:LINE: what's wrong`, with no output. |
+| 2 | The command line is bad, or the file can't be read. |
+| 3 | The output can't be written. |
+| 102 | The program ran out of memory. |
+| 141 | A pipe was closed, as after `\| head`. |
+
+## The output
+A relative name is completed with the origin in force where it appears. An indented record keeps the
+previous record's full name even if the origin has changed, as the TXT record does here.
 
 ```sh
 tmp/zonenorm --origin example.com <<'END'
@@ -28,33 +93,6 @@ www.example.com.	300	IN	A	192.0.2.1
 www.example.com.	3600	IN	TXT	"still www" "caf\195\169"
 ```
 
-A mistake is reported as `zonenorm: FILE:LINE: what's wrong`, with exit code 1 and no output. The
-code is 2 for a bad command line or an unreadable file, and 3 if the output can't be written. A
-closed pipe, as after `| head`, ends a run with 141, and running out of memory with 102.
-
-If an accepted file isn't empty and its last byte isn't LF, it may have been cut off. The output and
-the exit code are as usual, but this goes to standard error, with the number of the last line. **A
-cut between lines goes unnoticed.**
-
-    zonenorm: FILE:LINE: warning: no final line ending, so the file may be cut off
-
-A quoted string has to close on the line where it opens, even inside parentheses or after a
-backslash. That's stricter than RFC 1035, so that a forgotten quote can't hide the records below it.
-A CR by itself counts as a line ending there. Write `\010` and `\013` for LF and CR, or spread
-several strings over lines in parentheses.
-
-In a name, any byte that isn't printable ASCII (32 to 126) has to be escaped, as `\DDD` or by a
-backslash right before it, so that an invisible character can't move a record to another name. So
-`café` is refused, and `caf\195\169` is accepted. That goes for owners, names in a record's data,
-`$ORIGIN` and `--origin`. Strings and comments may hold such bytes as they are, except zero.
-
-A raw zero byte is refused anywhere, even in a comment or after a backslash, since a crash can leave
-a block of them in place of some records. Write `\000` for one.
-
-A zone has one class (RFC 1035, section 5.2). A record whose class differs from the first record's
-is refused, even if either is skipped.
-
-## The output
 - Each line has the name, TTL in seconds, class, type and data, with tabs between them. Comments
   are dropped, and a repeated record is printed once.
 - Names are in DNS order (RFC 4034, section 6.1), so each is followed by those below it. A name's
@@ -66,6 +104,27 @@ is refused, even if either is skipped.
 - In a label, `. \ " ( ) ; @ $` get a backslash, and in a string, `"` and `\` do. Any byte that
   isn't printable ASCII is written as `\DDD`, and so is a space in a label.
 - A record with no TTL takes `$TTL`, or else the last TTL stated, or else the SOA's minimum.
+
+## Damaged files
+Some rules are there to keep a damaged file from passing as a sound one.
+- A quoted string has to close on the line where it opens, even inside parentheses or after a
+  backslash. That's stricter than RFC 1035, so that a forgotten quote can't hide the records below
+  it. A CR by itself counts as a line ending there. Write `\010` and `\013` for LF and CR, or spread
+  several strings over lines in parentheses.
+- In a name, any byte that isn't printable ASCII (32 to 126) has to be escaped, as `\DDD` or by a
+  backslash right before it, so that an invisible character can't move a record to another name. So
+  `café` is refused, and `caf\195\169` is accepted. That goes for owners, names in a record's data,
+  `$ORIGIN` and `--origin`. Strings and comments may hold such bytes as they are, except zero.
+- A raw zero byte is refused anywhere, even in a comment or after a backslash, since a crash can
+  leave a block of them in place of some records. Write `\000` for one.
+- A zone has one class (RFC 1035, section 5.2), which is its first record's, or IN if that states
+  none. A record of another class is refused, even if either is skipped.
+
+If an accepted file isn't empty and its last byte isn't LF, it may have been cut off. The output and
+the exit code are as usual, but this goes to standard error, with the number of the last line. **A
+cut between lines goes unnoticed.**
+
+    zonenorm: FILE:LINE: warning: no final line ending, so the file may be cut off
 
 ## Skipping types
 To compare a zone with its signed copy, leave out the signer's records:
@@ -140,48 +199,32 @@ about 2 seconds and 650 MB, and a million HTTPS and DS records about 3 seconds a
 many labels cost more, so a million IPv6 PTR records take about 9 seconds and 2.8 GB.
 
 ## How far to trust it
-**Proved,** for every input and every type, with or without `--generic` and `--skip`:
-- **Normalizing the output again changes nothing.** A second run accepts it and prints the same
-  bytes, with any valid `--origin`, and with the same `--skip` or none. Use `--generic` in both runs
-  or in neither.
-- **A record is the same in both forms.** Normalizing the output of `--generic` gives exactly the
-  plain output, and the other way round.
-- **No record is lost, invented, changed or repeated.** The bytes of the output read back as just
-  the file's records that aren't skipped, once each. That holds whatever bytes a label or a string
-  has, so an escaped dot never splits a label.
-- **No record of a skipped type is printed.** The skipped types are exactly those that the lists'
-  items name.
-- **Skipping changes no other record.** If a file is accepted, it still is with more types skipped,
-  and only the records of those types go. The rest keep their names, TTLs, classes and data.
-- Two files with the same records give the same output, however they are ordered or spelled.
-- A file is accepted exactly when the rules in src/specs/ accept it, and has the records that they
-  give. They cover comments, quotes, parentheses, directives, each kind of field and the size
-  limits. Each entry that isn't a directive gives one record, which may be skipped, and no later
-  line changes it.
-- Generic data that's accepted and not skipped is kept byte for byte. The exception is a named type
-  whose data holds a domain name or a CAA tag, where letters may change between upper and lower
-  case.
-- An accepted HTTPS or SVCB record has each key once and in order, and has all its mandatory keys.
-- **No accepted file has a raw zero byte.**
-- **All of an accepted file's records have one class,** including those that are skipped.
-- If more words follow the sound data of a skipped RRSIG, NSEC, NSEC3, NSEC3PARAM or ZONEMD record,
-  it's refused unless they're all unquoted and have only letters, digits and `- + / =`.
-- No quoted string or value in an accepted file has a raw LF or CR.
-- No name that's written as text in an accepted file has an unescaped byte that isn't printable
-  ASCII.
-- A name that's written as text is completed with the origin in force, unless it ends with an
-  unescaped dot. Only `$ORIGIN` changes the origin. An indented record gets the previous record's
-  full name.
-- A record keeps the TTL and the class that it states. Otherwise its TTL is from `$TTL`, the last
-  one stated or the SOA's minimum, in that order, and its class is the first record's, or IN.
-- A line has the name, TTL, class, type and data, with tabs between them.
-- A run that normalizes a file and exits with 0 has printed just that output. If the file is
-  refused, it prints no record and exits with 1, and no other run exits with 1.
-- A run exits with 3 exactly when writing the records or the help fails, unless a closed pipe ends
-  it first.
-- The program doesn't panic, and normalizing always ends, though it can run out of memory.
+**These are proved** for every input and every type, with or without `--generic` and `--skip`:
+- **A file is read by the rules in src/specs/.** It's accepted exactly when they accept it, and has
+  the records that they give. A name that's written as text is completed with the origin in force,
+  unless it ends with an unescaped dot. An indented record gets the previous record's full name, and
+  TTLs and classes are filled in as described above.
+- **No record is lost, invented, changed or repeated.** The output reads back as just the file's
+  records that aren't skipped, once each, so an escaped dot never splits a label. Generic data is
+  kept byte for byte, except that letters may change case in a named type with a name or a CAA tag.
+- **Two files with the same records give the same output,** however they are ordered or spelled.
+- **Normalizing the output again changes nothing,** with any valid `--origin`, and with the same
+  `--skip` or none. If just one of the two runs has `--generic`, the second prints what it would for
+  the original file.
+- **Skipping removes just the listed types,** and changes no other record.
+- **A file that breaks one of the four rules under "Damaged files" is refused.** So is an HTTPS or
+  SVCB record that repeats a key or lacks a mandatory one. So are words that follow the sound data
+  of a skipped RRSIG, NSEC, NSEC3, NSEC3PARAM or ZONEMD record, unless they're all unquoted and have
+  only letters, digits and `- + / =`.
+- **Exit codes 0, 1 and 3 can be trusted.** A run that normalizes a file and exits with 0 has
+  printed just that output. It exits with 1 exactly when the file is refused, and then prints no
+  record. It exits with 3 exactly when writing the records or the help fails, unless a closed pipe
+  ends it first.
+- **The program doesn't panic,** and normalizing always ends, though it can run out of memory.
 
-**Where the proofs stop:**
+No rule is left to a check at run time.
+
+**The proofs have these limits:**
 - The rules in src/specs/, and the spec functions that they call, are one reading of the RFCs. The
   proofs show that the code follows them, and only tests show that they're the right rules.
 - "The file's records" are those that these rules find, which in a damaged file may be fewer than
@@ -199,16 +242,17 @@ many labels cost more, so a million IPv6 PTR records take about 9 seconds and 2.
 - Stet's standard library reads and writes addresses, decimal numbers, hexadecimal and base64, and
   does the input and output. Its own claims are taken as given.
 
-**Only tested:** the particular sort order, and that `--generic` keeps it; which characters are
-printed with an escape, beyond those that need one to read back; which mistake is reported, its line
-and its wording; the warning about a final line ending; how the command line chooses the file and
-the origin; the help; exit codes 2 and 141; and speed. The tests include RFC 1035's example,
-generated zones of every named type compared with a separate model in both forms and with types
-skipped, damaged zones and generic data, records of the largest size and a file of 200,000 records,
-signed and unsigned. None compares the program with another zone parser. Exit code 102 comes from
-Stet, and was only tried by hand.
+**These are only tested:**
+- the particular sort order, and that `--generic` keeps it
+- which characters are printed with an escape, beyond those that need one to read back
+- which mistake is reported, its line and its wording, and the warning about a final line ending
+- how the command line chooses the file and the origin, the help, and exit codes 2 and 141
+- speed
 
-No rule is left to a check at run time.
+The tests include RFC 1035's example, generated zones of every named type compared with a separate
+model in both forms and with types skipped, damaged zones and generic data, records of the largest
+size and a file of 200,000 records, signed and unsigned. None compares the program with another zone
+parser. Exit code 102 comes from Stet, and was only tried by hand.
 
 ## Finding your way in the source
 A file passes through src/lexer.stet, which splits it into entries, src/zone.stet, which makes them
