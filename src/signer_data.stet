@@ -26,10 +26,7 @@ fn check_signer_fields(signer: SignerType, type_token: Token, tokens: [Token], o
 
   fields = signer.fields
   check_word_count(fields.size, fields[fields.size - 1].word_count, type_token, tokens)
-  for i, field in fields {
-    prove words_of(tokens[i..]) == words_of(tokens)[i..]
-    check_signer_field(field, tokens[i..], origin)
-  }
+  for i, field in fields { check_signer_field(field, tokens[i..], origin) }
 }
 
 // Checks the field that starts at the first of the tokens.
