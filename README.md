@@ -207,6 +207,7 @@ many labels cost more, so a million IPv6 PTR records take about 9 seconds and 2.
 - **No record is lost, invented, changed or repeated.** The output reads back as just the file's
   records that aren't skipped, once each, so an escaped dot never splits a label. Generic data is
   kept byte for byte, except that letters may change case in a named type with a name or a CAA tag.
+  Each line has the five columns described above.
 - **Two files with the same records give the same output,** however they are ordered or spelled.
 - **Normalizing the output again changes nothing,** with any valid `--origin`, and with the same
   `--skip` or none. If just one of the two runs has `--generic`, the second prints what it would for
